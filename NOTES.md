@@ -1,0 +1,19 @@
+# Notes
+
+## Open questions about the spec
+- **What does a routing file look like?** The spec gives no format, so README.md defines one.
+- **Does ringing a group count as reaching a person?** Only if someone answers, and nobody can
+  promise that. So every ring needs a way on to an approved fallback. A desk that always answers
+  can be approved as a fallback.
+- **Does a dead end behind a key press fail the file?** The spec only says so of the caller who
+  presses nothing. Here every dead end fails it, and so does every loop with no exit.
+
+## Rules that must always hold
+1. Every minute of the week is checked, including hours that cross midnight or the end of Sunday.
+2. If a caller who presses nothing can miss both a person and an approved fallback, the file fails.
+3. Every dead end that a caller can reach is reported, and fails the file.
+4. A loop with no exit is always reported, even if no caller can get into it today.
+5. The day, time and keys that are printed for a dead end really lead to it.
+6. A file that can't be read or understood never passes.
+
+## Other rules
