@@ -1,0 +1,112 @@
+// Splits a routing file into words, quoted text and punctuation.
+import scan
+
+pub data Place { file: Text, line: Int }
+
+pub Place is Shown {
+  fn text(self) -> Text { "{@file}:{@line}" }
+}
+
+// Something in a file that has to be corrected before the routing can be checked.
+pub data Mistake { place: Place, message: Text }
+
+pub type Token = word(Text) | quoted(Text) | open | close | comma | end
+
+fn Token.description(self) -> Text {
+  match self {
+    :word(word) => "`{word}`"
+    :quoted(text) => "\"{text}\""
+    :open => "`\{`"
+    :close => "`}`"
+    :comma => "`,`"
+    :end => "the end of the file"
+  }
+}
+
+// A file's tokens, and how far they've been read. The last one is always `end`.
+pub type Tokens { file: Text, tokens: List<(Token, Int)>, position: Size = 0 }
+
+const line_ends = ascii_set("\r\n")
+const quote_ends = ascii_set("\"\r\n")
+
+pub fn Tokens.new(file: Str, text: Str) -> Tokens {
+  var input = scan.new(text.trim_prefix("\u{feff}")), tokens = List<(Token, Int)>(), line = 1
+  while input.peek() is some(next) {
+    if input.eat("\r\n") or input.eat("\n") or input.eat("\r") {
+      line += 1
+    } else if next.is_space() {
+      _ = input.next()
+    } else if input.eat("//") {
+      _ = input.eat_until_one_of(line_ends)
+    } else {
+      token = read_token(edit input) else fail Mistake {
+        place: Place { file, line },
+        message: "this line's text has no closing quote",
+      }
+
+      tokens.push((token, line))
+    }
+  }
+
+  tokens.push((:end, line))
+  Tokens { file, tokens }
+}
+
+// Returns none for quoted text that isn't closed on its line.
+fn read_token(edit input: scan.Scanner) -> Token? {
+  if input.eat("\{") { return :open }
+  if input.eat("}") { return :close }
+  if input.eat(",") { return :comma }
+  if input.eat("\"") {
+    text = input.eat_until_one_of(quote_ends)
+    return if input.eat("\"") { :quoted(text) } else { none }
+  }
+
+  start = input.offset()
+  while input.peek() is some(next) and is_in_word(next) and not input.rest.starts_with("//") {
+    _ = input.next()
+  }
+
+  :word(input.text_since(start))
+}
+
+fn is_in_word(char: Char) -> Bool { not char.is_space() and char is not '{' | '}' | ',' | '"' }
+
+pub fn Tokens.peek(self) -> read Token { @tokens[@position].0 }
+
+// Where the next token is.
+pub fn Tokens.place(self) -> Place { Place { file: @file, line: @tokens[@position].1 } }
+
+// Passes the next token if it's this one.
+pub fn Tokens.eat(edit self, token: Token) -> Bool {
+  if @peek() != token { return false }
+  if token is not :end { @position += 1 }
+  true
+}
+
+pub fn Tokens.eat_keyword(edit self, keyword: Str) -> Bool { @eat(:word(keyword)) }
+
+// The mistake of having the next token where something else belongs.
+pub fn Tokens.unexpected(self, wanted: Str) -> Mistake {
+  Mistake { place: @place(), message: "expected {wanted}, but found {@peek().description()}" }
+}
+
+pub fn Tokens.pass(edit self, token: Token) {
+  if not @eat(token) { fail @unexpected(token.description()) }
+}
+
+// Reads a word, if `parse` can make something of it.
+pub fn Tokens.word<T: Owned>(edit self, wanted: Str, parse: fn(Str) -> T?) -> T {
+  :word(word) = @peek() else fail @unexpected(wanted)
+  value = parse(word) else fail @unexpected(wanted)
+  @position += 1
+  value
+}
+
+// Reads quoted text that isn't blank.
+pub fn Tokens.quoted(edit self, wanted: Str) -> Text {
+  :quoted(text) = copy @peek() else fail @unexpected("{wanted} in straight double quotes")
+  if text.is_blank() { fail @unexpected(wanted) }
+  @position += 1
+  text
+}
