@@ -1,4 +1,4 @@
-fn at(day: Day, hour: Int, minute: Int = 0) -> Minute { Int(day) * 1440 + hour * 60 + minute }
+import ./samples { at }
 
 test "hours include their first minute, and not their closing time" {
   office = Span { day: :tue, opens: 9 * 60, closes: 17 * 60 }

@@ -1,0 +1,187 @@
+// Reads routing files into one Flow. README.md describes the format.
+import ./flow { Action, Button, Choice, Flow, Gap, HoursBranch, Step, StepId }
+import ./hours
+import ./tokens { Mistake, Place, Tokens }
+
+pub data Source { name: Text, text: Text }
+
+// No file has a `start` block.
+pub data NoStart {}
+
+// Blocks are read by recursion, so this keeps a runaway file from overflowing the stack.
+const max_nesting = 1000
+
+// Where a piece or the start block was written, and its first step.
+type Definition { place: Place, first: StepId }
+
+// What the files have said so far.
+type Draft {
+  steps: List<Step> = [],
+  start: Definition? = none,
+  pieces: Map<Text, Definition> = Map(),
+  approved: Set<Text> = Set(),
+}
+
+// The files share their pieces and approvals, in whatever order they come.
+pub fn parse(sources: [Source]) -> Flow {
+  var draft = Draft {}
+  for source in sources {
+    var input = Tokens(source.name, source.text)
+    while not input.eat(:end) {
+      draft.read_definition(edit input) catch TooDeep(_) {
+        fail Mistake { place: input.place(), message: "blocks are nested over {max_nesting} deep" }
+      }
+    }
+  }
+
+  draft.finish()
+}
+
+fn Draft.finish(take self) -> Flow {
+  start = @start else fail NoStart {}
+  for step in @steps {
+    if step.action is :include(piece) and not @pieces.has(piece) {
+      fail Mistake { place: step.place, message: "none of the files has a piece named `{piece}`" }
+    }
+  }
+
+  var pieces = Map<Text, StepId>()
+  for name, piece in @pieces { pieces[name] = piece.first }
+  Flow { steps: @steps, start: start.first, pieces, approved: @approved }
+}
+
+fn Draft.read_definition(edit self, edit input: Tokens) {
+  place = input.place()
+  if input.eat_keyword("start") {
+    if @start is some(earlier) {
+      fail Mistake { place, message: "there's already a `start` block, at {earlier.place}" }
+    }
+
+    @start = Definition { place, first: @read_block(edit input) }
+  } else if input.eat_keyword("piece") {
+    name = read_piece_name(edit input)
+    if @pieces.get(name) is some(earlier) {
+      fail Mistake { place, message: "there's already a piece named `{name}`, at {earlier.place}" }
+    }
+
+    first = @read_block(edit input)
+    @pieces[name] = Definition { place, first }
+  } else if input.eat_keyword("approve") {
+    @approved.add(input.quoted("a fallback's name"))
+  } else {
+    fail input.unexpected("`start`, `piece` or `approve`")
+  }
+}
+
+fn read_piece_name(edit input: Tokens) -> Text { input.word("a piece's name", word => copy word) }
+
+fn Draft.add(edit self, place: Place, take action: Action) -> StepId {
+  @steps.push(Step { place, action })
+  @steps.size - 1
+}
+
+// A block is any number of `say` lines, and then one step that decides where the call goes.
+// Returns the block's first step.
+fn Draft.read_block(edit self, edit input: Tokens) -> StepId {
+  max_depth max_nesting
+
+  input.pass(:open)
+  var messages = List<(Place, Text)>(), place = input.place()
+  while input.eat_keyword("say") {
+    messages.push((place, input.quoted("a message")))
+    place = input.place()
+  }
+
+  action = @read_action(edit input, place)
+  if not input.eat(:close) {
+    fail input.unexpected("`}`, since a call doesn't come back from the step on line {place.line}")
+  }
+
+  var first = @add(place, action)
+  for (said_at, text) in reverse messages { first = @add(said_at, :say(text, first)) }
+  first
+}
+
+fn Draft.read_action(edit self, edit input: Tokens, place: Place) -> Action {
+  if input.peek() is :close { return :gap(:end_of_block) }
+  if input.eat_keyword("hours") { return @read_hours(edit input, place) }
+  if input.eat_keyword("menu") { return @read_menu(edit input, place) }
+  if input.eat_keyword("ring") { return @read_ring(edit input, place) }
+  if input.eat_keyword("include") { return :include(read_piece_name(edit input)) }
+  if input.eat_keyword("fallback") { return :fallback(input.quoted("a fallback's name")) }
+  if input.eat_keyword("hangup") { return :hang_up }
+  fail input.unexpected("`say`, `hours`, `menu`, `ring`, `include`, `fallback`, `hangup` or `}`")
+}
+
+fn Draft.read_hours(edit self, edit input: Tokens, place: Place) -> Action {
+  input.pass(:open)
+  var branches = List<HoursBranch>()
+  while input.peek() is :word(word) and word != "otherwise" {
+    spans = hours.read(edit input)
+    branches.push(HoursBranch { spans, next: @read_block(edit input) })
+  }
+
+  :hours(branches, @read_last_branch(edit input, place, "otherwise", :no_otherwise))
+}
+
+fn Draft.read_menu(edit self, edit input: Tokens, place: Place) -> Action {
+  prompt = input.quoted("the menu's prompt")
+  input.pass(:open)
+  var choices = List<Choice>()
+  while input.eat_keyword("press") {
+    buttons = read_buttons(edit input, choices.flat_map(choice => choice.buttons))
+    choices.push(Choice { buttons, next: @read_block(edit input) })
+  }
+
+  :menu(prompt, choices, @read_last_branch(edit input, place, "silence", :no_silence))
+}
+
+// Reads a list of keys, or `other` for all those that aren't `taken`.
+fn read_buttons(edit input: Tokens, taken: [Button]) -> List<Button> {
+  place = input.place()
+  if input.eat_keyword("other") {
+    others = Button.all.filter(button => not taken.has(button))
+    if others.is_empty() {
+      fail Mistake { place, message: "this menu has no other keys left" }
+    }
+
+    return others
+  }
+
+  var buttons = List<Button>()
+  loop {
+    button =
+      input.word("a key: 0 to 9, * or #", word => Button.all.first_where(b => b.label == word))
+    if taken.has(button) or buttons.has(button) {
+      fail Mistake { place, message: "this menu already has a branch for key {button.label}" }
+    }
+
+    buttons.push(button)
+    if not input.eat(:comma) { return buttons }
+  }
+}
+
+fn Draft.read_ring(edit self, edit input: Tokens, place: Place) -> Action {
+  group = input.quoted("a group's name")
+  if not input.eat(:open) { return :ring(group, @add(place, :gap(:no_unanswered))) }
+  :ring(group, @read_last_branch(edit input, place, "unanswered", :no_unanswered))
+}
+
+// Reads the branch that ends the step at `place`, and the step's closing brace. If the branch is
+// missing, the call goes to `gap`.
+fn Draft.read_last_branch(
+  edit self,
+  edit input: Tokens,
+  place: Place,
+  keyword: Str,
+  gap: Gap,
+) -> StepId {
+  if input.eat(:close) { return @add(place, :gap(gap)) }
+  if not input.eat_keyword(keyword) { fail input.unexpected("`{keyword}` or `}`") }
+  first = @read_block(edit input)
+  if not input.eat(:close) {
+    fail input.unexpected("`}`, since `{keyword}` is the last branch")
+  }
+
+  first
+}

@@ -1,0 +1,93 @@
+import ./samples { at, flow_of }
+import ./week { Minute }
+
+fn after(flow: Flow, step: StepId, minute: Minute = 0) -> StepId {
+  flow.after_waiting(step, minute) else panic("the call ended")
+}
+
+fn action_after(flow: Flow, step: StepId, minute: Minute = 0) -> Action {
+  flow.steps[after(flow, step, minute)].action
+}
+
+fn mistake_in(text: Str) -> Text {
+  _ = flow_of(text) catch Mistake(mistake) { return "{mistake.place.line}: {mistake.message}" }
+  "no mistake"
+}
+
+test "a call follows messages, menus, rings and pieces from any file" {
+  flow = parse([
+    Source {
+      name: "main.flow",
+      text: `start { say "a" say "b" menu "c" { press 1, # { include team } press other { hangup } } }`,
+    },
+    Source {
+      name: "shared.flow",
+      text: `piece team { ring "d" { unanswered { fallback "e" } } } approve "e"`,
+    },
+  ])
+  expect flow.steps[flow.start].action is :say("a", _)
+  menu = after(flow, after(flow, flow.start))
+  expect action_after(flow, menu) == :gap(:no_silence)
+  expect flow.after_pressing(menu, :two) is some(other) and flow.steps[other].action == :hang_up
+
+  include = flow.after_pressing(menu, each(:one, :hash)) else panic("the menu has this key")
+  ring = after(flow, include)
+  expect flow.steps[ring].place == Place { file: "shared.flow", line: 1 }
+  expect flow.is_approved_fallback(after(flow, ring))
+}
+
+test "the first hours that are open decide" {
+  flow = flow_of(
+    `start { hours { mon 09:00-12:00 { fallback "a" } daily 10:00-17:00 { fallback "b" } } }`
+  )
+  expect action_after(flow, flow.start, at(:mon, 11)) == :fallback("a")
+  expect action_after(flow, flow.start, at(:mon, 12)) == :fallback("b")
+  expect action_after(flow, flow.start, at(:mon, 17)) == :gap(:no_otherwise)
+}
+
+test "what's left unsaid is a gap" {
+  for (step, gap) in [
+    (`say "a"`, Gap.end_of_block),
+    (`menu "a" {}`, :no_silence),
+    (`ring "a"`, :no_unanswered),
+    (`ring "a" {}`, :no_unanswered),
+  ] {
+    flow = flow_of("start \{ {step} }")
+    expect action_after(flow, flow.start) == :gap(gap)
+  }
+}
+
+test "a mistake is given with its line" {
+  expect mistake_in("start \{}\nstart \{}") == "2: there's already a `start` block, at a.flow:1"
+  expect mistake_in("piece a \{}\npiece a \{}")
+    == "2: there's already a piece named `a`, at a.flow:1"
+  expect mistake_in("start \{}\npiece a \{ include b }")
+    == "2: none of the files has a piece named `b`"
+  expect mistake_in("start \{ ring \"a\"\nhangup }")
+    == "2: expected `}`, since a call doesn't come back from the step on line 1, but found `hangup`"
+  expect mistake_in(`start { menu "a" { press 1 {} press 2, 1 {} } }`)
+    == "1: this menu already has a branch for key 1"
+  expect mistake_in(`start { menu "a" { press other {} press other {} } }`)
+    == "1: this menu has no other keys left"
+  expect mistake_in(`start { menu "a" { press 10 {} } }`)
+    == "1: expected a key: 0 to 9, * or #, but found `10`"
+  expect mistake_in(`start { menu "a" { silence {} press 1 {} } }`)
+    == "1: expected `}`, since `silence` is the last branch, but found `press`"
+  expect mistake_in(`start { ring "a" { silence {} } }`)
+    == "1: expected `unanswered` or `}`, but found `silence`"
+  expect mistake_in(`start { fallback “a” }`)
+    == "1: expected a fallback's name in straight double quotes, but found `“a”`"
+  expect mistake_in(`approve " "`) == "1: expected a fallback's name, but found \" \""
+  expect mistake_in(`start {} }`) == "1: expected `start`, `piece` or `approve`, but found `}`"
+  expect mistake_in(`start {`).ends_with("but found the end of the file")
+  expect flow_of(each("", "piece a \{}")) fails NoStart {}
+}
+
+fn nested(depth: Size) -> Text {
+  "start \{" + `ring "a" { unanswered {`.repeat(depth - 1) + "}}".repeat(depth - 1) + "}"
+}
+
+test "blocks may nest 1000 deep" {
+  expect mistake_in(nested(1000)) == "no mistake"
+  expect mistake_in(nested(1001)) == "1: blocks are nested over 1000 deep"
+}
