@@ -102,3 +102,14 @@ pub fn Flow.is_dead_end(self, step: StepId) -> Bool {
 
   @is_ending(step) and not @is_approved_fallback(step)
 }
+
+// All the hours that any step asks about.
+pub fn Flow.spans(self) -> List<Span> {
+  var spans = List<Span>()
+  for step in @steps {
+    :hours(branches, _) = step.action else continue
+    for branch in branches { spans.extend(branch.spans) }
+  }
+
+  spans
+}

@@ -1,0 +1,35 @@
+import ./samples { at, flow_of }
+
+// Each finding, with the first minute of its period.
+fn found_in(text: Str) -> List<(Minute, Fault, Caller)> {
+  check(flow_of(text))
+    .flat_map(each => each.findings.map(found => (each.period.first, found.fault, found.caller)))
+}
+
+fn file_passes(text: Str) -> Bool { passes(check(flow_of(text))) }
+
+test "an unanswered ring has to end at an approved fallback" {
+  ring = `start { ring "Team" { unanswered { fallback "Voicemail" } } }`
+  expect file_passes(ring + ` approve "Voicemail"`)
+  expect not file_passes(ring + each("", ` approve "voicemail"`))
+  expect not file_passes(each(`start { ring "Team" }`, `start { hangup }`, `start {}`))
+}
+
+test "a dead end behind a key fails the file" {
+  text = `approve "v" start { menu "m" { press 7 { hangup } silence { fallback "v" } } }`
+  expect found_in(text) == [(0, :dead_end, :pressing)] and not file_passes(text)
+}
+
+test "one uncovered minute in the night is found" {
+  text = `approve "v" start { hours { daily 02:00-01:59, tue-sun 01:00-03:00 { fallback "v" } } }`
+  expect found_in(text) == [(at(:mon, 1, 59), :dead_end, :silent)] and not file_passes(text)
+}
+
+test "a dead end that no caller can reach isn't one" {
+  expect file_passes(`approve "v" start { fallback "v" } piece unused { hangup }`)
+  expect file_passes(`approve "v" start { hours { daily 00:00-24:00 { fallback "v" } } }`)
+}
+
+test "a silent caller may not be kept waiting for ever" {
+  expect not file_passes(`start { include a } piece a { ring "Team" { unanswered { include a } } }`)
+}
