@@ -38,9 +38,9 @@ pub data Choice { buttons: List<Button>, next: StepId }
 // Something that a file leaves unsaid. It's a step like any other, so a call can end there.
 pub table Gap   | description: Str {
   end_of_block  | "the block ends without sending the call anywhere"
-  no_otherwise  | "these hours don't cover this time, and have no `otherwise`"
-  no_silence    | "this menu has no `silence` branch"
-  no_unanswered | "this ring has no `unanswered` branch"
+  no_otherwise  | "these hours don't cover this time, and have no otherwise branch"
+  no_silence    | "this menu has no silence branch"
+  no_unanswered | "this ring has no unanswered branch"
 }
 
 pub data Flow { steps: List<Step>, start: StepId, pieces: Map<Text, StepId>, approved: Set<Text> }

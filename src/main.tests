@@ -1,0 +1,50 @@
+// These tests run the real main on a simulated machine.
+import server/scenarios { CommandResult, run_command, write_file }
+
+fn with_tool(scene: fn()) {
+  files = [
+    ("main.flow", `start { ring "Team" { unanswered { include night } } }`),
+    ("shared.flow", `piece night { fallback "Voicemail" }`),
+    ("approved.flow", `approve "Voicemail"`),
+  ]
+  scenarios.run(
+    main,
+    autostart: false,
+    files: files.map(((name, text)) => (name, text.bytes)),
+    scene,
+  )
+}
+
+fn refusal(message: Str) -> CommandResult {
+  CommandResult { exit_code: 2, stderr: "callflow: {message}\n" }
+}
+
+test "the exit code gives the verdict" with scenarios {
+  with_tool(() => {
+    passed = run_command("shared.flow main.flow approved.flow")
+    expect passed.exit_code == 0 and passed.stdout.contains("PASS") and passed.stderr == ""
+    failed = run_command("main.flow shared.flow")
+    expect failed.exit_code == 1 and failed.stdout.contains("shared.flow:1: DEAD END")
+  })
+}
+
+test "files that can't be read or understood never pass" with scenarios {
+  with_tool(() => {
+    write_file("binary.flow", [0xff])
+    expect run_command("main.flow")
+      == refusal("main.flow:1: none of the files has a piece named `night`")
+    expect run_command("shared.flow") == refusal("none of the files has a `start` block")
+    expect run_command("main.flow shared.flow approved.flow x")
+      == refusal("x: no such file or folder")
+    expect run_command("binary.flow").exit_code == 2
+    expect run_command("").exit_code == 2
+  })
+}
+
+test "a file can't send escape codes to the terminal" with scenarios {
+  with_tool(() => {
+    write_file("a.flow", "start \{ fallback \"\u{1b}[2J\" }")
+    output = run_command("a.flow").stdout
+    expect output.contains("\u{fffd}[2J") and not output.contains("\u{1b}")
+  })
+}
