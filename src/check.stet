@@ -1,5 +1,6 @@
 // Decides, for each period of the week, where callers can be stranded.
 import ./flow { Flow, StepId }
+import ./loops
 import ./search { Search }
 import ./week { Minute, Period }
 
@@ -11,10 +12,14 @@ pub table Caller | may_press: Bool {
 
 pub table Fault | fails_file: Bool {
   dead_end      | true
+  no_exit       | true  // a loop from which no keys lead to an ending
+  silent_loop   | true  // a loop that a key gets out of, but that holds a caller who presses nothing
+  needs_key     | false  // the same, but it takes a key to get in as well
 }
 
-// `caller` is the simplest one who meets the fault.
-pub data Finding { fault: Fault, step: StepId, caller: Caller }
+// `caller` is the simplest one who meets the fault, or none for a loop that no caller gets into.
+// For a loop, `step` is any one of its steps.
+pub data Finding { fault: Fault, step: StepId, caller: Caller? }
 
 // `helps_silent_caller`: one who presses nothing, and whom nobody answers, gets to an approved
 // fallback.
@@ -51,6 +56,20 @@ fn findings_at(flow: Flow, minute: Minute) -> List<Finding> {
   for step in 0..flow.steps.size {
     if flow.is_dead_end(step) and first_to_reach(searches, step) is some(caller) {
       findings.push(Finding { fault: :dead_end, step, caller })
+    }
+  }
+
+  can_end = loops.can_end(flow, minute)
+  for step in loops.waiting_loops(flow, minute) {
+    caller = first_to_reach(searches, step)
+    if not can_end[step] {
+      findings.push(Finding { fault: :no_exit, step, caller })
+    } else if caller is some(held) {
+      findings.push(Finding {
+        fault: if held.may_press { :needs_key } else { :silent_loop },
+        step,
+        caller,
+      })
     }
   }
 

@@ -1,7 +1,7 @@
 import ./samples { at, flow_of }
 
 // Each finding, with the first minute of its period.
-fn found_in(text: Str) -> List<(Minute, Fault, Caller)> {
+fn found_in(text: Str) -> List<(Minute, Fault, Caller?)> {
   check(flow_of(text))
     .flat_map(each => each.findings.map(found => (each.period.first, found.fault, found.caller)))
 }
@@ -32,4 +32,33 @@ test "a dead end that no caller can reach isn't one" {
 
 test "a silent caller may not be kept waiting for ever" {
   expect not file_passes(`start { include a } piece a { ring "Team" { unanswered { include a } } }`)
+}
+
+test "a loop with no exit is reported, even if no call gets into it" {
+  pieces = `approve "v" piece a { menu "a" { press 1 { include b } silence { include b } } } piece b { include a }`
+  expect found_in(pieces + ` start { include a }`) == [(0, :no_exit, :silent)]
+  behind_key = pieces + ` start { menu "m" { press 1 { include b } silence { fallback "v" } } }`
+  expect found_in(behind_key) == [(0, :no_exit, :pressing)] and not file_passes(behind_key)
+  unused = pieces + ` start { fallback "v" }`
+  expect found_in(unused) == [(0, :no_exit, none)] and not file_passes(unused)
+}
+
+test "a loop may have an exit at only some hours" {
+  text = `approve "v" start { include a } piece a { hours { daily 00:01-24:00, tue-sun 00:00-00:01 { fallback "v" } otherwise { include a } } }`
+  expect found_in(text) == [(0, :no_exit, :silent)]
+}
+
+test "a menu that repeats until a key is pressed fails only if a silent caller gets to it" {
+  pieces = `approve "v" piece a { menu "a" { press 1 { fallback "v" } silence { include a } } }`
+  first = pieces + ` start { include a }`
+  expect found_in(first) == [(0, :silent_loop, :silent)] and not file_passes(first)
+  second = pieces + ` start { menu "m" { press 1 { include a } silence { fallback "v" } } }`
+  expect found_in(second) == [(0, :needs_key, :pressing)] and file_passes(second)
+  expect found_in(pieces + ` start { fallback "v" }`) == []
+}
+
+test "going back to a menu by a key is no fault" {
+  expect found_in(
+    `approve "v" start { include a } piece a { menu "a" { press * { include a } silence { fallback "v" } } }`
+  ) == []
 }

@@ -32,6 +32,20 @@ pub type Action =
   | hang_up
   | gap(Gap)
 
+// The step much as a file has it, without its branches.
+pub fn Action.title(self) -> Text {
+  match self {
+    :say(text, _) => "say \"{text}\""
+    :include(piece) => "include {piece}"
+    :hours(_, _) => "hours"
+    :menu(prompt, _, _) => "menu \"{prompt}\""
+    :ring(group, _) => "ring \"{group}\""
+    :fallback(name) => "fallback \"{name}\""
+    :hang_up => "hangup"
+    :gap(_) => "nothing"
+  }
+}
+
 pub data HoursBranch { spans: List<Span>, next: StepId }
 pub data Choice { buttons: List<Button>, next: StepId }
 

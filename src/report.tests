@@ -39,3 +39,41 @@ test "each dead end has its hours, and a day, a time and keys that lead to it" {
     A caller who presses nothing can be stranded: Sat-Sun 09:00-17:00
     `
 }
+
+test "a loop is shown once, from where the caller enters it" {
+  text = `
+    approve "Voicemail"
+    piece hold { say "Please hold" include queue }
+    piece queue { ring "Team" { unanswered { include hold } } }
+    piece more { menu "More" { press 0 { fallback "Voicemail" } silence { include more } } }
+    piece old { include old }
+    start {
+      hours {
+        sat 22:00-02:00 {
+          menu "Main" { press 1 { include queue } press 2 { include more } silence { fallback "Voicemail" } }
+        }
+        otherwise { fallback "Voicemail" }
+      }
+    }
+    `
+  expect report_on(text) == `
+    a.flow:3: LOOP WITH NO EXIT: whatever the caller presses, the call never gets to a fallback
+      When:    Sat 22:00-02:00
+      Example: call on Sat 22:00 and press 1
+      Path:    press 1
+      Loop:    ring "Team" > include hold > say "Please hold" > include queue > and round again
+
+    a.flow:4: WARNING: a caller who stops pressing keys here never gets to a fallback
+      When:    Sat 22:00-02:00
+      Example: call on Sat 22:00 and press 2
+      Path:    press 2
+      Loop:    menu "More" > include more > and round again
+
+    a.flow:5: LOOP WITH NO EXIT: whatever the caller presses, the call never gets to a fallback
+      When:    all week
+      Example: none, since no call gets into this loop
+      Loop:    include old > and round again
+
+    FAIL: 2 problems, with 1 warning. Every minute of the week was checked, in 3 periods.
+    `
+}
