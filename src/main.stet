@@ -5,6 +5,7 @@ import printf
 import system
 import ./check
 import ./flow { Flow }
+import ./outline
 import ./parse { NoStart, Source }
 import ./report
 import ./tokens { Mistake }
@@ -45,6 +46,7 @@ fn main() -> u8 {
   }
 
   checks = check.check(flow)
-  print(report.lines(flow, checks)) catch e { return give_up("the report is incomplete: {e}") }
+  lines = outline.lines(flow, checks.map(each => each.period)) + report.lines(flow, checks)
+  print(lines) catch e { return give_up("the report is incomplete: {e}") }
   if check.passes(checks) { 0 } else { 1 }
 }

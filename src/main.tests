@@ -19,10 +19,22 @@ fn refusal(message: Str) -> CommandResult {
   CommandResult { exit_code: 2, stderr: "callflow: {message}\n" }
 }
 
+const passing_output = `
+  all week
+    ring "Team"
+      answered: a person
+      unanswered:
+        include night
+        fallback "Voicemail" (approved)
+
+  PASS: no dead ends or loops without an exit. Every minute of the week was checked, in 1 period.
+
+  `
+
 test "the exit code gives the verdict" with scenarios {
   with_tool(() => {
     passed = run_command("shared.flow main.flow approved.flow")
-    expect passed.exit_code == 0 and passed.stdout.contains("PASS") and passed.stderr == ""
+    expect passed == CommandResult { stdout: passing_output }
     failed = run_command("main.flow shared.flow")
     expect failed.exit_code == 1 and failed.stdout.contains("shared.flow:1: DEAD END")
   })
