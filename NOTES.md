@@ -7,6 +7,10 @@
   can be approved as a fallback.
 - **Does a dead end behind a key press fail the file?** The spec only says so of the caller who
   presses nothing. Here every dead end fails it, and so does every loop with no exit.
+- **What if the hours change during a call?** The spec follows calls one period at a time. That
+  would miss a caller who waits in a menu at 16:59 and meets a second `hours` step at 17:00. So each
+  change is also tried during every message, menu and ring, and what it finds counts like any other
+  fault. A call that lasts through two changes isn't followed through both.
 
 ## Rules that must always hold
 1. Every minute of the week is checked, including hours that cross midnight or the end of Sunday.

@@ -4,10 +4,13 @@ import ./loops
 import ./search { Search }
 import ./week { Minute, Period }
 
-// The kinds of caller who are tried, simplest first.
-pub table Caller | may_press: Bool {
-  silent         | false
-  pressing       | true
+// The kinds of caller who are tried, simplest first. A late one calls in the last minute of the
+// period before, and is still on the line when the hours change.
+pub table Caller | may_press: Bool | is_late: Bool {
+  silent         | false           | false
+  pressing       | true            | false
+  late_silent    | false           | true
+  late_pressing  | true            | true
 }
 
 pub table Fault | fails_file: Bool {
@@ -46,8 +49,22 @@ fn helps_silent_caller(flow: Flow, minute: Minute) -> Bool {
   flow.is_approved_fallback(step)
 }
 
+// Where this caller can get to from `minute` on.
 pub fn Caller.search(self, flow: Flow, minute: Minute) -> Search {
-  Search(flow, minute, [flow.start], @may_press)
+  if not @is_late { return Search(flow, minute, [flow.start], @may_press) }
+
+  earlier = @search_before(flow, minute)
+  var origins = List<StepId>()
+  for step in 0..flow.steps.size {
+    if earlier.reaches(step) and flow.takes_time(step) { origins.push(step) }
+  }
+
+  Search(flow, minute, origins, @may_press)
+}
+
+// Where a late caller can get to before the clock shows `minute`.
+pub fn Caller.search_before(self, flow: Flow, minute: Minute) -> Search {
+  Search(flow, week.minute_before(minute), [flow.start], @may_press)
 }
 
 fn findings_at(flow: Flow, minute: Minute) -> List<Finding> {
@@ -61,15 +78,12 @@ fn findings_at(flow: Flow, minute: Minute) -> List<Finding> {
 
   can_end = loops.can_end(flow, minute)
   for step in loops.waiting_loops(flow, minute) {
-    caller = first_to_reach(searches, step)
     if not can_end[step] {
-      findings.push(Finding { fault: :no_exit, step, caller })
-    } else if caller is some(held) {
-      findings.push(Finding {
-        fault: if held.may_press { :needs_key } else { :silent_loop },
-        step,
-        caller,
-      })
+      findings.push(Finding { fault: :no_exit, step, caller: first_to_reach(searches, step) })
+    } else if first_to_reach(searches, step, only_silent: true) is some(caller) {
+      findings.push(Finding { fault: :silent_loop, step, caller })
+    } else if first_to_reach(searches, step) is some(caller) {
+      findings.push(Finding { fault: :needs_key, step, caller })
     }
   }
 
@@ -77,6 +91,8 @@ fn findings_at(flow: Flow, minute: Minute) -> List<Finding> {
 }
 
 // `searches` has one for each Caller.
-fn first_to_reach(searches: [Search], step: StepId) -> Caller? {
-  Caller.all.first_where(caller => searches[Int(caller)].reaches(step))
+fn first_to_reach(searches: [Search], step: StepId, only_silent: Bool = false) -> Caller? {
+  Caller.all.first_where(caller => {
+    searches[Int(caller)].reaches(step) and not (only_silent and caller.may_press)
+  })
 }

@@ -62,3 +62,11 @@ test "going back to a menu by a key is no fault" {
     `approve "v" start { include a } piece a { menu "a" { press * { include a } silence { fallback "v" } } }`
   ) == []
 }
+
+test "the hours can change between two steps only if the call spends time there" {
+  pieces = `approve "v" piece day { hours { sun 09:00-24:00 { fallback "v" } } }`
+  start = `start { hours { sun 09:00-24:00 { STEPS } otherwise { fallback "v" } } }`
+  expect found_in(pieces + start.replace("STEPS", `include day`)) == []
+  expect found_in(pieces + start.replace("STEPS", `say "a" include day`))
+    == [(0, :dead_end, :late_silent)]
+}

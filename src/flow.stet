@@ -99,6 +99,13 @@ pub fn Flow.after_pressing(self, step: StepId, button: Button) -> StepId? {
   choices.first_where(choice => choice.buttons.has(button))?.next
 }
 
+// Whether the clock can move on while a call is at this step.
+pub fn Flow.takes_time(self, step: StepId) -> Bool {
+  require step < @steps.size
+
+  @steps[step].action is :say(_, _) | :menu(_, _, _) | :ring(_, _)
+}
+
 pub fn Flow.is_ending(self, step: StepId) -> Bool {
   require step < @steps.size
 

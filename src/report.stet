@@ -2,7 +2,7 @@
 import ./check { Caller, Fault, Finding, PeriodCheck }
 import ./flow { Action, Flow, StepId }
 import ./loops
-import ./search { Hop, Search }
+import ./search { Hop, Route, Search }
 import ./times
 import ./week { Minute, Period }
 
@@ -12,8 +12,15 @@ type Problem {
   caller: Caller?,
   periods: List<Period>,
   steps: List<StepId>,  // a dead end, or a loop from where the example enters it
-  example: List<Hop>,   // a call in the first period
+  example: Example?,
 }
+
+// A call that meets a problem in the first of its periods. A late caller makes the `earlier` hops
+// in the minute before, and is at the route's origin when the period begins.
+type Example { earlier: List<Hop>?, route: Route }
+
+// The same fault at the same steps, in whatever order.
+type Identity = (Fault, List<StepId>)
 
 pub fn lines(flow: Flow, checks: [PeriodCheck]) -> List<Text> {
   problems = gather(flow, checks)
@@ -22,13 +29,13 @@ pub fn lines(flow: Flow, checks: [PeriodCheck]) -> List<Text> {
 
 // Returns the problems in the order of the files' lines.
 fn gather(flow: Flow, checks: [PeriodCheck]) -> List<Problem> {
-  var problems = Map<(Fault, List<StepId>, Caller?), Problem>()
+  var problems = Map<Identity, List<Problem>>()
   for each in checks {
-    var searches = Map<Caller, Search>()
+    var examples = Examples { minute: each.period.first }
     for finding in each.findings {
       steps = steps_of(flow, each.period.first, finding)
-      key = (finding.fault, steps.sorted(), finding.caller)
-      if edit problems.get(key) is some(problem) {
+      edit alike = problems.get_or_insert((finding.fault, steps.sorted()), [])
+      if edit alike.first_where(problem => problem.caller == finding.caller) is some(problem) {
         problem.periods.push(each.period)
         continue
       }
@@ -38,74 +45,100 @@ fn gather(flow: Flow, checks: [PeriodCheck]) -> List<Problem> {
         caller: finding.caller,
         periods: [each.period],
         steps,
-        example: [],
+        example: none,
       }
 
       if finding.caller is some(caller) {
-        if not searches.has(caller) { searches[caller] = caller.search(flow, each.period.first) }
-        problem.set_example(searches[caller].route_to(finding.step).hops)
+        problem.set_example(examples.call_to(flow, caller, finding.step))
       }
 
-      problems[key] = problem
+      alike.push(problem)
     }
   }
 
-  // A loop that catches callers isn't listed again for the hours when none get into it.
-  problems
-    .filter_map(((fault, steps, caller), problem) => {
-      is_repeat =
-        caller is none and Caller.all.any(other => problems.has((fault, copy steps, other)))
-      if is_repeat { none } else { copy problem }
-    })
-    .sorted_by(problem => {
-      place = flow.steps[problem.steps[0]].place
-      (copy place.file, place.line)
-    })
+  problems.values().flat_map(alike => most_direct(alike)).sorted_by(problem => {
+    place = flow.steps[problem.steps[0]].place
+    (copy place.file, place.line)
+  })
+}
+
+// Once an ordinary call meets a fault, it adds nothing to say that a late one does too, or that at
+// other hours none does.
+fn most_direct(alike: [Problem]) -> List<Problem> {
+  ordinary = alike.filter(problem => problem.caller is some(caller) and not caller.is_late)
+  if not ordinary.is_empty() { return ordinary }
+  late = alike.filter(problem => problem.caller is not none)
+  if late.is_empty() { copy alike } else { late }
 }
 
 fn steps_of(flow: Flow, minute: Minute, finding: Finding) -> List<StepId> {
-  if finding.fault is :dead_end {
-    [finding.step]
-  } else {
-    loops.steps_from(flow, minute, finding.step)
-  }
+  if finding.fault is :dead_end { return [finding.step] }
+  loops.steps_from(flow, minute, finding.step)
 }
 
-// Takes hops that lead to the first of `steps`, and keeps them as far as they meet any of those.
-fn Problem.set_example(edit self, hops: [Hop]) {
-  positions = Map.of_pairs(List.filled_by(@steps.size, index => (@steps[index], index)))
-  @example = []
-  for hop in hops {
-    if positions.get(hop.from) is some(entry) {
-      @steps = @steps[entry..] + @steps[..entry]
-      return
-    }
+// Keeps one period's searches, since each may give many examples.
+type Examples {
+  minute: Minute,
+  searches: Map<Caller, Search> = Map(),
+  earlier_searches: Map<Caller, Search> = Map(),
+}
 
-    @example.push(hop)
+fn Examples.call_to(edit self, flow: Flow, caller: Caller, step: StepId) -> Example {
+  minute = @minute
+  route = @searches.get_or_insert_by(caller, () => caller.search(flow, minute)).route_to(step)
+  if not caller.is_late { return Example { earlier: none, route } }
+
+  before = @earlier_searches.get_or_insert_by(caller, () => caller.search_before(flow, minute))
+  Example { earlier: before.route_to(route.origin).hops, route }
+}
+
+// Takes a call that leads to the first of `steps`, and keeps it as far as it meets any of those.
+fn Problem.set_example(edit self, take example: Example) {
+  positions = Map.of_pairs(List.filled_by(@steps.size, index => (@steps[index], index)))
+  if example.route.hops.find_where(hop => positions.has(hop.from)) is some(count) {
+    entry = positions[example.route.hops[count].from]
+    @steps = @steps[entry..] + @steps[..entry]
+    example.route.hops.truncate(count)
   }
+
+  @example = example
 }
 
 fn Problem.lines(self, flow: Flow) -> List<Text> {
   first = flow.steps[@steps[0]]
-  example = if @caller is none {
-    "none, since no call gets into this loop"
+  is_late = @caller is some(caller) and caller.is_late
+  when = if is_late {
+    "calls still going on at {times.describe_starts(@periods)}"
   } else {
-    "call on {times.moment(@periods[0].first)} and press {keys(@example)}"
+    times.describe(@periods)
   }
 
-  var lines: List<Text> = [
-    "{first.place}: {headline(@fault, first.action)}",
-    "  When:    {times.describe(@periods)}",
-    "  Example: {example}",
-  ]
+  var lines: List<Text> = ["{first.place}: {headline(@fault, first.action)}", "  When:    {when}"]
+  if @example is some(example) {
+    lines.append(example.lines(flow, @periods[0].first))
+  } else {
+    lines.push("  Example: none, since no call gets into this loop")
+  }
 
-  events = @example.filter_map(hop => event(flow, hop))
-  if not events.is_empty() { lines.push("  Path:    {events.join(" > ")}") }
   if @fault is not :dead_end {
     titles = @steps.map(step => flow.steps[step].action.title())
     lines.push("  Loop:    {titles.join(" > ")} > and round again")
   }
 
+  lines
+}
+
+fn Example.lines(self, flow: Flow, minute: Minute) -> List<Text> {
+  var called = minute, hops = copy @route.hops, path = events(flow, hops)
+  if @earlier is some(earlier) {
+    called = week.minute_before(minute)
+    hops = earlier + hops
+    change = "{times.clock(minute)} comes during {flow.steps[@route.origin].action.title()}"
+    path = events(flow, earlier) + [change] + path
+  }
+
+  var lines: List<Text> = ["  Example: call on {times.moment(called)} and press {keys(hops)}"]
+  if not path.is_empty() { lines.push("  Path:    {path.join(" > ")}") }
   lines
 }
 
@@ -133,14 +166,16 @@ fn keys(hops: [Hop]) -> Text {
   if labels.is_empty() { "nothing" } else { labels.join(", ") }
 }
 
-// What the caller does or waits through, if this hop could have gone another way for them.
-fn event(flow: Flow, hop: Hop) -> Text? {
-  if hop.button is some(button) { return "press {button.label}" }
-  match flow.steps[hop.from].action {
-    :menu(_, _, _) => "silence"
-    :ring(group, _) => "no answer from \"{group}\""
-    else => none
-  }
+// What the caller does or waits through, at each step that could have gone another way for them.
+fn events(flow: Flow, hops: [Hop]) -> List<Text> {
+  hops.filter_map(hop => {
+    if hop.button is some(button) { return "press {button.label}" }
+    match flow.steps[hop.from].action {
+      :menu(_, _, _) => "silence"
+      :ring(group, _) => "no answer from \"{group}\""
+      else => none
+    }
+  })
 }
 
 fn verdict(checks: [PeriodCheck], problems: [Problem]) -> List<Text> {

@@ -77,3 +77,29 @@ test "a loop is shown once, from where the caller enters it" {
     FAIL: 2 problems, with 1 warning. Every minute of the week was checked, in 3 periods.
     `
 }
+
+test "a caller can be stranded by hours that close during the call" {
+  text = `
+    approve "Voicemail"
+    piece team { hours { mon-fri 09:00-17:00 { fallback "Voicemail" } } }
+    start {
+      hours {
+        mon-fri 09:00-17:00 {
+          menu "Main" {
+            press 1 { menu "More" { press 2 { ring "Desk" { unanswered { include team } } } silence { fallback "Voicemail" } } }
+            silence { fallback "Voicemail" }
+          }
+        }
+        otherwise { fallback "Voicemail" }
+      }
+    }
+    `
+  expect report_on(text) == `
+    a.flow:2: DEAD END: these hours don't cover this time, and have no otherwise branch
+      When:    calls still going on at Mon-Fri 17:00
+      Example: call on Mon 16:59 and press 1, 2
+      Path:    press 1 > press 2 > 17:00 comes during ring "Desk" > no answer from "Desk"
+
+    FAIL: 1 problem. Every minute of the week was checked, in 11 periods.
+    `
+}

@@ -27,6 +27,16 @@ pub fn describe(periods: [Period]) -> Text {
   (with_days(days_by_hours) + long_stretches).join("; ")
 }
 
+// Gives text such as "Mon-Fri 17:00".
+pub fn describe_starts(periods: [Period]) -> Text {
+  var days_by_time = Map<Text, List<Int>>()
+  for period in periods {
+    days_by_time.get_or_insert(clock(period.first), []).push(day_of(period.first))
+  }
+
+  with_days(days_by_time).join("; ")
+}
+
 fn join_neighbors(periods: [Period]) -> List<Stretch> {
   var stretches = List<Stretch>()
   for period in periods {
@@ -72,6 +82,6 @@ const day_names: List<Text> = ["Mon", "Tue", "Wed", "Thu", "Fri", "Sat", "Sun"]
 
 fn day_of(minute: Minute) -> Int { minute / minutes_per_day }
 
-fn clock(minute: Minute) -> Text {
+pub fn clock(minute: Minute) -> Text {
   "{(minute % minutes_per_day / 60).zero_pad(2)}:{(minute % 60).zero_pad(2)}"
 }

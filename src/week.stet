@@ -8,6 +8,10 @@ pub type Day = mon | tue | wed | thu | fri | sat | sun
 // Minutes since Monday 00:00.
 pub type Minute = Int where 0 <= it < minutes_per_week
 
+pub fn minute_before(minute: Minute) -> Minute {
+  if minute == 0 { minutes_per_week - 1 } else { minute - 1 }
+}
+
 // Minutes since midnight. Hours may close at 24:00, but can't open then.
 pub type OpeningTime = Int where 0 <= it < minutes_per_day
 pub type ClosingTime = Int where 0 <= it <= minutes_per_day
