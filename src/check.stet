@@ -78,11 +78,18 @@ fn findings_at(flow: Flow, minute: Minute) -> List<Finding> {
 
   can_end = loops.can_end(flow, minute)
   for step in loops.waiting_loops(flow, minute) {
+    first = first_to_reach(searches, step)
     if not can_end[step] {
-      findings.push(Finding { fault: :no_exit, step, caller: first_to_reach(searches, step) })
-    } else if first_to_reach(searches, step, only_silent: true) is some(caller) {
+      findings.push(Finding { fault: :no_exit, step, caller: first })
+      continue
+    }
+
+    // Both can be so, if the silent caller is a late one.
+    if first_to_reach(searches, step, only_silent: true) is some(caller) {
       findings.push(Finding { fault: :silent_loop, step, caller })
-    } else if first_to_reach(searches, step) is some(caller) {
+    }
+
+    if first is some(caller) and caller.may_press {
       findings.push(Finding { fault: :needs_key, step, caller })
     }
   }

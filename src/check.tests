@@ -70,3 +70,16 @@ test "the hours can change between two steps only if the call spends time there"
   expect found_in(pieces + start.replace("STEPS", `say "a" include day`))
     == [(0, :dead_end, :late_silent)]
 }
+
+test "a late silent caller doesn't hide the warning for the rest of the period" {
+  text = `
+    approve "v"
+    start { hours { mon 00:00-09:00 { say "a" include b } otherwise { include m } } }
+    piece b { hours { mon 09:00-10:00 { include a } otherwise { fallback "v" } } }
+    piece m { menu "m" { press 1 { include b } silence { fallback "v" } } }
+    piece a { menu "a" { press 1 { fallback "v" } silence { include a } } }
+    `
+  nine = at(:mon, 9)
+  expect found_in(text).filter(found => found.0 == nine)
+    == [(nine, :silent_loop, :late_silent), (nine, :needs_key, :pressing)]
+}
