@@ -29,11 +29,37 @@ pub data Finding { fault: Fault, step: StepId, caller: Caller? }
 pub data PeriodCheck { period: Period, helps_silent_caller: Bool, findings: List<Finding> }
 
 pub fn check(flow: Flow) -> List<PeriodCheck> {
-  week.divide(flow.spans()).map(period => PeriodCheck {
-    period,
-    helps_silent_caller: helps_silent_caller(flow, period.first),
-    findings: findings_at(flow, period.first),
-  })
+  claim is_full_check(flow, result)
+
+  periods = flow.periods()
+  var checks = List<PeriodCheck>()
+  for done, period in periods {
+    invariant checks.size == done and every i in 0..done { checks[i].period == periods[i] }
+    invariant every each in checks { is_right(flow, each) }
+
+    checks.push(PeriodCheck {
+      period,
+      helps_silent_caller: helps_silent_caller(flow, period.first),
+      findings: findings_at(flow, period.first),
+    })
+  }
+
+  checks
+}
+
+// What `check` guarantees. The rules module spells out what that means for callers.
+pub spec fn is_full_check(flow: Flow, checks: [PeriodCheck]) -> Bool {
+  (every minute: Minute {
+    any each in checks { each.period.has(minute) }
+  }) and every each in checks { is_right(flow, each) }
+}
+
+// Whether the check says all that's so of its period's first minute, which stands for the rest.
+spec fn is_right(flow: Flow, each: PeriodCheck) -> Bool {
+  first = each.period.first
+  (every minute in first..=each.period.last { flow.routes_alike(minute, first) })
+    and each.helps_silent_caller
+      == flow.is_approved_fallback(flow.after_silence(first, flow.steps.size))
 }
 
 pub fn passes(checks: [PeriodCheck]) -> Bool {
@@ -43,9 +69,16 @@ pub fn passes(checks: [PeriodCheck]) -> Bool {
 }
 
 fn helps_silent_caller(flow: Flow, minute: Minute) -> Bool {
+  claim result == flow.is_approved_fallback(flow.after_silence(minute, flow.steps.size))
+
   // A call that lasts for more steps than there are is going round a loop.
   var step = flow.start
-  for _ in 0..flow.steps.size { step = flow.after_waiting(step, minute) else break }
+  for count in 0..flow.steps.size {
+    invariant step == flow.after_silence(minute, count)
+
+    if flow.after_waiting(step, minute) is some(next) { step = next }
+  }
+
   flow.is_approved_fallback(step)
 }
 

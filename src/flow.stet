@@ -1,6 +1,6 @@
 // A helpline's routing, and where each step sends a call.
 import ./tokens { Place }
-import ./week { Minute, Span }
+import ./week { Minute, Period, Span }
 
 pub table Button | label: Str {
   one            | "1"
@@ -86,7 +86,7 @@ pub fn Flow.after_waiting(self, step: StepId, minute: Minute) -> StepId? {
 }
 
 // If hours overlap, the first branch wins.
-pub fn open_branch(branches: [HoursBranch], minute: Minute) -> read HoursBranch? {
+fn open_branch(branches: [HoursBranch], minute: Minute) -> read HoursBranch? {
   branches.first_where(branch => branch.spans.any(span => span.covers(minute)))
 }
 
@@ -124,8 +124,30 @@ pub fn Flow.is_dead_end(self, step: StepId) -> Bool {
   @is_ending(step) and not @is_approved_fallback(step)
 }
 
-// All the hours that any step asks about.
-pub fn Flow.spans(self) -> List<Span> {
+// Divides the week wherever an hours condition changes.
+pub fn Flow.periods(self) -> List<Period> {
+  claim every minute: Minute {
+    any period in result { period.has(minute) }
+  }
+
+  claim every period in result {
+    every minute in period.first..=period.last { @routes_alike(minute, period.first) }
+  }
+
+  spans = @spans()
+  periods = week.divide(spans)
+  prove every period in periods {
+    every minute in period.first..=period.last { @routes_alike(minute, period.first) }
+  } by {
+    steady_hours_route_alike(self, spans, period, minute)
+  }
+
+  periods
+}
+
+fn Flow.spans(self) -> List<Span> {
+  claim every step in @steps { has_spans_of(result, step.action) }
+
   var spans = List<Span>()
   for step in @steps {
     :hours(branches, _) = step.action else continue
@@ -133,4 +155,31 @@ pub fn Flow.spans(self) -> List<Span> {
   }
 
   spans
+}
+
+spec fn has_spans_of(spans: [Span], action: Action) -> Bool {
+  :hours(branches, _) = action else return true
+  every branch in branches {
+    every span in branch.spans { spans.has(span) }
+  }
+}
+
+// Whether every step sends a call the same way at both minutes.
+pub spec fn Flow.routes_alike(self, one: Minute, other: Minute) -> Bool {
+  every step in 0..@steps.size { @after_waiting(step, one) == @after_waiting(step, other) }
+}
+
+proof fn steady_hours_route_alike(flow: Flow, spans: [Span], period: Period, minute: Minute) {
+  require every step in flow.steps { has_spans_of(spans, step.action) }
+  require week.is_steady(spans, period.first, period.last), period.has(minute)
+  claim flow.routes_alike(minute, period.first)
+}
+
+// Where a call is after `count` steps, if the caller presses nothing and nobody answers.
+pub spec fn Flow.after_silence(self, minute: Minute, count: Int) -> StepId {
+  claim result < @steps.size
+
+  if count <= 0 { return @start }
+  step = @after_silence(minute, count - 1)
+  @after_waiting(step, minute) else step
 }

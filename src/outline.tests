@@ -1,5 +1,4 @@
 import ./samples { flow_of }
-import ./week
 
 test "periods that route calls alike share an outline, which shows each piece once" {
   flow = flow_of(`
@@ -18,7 +17,7 @@ test "periods that route calls alike share an outline, which shows each piece on
       }
     }
     `)
-  expect lines(flow, week.divide(flow.spans())).join("\n") == `
+  expect lines(flow, flow.periods()).join("\n") == `
     Mon-Thu 17:00-09:00; Fri 17:00 to Mon 09:00
       say "Hello"
       fallback "Voicemail" (approved)
