@@ -1,7 +1,7 @@
 // Decides, for each period of the week, where callers can be stranded.
-import ./flow { Flow, StepId }
+import ./flow { Button, Flow, StepId }
 import ./loops
-import ./search { Search }
+import ./search { Search, misses_no_call }
 import ./week { Minute, Period }
 
 // The kinds of caller who are tried, simplest first. A late one calls in the last minute of the
@@ -60,6 +60,30 @@ spec fn is_right(flow: Flow, each: PeriodCheck) -> Bool {
   (every minute in first..=each.period.last { flow.routes_alike(minute, first) })
     and each.helps_silent_caller
       == flow.is_approved_fallback(flow.after_silence(first, flow.steps.size))
+    and has_every_dead_end(flow, first, each.findings)
+}
+
+// Whether the findings have each dead end that a call can get to, if it begins at this minute or
+// lingers on from the one before.
+spec fn has_every_dead_end(flow: Flow, minute: Minute, findings: [Finding]) -> Bool {
+  has_dead_ends_from(flow, minute, flow.start, findings) and every moves: List<Button?> {
+    if flow.lingers_at(minute, moves) is some(step) {
+      has_dead_ends_from(flow, minute, step, findings)
+    }
+  }
+}
+
+spec fn has_dead_ends_from(flow: Flow, minute: Minute, from: StepId, findings: [Finding]) -> Bool {
+  every moves: List<Button?> {
+    is_listed(flow, flow.after_moves(from, minute, moves), findings)
+  }
+}
+
+// Whether the step is among the findings, if it's a dead end.
+pub spec fn is_listed(flow: Flow, step: StepId, findings: [Finding]) -> Bool {
+  step >= flow.steps.size
+    or not flow.is_dead_end(step)
+    or any found in findings { found.fault is :dead_end and found.step == step }
 }
 
 pub fn passes(checks: [PeriodCheck]) -> Bool {
@@ -84,12 +108,33 @@ fn helps_silent_caller(flow: Flow, minute: Minute) -> Bool {
 
 // Where this caller can get to from `minute` on.
 pub fn Caller.search(self, flow: Flow, minute: Minute) -> Search {
+  claim result.is_complete(flow, minute, @may_press)
+  claim if not @is_late { result.has(flow.start) }
+  claim if self is :late_pressing {
+    every moves: List<Button?> {
+      if flow.lingers_at(minute, moves) is some(step) { result.has(step) }
+    }
+  }
+
   if not @is_late { return Search(flow, minute, [flow.start], @may_press) }
 
   earlier = @search_before(flow, minute)
   var origins = List<StepId>()
   for step in 0..flow.steps.size {
+    invariant origins.all(origin => origin < flow.steps.size)
+    invariant every other in 0..step {
+      if earlier.has(other) and flow.takes_time(other) { origins.has(other) }
+    }
+
     if earlier.reaches(step) and flow.takes_time(step) { origins.push(step) }
+  }
+
+  prove every moves: List<Button?> {
+    if @may_press {
+      earlier.has(flow.after_moves(flow.start, week.minute_before(minute), moves))
+    }
+  } by {
+    misses_no_call(earlier, flow, week.minute_before(minute), flow.start, moves)
   }
 
   Search(flow, minute, origins, @may_press)
@@ -101,24 +146,84 @@ pub fn Caller.search_before(self, flow: Flow, minute: Minute) -> Search {
 }
 
 fn findings_at(flow: Flow, minute: Minute) -> List<Finding> {
-  searches = Caller.all.map(caller => caller.search(flow, minute))
+  claim has_every_dead_end(flow, minute, result)
+
+  searches = Searches {
+    silent: Caller.silent.search(flow, minute),
+    pressing: Caller.pressing.search(flow, minute),
+    late_silent: Caller.late_silent.search(flow, minute),
+    late_pressing: Caller.late_pressing.search(flow, minute),
+  }
+
+  findings = find_dead_ends(flow, searches) + find_loops(flow, minute, searches)
+  proof has_all_from(flow, minute, searches.pressing, flow.start, findings)
+  prove every moves: List<Button?> {
+    if flow.lingers_at(minute, moves) is some(step) {
+      has_dead_ends_from(flow, minute, step, findings)
+    }
+  } by {
+    if flow.lingers_at(minute, moves) is some(from) {
+      has_all_from(flow, minute, searches.late_pressing, from, findings)
+    }
+  }
+
+  findings
+}
+
+proof fn has_all_from(
+  flow: Flow,
+  minute: Minute,
+  search: Search,
+  from: StepId,
+  findings: [Finding],
+) {
+  require search.is_complete(flow, minute, true), search.has(from)
+  require every step in 0..flow.steps.size {
+    if search.has(step) { is_listed(flow, step, findings) }
+  }
+
+  claim has_dead_ends_from(flow, minute, from, findings)
+
+  prove every moves: List<Button?> { search.has(flow.after_moves(from, minute, moves)) } by {
+    misses_no_call(search, flow, minute, from, moves)
+  }
+}
+
+fn find_dead_ends(flow: Flow, searches: Searches) -> List<Finding> {
+  claim every step in 0..flow.steps.size {
+    if searches.pressing.has(step) or searches.late_pressing.has(step) {
+      is_listed(flow, step, result)
+    }
+  }
+
   var findings = List<Finding>()
   for step in 0..flow.steps.size {
-    if flow.is_dead_end(step) and first_to_reach(searches, step) is some(caller) {
+    invariant every earlier in 0..step {
+      if searches.pressing.has(earlier) or searches.late_pressing.has(earlier) {
+        is_listed(flow, earlier, findings)
+      }
+    }
+
+    if flow.is_dead_end(step) and searches.first_caller_at(step) is some(caller) {
       findings.push(Finding { fault: :dead_end, step, caller })
     }
   }
 
+  findings
+}
+
+fn find_loops(flow: Flow, minute: Minute, searches: Searches) -> List<Finding> {
+  var findings = List<Finding>()
   can_end = loops.can_end(flow, minute)
   for step in loops.waiting_loops(flow, minute) {
-    first = first_to_reach(searches, step)
+    first = searches.first_caller_at(step)
     if not can_end[step] {
       findings.push(Finding { fault: :no_exit, step, caller: first })
       continue
     }
 
     // Both can be so, if the silent caller is a late one.
-    if first_to_reach(searches, step, only_silent: true) is some(caller) {
+    if searches.silent_caller_at(step) is some(caller) {
       findings.push(Finding { fault: :silent_loop, step, caller })
     }
 
@@ -130,9 +235,17 @@ fn findings_at(flow: Flow, minute: Minute) -> List<Finding> {
   findings
 }
 
-// `searches` has one for each Caller.
-fn first_to_reach(searches: [Search], step: StepId, only_silent: Bool = false) -> Caller? {
-  Caller.all.first_where(caller => {
-    searches[Int(caller)].reaches(step) and not (only_silent and caller.may_press)
-  })
+// Where each kind of caller can get to.
+type Searches { silent: Search, pressing: Search, late_silent: Search, late_pressing: Search }
+
+fn Searches.first_caller_at(self, step: StepId) -> Caller? {
+  if @silent.reaches(step) { return :silent }
+  if @pressing.reaches(step) { return :pressing }
+  if @late_silent.reaches(step) { return :late_silent }
+  if @late_pressing.reaches(step) { :late_pressing } else { none }
+}
+
+fn Searches.silent_caller_at(self, step: StepId) -> Caller? {
+  if @silent.reaches(step) { return :silent }
+  if @late_silent.reaches(step) { :late_silent } else { none }
 }

@@ -183,3 +183,30 @@ pub spec fn Flow.after_silence(self, minute: Minute, count: Int) -> StepId {
   step = @after_silence(minute, count - 1)
   @after_waiting(step, minute) else step
 }
+
+// Where one move takes a call. A move is a key press, or none for waiting.
+pub spec fn Flow.after_move(self, step: StepId, minute: Minute, move: Button?) -> StepId {
+  claim if step < @steps.size { result < @steps.size }
+
+  if step >= @steps.size { return step }
+  next = if move is some(button) {
+    @after_pressing(step, button)
+  } else {
+    @after_waiting(step, minute)
+  }
+
+  next else step
+}
+
+pub spec fn Flow.after_moves(self, from: StepId, minute: Minute, moves: [Button?]) -> StepId {
+  claim if from < @steps.size { result < @steps.size }
+
+  if moves.size == 0 { return from }
+  @after_move(@after_moves(from, minute, moves[..moves.size - 1]), minute, moves[moves.size - 1])
+}
+
+// Where a call that makes these moves in the minute before can be when the clock shows `minute`.
+pub spec fn Flow.lingers_at(self, minute: Minute, moves: [Button?]) -> StepId? {
+  step = @after_moves(@start, week.minute_before(minute), moves)
+  if @takes_time(step) { step } else { none }
+}

@@ -1,6 +1,6 @@
 // The rules in NOTES.md, proved of whatever `check` returns. None of this runs.
-import ./check { PeriodCheck, is_full_check, passes }
-import ./flow { Flow }
+import ./check { Fault, PeriodCheck, is_full_check, passes }
+import ./flow { Button, Flow, StepId }
 import ./week { Minute }
 
 // If a file passes, then at any minute, a caller who presses nothing and whom nobody answers gets
@@ -12,6 +12,72 @@ pub proof fn silent_caller_is_helped(flow: Flow, checks: [PeriodCheck], minute: 
   if checks.first_where(each => each.period.has(minute)) is some(each) {
     silence_goes_alike(flow, minute, each.period.first, flow.steps.size)
   }
+}
+
+// Whenever a call is made and whatever is pressed, a dead end that it gets to is found.
+pub proof fn dead_ends_are_found(
+  flow: Flow,
+  checks: [PeriodCheck],
+  minute: Minute,
+  moves: List<Button?>,
+) {
+  require is_full_check(flow, checks)
+
+  spec end = flow.after_moves(flow.start, minute, moves)
+  claim if flow.is_dead_end(end) {
+    is_found(checks, minute, :dead_end, end) and not passes(checks)
+  }
+
+  if checks.first_where(each => each.period.has(minute)) is some(each) {
+    moves_go_alike(flow, minute, each.period.first, flow.start, moves)
+    prove check.is_listed(flow, end, each.findings)
+  }
+}
+
+// The same is so if the clock moves on to `minute` during a message, a menu or a ring.
+pub proof fn dead_ends_of_late_calls_are_found(
+  flow: Flow,
+  checks: [PeriodCheck],
+  minute: Minute,
+  earlier: List<Button?>,
+  later: List<Button?>,
+  step: StepId,
+) {
+  require is_full_check(flow, checks), flow.lingers_at(minute, earlier) == step
+  require earlier.size + later.size <= 1 << 48
+
+  spec end = flow.after_moves(step, minute, later)
+  claim if flow.is_dead_end(end) {
+    is_found(checks, minute, :dead_end, end) and not passes(checks)
+  }
+
+  if checks.first_where(each => each.period.has(minute)) is some(each) {
+    if minute == each.period.first {
+      prove check.is_listed(flow, end, each.findings)
+    } else {
+      moves_go_alike(flow, minute - 1, each.period.first, flow.start, earlier)
+      moves_go_alike(flow, minute, each.period.first, flow.start, earlier)
+      moves_add_up(flow, minute, earlier, later)
+      dead_ends_are_found(flow, checks, minute, earlier + later)
+    }
+  }
+}
+
+spec fn is_found(checks: [PeriodCheck], minute: Minute, fault: Fault, step: StepId) -> Bool {
+  any each in checks {
+    each.period.has(minute)
+      and any found in each.findings { found.fault == fault and found.step == step }
+  }
+}
+
+proof fn moves_go_alike(flow: Flow, one: Minute, other: Minute, from: StepId, moves: [Button?]) {
+  require flow.routes_alike(one, other)
+  claim flow.after_moves(from, one, moves) == flow.after_moves(from, other, moves)
+}
+
+proof fn moves_add_up(flow: Flow, minute: Minute, earlier: [Button?], later: [Button?]) {
+  claim flow.after_moves(flow.start, minute, earlier + later)
+    == flow.after_moves(flow.after_moves(flow.start, minute, earlier), minute, later)
 }
 
 proof fn silence_goes_alike(flow: Flow, one: Minute, other: Minute, count: Int) {
