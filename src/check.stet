@@ -61,6 +61,15 @@ spec fn is_right(flow: Flow, each: PeriodCheck) -> Bool {
     and each.helps_silent_caller
       == flow.is_approved_fallback(flow.after_silence(first, flow.steps.size))
     and has_every_dead_end(flow, first, each.findings)
+    and has_every_trap(flow, first, each.findings)
+}
+
+spec fn has_every_trap(flow: Flow, minute: Minute, findings: [Finding]) -> Bool {
+  every trap: List<StepId> {
+    if flow.has_no_exit(minute, trap) and trap.size > 0 {
+      any found in findings { found.fault is :no_exit and trap.has(found.step) }
+    }
+  }
 }
 
 // Whether the findings have each dead end that a call can get to, if it begins at this minute or
@@ -147,6 +156,7 @@ pub fn Caller.search_before(self, flow: Flow, minute: Minute) -> Search {
 
 fn findings_at(flow: Flow, minute: Minute) -> List<Finding> {
   claim has_every_dead_end(flow, minute, result)
+  claim has_every_trap(flow, minute, result)
 
   searches = Searches {
     silent: Caller.silent.search(flow, minute),
@@ -213,9 +223,17 @@ fn find_dead_ends(flow: Flow, searches: Searches) -> List<Finding> {
 }
 
 fn find_loops(flow: Flow, minute: Minute, searches: Searches) -> List<Finding> {
+  claim has_every_trap(flow, minute, result)
+
   var findings = List<Finding>()
   can_end = loops.can_end(flow, minute)
-  for step in loops.waiting_loops(flow, minute) {
+  waiting_loops = loops.waiting_loops(flow, minute)
+  for done, step in waiting_loops {
+    invariant every earlier in waiting_loops[..done] {
+      can_end[earlier]
+        or any found in findings { found.fault is :no_exit and found.step == earlier }
+    }
+
     first = searches.first_caller_at(step)
     if not can_end[step] {
       findings.push(Finding { fault: :no_exit, step, caller: first })

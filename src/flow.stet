@@ -210,3 +210,14 @@ pub spec fn Flow.lingers_at(self, minute: Minute, moves: [Button?]) -> StepId? {
   step = @after_moves(@start, week.minute_before(minute), moves)
   if @takes_time(step) { step } else { none }
 }
+
+// Whether a call that's at one of these steps never ends, and never leaves them, whatever is
+// pressed.
+pub spec fn Flow.has_no_exit(self, minute: Minute, trap: [StepId]) -> Bool {
+  every step in trap {
+    step < @steps.size
+      and not @is_ending(step)
+      and trap.has(@after_move(step, minute, none))
+      and every button: Button { trap.has(@after_move(step, minute, button)) }
+  }
+}

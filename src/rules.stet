@@ -63,6 +63,22 @@ pub proof fn dead_ends_of_late_calls_are_found(
   }
 }
 
+// Any steps that have no exit at some minute are found, whether or not a call can get to them.
+pub proof fn loops_with_no_exit_are_found(
+  flow: Flow,
+  checks: [PeriodCheck],
+  minute: Minute,
+  trap: List<StepId>,
+) {
+  require is_full_check(flow, checks), flow.has_no_exit(minute, trap), trap.size > 0
+  claim any step in trap { is_found(checks, minute, :no_exit, step) }
+  claim not passes(checks)
+
+  if checks.first_where(each => each.period.has(minute)) is some(each) {
+    prove flow.has_no_exit(each.period.first, trap)
+  }
+}
+
 spec fn is_found(checks: [PeriodCheck], minute: Minute, fault: Fault, step: StepId) -> Bool {
   any each in checks {
     each.period.has(minute)
