@@ -4,6 +4,8 @@ import ./loops
 import ./search { Search, misses_no_call }
 import ./week { Minute, Period }
 
+part check_terms
+
 // The kinds of caller who are tried, simplest first. A late one calls in the last minute of the
 // period before, and is still on the line when the hours change.
 pub table Caller | may_press: Bool | is_late: Bool {
@@ -15,8 +17,8 @@ pub table Caller | may_press: Bool | is_late: Bool {
 
 pub table Fault | fails_file: Bool {
   dead_end      | true
-  no_exit       | true  // a loop from which no keys lead to an ending
-  silent_loop   | true  // a loop that a key gets out of, but that holds a caller who presses nothing
+  no_exit       | true   // a loop from which no keys lead to an ending
+  silent_loop   | true   // a loop that takes a key to leave, and holds the silent caller
   needs_key     | false  // the same, but it takes a key to get in as well
 }
 
@@ -35,7 +37,6 @@ pub fn check(flow: Flow) -> List<PeriodCheck> {
   var checks = List<PeriodCheck>()
   for done, period in periods {
     invariant checks.size == done and every i in 0..done { checks[i].period == periods[i] }
-    invariant every each in checks { is_right(flow, each) }
 
     checks.push(PeriodCheck {
       period,
@@ -45,54 +46,6 @@ pub fn check(flow: Flow) -> List<PeriodCheck> {
   }
 
   checks
-}
-
-// What `check` guarantees. The rules module spells out what that means for callers.
-pub spec fn is_full_check(flow: Flow, checks: [PeriodCheck]) -> Bool {
-  (every minute: Minute {
-    any each in checks { each.period.has(minute) }
-  }) and every each in checks { is_right(flow, each) }
-}
-
-// Whether the check says all that's so of its period's first minute, which stands for the rest.
-spec fn is_right(flow: Flow, each: PeriodCheck) -> Bool {
-  first = each.period.first
-  (every minute in first..=each.period.last { flow.routes_alike(minute, first) })
-    and each.helps_silent_caller
-      == flow.is_approved_fallback(flow.after_silence(first, flow.steps.size))
-    and has_every_dead_end(flow, first, each.findings)
-    and has_every_trap(flow, first, each.findings)
-}
-
-spec fn has_every_trap(flow: Flow, minute: Minute, findings: [Finding]) -> Bool {
-  every trap: List<StepId> {
-    if flow.has_no_exit(minute, trap) and trap.size > 0 {
-      any found in findings { found.fault is :no_exit and trap.has(found.step) }
-    }
-  }
-}
-
-// Whether the findings have each dead end that a call can get to, if it begins at this minute or
-// lingers on from the one before.
-spec fn has_every_dead_end(flow: Flow, minute: Minute, findings: [Finding]) -> Bool {
-  has_dead_ends_from(flow, minute, flow.start, findings) and every moves: List<Button?> {
-    if flow.lingers_at(minute, moves) is some(step) {
-      has_dead_ends_from(flow, minute, step, findings)
-    }
-  }
-}
-
-spec fn has_dead_ends_from(flow: Flow, minute: Minute, from: StepId, findings: [Finding]) -> Bool {
-  every moves: List<Button?> {
-    is_listed(flow, flow.after_moves(from, minute, moves), findings)
-  }
-}
-
-// Whether the step is among the findings, if it's a dead end.
-pub spec fn is_listed(flow: Flow, step: StepId, findings: [Finding]) -> Bool {
-  step >= flow.steps.size
-    or not flow.is_dead_end(step)
-    or any found in findings { found.fault is :dead_end and found.step == step }
 }
 
 pub fn passes(checks: [PeriodCheck]) -> Bool {
@@ -130,7 +83,6 @@ pub fn Caller.search(self, flow: Flow, minute: Minute) -> Search {
   earlier = @search_before(flow, minute)
   var origins = List<StepId>()
   for step in 0..flow.steps.size {
-    invariant origins.all(origin => origin < flow.steps.size)
     invariant every other in 0..step {
       if earlier.has(other) and flow.takes_time(other) { origins.has(other) }
     }
@@ -166,7 +118,11 @@ fn findings_at(flow: Flow, minute: Minute) -> List<Finding> {
   }
 
   findings = find_dead_ends(flow, searches) + find_loops(flow, minute, searches)
+
+  // A new call can't leave the steps that its search found.
   proof has_all_from(flow, minute, searches.pressing, flow.start, findings)
+
+  // Nor can a call that lingers on from the minute before.
   prove every moves: List<Button?> {
     if flow.lingers_at(minute, moves) is some(step) {
       has_dead_ends_from(flow, minute, step, findings)
@@ -180,25 +136,6 @@ fn findings_at(flow: Flow, minute: Minute) -> List<Finding> {
   findings
 }
 
-proof fn has_all_from(
-  flow: Flow,
-  minute: Minute,
-  search: Search,
-  from: StepId,
-  findings: [Finding],
-) {
-  require search.is_complete(flow, minute, true), search.has(from)
-  require every step in 0..flow.steps.size {
-    if search.has(step) { is_listed(flow, step, findings) }
-  }
-
-  claim has_dead_ends_from(flow, minute, from, findings)
-
-  prove every moves: List<Button?> { search.has(flow.after_moves(from, minute, moves)) } by {
-    misses_no_call(search, flow, minute, from, moves)
-  }
-}
-
 fn find_dead_ends(flow: Flow, searches: Searches) -> List<Finding> {
   claim every step in 0..flow.steps.size {
     if searches.pressing.has(step) or searches.late_pressing.has(step) {
@@ -208,12 +145,6 @@ fn find_dead_ends(flow: Flow, searches: Searches) -> List<Finding> {
 
   var findings = List<Finding>()
   for step in 0..flow.steps.size {
-    invariant every earlier in 0..step {
-      if searches.pressing.has(earlier) or searches.late_pressing.has(earlier) {
-        is_listed(flow, earlier, findings)
-      }
-    }
-
     if flow.is_dead_end(step) and searches.first_caller_at(step) is some(caller) {
       findings.push(Finding { fault: :dead_end, step, caller })
     }

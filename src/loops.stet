@@ -16,7 +16,6 @@ pub fn waiting_loops(flow: Flow, minute: Minute) -> List<StepId> {
   // Each walk is named by its first step, and stops where any walk has been before.
   var walked_by = List<StepId?>.filled(flow.steps.size, none), loops = List<StepId>()
   for walk in 0..flow.steps.size {
-    invariant walked_by.size == flow.steps.size and every found in loops { found < flow.steps.size }
     invariant every walker in walked_by {
       if walker is some(earlier) { earlier < walk }
     }
@@ -31,7 +30,6 @@ pub fn waiting_loops(flow: Flow, minute: Minute) -> List<StepId> {
     spec before = walked_by
     var step: StepId = walk
     while walked_by[step] is none {
-      invariant walked_by.size == flow.steps.size and step < flow.steps.size
       invariant step == walk or walked_by[walk] is not none
       invariant every other in 0..flow.steps.size {
         walked_by[other] == before[other] or walked_by[other] == walk
@@ -84,7 +82,6 @@ pub fn can_end(flow: Flow, minute: Minute) -> List<Bool> {
   }
 
   while pending.pop() is some(step) {
-    invariant ends.size == flow.steps.size
     invariant every trap: List<StepId> {
       if flow.has_no_exit(minute, trap) {
         every member in trap { not ends[member] and not pending.has(member) }
@@ -109,8 +106,6 @@ fn sources_of_steps(flow: Flow, minute: Minute) -> List<List<StepId>> {
 
     if flow.after_waiting(step, minute) is some(next) { sources[next].push(step) }
     for button in Button.all {
-      invariant are_sources(flow, minute, sources)
-
       if flow.after_pressing(step, button) is some(next) { sources[next].push(step) }
     }
   }

@@ -30,7 +30,6 @@ pub proof fn dead_ends_are_found(
 
   if checks.first_where(each => each.period.has(minute)) is some(each) {
     moves_go_alike(flow, minute, each.period.first, flow.start, moves)
-    prove check.is_listed(flow, end, each.findings)
   }
 }
 

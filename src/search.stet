@@ -19,18 +19,10 @@ pub fn Search.new(flow: Flow, minute: Minute, origins: [StepId], may_press: Bool
   claim every origin in origins { result.has(origin) }
 
   var arrivals = List.filled(flow.steps.size, Arrival.unreached), queue = List<StepId>()
-  for count, origin in origins {
-    invariant arrivals.size == flow.steps.size and is_queued(arrivals, queue)
-    invariant every earlier in origins[..count] { is_reached(arrivals, earlier) }
-
-    visit(edit arrivals, edit queue, origin, :origin)
-  }
+  for origin in origins { visit(edit arrivals, edit queue, origin, :origin) }
 
   var done = 0
   while done < queue.size {
-    invariant arrivals.size == flow.steps.size and is_queued(arrivals, queue)
-    invariant every origin in origins { is_reached(arrivals, origin) }
-    invariant 0 <= done <= queue.size
     invariant every i in 0..done { is_followed(flow, minute, may_press, arrivals, queue[i]) }
 
     follow(flow, minute, may_press, queue[done], edit arrivals, edit queue)

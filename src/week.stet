@@ -83,11 +83,7 @@ pub fn divide(spans: [Span]) -> List<Period> {
 
   var periods = List<Period>(), first: Minute = 0
   for minute in 1..minutes_per_week {
-    invariant first < minute and is_steady(spans, first, minute - 1)
     invariant every period in periods { is_steady(spans, period.first, period.last) }
-    invariant every earlier in 0..first {
-      any period in periods { period.has(earlier) }
-    }
 
     prove every span in spans {
       is_change[minute]

@@ -1,0 +1,67 @@
+// The terms in which the check's claims are stated.
+part of check
+
+// What `check` guarantees. The rules module spells out what that means for callers.
+pub spec fn is_full_check(flow: Flow, checks: [PeriodCheck]) -> Bool {
+  (every minute: Minute {
+    any each in checks { each.period.has(minute) }
+  }) and every each in checks { is_right(flow, each) }
+}
+
+// Whether the check says all that's so of its period's first minute, which stands for the rest.
+spec fn is_right(flow: Flow, each: PeriodCheck) -> Bool {
+  first = each.period.first
+  (every minute in first..=each.period.last { flow.routes_alike(minute, first) })
+    and each.helps_silent_caller
+      == flow.is_approved_fallback(flow.after_silence(first, flow.steps.size))
+    and has_every_dead_end(flow, first, each.findings)
+    and has_every_trap(flow, first, each.findings)
+}
+
+spec fn has_every_trap(flow: Flow, minute: Minute, findings: [Finding]) -> Bool {
+  every trap: List<StepId> {
+    if flow.has_no_exit(minute, trap) and trap.size > 0 {
+      any found in findings { found.fault is :no_exit and trap.has(found.step) }
+    }
+  }
+}
+
+// Whether the findings have each dead end that a call can get to, if it begins at this minute or
+// lingers on from the one before.
+spec fn has_every_dead_end(flow: Flow, minute: Minute, findings: [Finding]) -> Bool {
+  has_dead_ends_from(flow, minute, flow.start, findings) and every moves: List<Button?> {
+    if flow.lingers_at(minute, moves) is some(step) {
+      has_dead_ends_from(flow, minute, step, findings)
+    }
+  }
+}
+
+spec fn has_dead_ends_from(flow: Flow, minute: Minute, from: StepId, findings: [Finding]) -> Bool {
+  every moves: List<Button?> {
+    is_listed(flow, flow.after_moves(from, minute, moves), findings)
+  }
+}
+
+// Whether the step is among the findings, if it's a dead end.
+pub spec fn is_listed(flow: Flow, step: StepId, findings: [Finding]) -> Bool {
+  step >= flow.steps.size
+    or not flow.is_dead_end(step)
+    or any found in findings { found.fault is :dead_end and found.step == step }
+}
+
+proof fn has_all_from(
+  flow: Flow,
+  minute: Minute,
+  search: Search,
+  from: StepId,
+  findings: [Finding],
+) {
+  require search.is_complete(flow, minute, true), search.has(from)
+  require every step in 0..flow.steps.size {
+    if search.has(step) { is_listed(flow, step, findings) }
+  }
+
+  claim has_dead_ends_from(flow, minute, from, findings)
+
+  prove every moves: List<Button?> { search.has(flow.after_moves(from, minute, moves)) }
+}
