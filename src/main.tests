@@ -1,6 +1,9 @@
 // These tests run the real main on a simulated machine.
 import server/scenarios { CommandResult, run_command, write_file }
 
+const helpline: [u8] = embed "../examples/helpline.flow"
+const shared_pieces: [u8] = embed "../examples/shared.flow"
+
 fn with_tool(scene: fn()) {
   files = [
     ("main.flow", `start { ring "Team" { unanswered { include night } } }`),
@@ -58,5 +61,22 @@ test "a file can't send escape codes to the terminal" with scenarios {
     write_file("a.flow", "start \{ fallback \"\u{1b}[2J\" }")
     output = run_command("a.flow").stdout
     expect output.contains("\u{fffd}[2J") and not output.contains("\u{1b}")
+  })
+}
+
+test "the example fails for its two faults, and passes once they're mended" with scenarios {
+  with_tool(() => {
+    write_file("shared.flow", shared_pieces)
+    write_file("helpline.flow", helpline)
+    failed = run_command("helpline.flow shared.flow")
+    expect failed.exit_code == 1 and failed.stdout.contains("FAIL: 2 problems.")
+    expect failed.stdout.contains("Example: call on Fri 22:00 and press nothing")
+    expect failed.stdout.contains("Example: call on Mon 09:00 and press 2, 1")
+
+    mended = helpline
+      .replace("hangup", "include listeners")
+      .replace(`ring "Night shift"`, `ring "Night shift" { unanswered { include closed } }`)
+    write_file("helpline.flow", mended)
+    expect run_command("helpline.flow shared.flow").exit_code == 0
   })
 }

@@ -1,0 +1,65 @@
+#!/bin/sh
+# Runs the built program, $PROGRAM, on files far larger than a helpline's. It starts in an empty
+# folder.
+set -eu
+
+# Checks a file, and expects this exit code and a line with this text.
+expect() {
+  code=0
+  "$PROGRAM" "$1" > out 2>&1 || code=$?
+  if [ "$code" != "$2" ] || ! grep -qF -- "$3" out; then
+    echo "$1: expected exit code $2 and '$3', but got $code and: $(tail -n 3 out | cut -c 1-200)"
+    exit 1
+  fi
+}
+
+# Every minute is a period of its own, and only the week's last one is left uncovered.
+awk 'BEGIN {
+  split("mon tue wed thu fri sat sun", days)
+  print "approve \"v\" start { hours {"
+  for (m = 0; m < 10079; m++) {
+    t = m % 1440
+    printf "%s %02d:%02d-%02d:%02d { fallback \"v\" }\n",
+      days[int(m / 1440) + 1], t / 60, t % 60, (t + 1) / 60, (t + 1) % 60
+  }
+  print "} }"
+}' > minutes.flow
+expect minutes.flow 1 'Example: call on Sun 23:59 and press nothing'
+grep -qF 'in 10,080 periods' out
+
+# Each of 100,000 pieces includes the next, and the last is given by the argument.
+chain() {
+  awk -v last="$1" 'BEGIN {
+    print "approve \"v\" start { include p0 }"
+    for (n = 0; n < 100000; n++) printf "piece p%d { say \"hold\" include p%d }\n", n, n + 1
+    print "piece p100000 { " last " }"
+  }'
+}
+chain 'fallback "v"' > chain.flow
+expect chain.flow 0 'PASS'
+chain 'include p0' > loop.flow
+expect loop.flow 1 'LOOP WITH NO EXIT'
+
+# Two keys lead to each next menu, so there are 2^200 ways to the dead end.
+awk 'BEGIN {
+  print "approve \"v\" start { include p0 } piece p200 { hangup }"
+  for (n = 0; n < 200; n++) {
+    printf "piece p%d { menu \"m\" { press 1 { include p%d } press 2 { include p%d }", n, n + 1, n + 1
+    print " silence { fallback \"v\" } } }"
+  }
+}' > paths.flow
+expect paths.flow 1 'FAIL: 1 problem.'
+
+# Blocks are nested as deep as the argument says.
+nest() {
+  awk -v depth="$1" 'BEGIN {
+    print "start {"
+    for (n = 1; n < depth; n++) print "menu \"m\" { silence {"
+    for (n = 1; n < depth; n++) print "} }"
+    print "}"
+  }'
+}
+nest 1000 > deep.flow
+expect deep.flow 1 'the block ends without sending the call anywhere'
+nest 100000 > too-deep.flow
+expect too-deep.flow 2 'blocks are nested over 1000 deep'
