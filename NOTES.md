@@ -21,3 +21,19 @@
 6. A file that can't be read or understood never passes.
 
 ## Other rules
+- Times are those on the helpline's own clock. There are no dates, holidays or time zones.
+- Any of the files may approve a fallback. Names of fallbacks and pieces have to match exactly,
+  including their case.
+- The files have exactly one `start` between them, no two pieces share a name, and every piece
+  that's included exists, even if no call gets there.
+- A file is UTF-8, and quoted text stays on one line and isn't blank. Reading stops at the first
+  mistake, which is given with its line.
+- Hours that open and close at the same time are refused, since they could mean all day or never.
+- Blocks nest at most 1,000 deep, so that the stack can't overflow. Includes have no such limit.
+- A dead end that no call can get to isn't reported.
+- Periods that route calls alike share one outline, which shows each piece once.
+- A fault gets one example, from the first period that has it, however many paths lead to it. It's
+  listed twice if silent callers meet it at some hours, and only those who press keys at others.
+- Once an ordinary call meets a fault, it isn't listed again for calls that span a change of hours,
+  or for hours when no call gets to it.
+- Control characters and direction marks from a file are printed as U+FFFD.
