@@ -1,171 +1,111 @@
 // Compares the report with a slow model that tries every minute, and makes each example call.
 // The model shares no code with the checker.
-import random
 import ./check
+import ./parse
+import ./reading { read_minutes, read_moment }
 import ./report
-import ./samples { flow_of }
+import ./routings { Calendar, Routing, Waits, all_keys, clock, draw_routing }
 
-// Piece n is on line n + 1, and calls start at piece 0. Each number is a piece to include.
-type Piece =
-  | say(Int)
-  | hours(Window, Int, Int?)
-  | menu(Int, Int?, Int?)  // where keys 1 and 2 lead, and silence
-  | ring(Int?)
-  | approved
-  | unapproved
+// A fault as one kind of caller meets it. `nodes` is a dead end, or a loop's nodes in rising order.
+data Fault { headline: Text, nodes: List<Int>, caller: Caller }
 
-data Window { first_day: Int, day_count: Int, opens: Int, closes: Int }
+type Caller = silent | pressing | late_silent | late_pressing | nobody
 
-const day_names: List<Text> = ["Mon", "Tue", "Wed", "Thu", "Fri", "Sat", "Sun"]
+const no_exit = "LOOP WITH NO EXIT: whatever the caller presses, the call never gets to a fallback"
+const silent_loop = "SILENT LOOP: a caller who presses nothing never gets to a fallback"
+const warning = "WARNING: a caller who stops pressing keys here never gets to a fallback"
 
-fn draw_routing(seed: u64) -> List<Piece> {
-  var rng = random.new(seed), pieces = List<Piece>()
-  count = 2 + rng.below(6)
-  for _ in 0..count { pieces.push(draw_piece(edit rng, count + 1)) }
-  pieces + [Piece.approved]
-}
-
-fn draw_piece(edit rng: random.Rng, count: Int) -> Piece {
-  first = rng.below(count)
-  second: Int? = match rng.below(8) {
-    0 => none
-    1..=3 => count - 1
-    else => rng.below(count)
-  }
-
-  match rng.below(12) {
-    0 => :say(first)
-    1..=5 => :hours(draw_window(edit rng), first, second)
-    6..=8 => :menu(first, if rng.below(2) == 0 { rng.below(count) } else { none }, second)
-    9 | 10 => :ring(second)
-    else => :unapproved
-  }
-}
-
-// There are few times, so that hours often meet, overlap or miss by a minute.
-fn draw_window(edit rng: random.Rng) -> Window {
-  times = [0, 1, 540, 1020, 1021, 1439, 1440]
-  opens = rng.below(6)
-  closes = (opens + 1 + rng.below(6)) % 7
-  Window {
-    first_day: rng.below(7),
-    day_count: 1 + rng.below(7),
-    opens: times[opens],
-    closes: times[closes],
-  }
-}
-
-fn clock(time: Int) -> Text { "{(time / 60).zero_pad(2)}:{(time % 60).zero_pad(2)}" }
-
-fn branch(label: Str, target: Int?) -> Text {
-  if target is some(piece) { "{label} \{ include p{piece} }" } else { "" }
-}
-
-fn file_for(pieces: [Piece]) -> Text {
-  var text = ""
-  for n, piece in pieces {
-    body = match piece {
-      :say(next) => "say \"p{n}\" include p{next}"
-      :hours(window, open, closed) => {
-        days =
-          "{day_names[window.first_day]}-{day_names[(window.first_day + window.day_count - 1) % 7]}"
-        condition = "{days} {clock(window.opens)}-{clock(window.closes)}"
-        "hours \{ {branch(condition, open)} {branch("otherwise", closed)} }"
-      }
-      :menu(one, two, silence) => "menu \"p{n}\" \{ {branch("press 1", one)} {branch("press 2", two)} {branch("silence", silence)} }"
-      :ring(next) => "ring \"p{n}\" \{ {branch("unanswered", next)} }"
-      :approved => `fallback "good"`
-      :unapproved => `fallback "bad"`
-    }
-
-    text.add("piece p{n} \{ {body} }\n")
-  }
-
-  text + `start { include p0 } approve "good"`
-}
-
-// Runs a clock from each opening time until it shows the closing time.
-fn open_minutes(window: Window) -> List<Bool> {
-  var is_open = List.filled(10_080, false)
-  for day in window.first_day..window.first_day + window.day_count {
-    var minute = day * 1440 + window.opens
-    loop {
-      is_open[minute % 10_080] = true
-      minute += 1
-      if minute % 1440 == window.closes % 1440 { break }
-    }
-  }
-
-  is_open
-}
-
-// For each minute of the week, which pieces' hours are open.
-fn calendar_for(pieces: [Piece]) -> List<List<Bool>> {
-  open = pieces.map(piece => if piece is :hours(window, _, _) {
-    open_minutes(window)
-  } else {
-    List.filled(10_080, false)
-  })
-
-  List.filled_by(10_080, minute => open.map(minutes => minutes[minute]))
-}
-
-// Where a call goes from piece n if the caller waits, or none if it ends there.
-fn waiting(pieces: [Piece], open: [Bool], n: Int) -> Int? {
-  match pieces[n] {
-    :say(next) => next
-    :hours(_, during, otherwise) => if open[n] { during } else { otherwise }
-    :menu(_, _, next) | :ring(next) => next
-    :approved | :unapproved => none
-  }
-}
-
-fn reachable(pieces: [Piece], open: [Bool], from: [Int], may_press: Bool) -> List<Int> {
-  var found = copy from
-  for _ in pieces {
-    for n in copy found {
-      if waiting(pieces, open, n) is some(next) { _ = found.push_unique(next) }
-      if may_press and pieces[n] is :menu(one, two, _) {
-        _ = found.push_unique(one)
-        if two is some(next) { _ = found.push_unique(next) }
-      }
+fn reachable(routing: Routing, waits: Waits, from: [Int], may_press: Bool) -> Set<Int> {
+  var found = Set<Int>(), pending = copy from
+  while pending.pop() is some(node) {
+    if not found.add(node) { continue }
+    if waits[node] is some(next) { pending.push(next) }
+    if may_press {
+      pending.append(all_keys.filter_map(key => routing.pressing(node, key)))
     }
   }
 
   found
 }
 
-// The pieces that a call can be at, if it began a minute ago or begins now.
-fn visited(pieces: [Piece], before: [Bool], open: [Bool], may_press: Bool) -> List<Int> {
-  lingering = reachable(pieces, before, [0], may_press)
-    .filter(n => pieces[n] is :say(_) | :menu(_, _, _) | :ring(_))
-  reachable(pieces, open, lingering + [0], may_press)
+// Where a call can get to now, if it began a minute ago.
+fn reachable_late(routing: Routing, before: Waits, now: Waits, may_press: Bool) -> Set<Int> {
+  lingering = reachable(routing, before, [routing.start], may_press)
+    .keys()
+    .filter(node => routing.nodes[node].kind is :say(_) | :menu(_, _) | :ring(_))
+  reachable(routing, now, lingering, may_press)
 }
 
-// Adds each fault, as the report's word for it and a piece. A loop has one for each of its pieces.
-fn add_faults(pieces: [Piece], before: [Bool], open: [Bool], edit faults: Set<(Text, Int)>) {
-  for n, piece in pieces {
-    is_visited = visited(pieces, before, open, true).has(n)
-    next = waiting(pieces, open, n) else {
-      if is_visited and piece is not :approved { faults.add(("DEAD END", n)) }
-      continue
-    }
-
-    if not reachable(pieces, open, [next], false).has(n) { continue }
-    if reachable(pieces, open, [n], true).all(other => waiting(pieces, open, other) is not none) {
-      faults.add(("LOOP WITH NO EXIT", n))
-      continue
-    }
-
-    holds_silent = visited(pieces, before, open, false).has(n)
-    new_call_needs_key =
-      reachable(pieces, open, [0], true).has(n) and not reachable(pieces, open, [0], false).has(n)
-    if holds_silent { faults.add(("SILENT LOOP", n)) }
-    if new_call_needs_key or (is_visited and not holds_silent) { faults.add(("WARNING", n)) }
+// The nodes that waiting takes a call through before it's back at `first`, or none if it never is.
+fn loop_from(waits: Waits, first: Int) -> List<Int>? {
+  var nodes: List<Int> = [first]
+  loop {
+    next = try waits[nodes[nodes.size - 1]]
+    if next == first { return nodes }
+    if nodes.has(next) { return none }
+    nodes.push(next)
   }
 }
 
-fn number(text: Str) -> Int { text.to_int() else panic("not a number") }
+// The faults at one minute, each with the simplest caller who meets it.
+fn faults_at(routing: Routing, before: Waits, now: Waits) -> Set<Fault> {
+  reach = [
+    reachable(routing, now, [routing.start], false),
+    reachable(routing, now, [routing.start], true),
+    reachable_late(routing, before, now, false),
+    reachable_late(routing, before, now, true),
+  ]
+
+  var faults = Set<Fault>()
+  for n, node in routing.nodes {
+    callers = Caller.all.filter(caller => caller is :nobody or reach[Int(caller)].has(n))
+    simplest = callers[0]
+    if node.kind is :stranded(reason) and simplest is not :nobody {
+      faults.add(Fault { headline: "DEAD END: {reason}", nodes: [n], caller: simplest })
+    }
+
+    nodes = (loop_from(now, n) else continue).sorted()
+    if reachable(routing, now, [n], true).all(other => now[other] is not none) {
+      faults.add(Fault { headline: no_exit, nodes, caller: simplest })
+      continue
+    }
+
+    if callers.first_where(caller => caller is :silent | :late_silent) is some(caller) {
+      faults.add(Fault { headline: silent_loop, nodes, caller })
+    }
+
+    if simplest is :pressing | :late_pressing {
+      faults.add(Fault { headline: warning, nodes, caller: simplest })
+    }
+  }
+
+  faults
+}
+
+// The faults that the report has to list, each with all of its minutes.
+fn faults_of(routing: Routing, calendar: Calendar) -> Map<Fault, List<Int>> {
+  var minutes_by_ways = Map<(Int, Int), List<Int>>(), faults = Map<Fault, List<Int>>()
+  for minute, way in calendar.way_at {
+    before = calendar.way_at[(minute + 10_079) % 10_080]
+    minutes_by_ways.get_or_insert((before, way), []).push(minute)
+  }
+
+  for (before, now), minutes in minutes_by_ways {
+    for fault in faults_at(routing, calendar.ways[before], calendar.ways[now]) {
+      faults.get_or_insert(fault, []).extend(minutes)
+    }
+  }
+
+  all = faults.keys()
+  faults.retain((fault, _) => not all.any(other => other.hides(fault)))
+  for _, edit minutes in faults { minutes.sort() }
+  faults
+}
+
+// A fault isn't listed again for callers who meet it less directly.
+fn Fault.hides(self, other: Fault) -> Bool {
+  @headline == other.headline and @nodes == other.nodes and Int(@caller) / 2 < Int(other.caller) / 2
+}
 
 // The rest of the line that begins with this label.
 fn field(problem: Str, label: Str) -> Str? {
@@ -174,88 +114,165 @@ fn field(problem: Str, label: Str) -> Str? {
     .trim()
 }
 
-// Makes the problem's example call, and expects it to get to the piece that the problem names.
-fn make_example_call(pieces: [Piece], calendar: [List<Bool>], problem: Str, goal: Int) {
-  example = field(problem, "Example: call on") else return
-  var events = if field(problem, "Path:") is some(path) {
-    path.split_text(" > ").list()
-  } else {
-    []
-  }
-
+// Makes an example call, and expects it to get to `goal`. Returns the minute at which it does.
+fn make_call(routing: Routing, calendar: Calendar, example: Str, path: Str?, goal: Int) -> Int {
+  var events = if path is some(text) { text.split_text(" > ").list() } else { [] }
   presses = events.filter_map(event => event.strip_prefix("press "))
-  expect example.ends_with(
-    " and press {if presses.is_empty() { "nothing" } else { presses.join(", ") }}"
-  )
+  expect example[9..]
+    == " and press {if presses.is_empty() { "nothing" } else { presses.join(", ") }}"
 
-  day = day_names.find_where(name => example.starts_with(name)) else panic("no such day")
-  var minute = day * 1440 + number(example[4..6]) * 60 + number(example[7..9]), n = 0
-  for _ in 0..100 {
-    if events.first() is some(event)
-        and event.contains(" comes during ")
-        and event.ends_with("\"p{n}\"") {
+  var minute = read_moment(example[..9]), n = routing.start
+  for _ in 0..=2 * routing.nodes.size {
+    node = routing.nodes[n]
+    if events.first() == "{clock((minute + 1) % 1440)} comes during {node.title}" {
+      expect node.kind is :say(_) | :menu(_, _) | :ring(_)
       minute = (minute + 1) % 10_080
-      expect events.remove(0).starts_with(clock(minute % 1440))
+      _ = events.remove(0)
     }
 
-    if events.is_empty() and n == goal and problem.contains("Loop:") { return }
-    var next = waiting(pieces, calendar[minute], n)
-    if pieces[n] is :ring(_) { expect events.remove(0) == "no answer from \"p{n}\"" }
-    if pieces[n] is :menu(one, two, _) {
+    if events.is_empty() and n == goal { return minute }
+    var next = calendar.at(minute)[n]
+    if node.kind is :ring(_) {
+      expect events.remove(0) == node.title.replace("ring", "no answer from")
+    } else if node.kind is :menu(_, _) {
       event = events.remove(0)
-      if event == "press 1" {
-        next = one
-      } else if event == "press 2" {
-        next = two
-      } else {
-        expect event == "silence"
-      }
+      if event != "silence" { next = routing.pressing(n, event.trim_prefix("press ")) }
     }
 
-    n = next else {
-      expect events.is_empty() and n == goal
-      return
-    }
+    n = next else break
   }
 
   panic("the example call never got there")
 }
 
-test "the report agrees with the model, and its example calls work" (seed: u64) {
-  pieces = draw_routing(seed)
-  calendar = calendar_for(pieces)
-  var situations = Set<(List<Bool>, List<Bool>)>(), expected = Set<(Text, Int)>()
-  for minute, open in calendar { situations.add((calendar[(minute + 10_079) % 10_080], open)) }
-  for (before, open) in situations { add_faults(pieces, before, open, edit expected) }
+// Reads a problem and its minutes from the report, and expects its example and its loop to be as
+// it says.
+fn read_problem(routing: Routing, calendar: Calendar, problem: Str) -> (Fault, List<Int>) {
+  (place, some(headline)) = problem.lines()[0].cut_text(": ") else panic("no headline")
+  is_dead_end = headline.starts_with("DEAD END")
+  first = routing.nodes.find_where(
+    node => node.place == place and (node.kind is :stranded(_)) == is_dead_end
+  ) else panic("the files have no such step")
 
-  flow = flow_of(file_for(pieces))
-  checks = check.check(flow)
-  expect check.passes(checks) == expected.all(((kind, _)) => kind == "WARNING")
+  when = field(problem, "When:") else panic("no hours")
+  is_late = when.starts_with("calls still going on at ")
+  minutes = read_minutes(when.trim_prefix("calls still going on at "))
 
-  var reported = Set<(Text, Int)>()
-  output = report.lines(flow, checks).join("\n")
-  for problem in output.split_text("\n\n").filter(part => part.starts_with("a.flow:")) {
-    [_, line, kind, ..] = problem.split(':').list() else panic("no headline")
-    reported.add((kind.trim(), number(line) - 1))
-    for title in (field(problem, "Loop:") else "").split_text(" > ") {
-      if title.strip_prefix("include p") is some(piece) {
-        reported.add((kind.trim(), number(piece)))
-      }
-    }
-
-    make_example_call(pieces, calendar, problem, number(line) - 1)
+  var caller = Caller.nobody
+  if field(problem, "Example: call on") is some(example) {
+    expect make_call(routing, calendar, example, field(problem, "Path:"), first) == minutes[0]
+    expect is_late == (read_moment(example[..9]) != minutes[0])
+    caller = caller_who(is_late, example.ends_with("press nothing"))
+  } else {
+    expect field(problem, "Example:") == "none, since no call gets into this loop" and not is_late
   }
 
-  expect reported == expected
+  if is_dead_end { return (Fault { headline, nodes: [first], caller }, minutes) }
+  nodes = loop_from(calendar.at(minutes[0]), first) else panic("the step isn't in a loop")
+  expect field(problem, "Loop:")
+    == "{nodes.map(n => copy routing.nodes[n].title).join(" > ")} > and round again"
+  (Fault { headline, nodes: nodes.sorted(), caller }, minutes)
 }
 
-test "the drawn routings have every kind of outcome" {
-  var output = ""
-  for seed in 0..300 {
-    flow = flow_of(file_for(draw_routing(u64(seed))))
-    output.add(report.lines(flow, check.check(flow)).join("\n"))
+table caller_who(is_late: Bool, is_silent: Bool) -> Caller {
+  false | true  => :silent
+  false | false => :pressing
+  true  | true  => :late_silent
+  true  | false => :late_pressing
+}
+
+// The week is divided on Monday at midnight, and wherever any window opens or closes.
+fn period_count(routing: Routing) -> Int {
+  var starts = Set<Int>.of([0])
+  for window in routing.conditions().flat_map(windows => windows) {
+    for day in window.days {
+      starts.add((day * 1440 + window.opens) % 10_080)
+      closing_day = if window.closes < window.opens { day + 1 } else { day }
+      starts.add((closing_day * 1440 + window.closes) % 10_080)
+    }
   }
 
+  starts.size
+}
+
+// The minutes at which a caller who presses nothing doesn't get to an approved fallback.
+fn stranded_minutes(routing: Routing, calendar: Calendar) -> List<Int> {
+  is_helped = calendar.ways.map(waits => {
+    reachable(routing, waits, [routing.start], false).any(n => routing.nodes[n].kind is :approved)
+  })
+
+  List.filled_by(10_080, minute => minute).filter(minute => not is_helped[calendar.way_at[minute]])
+}
+
+fn expect_verdict(routing: Routing, calendar: Calendar, faults: [Fault], verdict: Str) {
+  warnings = faults.count(fault => fault.headline == warning)
+  failures = faults.size - warnings
+  outcome = if failures == 0 {
+    "PASS: no dead ends or loops without an exit"
+  } else {
+    "FAIL: {failures.with_noun("problem", "problems")}"
+  }
+
+  also = if warnings == 0 { "" } else { ", with {warnings.with_noun("warning", "warnings")}" }
+  periods = period_count(routing).with_noun("period", "periods")
+  expect verdict.lines()[0]
+    == "{outcome}{also}. Every minute of the week was checked, in {periods}."
+
+  stranded = field(verdict, "A caller who presses nothing can be stranded:")
+  expect (stranded.map(when => read_minutes(when)) else []) == stranded_minutes(routing, calendar)
+}
+
+// Returns whether the routing should pass.
+fn expect_report(routing: Routing, output: Str) -> Bool {
+  calendar = routing.calendar()
+  expected = faults_of(routing, calendar)
+  var parts = output.split_text("\n\n").list()
+  verdict = parts.pop() else panic("no verdict")
+  reported = parts.map(problem => read_problem(routing, calendar, problem))
+  expect reported.size == expected.size and Map.of_pairs(reported) == expected
+
+  // The problems are in the order of the files' lines.
+  places = parts.map(problem => {
+    [file, line, ..] = problem.split(':').list() else panic("no headline")
+    (copy file, line.to_int() else panic("no line"))
+  })
+
+  expect places.is_sorted()
+
+  expect_verdict(routing, calendar, expected.keys(), verdict)
+  expected.all((fault, _) => fault.headline == warning)
+}
+
+fn report_on(routing: Routing) -> Text {
+  flow = parse.parse(routing.files)
+  report.lines(flow, check.check(flow)).join("\n")
+}
+
+test "the report agrees with the model, and its example calls work" (seed: u64) {
+  routing = draw_routing(seed)
+  should_pass = expect_report(routing, report_on(routing))
+  expect check.passes(check.check(parse.parse(routing.files))) == should_pass
+}
+
+// These seeds are tried however little time a run has, and they include the rare cases.
+test "the drawn routings have every kind of outcome" {
+  set_time_limit(120s)
+  var seen = Set<(Text, Caller)>(), most_changes = 0, output = ""
+  for seed in 0..1000 {
+    routing = draw_routing(u64(seed))
+    text = report_on(routing)
+    _ = expect_report(routing, text)
+    output.add(text)
+    for fault, minutes in faults_of(routing, routing.calendar()) {
+      seen.add((copy fault.headline.cut(':').0, fault.caller))
+      if fault.caller is :late_silent | :late_pressing {
+        most_changes = max(most_changes, minutes.size)
+      }
+    }
+  }
+
+  // Dead ends have four kinds of caller, loops with no exit five, and the other loops two each.
+  expect seen.size == 13 and most_changes > 7
   for word in [
     "PASS", "DEAD END", "NO EXIT", "SILENT LOOP", "WARNING", "comes during", "no call gets",
   ] {
