@@ -34,6 +34,8 @@
 - Periods that route calls alike share one outline, which shows each piece once.
 - A fault gets one example, from the first period that has it, however many paths lead to it. It's
   listed twice if silent callers meet it at some hours, and only those who press keys at others.
+- An example gives one key for each menu. A menu to wait through before the last key is given as
+  "nothing", as in "press nothing, then 1". If the hours change, the path says when.
 - Once an ordinary call meets a fault, it isn't listed again for calls that span a change of hours,
   or for hours when no call gets to it.
 - Control characters and direction marks from a file are printed as U+FFFD.

@@ -115,12 +115,11 @@ fn field(problem: Str, label: Str) -> Str? {
 }
 
 // Makes an example call, and expects it to get to `goal`. Returns the minute at which it does.
+// Each menu gets the example's next key, and the path has to tell what happens.
 fn make_call(routing: Routing, calendar: Calendar, example: Str, path: Str?, goal: Int) -> Int {
   var events = if path is some(text) { text.split_text(" > ").list() } else { [] }
-  presses = events.filter_map(event => event.strip_prefix("press "))
-  expect example[9..]
-    == " and press {if presses.is_empty() { "nothing" } else { presses.join(", ") }}"
-
+  keys = example[9..].strip_prefix(" and press ") else panic("no keys")
+  var answers = if keys == "nothing" { [] } else { keys.split_text(", ").list() }
   var minute = read_moment(example[..9]), n = routing.start
   for _ in 0..=2 * routing.nodes.size {
     node = routing.nodes[n]
@@ -130,13 +129,14 @@ fn make_call(routing: Routing, calendar: Calendar, example: Str, path: Str?, goa
       _ = events.remove(0)
     }
 
-    if events.is_empty() and n == goal { return minute }
+    if events.is_empty() and answers.is_empty() and n == goal { return minute }
     var next = calendar.at(minute)[n]
     if node.kind is :ring(_) {
       expect events.remove(0) == node.title.replace("ring", "no answer from")
     } else if node.kind is :menu(_, _) {
-      event = events.remove(0)
-      if event != "silence" { next = routing.pressing(n, event.trim_prefix("press ")) }
+      key = if answers.is_empty() { "nothing" } else { answers.remove(0).trim_prefix("then ") }
+      expect events.remove(0) == if key == "nothing" { "silence" } else { "press {key}" }
+      if key != "nothing" { next = routing.pressing(n, key) }
     }
 
     n = next else break

@@ -137,7 +137,7 @@ fn Example.lines(self, flow: Flow, minute: Minute) -> List<Text> {
     path = events(flow, earlier) + [change] + path
   }
 
-  var lines: List<Text> = ["  Example: call on {times.moment(called)} and press {keys(hops)}"]
+  var lines: List<Text> = ["  Example: call on {times.moment(called)} and press {keys(flow, hops)}"]
   if not path.is_empty() { lines.push("  Path:    {path.join(" > ")}") }
   lines
 }
@@ -161,9 +161,13 @@ pub fn why_stranded(action: Action) -> Text {
   }
 }
 
-fn keys(hops: [Hop]) -> Text {
-  labels = hops.filter_map(hop => hop.button?.label)
-  if labels.is_empty() { "nothing" } else { labels.join(", ") }
+// What to press at each menu, as far as the last key. A menu that's waited through has to be
+// named too, or it would get the key that's meant for a later one.
+fn keys(flow: Flow, hops: [Hop]) -> Text {
+  last = hops.find_last_where(hop => hop.button is not none) else return "nothing"
+  at_menus = hops[..last + 1].filter(hop => flow.steps[hop.from].action is :menu(_, _, _))
+  separator = if at_menus.all(hop => hop.button is not none) { ", " } else { ", then " }
+  at_menus.map(hop => hop.button?.label else "nothing").join(separator)
 }
 
 // What the caller does or waits through, at each step that could have gone another way for them.

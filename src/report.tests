@@ -103,3 +103,20 @@ test "a caller can be stranded by hours that close during the call" {
     FAIL: 1 problem. Every minute of the week was checked, in 11 periods.
     `
 }
+
+test "an example says which menus to wait through before a key" {
+  text = `
+    approve "v"
+    start { menu "a" { press 1 { fallback "v" } silence { include b } } }
+    piece b { menu "b" { press 1 { include c } silence { fallback "v" } } }
+    piece c { menu "c" { press 2 { fallback "v" } silence { menu "d" { press 2 { menu "e" {} } silence { fallback "v" } } } } }
+    `
+  expect report_on(text) == `
+    a.flow:4: DEAD END: this menu has no silence branch
+      When:    all week
+      Example: call on Mon 00:00 and press nothing, then 1, then nothing, then 2
+      Path:    silence > press 1 > silence > press 2 > silence
+
+    FAIL: 1 problem. Every minute of the week was checked, in 1 period.
+    `
+}
