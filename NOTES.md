@@ -38,4 +38,5 @@
   "nothing", as in "press nothing, then 1". If the hours change, the path says when.
 - Once an ordinary call meets a fault, it isn't listed again for calls that span a change of hours,
   or for hours when no call gets to it.
-- Control characters and direction marks from a file are printed as U+FFFD.
+- Control characters and direction marks from a file are printed as U+FFFD in the report, and as
+  escapes such as `\x1b` in a message about a mistake.

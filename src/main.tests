@@ -1,5 +1,7 @@
 // These tests run the real main on a simulated machine.
 import server/scenarios { CommandResult, run_command, write_file }
+import ./model { expect_report }
+import ./routings { draw_routing }
 
 const helpline: [u8] = embed "../examples/helpline.flow"
 const shared_pieces: [u8] = embed "../examples/shared.flow"
@@ -78,5 +80,32 @@ test "the example fails for its two faults, and passes once they're mended" with
       .replace(`ring "Night shift"`, `ring "Night shift" { unanswered { include closed } }`)
     write_file("helpline.flow", mended)
     expect run_command("helpline.flow shared.flow").exit_code == 0
+  })
+}
+
+test "a mistake's message can't send escape codes either" with scenarios {
+  with_tool(() => {
+    write_file("a.flow", "\u{1b}[2J\u{202e}")
+    expect run_command("a.flow") == refusal(
+      "a.flow:1: expected `start`, `piece` or `approve`, but found `\\x1b[2J\\xe2\\x80\\xae`"
+    )
+  })
+}
+
+test "the command prints the outline and the model's report, and exits by its verdict" (
+  seed: u64,
+  is_reversed: Bool,
+) with scenarios {
+  routing = draw_routing(seed)
+  flow = parse.parse(routing.files)
+  outlines = outline.lines(flow, flow.periods()).join("\n") + "\n"
+  var names = routing.files.map(file => copy file.name)
+  if is_reversed { names.reverse() }
+  with_tool(() => {
+    for file in routing.files { write_file(file.name, file.text) }
+    ran = run_command(names.join(" "))
+    rest = ran.stdout.strip_prefix(outlines) else panic("the outline is missing")
+    expect ran.exit_code == if expect_report(routing, rest) { 0 } else { 1 }
+    expect ran.stderr == ""
   })
 }

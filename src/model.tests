@@ -222,8 +222,8 @@ fn expect_verdict(routing: Routing, calendar: Calendar, faults: [Fault], verdict
   expect (stranded.map(when => read_minutes(when)) else []) == stranded_minutes(routing, calendar)
 }
 
-// Returns whether the routing should pass.
-fn expect_report(routing: Routing, output: Str) -> Bool {
+// Expects the report to be the model's. Returns whether the routing should pass.
+pub fn expect_report(routing: Routing, output: Str) -> Bool {
   calendar = routing.calendar()
   expected = faults_of(routing, calendar)
   var parts = output.split_text("\n\n").list()

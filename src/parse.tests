@@ -1,3 +1,4 @@
+import ./routings { draw_routing }
 import ./samples { at, flow_of }
 import ./week { Minute }
 
@@ -79,8 +80,24 @@ test "a mistake is given with its line" {
     == "1: expected a fallback's name in straight double quotes, but found `“a”`"
   expect mistake_in(`approve " "`) == "1: expected a fallback's name, but found \" \""
   expect mistake_in(`start {} }`) == "1: expected `start`, `piece` or `approve`, but found `}`"
+  expect mistake_in(`start hangup`) == "1: expected `\{`, but found `hangup`"
+  expect mistake_in(`start { include "a" }`) == "1: expected a piece's name, but found \"a\""
+  expect mistake_in(`start { menu "a" { press 1, 1 {} } }`)
+    == "1: this menu already has a branch for key 1"
+  expect mistake_in(`start { menu "a" { press 1 {} press 2 {} press 3 {} press 3 {} } }`)
+    == "1: this menu already has a branch for key 3"
+  expect mistake_in(`start { include A } piece a {}`)
+    == "1: none of the files has a piece named `A`"
   expect mistake_in(`start {`).ends_with("but found the end of the file")
   expect flow_of(each("", "piece a \{}")) fails NoStart {}
+}
+
+test "a second file can't define the start or a piece again" {
+  first = Source { name: "a.flow", text: `start {} piece p {}` }
+  expect parse([
+    first,
+    Source { name: "b.flow", text: each(`start {}`, `piece p {}`) },
+  ]) fails Mistake { place: Place { file: "b.flow", line: 1 }, .. }
 }
 
 fn nested(depth: Size) -> Text {
@@ -90,4 +107,31 @@ fn nested(depth: Size) -> Text {
 test "blocks may nest 1000 deep" {
   expect mistake_in(nested(1000)) == "no mistake"
   expect mistake_in(nested(1001)) == "1: blocks are nested over 1000 deep"
+}
+
+// Each of these leaves a file that can't be understood, whichever line it's done to.
+type Damage = stray_word | stray_text | stray_comma | extra_open | extra_close | open_quote
+
+test "a routing with one damaged line is refused" (seed: u64, damage: Damage, choice: u16) {
+  var files = draw_routing(seed).files
+  edit file = files[choice % files.size]
+  var lines = file.text.split('\n').map(line => copy line)
+  lines[choice / 3 % lines.size].add(match damage {
+    :stray_word => " please"
+    :stray_text => ` "please"`
+    :stray_comma => " ,"
+    :extra_open => " \{"
+    :extra_close => " }"
+    :open_quote => ` "`
+  })
+
+  file.text = lines.join("\n")
+  expect parse(files) fails Mistake { .. }
+}
+
+test "a file that's cut off inside a block is refused" (seed: u64, choice: u16) {
+  var files = draw_routing(seed).files
+  edit file = files[choice % files.size]
+  file.text.truncate(choice / 3 % (file.text.size + 1))
+  if file.text.count("\{") > file.text.count("}") { expect parse(files) fails Mistake { .. } }
 }

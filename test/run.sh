@@ -63,3 +63,12 @@ nest 1000 > deep.flow
 expect deep.flow 1 'the block ends without sending the call anywhere'
 nest 100000 > too-deep.flow
 expect too-deep.flow 2 'blocks are nested over 1000 deep'
+
+# A routing that passes doesn't exit with 0 if its report was lost.
+if [ -w /dev/full ]; then
+  echo 'approve "v" start { fallback "v" }' > good.flow
+  code=0
+  "$PROGRAM" good.flow > /dev/full 2> out || code=$?
+  [ "$code" = 2 ]
+  grep -qF 'the report is incomplete' out
+fi
