@@ -130,6 +130,7 @@ pub fn Flow.periods(self) -> List<Period> {
     any period in result { period.has(minute) }
   }
 
+  claim week.are_in_order(result)
   claim every period in result {
     every minute in period.first..=period.last { @routes_alike(minute, period.first) }
   }

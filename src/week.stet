@@ -9,6 +9,8 @@ pub type Day = mon | tue | wed | thu | fri | sat | sun
 pub type Minute = Int where 0 <= it < minutes_per_week
 
 pub fn minute_before(minute: Minute) -> Minute {
+  claim (result + 1) % 10_080 == minute
+
   if minute == 0 { minutes_per_week - 1 } else { minute - 1 }
 }
 
@@ -51,6 +53,11 @@ pub data Period { first: Minute, last: Minute } where first <= last
 
 pub fn Period.has(self, minute: Minute) -> Bool { @first <= minute <= @last }
 
+// Whether each period is over before the next begins.
+pub spec fn are_in_order(periods: [Period]) -> Bool {
+  every i in 1..periods.size { periods[i - 1].last < periods[i].first }
+}
+
 // Whether every span is open for all of these minutes, or for none of them.
 pub spec fn is_steady(spans: [Span], first: Minute, last: Minute) -> Bool {
   every span in spans {
@@ -71,6 +78,9 @@ pub fn divide(spans: [Span]) -> List<Period> {
   claim every minute: Minute {
     any period in result { period.has(minute) }
   }
+
+  // Nor is one in two periods.
+  claim are_in_order(result)
 
   // No hours open or close within a period, so its first minute can stand for all of it.
   claim every period in result { is_steady(spans, period.first, period.last) }
