@@ -1,4 +1,5 @@
 // The rules in NOTES.md, proved of whatever `check` returns. None of this runs.
+import ./calls
 import ./check { Fault, PeriodCheck, is_full_check, passes }
 import ./flow { Button, Flow, StepId }
 import ./week { Minute }
@@ -56,7 +57,7 @@ pub proof fn dead_ends_of_late_calls_are_found(
     } else {
       moves_go_alike(flow, minute - 1, each.period.first, flow.start, earlier)
       moves_go_alike(flow, minute, each.period.first, flow.start, earlier)
-      moves_add_up(flow, minute, earlier, later)
+      calls.moves_add_up(flow, minute, flow.start, earlier, later)
       dead_ends_are_found(flow, checks, minute, earlier + later)
     }
   }
@@ -88,11 +89,6 @@ spec fn is_found(checks: [PeriodCheck], minute: Minute, fault: Fault, step: Step
 proof fn moves_go_alike(flow: Flow, one: Minute, other: Minute, from: StepId, moves: [Button?]) {
   require flow.routes_alike(one, other)
   claim flow.after_moves(from, one, moves) == flow.after_moves(from, other, moves)
-}
-
-proof fn moves_add_up(flow: Flow, minute: Minute, earlier: [Button?], later: [Button?]) {
-  claim flow.after_moves(flow.start, minute, earlier + later)
-    == flow.after_moves(flow.after_moves(flow.start, minute, earlier), minute, later)
 }
 
 proof fn silence_goes_alike(flow: Flow, one: Minute, other: Minute, count: Int) {

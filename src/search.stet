@@ -1,6 +1,9 @@
 // Finds the steps that a call can get to at one minute of the week, and a way to each.
+import ./calls { leads_to }
 import ./flow { Button, Flow, StepId }
 import ./week { Minute }
+
+part search_terms
 
 // How a call leaves a step: by a key press, or with none by waiting.
 pub data Hop { from: StepId, button: Button? }
@@ -17,15 +20,24 @@ pub fn Search.new(flow: Flow, minute: Minute, origins: [StepId], may_press: Bool
   require origins.all(origin => origin < flow.steps.size)
   claim result.is_complete(flow, minute, may_press)
   claim every origin in origins { result.has(origin) }
+  claim result.is_sound(flow, minute, may_press, origins)
 
   var arrivals = List.filled(flow.steps.size, Arrival.unreached), queue = List<StepId>()
-  for origin in origins { visit(edit arrivals, edit queue, origin, :origin) }
+  for origin in origins {
+    invariant are_real(flow, minute, may_press, origins, arrivals)
+
+    proof calls.leads_to_itself(flow, minute, may_press, origin)
+    visit(edit arrivals, edit queue, origin, :origin)
+  }
 
   var done = 0
   while done < queue.size {
     invariant every i in 0..done { is_followed(flow, minute, may_press, arrivals, queue[i]) }
+    invariant are_real(flow, minute, may_press, origins, arrivals)
 
+    spec before = arrivals
     follow(flow, minute, may_press, queue[done], edit arrivals, edit queue)
+    proof hops_are_real(flow, minute, may_press, origins, queue[done], before, arrivals)
     done += 1
   }
 
@@ -48,6 +60,7 @@ fn follow(
     and extends(old arrivals, arrivals)
     and (old queue).is_prefix_of(queue)
   claim is_followed(flow, minute, may_press, arrivals, from)
+  claim adds_only_hops(flow, minute, may_press, from, old arrivals, arrivals)
 
   if flow.after_waiting(from, minute) is some(next) {
     visit(edit arrivals, edit queue, next, :by(Hop { from, button: none }))
@@ -58,6 +71,7 @@ fn follow(
     invariant is_queued(arrivals, queue)
       and extends(old arrivals, arrivals)
       and (old queue).is_prefix_of(queue)
+    invariant adds_only_hops(flow, minute, may_press, from, old arrivals, arrivals)
     invariant is_reached(arrivals, flow.after_move(from, minute, none))
     invariant every tried: Button {
       if Int(tried) < count { is_reached(arrivals, flow.after_move(from, minute, tried)) }
@@ -75,6 +89,9 @@ fn visit(edit arrivals: List<Arrival>, edit queue: List<StepId>, step: StepId, a
     and extends(old arrivals, arrivals)
     and (old queue).is_prefix_of(queue)
   claim is_reached(arrivals, step)
+  claim every other in 0..arrivals.size {
+    arrivals[other] == (old arrivals)[other] or (other == step and arrivals[other] == arrival)
+  }
 
   if arrivals[step] is :unreached {
     arrivals[step] = arrival
@@ -86,65 +103,18 @@ pub fn Search.reaches(self, step: StepId) -> Bool { @arrivals[step] is not :unre
 
 pub fn Search.route_to(self, step: StepId) -> Route {
   require @reaches(step)
+  claim @arrives_by(result, step)
 
   var hops = List<Hop>(), origin = step
   while @arrivals[origin] is :by(hop) {
+    invariant origin == if hops.is_empty() { step } else { hops[hops.size - 1].from }
+    invariant every i in 0..hops.size {
+      @has_hop(hops[i], if i == 0 { step } else { hops[i - 1].from })
+    }
+
     hops.push(hop)
     origin = hop.from
   }
 
   Route { origin, hops: hops.reversed() }
-}
-
-spec fn is_reached(arrivals: [Arrival], step: Int) -> Bool {
-  0 <= step < arrivals.size and arrivals[step] is not :unreached
-}
-
-spec fn extends(before: [Arrival], after: [Arrival]) -> Bool {
-  before.size == after.size and every step in 0..before.size {
-    if is_reached(before, step) { after[step] == before[step] }
-  }
-}
-
-// Whether the queue has just the steps that have been reached.
-spec fn is_queued(arrivals: [Arrival], queue: [StepId]) -> Bool {
-  (every step in queue { is_reached(arrivals, step) }) and every step in 0..arrivals.size {
-    if is_reached(arrivals, step) { queue.has(step) }
-  }
-}
-
-spec fn is_followed(
-  flow: Flow,
-  minute: Minute,
-  may_press: Bool,
-  arrivals: [Arrival],
-  step: StepId,
-) -> Bool {
-  is_reached(arrivals, flow.after_move(step, minute, none))
-    and (not may_press
-      or every button: Button { is_reached(arrivals, flow.after_move(step, minute, button)) })
-}
-
-pub spec fn Search.has(self, step: Int) -> Bool { is_reached(@arrivals, step) }
-
-// Whether no move leads out of the steps that were found.
-pub spec fn Search.is_complete(self, flow: Flow, minute: Minute, may_press: Bool) -> Bool {
-  @arrivals.size == flow.steps.size and every step in 0..flow.steps.size {
-    if @has(step) { is_followed(flow, minute, may_press, @arrivals, step) }
-  }
-}
-
-pub proof fn misses_no_call(
-  search: Search,
-  flow: Flow,
-  minute: Minute,
-  from: StepId,
-  moves: [Button?],
-) {
-  require search.is_complete(flow, minute, true), search.has(from)
-  claim search.has(flow.after_moves(from, minute, moves))
-
-  if moves.size > 0 {
-    misses_no_call(search, flow, minute, from, moves[..moves.size - 1])
-  }
 }
