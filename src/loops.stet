@@ -2,8 +2,11 @@
 //
 // Waiting leads from each step to at most one other. So a caller who can't get out of some steps,
 // and stops pressing keys, ends up in a loop of waiting alone, and it's enough to look for those.
+import ./calls { leads_to }
 import ./flow { Button, Flow, StepId }
 import ./week { Minute }
+
+part loops_terms
 
 // Returns one step of each loop that a caller goes round by waiting, whether or not a call can
 // get into it.
@@ -12,6 +15,9 @@ pub fn waiting_loops(flow: Flow, minute: Minute) -> List<StepId> {
   claim every trap: List<StepId> {
     if flow.has_no_exit(minute, trap) and trap.size > 0 { meets(trap, result) }
   }
+
+  claim every step in result { is_in_loop(flow, minute, step) }
+  claim every step in 0..flow.steps.size { settles(flow, minute, step, result) }
 
   // Each walk is named by its first step, and stops where any walk has been before.
   var walked_by = List<StepId?>.filled(flow.steps.size, none), loops = List<StepId>()
@@ -25,6 +31,11 @@ pub fn waiting_loops(flow: Flow, minute: Minute) -> List<StepId> {
       if flow.has_no_exit(minute, trap) {
         every member in trap { walked_by[member] is none or meets(trap, loops) }
       }
+    }
+
+    invariant every found in loops { is_in_loop(flow, minute, found) }
+    invariant every other in 0..flow.steps.size {
+      walked_by[other] is none or settles(flow, minute, other, loops)
     }
 
     spec before = walked_by
@@ -42,12 +53,35 @@ pub fn waiting_loops(flow: Flow, minute: Minute) -> List<StepId> {
         }
       }
 
+      invariant every other in 0..flow.steps.size {
+        if walked_by[other] == walk { waits_on_to(flow, minute, other, step) }
+      }
+
       next = flow.after_waiting(step, minute) else break
+      proof calls.leads_to_itself(flow, minute, false, next)
+      proof calls.leads_further(flow, minute, false, step, none)
       walked_by[step] = walk
       step = next
     }
 
+    spec known = loops
     if walked_by[step] == walk { loops.push(step) }
+
+    proof calls.leads_to_itself(flow, minute, false, step)
+    prove every other in 0..flow.steps.size {
+      if settles(flow, minute, other, known) { settles(flow, minute, other, loops) }
+    }
+
+    prove settles(flow, minute, step, loops)
+    prove every other in 0..flow.steps.size {
+      if walked_by[other] == walk { settles(flow, minute, other, loops) }
+    } by {
+      settles_too(flow, minute, other, step, loops)
+    }
+  }
+
+  prove every step in 0..flow.steps.size { settles(flow, minute, step, loops) } by {
+    calls.leads_to_itself(flow, minute, false, step)
   }
 
   loops
@@ -72,26 +106,56 @@ pub fn can_end(flow: Flow, minute: Minute) -> List<Bool> {
     }
   }
 
+  claim every step in 0..flow.steps.size { result[step] == has_exit(flow, minute, step) }
+
   sources = sources_of_steps(flow, minute)
   var ends = List.filled(flow.steps.size, false)
   var pending = List<StepId>()
   for step in 0..flow.steps.size {
     invariant every ending in pending { ending < flow.steps.size and flow.is_ending(ending) }
+    invariant every earlier in 0..step {
+      if flow.is_ending(earlier) { pending.has(earlier) }
+    }
 
     if flow.is_ending(step) { pending.push(step) }
   }
 
+  prove every ending in pending { has_exit(flow, minute, ending) } by {
+    calls.leads_to_itself(flow, minute, true, ending)
+  }
+
   while pending.pop() is some(step) {
-    invariant every trap: List<StepId> {
-      if flow.has_no_exit(minute, trap) {
-        every member in trap { not ends[member] and not pending.has(member) }
+    invariant every other in pending { has_exit(flow, minute, other) }
+    invariant every other in 0..flow.steps.size {
+      if ends[other] { has_exit(flow, minute, other) }
+    }
+
+    invariant every other in 0..flow.steps.size {
+      if flow.is_ending(other) { ends[other] or pending.has(other) }
+    }
+
+    invariant every other in 0..flow.steps.size {
+      every source in sources[other] {
+        if ends[other] { ends[source] or pending.has(source) }
       }
     }
 
     if ends[step] { continue }
+    prove every source in sources[step] { has_exit(flow, minute, source) } by {
+      sources_have_exits(flow, minute, source, step)
+    }
+
     ends[step] = true
     pending.extend(sources[step])
   }
+
+  prove every step in 0..flow.steps.size {
+    if has_exit(flow, minute, step) { ends[step] }
+  } by {
+    exits_are_marked(flow, minute, sources, ends, step)
+  }
+
+  proof traps_have_no_exit(flow, minute)
 
   ends
 }
@@ -99,29 +163,25 @@ pub fn can_end(flow: Flow, minute: Minute) -> List<Bool> {
 // Lists, for each step, the steps that lead straight to it.
 fn sources_of_steps(flow: Flow, minute: Minute) -> List<List<StepId>> {
   claim are_sources(flow, minute, result)
+  claim every step in 0..flow.steps.size { is_listed_as_source(flow, minute, step, result) }
 
   var sources = List.filled(flow.steps.size, List<StepId>())
   for step in 0..flow.steps.size {
     invariant are_sources(flow, minute, sources)
+    invariant every earlier in 0..step { is_listed_as_source(flow, minute, earlier, sources) }
 
     if flow.after_waiting(step, minute) is some(next) { sources[next].push(step) }
-    for button in Button.all {
+    for count, button in Button.all {
+      invariant are_sources(flow, minute, sources)
+      invariant every earlier in 0..step { is_listed_as_source(flow, minute, earlier, sources) }
+      invariant has_move(flow, minute, step, none, sources)
+      invariant every tried: Button {
+        if Int(tried) < count { has_move(flow, minute, step, tried, sources) }
+      }
+
       if flow.after_pressing(step, button) is some(next) { sources[next].push(step) }
     }
   }
 
   sources
-}
-
-spec fn are_sources(flow: Flow, minute: Minute, sources: [List<StepId>]) -> Bool {
-  sources.size == flow.steps.size and every step in 0..sources.size {
-    every source in sources[step] {
-      flow.after_move(source, minute, none) == step
-        or any button: Button { flow.after_move(source, minute, button) == step }
-    }
-  }
-}
-
-spec fn meets(trap: [StepId], steps: [StepId]) -> Bool {
-  any step in steps { trap.has(step) }
 }
