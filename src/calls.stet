@@ -96,3 +96,27 @@ pub proof fn leads_further(
     leads_on(flow, minute, may_press, from, via, flow.after_move(via, minute, move))
   }
 }
+
+pub proof fn moves_go_alike(
+  flow: Flow,
+  one: Minute,
+  other: Minute,
+  from: StepId,
+  moves: [Button?],
+) {
+  require flow.routes_alike(one, other)
+  claim flow.after_moves(from, one, moves) == flow.after_moves(from, other, moves)
+}
+
+pub proof fn lead_alike(flow: Flow, one: Minute, other: Minute) {
+  require flow.routes_alike(one, other)
+  claim every may_press: Bool, from: StepId, to: StepId {
+    leads_to(flow, one, may_press, from, to) == leads_to(flow, other, may_press, from, to)
+  }
+
+  prove every from: StepId, call: Call {
+    flow.after_moves(from, one, call.moves) == flow.after_moves(from, other, call.moves)
+  } by {
+    moves_go_alike(flow, one, other, from, call.moves)
+  }
+}

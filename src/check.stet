@@ -1,7 +1,8 @@
 // Decides, for each period of the week, where callers can be stranded.
+import ./calls { leads_to }
 import ./flow { Button, Flow, StepId }
 import ./loops
-import ./search { Search, misses_no_call }
+import ./search { Search, misses_no_call, misses_no_step }
 import ./week { Minute, Period }
 
 part check_terms
@@ -78,7 +79,13 @@ pub fn Caller.search(self, flow: Flow, minute: Minute) -> Search {
     }
   }
 
-  if not @is_late { return Search(flow, minute, [flow.start], @may_press) }
+  claim @finds_just(flow, minute, result)
+
+  if not @is_late {
+    found = Search(flow, minute, [flow.start], @may_press)
+    proof misses_no_step(found, flow, minute, @may_press)
+    return found
+  }
 
   earlier = @search_before(flow, minute)
   var origins = List<StepId>()
@@ -86,6 +93,8 @@ pub fn Caller.search(self, flow: Flow, minute: Minute) -> Search {
     invariant every other in 0..step {
       if earlier.has(other) and flow.takes_time(other) { origins.has(other) }
     }
+
+    invariant every origin in origins { earlier.has(origin) and flow.takes_time(origin) }
 
     if earlier.reaches(step) and flow.takes_time(step) { origins.push(step) }
   }
@@ -95,10 +104,13 @@ pub fn Caller.search(self, flow: Flow, minute: Minute) -> Search {
       earlier.has(flow.after_moves(flow.start, week.minute_before(minute), moves))
     }
   } by {
-    misses_no_call(earlier, flow, week.minute_before(minute), flow.start, moves)
+    misses_no_call(earlier, flow, week.minute_before(minute), true, flow.start, moves)
   }
 
-  Search(flow, minute, origins, @may_press)
+  found = Search(flow, minute, origins, @may_press)
+  proof misses_no_step(earlier, flow, week.minute_before(minute), @may_press)
+  proof misses_no_step(found, flow, minute, @may_press)
+  found
 }
 
 // Where a late caller can get to before the clock shows `minute`.
@@ -109,6 +121,7 @@ pub fn Caller.search_before(self, flow: Flow, minute: Minute) -> Search {
 fn findings_at(flow: Flow, minute: Minute) -> List<Finding> {
   claim has_every_dead_end(flow, minute, result)
   claim has_every_trap(flow, minute, result)
+  claim every found in result { found.is_real(flow, minute) }
 
   searches = Searches {
     silent: Caller.silent.search(flow, minute),
@@ -143,6 +156,14 @@ fn find_dead_ends(flow: Flow, searches: Searches) -> List<Finding> {
     }
   }
 
+  claim every found in result {
+    found.fault is :dead_end
+      and found.step < flow.steps.size
+      and flow.is_dead_end(found.step)
+      and found.caller is some(caller)
+      and searches.of(caller).has(found.step)
+  }
+
   var findings = List<Finding>()
   for step in 0..flow.steps.size {
     if flow.is_dead_end(step) and searches.first_caller_at(step) is some(caller) {
@@ -154,7 +175,9 @@ fn find_dead_ends(flow: Flow, searches: Searches) -> List<Finding> {
 }
 
 fn find_loops(flow: Flow, minute: Minute, searches: Searches) -> List<Finding> {
+  proved require searches.are_exact(flow, minute)
   claim has_every_trap(flow, minute, result)
+  claim every found in result { found.is_real(flow, minute) }
 
   var findings = List<Finding>()
   can_end = loops.can_end(flow, minute)
@@ -164,6 +187,8 @@ fn find_loops(flow: Flow, minute: Minute, searches: Searches) -> List<Finding> {
       can_end[earlier]
         or any found in findings { found.fault is :no_exit and found.step == earlier }
     }
+
+    invariant every found in findings { found.is_real(flow, minute) }
 
     first = searches.first_caller_at(step)
     if not can_end[step] {

@@ -16,6 +16,58 @@ spec fn is_right(flow: Flow, each: PeriodCheck) -> Bool {
       == flow.is_approved_fallback(flow.after_silence(first, flow.steps.size))
     and has_every_dead_end(flow, first, each.findings)
     and has_every_trap(flow, first, each.findings)
+    and every found in each.findings { found.is_real(flow, first) }
+}
+
+// Whether this kind of caller can be at the step when the clock shows `minute`.
+pub spec fn Caller.gets_to(self, flow: Flow, minute: Minute, step: StepId) -> Bool {
+  if not @is_late { return leads_to(flow, minute, @may_press, flow.start, step) }
+  any origin in 0..flow.steps.size {
+    leads_to(flow, week.minute_before(minute), @may_press, flow.start, origin)
+      and flow.takes_time(origin)
+      and leads_to(flow, minute, @may_press, origin, step)
+  }
+}
+
+// Whether the step has the fault, as README.md describes it, and the caller gets there.
+pub spec fn Finding.is_real(self, flow: Flow, minute: Minute) -> Bool {
+  if @step >= flow.steps.size { return false }
+  is_loop = loops.is_in_loop(flow, minute, @step)
+  has_exit = loops.has_exit(flow, minute, @step)
+  caller = @caller
+    else return @fault is :no_exit
+      and is_loop
+      and not has_exit
+      and every caller: Caller { not caller.gets_to(flow, minute, @step) }
+
+  caller.gets_to(flow, minute, @step) and match @fault {
+    :dead_end => flow.is_dead_end(@step)
+    :no_exit => is_loop and not has_exit
+    :silent_loop => is_loop and has_exit and not caller.may_press
+    :needs_key =>
+      is_loop and has_exit and caller.may_press and not Caller.silent.gets_to(flow, minute, @step)
+  }
+}
+
+// Whether the search has the steps that this caller gets to, and no others.
+pub spec fn Caller.finds_just(self, flow: Flow, minute: Minute, search: Search) -> Bool {
+  every step in 0..flow.steps.size { search.has(step) == @gets_to(flow, minute, step) }
+}
+
+spec fn Searches.of(self, caller: Caller) -> Search {
+  match caller {
+    :silent => @silent
+    :pressing => @pressing
+    :late_silent => @late_silent
+    :late_pressing => @late_pressing
+  }
+}
+
+spec fn Searches.are_exact(self, flow: Flow, minute: Minute) -> Bool {
+  Caller.silent.finds_just(flow, minute, @silent)
+    and Caller.pressing.finds_just(flow, minute, @pressing)
+    and Caller.late_silent.finds_just(flow, minute, @late_silent)
+    and Caller.late_pressing.finds_just(flow, minute, @late_pressing)
 }
 
 spec fn has_every_trap(flow: Flow, minute: Minute, findings: [Finding]) -> Bool {

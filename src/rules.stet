@@ -1,6 +1,6 @@
 // The rules in NOTES.md, proved of whatever `check` returns. None of this runs.
 import ./calls
-import ./check { Fault, PeriodCheck, is_full_check, passes }
+import ./check { Fault, Finding, PeriodCheck, is_full_check, passes }
 import ./flow { Button, Flow, StepId }
 import ./week { Minute }
 
@@ -30,7 +30,7 @@ pub proof fn dead_ends_are_found(
   }
 
   if checks.first_where(each => each.period.has(minute)) is some(each) {
-    moves_go_alike(flow, minute, each.period.first, flow.start, moves)
+    calls.moves_go_alike(flow, minute, each.period.first, flow.start, moves)
   }
 }
 
@@ -55,8 +55,8 @@ pub proof fn dead_ends_of_late_calls_are_found(
     if minute == each.period.first {
       prove check.is_listed(flow, end, each.findings)
     } else {
-      moves_go_alike(flow, minute - 1, each.period.first, flow.start, earlier)
-      moves_go_alike(flow, minute, each.period.first, flow.start, earlier)
+      calls.moves_go_alike(flow, minute - 1, each.period.first, flow.start, earlier)
+      calls.moves_go_alike(flow, minute, each.period.first, flow.start, earlier)
       calls.moves_add_up(flow, minute, flow.start, earlier, later)
       dead_ends_are_found(flow, checks, minute, earlier + later)
     }
@@ -79,16 +79,29 @@ pub proof fn loops_with_no_exit_are_found(
   }
 }
 
+// Nothing is found falsely. Each finding is so when its period begins, and if a new call meets it
+// then, a new call meets it at every minute of the period.
+pub proof fn findings_are_real(
+  flow: Flow,
+  checks: [PeriodCheck],
+  each: PeriodCheck,
+  found: Finding,
+  minute: Minute,
+) {
+  require is_full_check(flow, checks), checks.has(each), each.findings.has(found)
+  claim found.is_real(flow, each.period.first)
+  claim if each.period.has(minute) and found.caller is some(:silent | :pressing) {
+    found.is_real(flow, minute)
+  }
+
+  if each.period.has(minute) { calls.lead_alike(flow, minute, each.period.first) }
+}
+
 spec fn is_found(checks: [PeriodCheck], minute: Minute, fault: Fault, step: StepId) -> Bool {
   any each in checks {
     each.period.has(minute)
       and any found in each.findings { found.fault == fault and found.step == step }
   }
-}
-
-proof fn moves_go_alike(flow: Flow, one: Minute, other: Minute, from: StepId, moves: [Button?]) {
-  require flow.routes_alike(one, other)
-  claim flow.after_moves(from, one, moves) == flow.after_moves(from, other, moves)
 }
 
 proof fn silence_goes_alike(flow: Flow, one: Minute, other: Minute, count: Int) {

@@ -43,14 +43,31 @@ pub proof fn misses_no_call(
   search: Search,
   flow: Flow,
   minute: Minute,
+  may_press: Bool,
   from: StepId,
   moves: [Button?],
 ) {
-  require search.is_complete(flow, minute, true), search.has(from)
+  require search.is_complete(flow, minute, may_press), search.has(from)
+  require calls.is_allowed(may_press, moves)
   claim search.has(flow.after_moves(from, minute, moves))
 
   if moves.size > 0 {
-    misses_no_call(search, flow, minute, from, moves[..moves.size - 1])
+    misses_no_call(search, flow, minute, may_press, from, moves[..moves.size - 1])
+  }
+}
+
+pub proof fn misses_no_step(search: Search, flow: Flow, minute: Minute, may_press: Bool) {
+  require search.is_complete(flow, minute, may_press)
+  claim every from: StepId, to: StepId {
+    if search.has(from) and leads_to(flow, minute, may_press, from, to) { search.has(to) }
+  }
+
+  prove every from: StepId, call: calls.Call {
+    if search.has(from) and calls.is_allowed(may_press, call.moves) {
+      search.has(flow.after_moves(from, minute, call.moves))
+    }
+  } by {
+    misses_no_call(search, flow, minute, may_press, from, call.moves)
   }
 }
 
