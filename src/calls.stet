@@ -120,3 +120,14 @@ pub proof fn lead_alike(flow: Flow, one: Minute, other: Minute) {
     moves_go_alike(flow, one, other, from, call.moves)
   }
 }
+
+pub proof fn anyone_can_wait(
+  flow: Flow,
+  minute: Minute,
+  may_press: Bool,
+  from: StepId,
+  to: StepId,
+) {
+  require leads_to(flow, minute, false, from, to)
+  claim leads_to(flow, minute, may_press, from, to)
+}

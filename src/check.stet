@@ -122,6 +122,7 @@ fn findings_at(flow: Flow, minute: Minute) -> List<Finding> {
   claim has_every_dead_end(flow, minute, result)
   claim has_every_trap(flow, minute, result)
   claim every found in result { found.is_real(flow, minute) }
+  claim accounts_for_all(flow, minute, result)
 
   searches = Searches {
     silent: Caller.silent.search(flow, minute),
@@ -131,6 +132,10 @@ fn findings_at(flow: Flow, minute: Minute) -> List<Finding> {
   }
 
   findings = find_dead_ends(flow, searches) + find_loops(flow, minute, searches)
+
+  prove accounts_for_all(flow, minute, findings) by {
+    all_are_accounted_for(flow, minute, searches, findings)
+  }
 
   // A new call can't leave the steps that its search found.
   proof has_all_from(flow, minute, searches.pressing, flow.start, findings)
@@ -151,8 +156,8 @@ fn findings_at(flow: Flow, minute: Minute) -> List<Finding> {
 
 fn find_dead_ends(flow: Flow, searches: Searches) -> List<Finding> {
   claim every step in 0..flow.steps.size {
-    if searches.pressing.has(step) or searches.late_pressing.has(step) {
-      is_listed(flow, step, result)
+    every caller: Caller {
+      if searches.of(caller).has(step) { is_listed(flow, step, result) }
     }
   }
 
@@ -178,6 +183,7 @@ fn find_loops(flow: Flow, minute: Minute, searches: Searches) -> List<Finding> {
   proved require searches.are_exact(flow, minute)
   claim has_every_trap(flow, minute, result)
   claim every found in result { found.is_real(flow, minute) }
+  claim every step in 0..flow.steps.size { ends_or_is_noted(flow, minute, searches, step, result) }
 
   var findings = List<Finding>()
   can_end = loops.can_end(flow, minute)
@@ -189,6 +195,7 @@ fn find_loops(flow: Flow, minute: Minute, searches: Searches) -> List<Finding> {
     }
 
     invariant every found in findings { found.is_real(flow, minute) }
+    invariant every earlier in waiting_loops[..done] { is_noted(searches, earlier, findings) }
 
     first = searches.first_caller_at(step)
     if not can_end[step] {

@@ -16,6 +16,7 @@ spec fn is_right(flow: Flow, each: PeriodCheck) -> Bool {
       == flow.is_approved_fallback(flow.after_silence(first, flow.steps.size))
     and has_every_dead_end(flow, first, each.findings)
     and has_every_trap(flow, first, each.findings)
+    and accounts_for_all(flow, first, each.findings)
     and every found in each.findings { found.is_real(flow, first) }
 }
 
@@ -116,4 +117,93 @@ proof fn has_all_from(
   claim has_dead_ends_from(flow, minute, from, findings)
 
   prove every moves: List<Button?> { search.has(flow.after_moves(from, minute, moves)) }
+}
+
+// Whether each caller who stops pressing keys, wherever that is, goes on to an approved fallback or
+// to a finding. For one who has pressed nothing, it has to be a finding that fails the file.
+pub spec fn accounts_for_all(flow: Flow, minute: Minute, findings: [Finding]) -> Bool {
+  every caller: Caller, step: StepId {
+    if step < flow.steps.size and caller.gets_to(flow, minute, step) {
+      accounts_for(flow, minute, caller.may_press, step, findings)
+    }
+  }
+}
+
+pub spec fn accounts_for(
+  flow: Flow,
+  minute: Minute,
+  may_press: Bool,
+  step: StepId,
+  findings: [Finding],
+) -> Bool {
+  any end in 0..flow.steps.size {
+    leads_to(flow, minute, false, step, end)
+      and (flow.is_approved_fallback(end) or has_finding(may_press, end, findings))
+  }
+}
+
+spec fn has_finding(may_press: Bool, step: StepId, findings: [Finding]) -> Bool {
+  any found in findings { found.step == step and (may_press or found.fault.fails_file) }
+}
+
+// Whether the step has a finding for each caller who gets there.
+spec fn is_noted(searches: Searches, step: StepId, findings: [Finding]) -> Bool {
+  every caller: Caller {
+    if searches.of(caller).has(step) { has_finding(caller.may_press, step, findings) }
+  }
+}
+
+spec fn ends_or_is_noted(
+  flow: Flow,
+  minute: Minute,
+  searches: Searches,
+  step: StepId,
+  findings: [Finding],
+) -> Bool {
+  any end in 0..flow.steps.size {
+    leads_to(flow, minute, false, step, end)
+      and (flow.is_ending(end) or is_noted(searches, end, findings))
+  }
+}
+
+proof fn all_are_accounted_for(
+  flow: Flow,
+  minute: Minute,
+  searches: Searches,
+  findings: [Finding],
+) {
+  require searches.are_exact(flow, minute)
+  require every step in 0..flow.steps.size {
+    ends_or_is_noted(flow, minute, searches, step, findings)
+  }
+
+  require every caller: Caller, step: StepId {
+    if step < flow.steps.size and searches.of(caller).has(step) { is_listed(flow, step, findings) }
+  }
+
+  claim accounts_for_all(flow, minute, findings)
+
+  prove every caller: Caller, step: StepId, end: StepId {
+    if end < flow.steps.size
+        and caller.gets_to(flow, minute, step)
+        and leads_to(flow, minute, false, step, end) {
+      searches.of(caller).has(end)
+    }
+  } by {
+    gets_further(caller, flow, minute, step, end)
+  }
+}
+
+proof fn gets_further(caller: Caller, flow: Flow, minute: Minute, step: StepId, end: StepId) {
+  require caller.gets_to(flow, minute, step), leads_to(flow, minute, false, step, end)
+  claim caller.gets_to(flow, minute, end)
+
+  calls.anyone_can_wait(flow, minute, caller.may_press, step, end)
+  prove every origin in 0..flow.steps.size {
+    if leads_to(flow, minute, caller.may_press, origin, step) {
+      leads_to(flow, minute, caller.may_press, origin, end)
+    }
+  } by {
+    calls.leads_on(flow, minute, caller.may_press, origin, step, end)
+  }
 }

@@ -1,6 +1,6 @@
 // The rules in NOTES.md, proved of whatever `check` returns. None of this runs.
-import ./calls
-import ./check { Fault, Finding, PeriodCheck, is_full_check, passes }
+import ./calls { leads_to }
+import ./check { Caller, Fault, Finding, PeriodCheck, is_full_check, passes }
 import ./flow { Button, Flow, StepId }
 import ./week { Minute }
 
@@ -13,6 +13,58 @@ pub proof fn silent_caller_is_helped(flow: Flow, checks: [PeriodCheck], minute: 
   if checks.first_where(each => each.period.has(minute)) is some(each) {
     silence_goes_alike(flow, minute, each.period.first, flow.steps.size)
   }
+}
+
+// So does one who is in a message, a menu or a ring when the clock moves on to `minute`.
+pub proof fn late_silent_caller_is_helped(
+  flow: Flow,
+  checks: [PeriodCheck],
+  minute: Minute,
+  step: StepId,
+) {
+  require is_full_check(flow, checks), passes(checks), step < flow.steps.size
+  require can_be_at(flow, minute, false, step)
+  claim any end in 0..flow.steps.size {
+    leads_to(flow, minute, false, step, end) and flow.is_approved_fallback(end)
+  }
+
+  if checks.first_where(each => each.period.has(minute)) is some(each) {
+    waits_are_accounted_for(flow, checks, each, minute, false, step)
+  }
+}
+
+// A caller who stops pressing keys, wherever that is, gets to an approved fallback or to a step
+// that has been found. So no silent loop is missed, and no warning.
+pub proof fn waits_are_accounted_for(
+  flow: Flow,
+  checks: [PeriodCheck],
+  each: PeriodCheck,
+  minute: Minute,
+  may_press: Bool,
+  step: StepId,
+) {
+  require is_full_check(flow, checks), checks.has(each), each.period.has(minute)
+  require step < flow.steps.size, can_be_at(flow, minute, may_press, step)
+  claim check.accounts_for(flow, minute, may_press, step, each.findings)
+
+  spec first = each.period.first
+  spec ordinary = if may_press { Caller.pressing } else { Caller.silent }
+  spec late = if may_press { Caller.late_pressing } else { Caller.late_silent }
+  calls.lead_alike(flow, minute, first)
+  if minute != first {
+    calls.lead_alike(flow, minute - 1, first)
+    prove every origin in 0..flow.steps.size {
+      if leads_to(flow, first, may_press, flow.start, origin)
+          and leads_to(flow, first, may_press, origin, step) {
+        leads_to(flow, first, may_press, flow.start, step)
+      }
+    } by {
+      calls.leads_on(flow, first, may_press, flow.start, origin, step)
+    }
+  }
+
+  prove ordinary.gets_to(flow, first, step) or late.gets_to(flow, first, step)
+  prove check.accounts_for(flow, first, may_press, step, each.findings)
 }
 
 // Whenever a call is made and whatever is pressed, a dead end that it gets to is found.
@@ -95,6 +147,15 @@ pub proof fn findings_are_real(
   }
 
   if each.period.has(minute) { calls.lead_alike(flow, minute, each.period.first) }
+}
+
+// Whether a call that began at this minute, or lingers on from the one before, can get to the step.
+spec fn can_be_at(flow: Flow, minute: Minute, may_press: Bool, step: StepId) -> Bool {
+  leads_to(flow, minute, may_press, flow.start, step) or any origin in 0..flow.steps.size {
+    leads_to(flow, week.minute_before(minute), may_press, flow.start, origin)
+      and flow.takes_time(origin)
+      and leads_to(flow, minute, may_press, origin, step)
+  }
 }
 
 spec fn is_found(checks: [PeriodCheck], minute: Minute, fault: Fault, step: StepId) -> Bool {
