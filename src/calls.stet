@@ -131,3 +131,73 @@ pub proof fn anyone_can_wait(
   require leads_to(flow, minute, false, from, to)
   claim leads_to(flow, minute, may_press, from, to)
 }
+
+// If waiting gets a new call to an ending at all, it does in no more moves than there are steps.
+pub proof fn silence_ends_soon(flow: Flow, minute: Minute, end: StepId) {
+  require end < flow.steps.size, flow.is_ending(end), leads_to(flow, minute, false, flow.start, end)
+  claim flow.after_silence(minute, flow.steps.size) == end
+
+  prove every call: Call {
+    if is_allowed(false, call.moves) and flow.after_moves(flow.start, minute, call.moves) == end {
+      flow.after_silence(minute, flow.steps.size) == end
+    }
+  } by {
+    waits_are_silence(flow, minute, call.moves)
+    ends_soon(flow, minute, call.moves.size)
+  }
+}
+
+proof fn waits_are_silence(flow: Flow, minute: Minute, moves: [Button?]) {
+  require is_allowed(false, moves)
+  claim flow.after_moves(flow.start, minute, moves) == flow.after_silence(minute, moves.size)
+
+  if moves.size > 0 { waits_are_silence(flow, minute, moves[..moves.size - 1]) }
+}
+
+proof fn ends_soon(flow: Flow, minute: Minute, count: Int) {
+  decreases count
+  require count >= 0, flow.is_ending(flow.after_silence(minute, count))
+  claim flow.after_silence(minute, flow.steps.size) == flow.after_silence(minute, count)
+
+  spec size = flow.steps.size
+  if count <= size {
+    stays_ended(flow, minute, count, size - count)
+  } else {
+    // A longer call is at some step twice, and would end the same way without the moves between.
+    repeats_a_step(flow, minute)
+    prove every second in 0..=size {
+      every first in 0..second {
+        if flow.after_silence(minute, first) == flow.after_silence(minute, second) {
+          flow.after_silence(minute, size) == flow.after_silence(minute, count)
+        }
+      }
+    } by {
+      goes_on_alike(flow, minute, first, second, count - second)
+      ends_soon(flow, minute, first + count - second)
+    }
+  }
+}
+
+proof fn repeats_a_step(flow: Flow, minute: Minute) {
+  claim any second in 0..=flow.steps.size {
+    any first in 0..second {
+      flow.after_silence(minute, first) == flow.after_silence(minute, second)
+    }
+  }
+
+  spec counts = range_list(0, flow.steps.size + 1)
+  if counts.all_distinct(count => Int(flow.after_silence(minute, count))) {
+    pigeonhole_in_range(counts, count => Int(flow.after_silence(minute, count)), 0, flow.steps.size)
+  }
+}
+
+proof fn stays_ended(flow: Flow, minute: Minute, count: Int, more: Int) {
+  require count >= 0, more >= 0, flow.is_ending(flow.after_silence(minute, count))
+  claim flow.after_silence(minute, count + more) == flow.after_silence(minute, count)
+}
+
+proof fn goes_on_alike(flow: Flow, minute: Minute, one: Int, other: Int, more: Int) {
+  require one >= 0, other >= 0, more >= 0
+  require flow.after_silence(minute, one) == flow.after_silence(minute, other)
+  claim flow.after_silence(minute, one + more) == flow.after_silence(minute, other + more)
+}

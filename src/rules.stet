@@ -2,6 +2,7 @@
 import ./calls { leads_to }
 import ./check { Caller, Fault, Finding, PeriodCheck, is_full_check, passes }
 import ./flow { Button, Flow, StepId }
+import ./loops
 import ./week { Minute }
 
 // If a file passes, then at any minute, a caller who presses nothing and whom nobody answers gets
@@ -147,6 +148,50 @@ pub proof fn findings_are_real(
   }
 
   if each.period.has(minute) { calls.lead_alike(flow, minute, each.period.first) }
+}
+
+// A file fails only for something that's wrong with it. So one with no dead end that a call gets
+// to, no loop without an exit and no loop that holds a silent caller passes.
+pub proof fn only_faulty_files_fail(flow: Flow, checks: [PeriodCheck]) {
+  require is_full_check(flow, checks), not passes(checks)
+  claim any each in checks {
+    any found in each.findings {
+      found.fault.fails_file and strands_callers(flow, each.period.first, found.step)
+    }
+  }
+
+  prove every each in checks {
+    each.helps_silent_caller or any found in each.findings { found.fault.fails_file }
+  } by {
+    spec minute = each.period.first
+    calls.leads_to_itself(flow, minute, false, flow.start)
+    waits_are_accounted_for(flow, checks, each, minute, false, flow.start)
+    prove every end in 0..flow.steps.size {
+      if leads_to(flow, minute, false, flow.start, end) and flow.is_approved_fallback(end) {
+        each.helps_silent_caller
+      }
+    } by {
+      calls.silence_ends_soon(flow, minute, end)
+    }
+  }
+
+  prove every each in checks {
+    every found in each.findings {
+      if found.fault.fails_file { strands_callers(flow, each.period.first, found.step) }
+    }
+  } by {
+    findings_are_real(flow, checks, each, found, each.period.first)
+  }
+}
+
+spec fn strands_callers(flow: Flow, minute: Minute, step: StepId) -> Bool {
+  if step >= flow.steps.size { return false }
+  if loops.is_in_loop(flow, minute, step) {
+    return not loops.has_exit(flow, minute, step) or can_be_at(flow, minute, false, step)
+  }
+
+  flow.is_dead_end(step)
+    and (can_be_at(flow, minute, false, step) or can_be_at(flow, minute, true, step))
 }
 
 // Whether a call that began at this minute, or lingers on from the one before, can get to the step.
