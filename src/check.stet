@@ -2,7 +2,7 @@
 import ./calls { leads_to }
 import ./flow { Button, Flow, StepId }
 import ./loops
-import ./search { Search, misses_no_call, misses_no_step }
+import ./search { Route, Search, is_walk, routes_can_be_followed, misses_no_call, misses_no_step }
 import ./week { Minute, Period }
 
 part check_terms
@@ -80,10 +80,12 @@ pub fn Caller.search(self, flow: Flow, minute: Minute) -> Search {
   }
 
   claim @finds_just(flow, minute, result)
+  claim has_true_routes(flow, minute, @may_press, @is_late, result)
 
   if not @is_late {
     found = Search(flow, minute, [flow.start], @may_press)
     proof misses_no_step(found, flow, minute, @may_press)
+    proof routes_are_true(flow, minute, @may_press, false, [flow.start], found)
     return found
   }
 
@@ -110,12 +112,19 @@ pub fn Caller.search(self, flow: Flow, minute: Minute) -> Search {
   found = Search(flow, minute, origins, @may_press)
   proof misses_no_step(earlier, flow, week.minute_before(minute), @may_press)
   proof misses_no_step(found, flow, minute, @may_press)
+  proof routes_are_true(flow, minute, @may_press, true, origins, found)
   found
 }
 
 // Where a late caller can get to before the clock shows `minute`.
 pub fn Caller.search_before(self, flow: Flow, minute: Minute) -> Search {
-  Search(flow, week.minute_before(minute), [flow.start], @may_press)
+  claim result.is_complete(flow, week.minute_before(minute), @may_press) and result.has(flow.start)
+  claim result.is_sound(flow, week.minute_before(minute), @may_press, [flow.start])
+  claim has_true_routes(flow, week.minute_before(minute), @may_press, false, result)
+
+  found = Search(flow, week.minute_before(minute), [flow.start], @may_press)
+  proof routes_are_true(flow, week.minute_before(minute), @may_press, false, [flow.start], found)
+  found
 }
 
 fn findings_at(flow: Flow, minute: Minute) -> List<Finding> {

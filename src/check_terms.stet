@@ -207,3 +207,45 @@ proof fn gets_further(caller: Caller, flow: Flow, minute: Minute, step: StepId, 
     calls.leads_on(flow, minute, caller.may_press, origin, step, end)
   }
 }
+
+// Whether a call can follow each route that the search gives, from the start or, if it's late, from
+// a step where it can linger.
+pub spec fn has_true_routes(
+  flow: Flow,
+  minute: Minute,
+  may_press: Bool,
+  is_late: Bool,
+  search: Search,
+) -> Bool {
+  every route: Route, step: StepId {
+    if search.arrives_by(route, step) {
+      may_begin_at(flow, is_late, route.origin)
+        and is_walk(flow, minute, may_press, route.origin, route.hops, step)
+    }
+  }
+}
+
+spec fn may_begin_at(flow: Flow, is_late: Bool, step: StepId) -> Bool {
+  if is_late { step < flow.steps.size and flow.takes_time(step) } else { step == flow.start }
+}
+
+proof fn routes_are_true(
+  flow: Flow,
+  minute: Minute,
+  may_press: Bool,
+  is_late: Bool,
+  origins: [StepId],
+  search: Search,
+) {
+  require search.is_sound(flow, minute, may_press, origins)
+  require every origin in origins { may_begin_at(flow, is_late, origin) }
+  claim has_true_routes(flow, minute, may_press, is_late, search)
+
+  prove every route: Route, step: StepId {
+    if search.arrives_by(route, step) {
+      origins.has(route.origin) and is_walk(flow, minute, may_press, route.origin, route.hops, step)
+    }
+  } by {
+    routes_can_be_followed(search, flow, minute, may_press, origins, route, step)
+  }
+}

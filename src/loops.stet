@@ -89,8 +89,17 @@ pub fn waiting_loops(flow: Flow, minute: Minute) -> List<StepId> {
 
 // Lists a waiting loop's steps in order, from `first`, which has to be one of them.
 pub fn steps_from(flow: Flow, minute: Minute, first: StepId) -> List<StepId> {
+  claim result.size > 0 and result[0] == first
+  claim every member in result { leads_to(flow, minute, false, first, member) }
+
+  proof calls.leads_to_itself(flow, minute, false, first)
   var steps = List<StepId>(), step = first
   loop {
+    invariant leads_to(flow, minute, false, first, step)
+    invariant every member in steps { leads_to(flow, minute, false, first, member) }
+    invariant if steps.is_empty() { step == first } else { steps[0] == first }
+
+    proof calls.leads_further(flow, minute, false, step, none)
     steps.push(step)
     step = flow.after_waiting(step, minute) else panic("a loop has no ending")
     if step == first { return steps }

@@ -1,10 +1,13 @@
 // Lists what the check found, with an example call for each problem, and gives the verdict.
-import ./check { Caller, Fault, Finding, PeriodCheck }
+import ./calls { leads_to }
+import ./check { Caller, Fault, Finding, PeriodCheck, has_true_routes }
 import ./flow { Action, Flow, StepId }
 import ./loops
-import ./search { Hop, Route, Search }
+import ./search { Hop, Route, Search, is_walk }
 import ./times
 import ./week { Minute, Period }
+
+part report_terms
 
 // A fault as one kind of caller meets it, in all the periods that have it.
 type Problem {
@@ -33,6 +36,8 @@ fn gather(flow: Flow, checks: [PeriodCheck]) -> List<Problem> {
   for each in checks {
     var examples = Examples { minute: each.period.first }
     for finding in each.findings {
+      invariant examples.are_for(flow, each.period.first)
+
       steps = steps_of(flow, each.period.first, finding)
       edit alike = problems.get_or_insert((finding.fault, steps.sorted()), [])
       if edit alike.first_where(problem => problem.caller == finding.caller) is some(problem) {
@@ -40,19 +45,7 @@ fn gather(flow: Flow, checks: [PeriodCheck]) -> List<Problem> {
         continue
       }
 
-      var problem = Problem {
-        fault: finding.fault,
-        caller: finding.caller,
-        periods: [each.period],
-        steps,
-        example: none,
-      }
-
-      if finding.caller is some(caller) {
-        problem.set_example(examples.call_to(flow, caller, finding.step))
-      }
-
-      alike.push(problem)
+      alike.push(examples.new_problem(flow, each.period, finding, steps))
     }
   }
 
@@ -72,6 +65,9 @@ fn most_direct(alike: [Problem]) -> List<Problem> {
 }
 
 fn steps_of(flow: Flow, minute: Minute, finding: Finding) -> List<StepId> {
+  claim result.size > 0 and result[0] == finding.step
+  claim is_about((finding.fault, result), flow, minute, finding)
+
   if finding.fault is :dead_end { return [finding.step] }
   loops.steps_from(flow, minute, finding.step)
 }
@@ -83,7 +79,36 @@ type Examples {
   earlier_searches: Map<Caller, Search> = Map(),
 }
 
+fn Examples.new_problem(
+  edit self,
+  flow: Flow,
+  period: Period,
+  finding: Finding,
+  steps: [StepId],
+) -> Problem {
+  proved require @are_for(flow, period.first) and steps.size > 0 and steps[0] == finding.step
+  claim @are_for(flow, period.first)
+  claim result.fault == finding.fault
+    and result.caller == finding.caller
+    and result.periods == [period]
+  claim is_among(result.steps, steps) and result.has_true_example(flow)
+
+  var problem = Problem {
+    fault: finding.fault,
+    caller: finding.caller,
+    periods: [period],
+    steps,
+    example: none,
+  }
+
+  if finding.caller is some(caller) { problem.set_example(@call_to(flow, caller, finding.step)) }
+  problem
+}
+
 fn Examples.call_to(edit self, flow: Flow, caller: Caller, step: StepId) -> Example {
+  proved require @are_for(flow, @minute)
+  claim @are_for(flow, old @minute) and result.leads_to(flow, caller, @minute, step)
+
   minute = @minute
   route = @searches.get_or_insert_by(caller, () => caller.search(flow, minute)).route_to(step)
   if not caller.is_late { return Example { earlier: none, route } }
@@ -94,6 +119,11 @@ fn Examples.call_to(edit self, flow: Flow, caller: Caller, step: StepId) -> Exam
 
 // Takes a call that leads to the first of `steps`, and keeps it as far as it meets any of those.
 fn Problem.set_example(edit self, take example: Example) {
+  proved require @steps.size > 0
+  claim @fault == old @fault and @caller == old @caller and @periods == old @periods
+  claim is_among(@steps, old @steps)
+  claim @example is some(kept) and kept.is_cut_from(old example, @steps[0], (old @steps)[0])
+
   positions = Map.of_pairs(List.filled_by(@steps.size, index => (@steps[index], index)))
   if example.route.hops.find_where(hop => positions.has(hop.from)) is some(count) {
     entry = positions[example.route.hops[count].from]
