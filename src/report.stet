@@ -32,22 +32,79 @@ pub fn lines(flow: Flow, checks: [PeriodCheck]) -> List<Text> {
 
 // Returns the problems in the order of the files' lines.
 fn gather(flow: Flow, checks: [PeriodCheck]) -> List<Problem> {
-  var problems = Map<Identity, List<Problem>>()
-  for each in checks {
-    var examples = Examples { minute: each.period.first }
-    for finding in each.findings {
-      invariant examples.are_for(flow, each.period.first)
+  claim every each in checks {
+    every finding in each.findings { is_covered(result, flow, each.period, finding) }
+  }
 
-      steps = steps_of(flow, each.period.first, finding)
-      edit alike = problems.get_or_insert((finding.fault, steps.sorted()), [])
-      if edit alike.first_where(problem => problem.caller == finding.caller) is some(problem) {
-        problem.periods.push(each.period)
-        continue
+  claim every problem in result { problem.is_true(flow, checks) }
+
+  var problems = Map<Identity, List<Problem>>()
+  for done, each in checks {
+    invariant are_true(problems, flow, checks)
+    invariant every earlier in checks[..done] {
+      has_all(problems, flow, earlier.period, earlier.findings)
+    }
+
+    var examples = Examples { minute: each.period.first }
+    for count, finding in each.findings {
+      invariant examples.are_for(flow, each.period.first) and are_true(problems, flow, checks)
+      invariant every earlier in checks[..done] {
+        has_all(problems, flow, earlier.period, earlier.findings)
       }
 
-      alike.push(examples.new_problem(flow, each.period, finding, steps))
+      invariant has_all(problems, flow, each.period, each.findings[..count])
+
+      spec before = problems
+      steps = steps_of(flow, each.period.first, finding)
+      identity = (finding.fault, steps.sorted())
+      edit alike = problems.get_or_insert(identity, [])
+      spec had = alike
+      add_to(edit alike, edit examples, flow, each.period, finding, steps)
+      proof group_stays_true(had, alike, identity, steps, flow, checks, each, finding)
+      prove keeps_all(before, problems)
+      prove is_kept(problems, flow, each.period, finding)
     }
   }
+
+  chosen = in_order(flow, problems)
+  prove every each in checks {
+    every finding in each.findings { is_covered(chosen, flow, each.period, finding) }
+  } by {
+    kept_is_covered(problems, chosen, flow, checks, each.period, finding)
+  }
+
+  chosen
+}
+
+// Adds the period to the problem that has the finding's caller, or starts that problem.
+fn add_to(
+  edit alike: List<Problem>,
+  edit examples: Examples,
+  flow: Flow,
+  period: Period,
+  finding: Finding,
+  steps: [StepId],
+) {
+  proved require examples.are_for(flow, period.first)
+    and steps.size > 0
+    and steps[0] == finding.step
+  claim examples.are_for(flow, period.first)
+  claim is_added(old alike, alike, flow, period, finding, steps)
+
+  if edit alike.first_where(problem => problem.caller == finding.caller) is some(problem) {
+    problem.periods.push(period)
+    return
+  }
+
+  alike.push(examples.new_problem(flow, period, finding, steps))
+}
+
+fn in_order(flow: Flow, problems: Map<Identity, List<Problem>>) -> List<Problem> {
+  claim every problem in result {
+    any _, alike in problems { alike.has(problem) }
+  }
+
+  claim every _, alike in problems { has_most_direct(result, alike) }
 
   problems.values().flat_map(alike => most_direct(alike)).sorted_by(problem => {
     place = flow.steps[problem.steps[0]].place
@@ -58,6 +115,9 @@ fn gather(flow: Flow, checks: [PeriodCheck]) -> List<Problem> {
 // Once an ordinary call meets a fault, it adds nothing to say that a late one does too, or that at
 // other hours none does.
 fn most_direct(alike: [Problem]) -> List<Problem> {
+  claim every problem in result { alike.has(problem) }
+  claim has_most_direct(result, alike)
+
   ordinary = alike.filter(problem => problem.caller is some(caller) and not caller.is_late)
   if not ordinary.is_empty() { return ordinary }
   late = alike.filter(problem => problem.caller is not none)

@@ -52,3 +52,178 @@ spec fn Examples.are_for(self, flow: Flow, minute: Minute) -> Bool {
       has_true_routes(flow, week.minute_before(minute), caller.may_press, false, kept)
     }
 }
+
+// Whether some problem is about the finding. If a new call meets the finding, the problem also has
+// to have its caller and its period.
+spec fn is_covered(problems: [Problem], flow: Flow, period: Period, finding: Finding) -> Bool {
+  any problem in problems {
+    problem.steps.size > 0
+      and is_about((problem.fault, problem.steps), flow, period.first, finding)
+      and (not is_ordinary(finding.caller) or problem.lists(period, finding.caller))
+  }
+}
+
+spec fn is_ordinary(caller: Caller?) -> Bool { caller is some(:silent | :pressing) }
+
+spec fn Problem.lists(self, period: Period, caller: Caller?) -> Bool {
+  @caller == caller and @periods.has(period)
+}
+
+// Whether the example works, and the check found the problem in each of its periods.
+spec fn Problem.is_true(self, flow: Flow, checks: [PeriodCheck]) -> Bool {
+  @has_true_example(flow)
+    and every period in @periods { was_found((@fault, @steps), @caller, flow, checks, period) }
+}
+
+spec fn was_found(
+  identity: Identity,
+  caller: Caller?,
+  flow: Flow,
+  checks: [PeriodCheck],
+  period: Period,
+) -> Bool {
+  any each in checks {
+    each.period == period and any finding in each.findings {
+      finding.caller == caller and is_about(identity, flow, period.first, finding)
+    }
+  }
+}
+
+// Whether each problem is true, and is filed under its own fault and steps.
+spec fn are_true(
+  problems: Map<Identity, List<Problem>>,
+  flow: Flow,
+  checks: [PeriodCheck],
+) -> Bool {
+  every identity, alike in problems { is_true_group(alike, identity, flow, checks) }
+}
+
+spec fn is_true_group(
+  alike: [Problem],
+  identity: Identity,
+  flow: Flow,
+  checks: [PeriodCheck],
+) -> Bool {
+  opaque
+
+  every problem in alike {
+    problem.fault == identity.0
+      and is_among(problem.steps, identity.1)
+      and problem.is_true(flow, checks)
+  }
+}
+
+spec fn has_all(
+  problems: Map<Identity, List<Problem>>,
+  flow: Flow,
+  period: Period,
+  findings: [Finding],
+) -> Bool {
+  every finding in findings { is_kept(problems, flow, period, finding) }
+}
+
+spec fn is_kept(
+  problems: Map<Identity, List<Problem>>,
+  flow: Flow,
+  period: Period,
+  finding: Finding,
+) -> Bool {
+  any identity, alike in problems {
+    is_about(identity, flow, period.first, finding) and group_lists(alike, period, finding.caller)
+  }
+}
+
+spec fn group_lists(alike: [Problem], period: Period, caller: Caller?) -> Bool {
+  any problem in alike { problem.lists(period, caller) }
+}
+
+spec fn keeps_all(
+  before: Map<Identity, List<Problem>>,
+  after: Map<Identity, List<Problem>>,
+) -> Bool {
+  every identity, alike in before { after.has(identity) and keeps_group(alike, after[identity]) }
+}
+
+spec fn keeps_group(before: [Problem], after: [Problem]) -> Bool {
+  every period: Period, caller: Caller? {
+    if group_lists(before, period, caller) { group_lists(after, period, caller) }
+  }
+}
+
+// Whether the period was added to one problem with the finding's caller, which may be a new one.
+spec fn is_added(
+  before: [Problem],
+  after: [Problem],
+  flow: Flow,
+  period: Period,
+  finding: Finding,
+  steps: [StepId],
+) -> Bool {
+  after.size >= before.size
+    and group_lists(after, period, finding.caller)
+    and (every i in 0..before.size {
+      after[i] == before[i]
+        or (before[i].caller == finding.caller and after[i].is_extension_of(before[i], period))
+    })
+    and every added in after[before.size..] {
+      added.fault == finding.fault
+        and added.caller == finding.caller
+        and added.periods == [period]
+        and is_among(added.steps, steps)
+        and added.has_true_example(flow)
+    }
+}
+
+spec fn Problem.is_extension_of(self, before: Problem, period: Period) -> Bool {
+  @periods == before.periods + [period] and identical(self, Problem { ..before, periods: @periods })
+}
+
+proof fn group_stays_true(
+  before: [Problem],
+  after: [Problem],
+  identity: Identity,
+  steps: [StepId],
+  flow: Flow,
+  checks: [PeriodCheck],
+  each: PeriodCheck,
+  finding: Finding,
+) {
+  require checks.has(each),
+    each.findings.has(finding),
+    is_about(identity, flow, each.period.first, finding)
+  require is_among(steps, identity.1), is_true_group(before, identity, flow, checks)
+  require is_added(before, after, flow, each.period, finding, steps)
+  claim is_true_group(after, identity, flow, checks) and keeps_group(before, after)
+}
+
+// Whether some of the problems that are alike were chosen, including all that new calls meet.
+spec fn has_most_direct(chosen: [Problem], alike: [Problem]) -> Bool {
+  (alike.is_empty() or any problem in alike { chosen.has(problem) }) and every problem in alike {
+    if is_ordinary(problem.caller) { chosen.has(problem) }
+  }
+}
+
+proof fn kept_is_covered(
+  problems: Map<Identity, List<Problem>>,
+  chosen: [Problem],
+  flow: Flow,
+  checks: [PeriodCheck],
+  period: Period,
+  finding: Finding,
+) {
+  require are_true(problems, flow, checks), is_kept(problems, flow, period, finding)
+  require every _, alike in problems { has_most_direct(chosen, alike) }
+  claim is_covered(chosen, flow, period, finding)
+
+  prove every identity, alike in problems {
+    if is_about(identity, flow, period.first, finding)
+        and group_lists(alike, period, finding.caller) {
+      is_covered(chosen, flow, period, finding)
+    }
+  } by {
+    prove every problem in alike {
+      problem.steps.size > 0
+        and is_about((problem.fault, problem.steps), flow, period.first, finding)
+    }
+  }
+}
