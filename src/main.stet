@@ -20,6 +20,16 @@ type Files = List<cli.File> where it.size > 0
 Options is cli.Cli { files as "FILE" }
 
 fn read_flow(files: [cli.File]) -> Flow {
+  claim if succeeds {
+    io.read_text never failed and io.read_text.calls.size == files.size
+  }
+
+  claim if succeeds {
+    last parse.parse(sources) returned flow
+      and sources.size == files.size
+      and identical(flow, result)
+  }
+
   var sources = List<Source>()
   for file in files {
     sources.push(Source { name: file.text(), text: io.read_text(file.path()) })
@@ -32,10 +42,29 @@ fn give_up(message: Str) -> u8 { io.report(2, "callflow: {system.unquoted_line(m
 
 // Names and prompts come from the files, so they mustn't be able to drive the terminal.
 fn print(lines: [Text]) {
+  claim if succeeds {
+    io.printed() == lines.flat_map(line => "{printf.replace_control_chars(line)}\n".bytes)
+  }
+
   io.with_stdout(add => for line in lines { add("{printf.replace_control_chars(line)}\n") })
 }
 
 fn main() -> u8 {
+  // Once the command line is read, exit code 0 or 1 means that the files were read and the report
+  // was printed, and it's the check's verdict on them.
+  claim after cli.read<Options>(_, _, _, _, _) returned _ {
+    result == 2
+      or (print returned _ and any read_flow(_) returned flow {
+        result == if check.passes(check.check(flow)) { 0 } else { 1 }
+      })
+  }
+
+  claim before print(printed) {
+    any read_flow(_) returned flow {
+      every line in report.lines(flow, check.check(flow)) { printed.has(line) }
+    }
+  }
+
   options = cli.read<Options>("callflow") catch e { return cli.report(e) }
   flow = read_flow(options.files) catch e {
     return give_up(match e {

@@ -1,7 +1,7 @@
 // Lists what the check found, with an example call for each problem, and gives the verdict.
 import ./calls { leads_to }
 import ./check { Caller, Fault, Finding, PeriodCheck, has_true_routes }
-import ./flow { Action, Flow, StepId }
+import ./flow { Action, Flow, Step, StepId }
 import ./loops
 import ./search { Hop, Route, Search, is_walk }
 import ./times
@@ -26,6 +26,20 @@ type Example { earlier: List<Hop>?, route: Route }
 type Identity = (Fault, List<StepId>)
 
 pub fn lines(flow: Flow, checks: [PeriodCheck]) -> List<Text> {
+  // Each finding has a heading in the report, at its own step or at another of its loop.
+  claim every each in checks {
+    every finding in each.findings {
+      any step: StepId {
+        is_part_of(flow, each.period.first, finding, step)
+          and result.has(heading(flow, finding.fault, step))
+      }
+    }
+  }
+
+  claim every problem in gather(flow, checks) {
+    every line in problem.lines(flow) { result.has(line) }
+  }
+
   problems = gather(flow, checks)
   problems.flat_map(problem => problem.lines(flow) + [""]) + verdict(checks, problems)
 }
@@ -195,7 +209,8 @@ fn Problem.set_example(edit self, take example: Example) {
 }
 
 fn Problem.lines(self, flow: Flow) -> List<Text> {
-  first = flow.steps[@steps[0]]
+  claim result.has(heading(flow, @fault, @steps[0]))
+
   is_late = @caller is some(caller) and caller.is_late
   when = if is_late {
     "calls still going on at {times.describe_starts(@periods)}"
@@ -203,7 +218,7 @@ fn Problem.lines(self, flow: Flow) -> List<Text> {
     times.describe(@periods)
   }
 
-  var lines: List<Text> = ["{first.place}: {headline(@fault, first.action)}", "  When:    {when}"]
+  var lines: List<Text> = [heading(flow, @fault, @steps[0]), "  When:    {when}"]
   if @example is some(example) {
     lines.append(example.lines(flow, @periods[0].first))
   } else {
@@ -230,6 +245,11 @@ fn Example.lines(self, flow: Flow, minute: Minute) -> List<Text> {
   var lines: List<Text> = ["  Example: call on {times.moment(called)} and press {keys(flow, hops)}"]
   if not path.is_empty() { lines.push("  Path:    {path.join(" > ")}") }
   lines
+}
+
+fn heading(flow: Flow, fault: Fault, step: StepId) -> Text {
+  Step { place, action } = flow.steps[step]
+  "{place}: {headline(fault, action)}"
 }
 
 fn headline(fault: Fault, action: Action) -> Text {
@@ -273,6 +293,8 @@ fn events(flow: Flow, hops: [Hop]) -> List<Text> {
 }
 
 fn verdict(checks: [PeriodCheck], problems: [Problem]) -> List<Text> {
+  claim result[0].starts_with(if check.passes(checks) { "PASS" } else { "FAIL" })
+
   checked = "Every minute of the week was checked, in {checks.size.with_noun("period", "periods")}."
   failures = problems.count(problem => problem.fault.fails_file)
   warnings = problems.size - failures
