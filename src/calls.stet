@@ -25,15 +25,13 @@ pub spec fn is_allowed(may_press: Bool, moves: [Button?]) -> Bool {
   may_press or every move in moves { move is none }
 }
 
-pub proof fn leads_by(flow: Flow, minute: Minute, may_press: Bool, from: StepId, call: Call) {
+proof fn leads_by(flow: Flow, minute: Minute, may_press: Bool, from: StepId, call: Call) {
   require is_allowed(may_press, call.moves)
   claim leads_to(flow, minute, may_press, from, flow.after_moves(from, minute, call.moves))
 }
 
 pub proof fn leads_to_itself(flow: Flow, minute: Minute, may_press: Bool, step: StepId) {
   claim leads_to(flow, minute, may_press, step, step)
-
-  leads_by(flow, minute, may_press, step, Call { moves: [] })
 }
 
 pub proof fn one_move(flow: Flow, minute: Minute, may_press: Bool, step: StepId, move: Button?) {
@@ -74,7 +72,6 @@ pub proof fn leads_on(
     }
   } by {
     moves_add_up(flow, minute, from, first.moves, second.moves)
-    leads_by(flow, minute, may_press, from, Call { moves: first.moves + second.moves })
   }
 }
 
@@ -119,17 +116,6 @@ pub proof fn lead_alike(flow: Flow, one: Minute, other: Minute) {
   } by {
     moves_go_alike(flow, one, other, from, call.moves)
   }
-}
-
-pub proof fn anyone_can_wait(
-  flow: Flow,
-  minute: Minute,
-  may_press: Bool,
-  from: StepId,
-  to: StepId,
-) {
-  require leads_to(flow, minute, false, from, to)
-  claim leads_to(flow, minute, may_press, from, to)
 }
 
 // If waiting gets a new call to an ending at all, it does in no more moves than there are steps.

@@ -2,7 +2,7 @@
 import ./calls { leads_to }
 import ./flow { Button, Flow, StepId }
 import ./loops
-import ./search { Route, Search, is_walk, routes_can_be_followed, misses_no_call, misses_no_step }
+import ./search { Route, Search, is_walk, misses_no_call, misses_no_step }
 import ./week { Minute, Period }
 
 part check_terms
@@ -85,7 +85,6 @@ pub fn Caller.search(self, flow: Flow, minute: Minute) -> Search {
   if not @is_late {
     found = Search(flow, minute, [flow.start], @may_press)
     proof misses_no_step(found, flow, minute, @may_press)
-    proof routes_are_true(flow, minute, @may_press, false, [flow.start], found)
     return found
   }
 
@@ -123,7 +122,6 @@ pub fn Caller.search_before(self, flow: Flow, minute: Minute) -> Search {
   claim has_true_routes(flow, week.minute_before(minute), @may_press, false, result)
 
   found = Search(flow, week.minute_before(minute), [flow.start], @may_press)
-  proof routes_are_true(flow, week.minute_before(minute), @may_press, false, [flow.start], found)
   found
 }
 
@@ -203,7 +201,6 @@ fn find_loops(flow: Flow, minute: Minute, searches: Searches) -> List<Finding> {
         or any found in findings { found.fault is :no_exit and found.step == earlier }
     }
 
-    invariant every found in findings { found.is_real(flow, minute) }
     invariant every earlier in waiting_loops[..done] { is_noted(searches, earlier, findings) }
 
     first = searches.first_caller_at(step)

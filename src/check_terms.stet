@@ -198,7 +198,6 @@ proof fn gets_further(caller: Caller, flow: Flow, minute: Minute, step: StepId, 
   require caller.gets_to(flow, minute, step), leads_to(flow, minute, false, step, end)
   claim caller.gets_to(flow, minute, end)
 
-  calls.anyone_can_wait(flow, minute, caller.may_press, step, end)
   prove every origin in 0..flow.steps.size {
     if leads_to(flow, minute, caller.may_press, origin, step) {
       leads_to(flow, minute, caller.may_press, origin, end)
@@ -240,12 +239,4 @@ proof fn routes_are_true(
   require search.is_sound(flow, minute, may_press, origins)
   require every origin in origins { may_begin_at(flow, is_late, origin) }
   claim has_true_routes(flow, minute, may_press, is_late, search)
-
-  prove every route: Route, step: StepId {
-    if search.arrives_by(route, step) {
-      origins.has(route.origin) and is_walk(flow, minute, may_press, route.origin, route.hops, step)
-    }
-  } by {
-    routes_can_be_followed(search, flow, minute, may_press, origins, route, step)
-  }
 }

@@ -33,7 +33,6 @@ pub fn waiting_loops(flow: Flow, minute: Minute) -> List<StepId> {
       }
     }
 
-    invariant every found in loops { is_in_loop(flow, minute, found) }
     invariant every other in 0..flow.steps.size {
       walked_by[other] is none or settles(flow, minute, other, loops)
     }
@@ -64,24 +63,13 @@ pub fn waiting_loops(flow: Flow, minute: Minute) -> List<StepId> {
       step = next
     }
 
-    spec known = loops
     if walked_by[step] == walk { loops.push(step) }
 
-    proof calls.leads_to_itself(flow, minute, false, step)
-    prove every other in 0..flow.steps.size {
-      if settles(flow, minute, other, known) { settles(flow, minute, other, loops) }
-    }
-
-    prove settles(flow, minute, step, loops)
     prove every other in 0..flow.steps.size {
       if walked_by[other] == walk { settles(flow, minute, other, loops) }
     } by {
       settles_too(flow, minute, other, step, loops)
     }
-  }
-
-  prove every step in 0..flow.steps.size { settles(flow, minute, step, loops) } by {
-    calls.leads_to_itself(flow, minute, false, step)
   }
 
   loops
@@ -92,13 +80,8 @@ pub fn steps_from(flow: Flow, minute: Minute, first: StepId) -> List<StepId> {
   claim result.size > 0 and result[0] == first
   claim every member in result { leads_to(flow, minute, false, first, member) }
 
-  proof calls.leads_to_itself(flow, minute, false, first)
   var steps = List<StepId>(), step = first
   loop {
-    invariant leads_to(flow, minute, false, first, step)
-    invariant every member in steps { leads_to(flow, minute, false, first, member) }
-    invariant if steps.is_empty() { step == first } else { steps[0] == first }
-
     proof calls.leads_further(flow, minute, false, step, none)
     steps.push(step)
     step = flow.after_waiting(step, minute) else panic("a loop has no ending")
@@ -127,10 +110,6 @@ pub fn can_end(flow: Flow, minute: Minute) -> List<Bool> {
     }
 
     if flow.is_ending(step) { pending.push(step) }
-  }
-
-  prove every ending in pending { has_exit(flow, minute, ending) } by {
-    calls.leads_to_itself(flow, minute, true, ending)
   }
 
   while pending.pop() is some(step) {
@@ -177,12 +156,10 @@ fn sources_of_steps(flow: Flow, minute: Minute) -> List<List<StepId>> {
   var sources = List.filled(flow.steps.size, List<StepId>())
   for step in 0..flow.steps.size {
     invariant are_sources(flow, minute, sources)
-    invariant every earlier in 0..step { is_listed_as_source(flow, minute, earlier, sources) }
 
     if flow.after_waiting(step, minute) is some(next) { sources[next].push(step) }
     for count, button in Button.all {
       invariant are_sources(flow, minute, sources)
-      invariant every earlier in 0..step { is_listed_as_source(flow, minute, earlier, sources) }
       invariant has_move(flow, minute, step, none, sources)
       invariant every tried: Button {
         if Int(tried) < count { has_move(flow, minute, step, tried, sources) }

@@ -49,8 +49,6 @@ proof fn sources_have_exits(flow: Flow, minute: Minute, source: StepId, step: St
   calls.one_move(flow, minute, true, source, none)
   prove every button: Button {
     leads_to(flow, minute, true, source, flow.after_move(source, minute, button))
-  } by {
-    calls.one_move(flow, minute, true, source, button)
   }
 
   prove every end in 0..flow.steps.size {

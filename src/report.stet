@@ -54,6 +54,7 @@ fn gather(flow: Flow, checks: [PeriodCheck]) -> List<Problem> {
 
   var problems = Map<Identity, List<Problem>>()
   for done, each in checks {
+    // No problem is made up, and no finding so far has been lost.
     invariant are_true(problems, flow, checks)
     invariant every earlier in checks[..done] {
       has_all(problems, flow, earlier.period, earlier.findings)
@@ -61,6 +62,7 @@ fn gather(flow: Flow, checks: [PeriodCheck]) -> List<Problem> {
 
     var examples = Examples { minute: each.period.first }
     for count, finding in each.findings {
+      // The same is so partway through a period.
       invariant examples.are_for(flow, each.period.first) and are_true(problems, flow, checks)
       invariant every earlier in checks[..done] {
         has_all(problems, flow, earlier.period, earlier.findings)
@@ -75,7 +77,9 @@ fn gather(flow: Flow, checks: [PeriodCheck]) -> List<Problem> {
       spec had = alike
       add_to(edit alike, edit examples, flow, each.period, finding, steps)
       proof group_stays_true(had, alike, identity, steps, flow, checks, each, finding)
-      prove keeps_all(before, problems)
+      proof stays_kept(before, problems, flow)
+
+      // It's in the group that was just changed.
       prove is_kept(problems, flow, each.period, finding)
     }
   }

@@ -128,6 +128,8 @@ spec fn is_kept(
   period: Period,
   finding: Finding,
 ) -> Bool {
+  opaque
+
   any identity, alike in problems {
     is_about(identity, flow, period.first, finding) and group_lists(alike, period, finding.caller)
   }
@@ -142,6 +144,17 @@ spec fn keeps_all(
   after: Map<Identity, List<Problem>>,
 ) -> Bool {
   every identity, alike in before { after.has(identity) and keeps_group(alike, after[identity]) }
+}
+
+proof fn stays_kept(
+  before: Map<Identity, List<Problem>>,
+  after: Map<Identity, List<Problem>>,
+  flow: Flow,
+) {
+  require keeps_all(before, after)
+  claim every period: Period, finding: Finding {
+    if is_kept(before, flow, period, finding) { is_kept(after, flow, period, finding) }
+  }
 }
 
 spec fn keeps_group(before: [Problem], after: [Problem]) -> Bool {
@@ -215,6 +228,7 @@ proof fn kept_is_covered(
   require every _, alike in problems { has_most_direct(chosen, alike) }
   claim is_covered(chosen, flow, period, finding)
 
+  // Whichever problem is chosen from the finding's group, it has the same fault and steps.
   prove every identity, alike in problems {
     if is_about(identity, flow, period.first, finding)
         and group_lists(alike, period, finding.caller) {

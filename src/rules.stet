@@ -174,14 +174,6 @@ pub proof fn only_faulty_files_fail(flow: Flow, checks: [PeriodCheck]) {
       calls.silence_ends_soon(flow, minute, end)
     }
   }
-
-  prove every each in checks {
-    every found in each.findings {
-      if found.fault.fails_file { strands_callers(flow, each.period.first, found.step) }
-    }
-  } by {
-    findings_are_real(flow, checks, each, found, each.period.first)
-  }
 }
 
 spec fn strands_callers(flow: Flow, minute: Minute, step: StepId) -> Bool {

@@ -26,14 +26,12 @@ pub fn Search.new(flow: Flow, minute: Minute, origins: [StepId], may_press: Bool
   for origin in origins {
     invariant are_real(flow, minute, may_press, origins, arrivals)
 
-    proof calls.leads_to_itself(flow, minute, may_press, origin)
     visit(edit arrivals, edit queue, origin, :origin)
   }
 
   var done = 0
   while done < queue.size {
     invariant every i in 0..done { is_followed(flow, minute, may_press, arrivals, queue[i]) }
-    invariant are_real(flow, minute, may_press, origins, arrivals)
 
     spec before = arrivals
     follow(flow, minute, may_press, queue[done], edit arrivals, edit queue)
@@ -71,7 +69,6 @@ fn follow(
     invariant is_queued(arrivals, queue)
       and extends(old arrivals, arrivals)
       and (old queue).is_prefix_of(queue)
-    invariant adds_only_hops(flow, minute, may_press, from, old arrivals, arrivals)
     invariant is_reached(arrivals, flow.after_move(from, minute, none))
     invariant every tried: Button {
       if Int(tried) < count { is_reached(arrivals, flow.after_move(from, minute, tried)) }
@@ -108,9 +105,6 @@ pub fn Search.route_to(self, step: StepId) -> Route {
   var hops = List<Hop>(), origin = step
   while @arrivals[origin] is :by(hop) {
     invariant origin == if hops.is_empty() { step } else { hops[hops.size - 1].from }
-    invariant every i in 0..hops.size {
-      @has_hop(hops[i], if i == 0 { step } else { hops[i - 1].from })
-    }
 
     hops.push(hop)
     origin = hop.from

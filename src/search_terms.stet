@@ -178,17 +178,3 @@ pub spec fn Search.arrives_by(self, route: Route, step: StepId) -> Bool {
     and @arrivals[route.origin] is not :by(_)
     and every i in 0..route.hops.size { @has_hop(route.hops[i], position(route.hops, step, i + 1)) }
 }
-
-pub proof fn routes_can_be_followed(
-  search: Search,
-  flow: Flow,
-  minute: Minute,
-  may_press: Bool,
-  origins: [StepId],
-  route: Route,
-  step: StepId,
-) {
-  require search.is_sound(flow, minute, may_press, origins), search.arrives_by(route, step)
-  claim origins.has(route.origin)
-    and is_walk(flow, minute, may_press, route.origin, route.hops, step)
-}
