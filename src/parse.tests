@@ -92,6 +92,17 @@ test "a mistake is given with its line" {
   expect flow_of(each("", "piece a \{}")) fails NoStart {}
 }
 
+test "a menu remembers every key that it has a branch for" {
+  keys = Button.all.first_items(11).map(button => copy button.label)
+  menu = `start { menu "a" { ` + keys.map(key => "press {key} \{}").join(" ")
+  key = keys[each(0..11)]
+  expect mistake_in("{menu} press {key} \{} } }")
+    == "1: this menu already has a branch for key {key}"
+
+  flow = flow_of("{menu} press other \{} } }")
+  expect flow.steps[flow.start].action is :menu(_, choices, _) and choices[11].buttons == [:hash]
+}
+
 test "a second file can't define the start or a piece again" {
   first = Source { name: "a.flow", text: `start {} piece p {}` }
   expect parse([
