@@ -33,6 +33,7 @@ pub data PeriodCheck { period: Period, helps_silent_caller: Bool, findings: List
 
 pub fn check(flow: Flow) -> List<PeriodCheck> {
   claim is_full_check(flow, result)
+  claim week.are_in_order(result.map(each => each.period))
 
   periods = flow.periods()
   var checks = List<PeriodCheck>()

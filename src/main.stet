@@ -24,14 +24,26 @@ fn read_flow(files: [cli.File]) -> Flow {
     io.read_text never failed and io.read_text.calls.size == files.size
   }
 
+  // The flow is what the parser made of the text of every file.
   claim if succeeds {
     last parse.parse(sources) returned flow
       and sources.size == files.size
       and identical(flow, result)
+      and every file in files {
+        any io.read_text(path, _) returned text {
+          path == file.path() and any source in sources { source.text == text }
+        }
+      }
   }
 
   var sources = List<Source>()
-  for file in files {
+  for done, file in files {
+    invariant sources.size == done and every i in 0..done {
+      any io.read_text(path, _) returned text {
+        path == files[i].path() and sources[i].text == text
+      }
+    }
+
     sources.push(Source { name: file.text(), text: io.read_text(file.path()) })
   }
 
@@ -57,6 +69,10 @@ fn main() -> u8 {
       or (print returned _ and any read_flow(_) returned flow {
         result == if check.passes(check.check(flow)) { 0 } else { 1 }
       })
+  }
+
+  claim before read_flow(files) {
+    any cli.read<Options>(_, _, _, _, _) returned options { identical(files, options.files) }
   }
 
   claim before print(printed) {

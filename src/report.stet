@@ -40,6 +40,8 @@ pub fn lines(flow: Flow, checks: [PeriodCheck]) -> List<Text> {
     every line in problem.lines(flow) { result.has(line) }
   }
 
+  claim every line in verdict(checks, gather(flow, checks)) { result.has(line) }
+
   problems = gather(flow, checks)
   problems.flat_map(problem => problem.lines(flow) + [""]) + verdict(checks, problems)
 }
