@@ -83,21 +83,49 @@ It also follows calls that are still in a message, a menu or a ring when the hou
 
 ## What's proved, and what's tested
 
-These are proved for any routing, once it has been read (src/rules.stet and src/week.stet):
+These are proved for any routing, once it has been read.
+
+**Hours and steps** (src/week.stet and src/step_rules.stet)
 - Hours are open exactly when a calendar and a clock say so, across midnight and the end of Sunday.
-  Every minute is in a period, and calls are routed the same way throughout each period.
+  Every minute is in just one period, and calls are routed the same way throughout each period.
+- Each step sends a call where the table of steps says, however many branches and hours it has.
+
+**Nothing is missed** (src/rules.stet)
 - If the routing passes, then at any minute, a caller who presses nothing and whom nobody answers
-  gets to an approved fallback, provided that the hours don't change during the call.
+  gets to an approved fallback. That holds if the hours change once during the call.
 - Any dead end that a call can get to is found, and fails the routing. That holds for any minute and
   any keys, and if the hours change once during the call.
 - A loop that has no exit at some minute is found, and fails the routing.
+- A caller who stops pressing keys, wherever that is, gets to an approved fallback or to a dead end
+  or a loop that has been found.
 
-These are only tested:
-- Reading the files, and where a single step sends a call, which the proofs take as given.
-- That nothing is reported falsely, and that silent loops and warnings are told apart and found,
-  including those that take a change of hours.
-- All that's printed, including that each example's day, time and keys lead to its problem, and the
-  exit code.
+**Nothing is made up** (src/rules.stet)
+- Each dead end, loop and warning that's found is really there, and the kind of caller who is said
+  to meet it can get to it. If no call is said to get into a loop, none does as its period begins.
+- A routing fails only if it has a dead end that a call can get to, a loop with no exit, or a loop
+  that holds a caller who presses nothing.
 
-The tests compare the report with a separate model that tries all 10,080 minutes of generated
-routings, and that makes each example call.
+**The report and the exit code** (src/report.stet and src/main.stet)
+- Everything that's found has a heading in the report that's printed. The verdict is printed too,
+  and says PASS just when the routing passes.
+- The periods that are kept for a problem are ones in which it was found. If a call meets it with no
+  change of hours, none of those periods is left out.
+- Each problem that a caller meets has an example call, whose minute, keys and waits lead from the
+  start to the step that heads the problem.
+- Given a valid command line, the exit code is 0 or 1 only if every file was read, the parser
+  accepted them all and the report was written. It's then 0 just when the routing passes.
+
+The proofs stop at the parser on one side, and at the wording on the other. So these are only tested:
+- That the parser makes the steps that a file describes, and refuses a file with a mistake.
+- The words for each problem's place, hours, example and loop, the order of the problems, the
+  verdict's counts, and the hours at which it says that a silent caller can be stranded.
+- That a fault which takes a change of hours is listed with every such change.
+- The outline.
+- That the command finishes and doesn't crash. test/run.sh runs it on very large files.
+
+That every step leads to a step which exists is checked on each run, as the files are read. Calls
+that last through two changes of hours aren't followed, so nothing is proved or tested of them.
+
+The tests draw routings with nested blocks, several files, every key, and steps with many branches
+and hours. They compare the outline and the report with a separate model that tries all 10,080
+minutes. They read each printed day and time back into minutes, and dial each printed example.
