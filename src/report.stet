@@ -70,6 +70,7 @@ fn gather(flow: Flow, checks: [PeriodCheck]) -> List<Problem> {
         has_all(problems, flow, earlier.period, earlier.findings)
       }
 
+      // This period's findings are kept as they come.
       invariant has_all(problems, flow, each.period, each.findings[..count])
 
       spec before = problems
