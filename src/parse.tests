@@ -146,3 +146,9 @@ test "a file that's cut off inside a block is refused" (seed: u64, choice: u16) 
   file.text.truncate(choice / 3 % (file.text.size + 1))
   if file.text.count("\{") > file.text.count("}") { expect parse(files) fails Mistake { .. } }
 }
+
+test "a comment doesn't swallow a line that an editor shows below it" {
+  text = "start \{ menu \"m\" \{\n// advice\u{2028}press 2 \{ hangup }\nsilence \{} } }"
+  expect mistake_in(text)
+    == "2: only some editors show this line's break (U+2028). Replace it with an ordinary one"
+}
