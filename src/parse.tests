@@ -152,3 +152,42 @@ test "a comment doesn't swallow a line that an editor shows below it" {
   expect mistake_in(text)
     == "2: only some editors show this line's break (U+2028). Replace it with an ordinary one"
 }
+
+// All that Unicode says must end a line. Every editor agrees on the first three.
+const line_breaks: List<Text> = [
+  "\n",
+  "\r\n",
+  "\r",
+  "\u{b}",
+  "\u{c}",
+  "\u{85}",
+  "\u{2028}",
+  "\u{2029}",
+]
+
+test "comments and line breaks never change what a file says" (seed: u64, note: Text, choice: u16) {
+  var files = draw_routing(seed).files
+  plain = parse(files).steps
+  kind = each(0..line_breaks.size)
+  var comment = "//{note}"
+  for line_break in line_breaks { comment = comment.replace(line_break, "") }
+
+  // Every line gets the comment, and one of them ends in the chosen way.
+  edit file = files[choice % files.size]
+  lines = file.text.split('\n').map(line => "{line}{comment}")
+  chosen = choice / 3 % lines.size
+  file.text = lines[..chosen + 1].join("\n") + line_breaks[kind] + lines[chosen + 1..].join("\n")
+  place = Place { file: file.name, line: chosen + 1 }
+
+  flow = parse(files) catch Mistake(mistake) {
+    expect kind >= 3 and mistake.place == place
+    return
+  }
+
+  expect flow.steps == plain
+}
+
+test "quoted text never runs over a line break" {
+  line_break = line_breaks[each(0..line_breaks.size)]
+  expect mistake_in("start \{\nsay \"a{line_break}b\" }").starts_with("2: ")
+}
