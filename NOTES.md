@@ -28,6 +28,9 @@
   that's included exists, even if no call gets there.
 - A file is UTF-8, and quoted text stays on one line and isn't blank. Reading stops at the first
   mistake, which is given with its line.
+- A line ends with LF, CR LF or CR. Unicode's other line breaks, such as a vertical tab or U+2028,
+  are refused in a comment or in quoted text, since editors disagree on them. Elsewhere they're
+  spaces.
 - Hours that open and close at the same time are refused, since they could mean all day or never.
 - Blocks nest at most 1,000 deep, so that the stack can't overflow. Includes have no such limit.
 - A dead end that no call can get to isn't reported.

@@ -37,19 +37,34 @@ pub fn Tokens.new(file: Str, text: Str) -> Tokens {
     } else if next.is_space() {
       _ = input.next()
     } else if input.eat("//") {
-      _ = input.eat_until_one_of(line_ends)
+      refuse_unclear_breaks(input.eat_until_one_of(line_ends), Place { file, line })
     } else {
       token = read_token(edit input) else fail Mistake {
         place: Place { file, line },
         message: "this line's text has no closing quote",
       }
 
+      if token is :quoted(quoted) { refuse_unclear_breaks(quoted, Place { file, line }) }
       tokens.push((token, line))
     }
   }
 
   tokens.push((:end, line))
   Tokens { file, tokens }
+}
+
+// A comment or quoted text has to stop at its line's end, and editors disagree on whether these end
+// a line. Either guess could check a different routing from the one that its author sees.
+fn refuse_unclear_breaks(text: Str, place: Place) {
+  for char in text.chars {
+    if char is '\u{b}' | '\u{c}' | '\u{85}' | '\u{2028}' | '\u{2029}' {
+      code = Int(char).hex(4).upper_ascii()
+      fail Mistake {
+        place,
+        message: "only some editors show this line's break (U+{code}). Replace it with an ordinary one",
+      }
+    }
+  }
 }
 
 // Returns none for quoted text that isn't closed on its line.
