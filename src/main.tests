@@ -109,3 +109,20 @@ test "the command prints the outline and the model's report, and exits by its ve
     expect ran.stderr == ""
   })
 }
+
+test "the mistake that's given is the first, and has its line" with scenarios {
+  with_tool(() => {
+    write_file("a.flow", "aprove \"v\"\nstart \{\nsay \"Hello\nfallback \"v\" }")
+    expect run_command("a.flow")
+      == refusal("a.flow:1: expected `start`, `piece` or `approve`, but found `aprove`")
+  })
+}
+
+test "a byte that isn't UTF-8 is given with its line" with scenarios {
+  with_tool(() => {
+    // This is how Windows-1252 writes a curly apostrophe.
+    write_file("a.flow", concat(["start \{\r\nsay \"We", [0x92], "re closed\" }"]))
+    expect run_command("a.flow")
+      == refusal("a.flow:2: this line isn't UTF-8. Save the file with that encoding")
+  })
+}
