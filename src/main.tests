@@ -126,3 +126,46 @@ test "a byte that isn't UTF-8 is given with its line" with scenarios {
       == refusal("a.flow:2: this line isn't UTF-8. Save the file with that encoding")
   })
 }
+
+// Each of these is a mistake at the end of any line.
+type Slip = stray_word | open_quote | unclear_break | not_utf8
+
+fn Slip.bytes(self) -> List<u8> {
+  match self {
+    :stray_word => concat([" please"])
+    :open_quote => concat([" \"please"])
+    :unclear_break => concat([" // a\u{2028}b"])
+    :not_utf8 => concat([" // ", [0x92]])
+  }
+}
+
+test "whatever mistakes the files have, the first is given with its line" (
+  seed: u64,
+  slips: [(Slip, u16); 3],
+  ending: u8,
+) with scenarios {
+  files = draw_routing(seed).files
+  line_count = files.sum(file => file.text.count("\n") + 1)
+  with_tool(() => {
+    var places = List<Text>(), lines_so_far = 0
+    for file in files {
+      var bytes = List<u8>()
+      for n, line in file.text.split('\n').list() {
+        bytes.extend(line)
+        if slips.first_where(slip => slip.1 % line_count == lines_so_far) is some((slip, _)) {
+          bytes.append(slip.bytes())
+          places.push("{file.name}:{n + 1}")
+        }
+
+        bytes.extend(["\n", "\r\n", "\r"][ending % 3])
+        lines_so_far += 1
+      }
+
+      write_file(file.name, bytes)
+    }
+
+    ran = run_command(files.map(file => copy file.name).join(" "))
+    expect ran.exit_code == 2 and ran.stdout == ""
+    expect ran.stderr.starts_with("callflow: {places[0]}: ")
+  })
+}
