@@ -20,9 +20,7 @@ type Files = List<cli.File> where it.size > 0
 Options is cli.Cli { files as "FILE" }
 
 fn read_flow(files: [cli.File]) -> Flow {
-  claim if succeeds {
-    io.read_text never failed and io.read_text.calls.size == files.size
-  }
+  claim if succeeds { io.read never failed and io.read.calls.size == files.size }
 
   // The flow is what the parser made of the text of every file.
   claim if succeeds {
@@ -30,8 +28,8 @@ fn read_flow(files: [cli.File]) -> Flow {
       and sources.size == files.size
       and identical(flow, result)
       and every file in files {
-        any io.read_text(path, _) returned text {
-          path == file.path() and any source in sources { source.text == text }
+        any io.read(path, _) returned bytes {
+          path == file.path() and any source in sources { source.bytes == bytes }
         }
       }
   }
@@ -39,12 +37,10 @@ fn read_flow(files: [cli.File]) -> Flow {
   var sources = List<Source>()
   for done, file in files {
     invariant sources.size == done and every i in 0..done {
-      any io.read_text(path, _) returned text {
-        path == files[i].path() and sources[i].text == text
-      }
+      any io.read(path, _) returned bytes { path == files[i].path() and sources[i].bytes == bytes }
     }
 
-    sources.push(Source { name: file.text(), text: io.read_text(file.path()) })
+    sources.push(Source(file.text(), io.read(file.path())))
   }
 
   parse.parse(sources)

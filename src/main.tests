@@ -102,7 +102,7 @@ test "the command prints the outline and the model's report, and exits by its ve
   var names = routing.files.map(file => copy file.name)
   if is_reversed { names.reverse() }
   with_tool(() => {
-    for file in routing.files { write_file(file.name, file.text) }
+    for file in routing.files { write_file(file.name, file.bytes) }
     ran = run_command(names.join(" "))
     rest = ran.stdout.strip_prefix(outlines) else panic("the outline is missing")
     expect ran.exit_code == if expect_report(routing, rest) { 0 } else { 1 }
@@ -145,12 +145,12 @@ test "whatever mistakes the files have, the first is given with its line" (
   ending: u8,
 ) with scenarios {
   files = draw_routing(seed).files
-  line_count = files.sum(file => file.text.count("\n") + 1)
+  line_count = files.sum(file => file.bytes.split('\n').count())
   with_tool(() => {
     var places = List<Text>(), lines_so_far = 0
     for file in files {
       var bytes = List<u8>()
-      for n, line in file.text.split('\n').list() {
+      for n, line in file.bytes.split('\n').list() {
         bytes.extend(line)
         if slips.first_where(slip => slip.1 % line_count == lines_so_far) is some((slip, _)) {
           bytes.append(slip.bytes())

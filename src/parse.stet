@@ -3,7 +3,9 @@ import ./flow { Action, Button, Choice, Flow, Gap, HoursBranch, Step, StepId }
 import ./hours
 import ./tokens { Mistake, Place, Tokens }
 
-pub data Source { name: Text, text: Text }
+pub data Source { name: Text, bytes: List<u8> }
+
+pub fn Source.new(name: Str, bytes: [u8]) -> Source { Source { name, bytes } }
 
 // No file has a `start` block.
 pub data NoStart {}
@@ -26,7 +28,7 @@ type Draft {
 pub fn parse(sources: [Source]) -> Flow {
   var draft = Draft {}
   for source in sources {
-    var input = Tokens(source.name, source.text)
+    var input = Tokens(source.name, source.bytes)
     while not input.eat(:end) {
       draft.read_definition(edit input) catch TooDeep(_) {
         fail Mistake { place: input.place(), message: "blocks are nested over {max_nesting} deep" }

@@ -17,14 +17,11 @@ fn mistake_in(text: Str) -> Text {
 
 test "a call follows messages, menus, rings and pieces from any file" {
   flow = parse([
-    Source {
-      name: "main.flow",
-      text: `start { say "a" say "b" menu "c" { press 1, # { include team } press other { hangup } } }`,
-    },
-    Source {
-      name: "shared.flow",
-      text: `piece team { ring "d" { unanswered { fallback "e" } } } approve "e"`,
-    },
+    Source(
+      "main.flow",
+      `start { say "a" say "b" menu "c" { press 1, # { include team } press other { hangup } } }`,
+    ),
+    Source("shared.flow", `piece team { ring "d" { unanswered { fallback "e" } } } approve "e"`),
   ])
   expect flow.steps[flow.start].action is :say("a", _)
   menu = after(flow, after(flow, flow.start))
@@ -104,11 +101,11 @@ test "a menu remembers every key that it has a branch for" {
 }
 
 test "a second file can't define the start or a piece again" {
-  first = Source { name: "a.flow", text: `start {} piece p {}` }
-  expect parse([
-    first,
-    Source { name: "b.flow", text: each(`start {}`, `piece p {}`) },
-  ]) fails Mistake { place: Place { file: "b.flow", line: 1 }, .. }
+  first = Source("a.flow", `start {} piece p {}`)
+  expect parse([first, Source("b.flow", each(`start {}`, `piece p {}`))]) fails Mistake {
+    place: Place { file: "b.flow", line: 1 },
+    ..,
+  }
 }
 
 fn nested(depth: Size) -> Text {
@@ -126,8 +123,8 @@ type Damage = stray_word | stray_text | stray_comma | extra_open | extra_close |
 test "a routing with one damaged line is refused" (seed: u64, damage: Damage, choice: u16) {
   var files = draw_routing(seed).files
   edit file = files[choice % files.size]
-  var lines = file.text.split('\n').map(line => copy line)
-  lines[choice / 3 % lines.size].add(match damage {
+  var lines = file.bytes.split('\n').map(line => copy line)
+  lines[choice / 3 % lines.size].extend(match damage {
     :stray_word => " please"
     :stray_text => ` "please"`
     :stray_comma => " ,"
@@ -136,15 +133,17 @@ test "a routing with one damaged line is refused" (seed: u64, damage: Damage, ch
     :open_quote => ` "`
   })
 
-  file.text = lines.join("\n")
+  file.bytes = lines.join("\n")
   expect parse(files) fails Mistake { .. }
 }
 
 test "a file that's cut off inside a block is refused" (seed: u64, choice: u16) {
   var files = draw_routing(seed).files
   edit file = files[choice % files.size]
-  file.text.truncate(choice / 3 % (file.text.size + 1))
-  if file.text.count("\{") > file.text.count("}") { expect parse(files) fails Mistake { .. } }
+  file.bytes.truncate(choice / 3 % (file.bytes.size + 1))
+  if file.bytes.count(byte => byte == '{') > file.bytes.count(byte => byte == '}') {
+    expect parse(files) fails Mistake { .. }
+  }
 }
 
 test "a comment doesn't swallow a line that an editor shows below it" {
@@ -174,9 +173,10 @@ test "comments and line breaks never change what a file says" (seed: u64, note: 
 
   // Every line gets the comment, and one of them ends in the chosen way.
   edit file = files[choice % files.size]
-  lines = file.text.split('\n').map(line => "{line}{comment}")
+  lines = file.bytes.split('\n').map(line => concat([line, comment]))
   chosen = choice / 3 % lines.size
-  file.text = lines[..chosen + 1].join("\n") + line_breaks[kind] + lines[chosen + 1..].join("\n")
+  file.bytes =
+    concat([lines[..chosen + 1].join("\n"), line_breaks[kind], lines[chosen + 1..].join("\n")])
   place = Place { file: file.name, line: chosen + 1 }
 
   flow = parse(files) catch Mistake(mistake) {

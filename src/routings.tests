@@ -75,9 +75,7 @@ fn Drawing.routing(edit self) -> Routing {
   }
 
   var files = List<Source>()
-  for n, lines in @files {
-    files.push(Source { name: "f{n}.flow", text: lines.join("\n") })
-  }
+  for n, lines in @files { files.push(Source("f{n}.flow", lines.join("\n"))) }
 
   Routing { nodes: @nodes, start, pieces, files }
 }

@@ -10,7 +10,7 @@ pub Place is Shown {
 // Something in a file that has to be corrected before the routing can be checked.
 pub data Mistake { place: Place, message: Text }
 
-pub type Token = word(Text) | quoted(Text) | open | close | comma | end
+pub type Token = word(Text) | quoted(Text) | open | close | comma | unreadable(message: Text) | end
 
 fn Token.description(self) -> Text {
   match self {
@@ -19,6 +19,7 @@ fn Token.description(self) -> Text {
     :open => "`\{`"
     :close => "`}`"
     :comma => "`,`"
+    :unreadable(_) => "an unreadable line"
     :end => "the end of the file"
   }
 }
@@ -26,55 +27,61 @@ fn Token.description(self) -> Text {
 // A file's tokens, and how far they've been read. The last one is always `end`.
 pub type Tokens { file: Text, tokens: List<(Token, Int)>, position: Size = 0 }
 
-const line_ends = ascii_set("\r\n")
-const quote_ends = ascii_set("\"\r\n")
+// Why a line can't be split into tokens.
+type Unreadable { message: Text }
 
-pub fn Tokens.new(file: Str, text: Str) -> Tokens {
-  var input = scan.new(text.trim_prefix("\u{feff}")), tokens = List<(Token, Int)>(), line = 1
-  while input.peek() is some(next) {
-    if input.eat("\r\n") or input.eat("\n") or input.eat("\r") {
-      line += 1
-    } else if next.is_space() {
-      _ = input.next()
-    } else if input.eat("//") {
-      refuse_unclear_breaks(input.eat_until_one_of(line_ends), Place { file, line })
-    } else {
-      token = read_token(edit input) else fail Mistake {
-        place: Place { file, line },
-        message: "this line's text has no closing quote",
-      }
-
-      if token is :quoted(quoted) { refuse_unclear_breaks(quoted, Place { file, line }) }
-      tokens.push((token, line))
+// Stops at an unreadable line. That's left as a token, since there may be a mistake before it.
+pub fn Tokens.new(file: Str, bytes: [u8]) -> Tokens {
+  lines = (bytes.strip_prefix("\u{feff}") else bytes).replace("\r\n", "\n").replace("\r", "\n")
+  var tokens = List<(Token, Int)>(), number = 0
+  for line in lines.split('\n') {
+    number += 1
+    split_line(line, token => tokens.push((token, number))) catch Unreadable(reason) {
+      tokens.push((:unreadable(reason.message), number))
+      break
     }
   }
 
-  tokens.push((:end, line))
+  tokens.push((:end, number))
   Tokens { file, tokens }
+}
+
+fn split_line(line: [u8], add: fn(Token)) {
+  text = line.utf8()
+    else fail Unreadable { message: "this line isn't UTF-8. Save the file with that encoding" }
+
+  var input = scan.new(text)
+  while input.peek() is some(next) {
+    if input.eat("//") { return refuse_unclear_breaks(input.rest) }
+    if next.is_space() { _ = input.next() } else { add(read_token(edit input)) }
+  }
 }
 
 // A comment or quoted text has to stop at its line's end, and editors disagree on whether these end
 // a line. Either guess could check a different routing from the one that its author sees.
-fn refuse_unclear_breaks(text: Str, place: Place) {
+fn refuse_unclear_breaks(text: Str) {
   for char in text.chars {
     if char is '\u{b}' | '\u{c}' | '\u{85}' | '\u{2028}' | '\u{2029}' {
       code = Int(char).hex(4).upper_ascii()
-      fail Mistake {
-        place,
+      fail Unreadable {
         message: "only some editors show this line's break (U+{code}). Replace it with an ordinary one",
       }
     }
   }
 }
 
-// Returns none for quoted text that isn't closed on its line.
-fn read_token(edit input: scan.Scanner) -> Token? {
+fn read_token(edit input: scan.Scanner) -> Token {
   if input.eat("\{") { return :open }
   if input.eat("}") { return :close }
   if input.eat(",") { return :comma }
   if input.eat("\"") {
-    text = input.eat_until_one_of(quote_ends)
-    return if input.eat("\"") { :quoted(text) } else { none }
+    text = input.eat_until('"')
+    if not input.eat("\"") {
+      fail Unreadable { message: "this line's text has no closing quote" }
+    }
+
+    refuse_unclear_breaks(text)
+    return :quoted(text)
   }
 
   start = input.offset()
@@ -103,6 +110,7 @@ pub fn Tokens.eat_keyword(edit self, keyword: Str) -> Bool { @eat(:word(keyword)
 
 // The mistake of having the next token where something else belongs.
 pub fn Tokens.unexpected(self, wanted: Str) -> Mistake {
+  if @peek() is :unreadable(message) { return Mistake { place: @place(), message } }
   Mistake { place: @place(), message: "expected {wanted}, but found {@peek().description()}" }
 }
 

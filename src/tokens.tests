@@ -19,13 +19,15 @@ test "tokens keep their lines, whatever the line endings" {
 }
 
 test "quoted text ends on its own line" {
-  expect Tokens("a.flow", "\nsay \"hello\nsay \"bye") fails Mistake {
+  var input = Tokens("a.flow", "\nsay \"hello\nsay \"bye")
+  input.pass(:word("say"))
+  expect input.quoted("a message") fails Mistake {
     place: Place { file: "a.flow", line: 2 },
     message: "this line's text has no closing quote",
   }
 }
 
-test "any text is split or refused" (text: Text) {
-  input = Tokens("a.flow", text) catch _ { return }
+test "any file is split into tokens with one end" (text: Text, bytes: List<u8>) {
+  input = Tokens("a.flow", concat([text, bytes]))
   expect input.tokens.count(((token, _)) => token is :end) == 1
 }
