@@ -3,10 +3,11 @@
 # folder.
 set -eu
 
-# Checks a file, and expects this exit code and a line with this text.
+# Checks a file, and expects this exit code and a line with this text. Each takes a few seconds, so
+# a minute of CPU time means that the work has grown much faster than the file.
 expect() {
   code=0
-  "$PROGRAM" "$1" > out 2>&1 || code=$?
+  (ulimit -t 60; exec "$PROGRAM" "$1") > out 2>&1 || code=$?
   if [ "$code" != "$2" ] || ! grep -qF -- "$3" out; then
     echo "$1: expected exit code $2 and '$3', but got $code and: $(tail -n 3 out | cut -c 1-200)"
     exit 1
@@ -26,6 +27,19 @@ awk 'BEGIN {
 }' > minutes.flow
 expect minutes.flow 1 'Example: call on Sun 23:59 and press nothing'
 grep -qF 'in 10,080 periods' out
+
+# A rota has a shift for every two minutes, and tries again whenever a ring is unanswered.
+awk 'BEGIN {
+  split("mon tue wed thu fri sat sun", days)
+  print "start { include rota } piece rota { hours {"
+  for (m = 0; m < 10080; m += 2) {
+    t = m % 1440
+    printf "%s %02d:%02d-%02d:%02d { ring \"r\" { unanswered { include rota } } }\n",
+      days[int(m / 1440) + 1], t / 60, t % 60, (t + 2) / 60, (t + 2) % 60
+  }
+  print "} }"
+}' > rota.flow
+expect rota.flow 1 'FAIL: 5,040 problems.'
 
 # Each of 100,000 pieces includes the next, and the last is given by the argument.
 chain() {
