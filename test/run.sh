@@ -28,18 +28,35 @@ awk 'BEGIN {
 expect minutes.flow 1 'Example: call on Sun 23:59 and press nothing'
 grep -qF 'in 10,080 periods' out
 
-# A rota has a shift for every two minutes, and tries again whenever a ring is unanswered.
-awk 'BEGIN {
-  split("mon tue wed thu fri sat sun", days)
-  print "start { include rota } piece rota { hours {"
-  for (m = 0; m < 10080; m += 2) {
-    t = m % 1440
-    printf "%s %02d:%02d-%02d:%02d { ring \"r\" { unanswered { include rota } } }\n",
-      days[int(m / 1440) + 1], t / 60, t % 60, (t + 2) / 60, (t + 2) % 60
-  }
-  print "} }"
-}' > rota.flow
-expect rota.flow 1 'FAIL: 5,040 problems.'
+# A rota has a shift for every two minutes. The first argument is the text between two shifts'
+# hours, and the second is what each shift does.
+rota() {
+  awk -v between="$1" -v shift="$2" 'BEGIN {
+    split("mon tue wed thu fri sat sun", days)
+    print "approve \"v\" start { include rota } piece shift { " shift " } piece rota { hours {"
+    for (m = 0; m < 10080; m += 2) {
+      t = m % 1440
+      printf "%s %s %02d:%02d-%02d:%02d\n",
+        m ? between : "", days[int(m / 1440) + 1], t / 60, t % 60, (t + 2) / 60, (t + 2) % 60
+    }
+    print "{ include shift } } }"
+
+    # Steps that no call gets to still count toward the size.
+    for (n = 0; n < 5000; n++) print "piece spare" n " { hangup }"
+  }' > rota.flow
+}
+
+# With so many periods, each way of writing the hours is tried with each way that a call can go.
+for between in '{ include shift }' ','; do
+  rota "$between" 'fallback "v"'
+  expect rota.flow 0 'PASS'
+  rota "$between" 'hangup'
+  expect rota.flow 1 'DEAD END'
+  rota "$between" 'ring "r" { unanswered { include rota } }'
+  expect rota.flow 1 'LOOP WITH NO EXIT'
+  rota "$between" 'menu "m" { press 1 { fallback "v" } silence { include rota } }'
+  expect rota.flow 1 'SILENT LOOP'
+done
 
 # Each of 100,000 pieces includes the next, and the last is given by the argument.
 chain() {
