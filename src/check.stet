@@ -59,12 +59,15 @@ pub fn passes(checks: [PeriodCheck]) -> Bool {
 fn helps_silent_caller(flow: Flow, minute: Minute) -> Bool {
   claim result == flow.is_approved_fallback(flow.after_silence(minute, flow.steps.size))
 
+  // A loop may pass a long list of hours many times, so each step is only worked out once.
+  waits = List.filled_by(flow.steps.size, step => flow.after_waiting(step, minute))
+
   // A call that lasts for more steps than there are is going round a loop.
   var step = flow.start
   for count in 0..flow.steps.size {
     invariant step == flow.after_silence(minute, count)
 
-    if flow.after_waiting(step, minute) is some(next) { step = next }
+    if waits[step] is some(next) { step = next }
   }
 
   flow.is_approved_fallback(step)
