@@ -102,6 +102,8 @@ These are proved for any routing, once it has been read.
 **Nothing is made up** (src/rules.stet)
 - Each dead end, loop and warning that's found is really there, and the kind of caller who is said
   to meet it can get to it. If no call is said to get into a loop, none does as its period begins.
+- A fault is put down to a change of hours only if no new call meets it in that period. If a new
+  call meets it with no keys, it isn't put down to a key press.
 - A routing fails only if it has a dead end that a call can get to, a loop with no exit, or a loop
   that holds a caller who presses nothing.
 

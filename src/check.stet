@@ -178,6 +178,9 @@ fn find_dead_ends(flow: Flow, searches: Searches) -> List<Finding> {
       and flow.is_dead_end(found.step)
       and found.caller is some(caller)
       and searches.of(caller).has(found.step)
+      and every other: Caller {
+        if Int(other) < Int(caller) { not searches.of(other).has(found.step) }
+      }
   }
 
   var findings = List<Finding>()

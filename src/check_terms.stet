@@ -30,7 +30,8 @@ pub spec fn Caller.gets_to(self, flow: Flow, minute: Minute, step: StepId) -> Bo
   }
 }
 
-// Whether the step has the fault, as README.md describes it, and the caller gets there.
+// Whether the step has the fault, as README.md describes it, and the caller is the simplest who
+// meets it.
 pub spec fn Finding.is_real(self, flow: Flow, minute: Minute) -> Bool {
   if @step >= flow.steps.size { return false }
   is_loop = loops.is_in_loop(flow, minute, @step)
@@ -41,12 +42,18 @@ pub spec fn Finding.is_real(self, flow: Flow, minute: Minute) -> Bool {
       and not has_exit
       and every caller: Caller { not caller.gets_to(flow, minute, @step) }
 
+  is_simplest = every other: Caller {
+    if Int(other) < Int(caller) { not other.gets_to(flow, minute, @step) }
+  }
+
   caller.gets_to(flow, minute, @step) and match @fault {
-    :dead_end => flow.is_dead_end(@step)
-    :no_exit => is_loop and not has_exit
-    :silent_loop => is_loop and has_exit and not caller.may_press
-    :needs_key =>
-      is_loop and has_exit and caller.may_press and not Caller.silent.gets_to(flow, minute, @step)
+    :dead_end => flow.is_dead_end(@step) and is_simplest
+    :no_exit => is_loop and not has_exit and is_simplest
+    :silent_loop => is_loop
+      and has_exit
+      and not caller.may_press
+      and not (caller.is_late and Caller.silent.gets_to(flow, minute, @step))
+    :needs_key => is_loop and has_exit and caller.may_press and is_simplest
   }
 }
 
