@@ -1,6 +1,17 @@
 # Notes
 
 ## Open questions about the spec
+- **How long can a call last?** The spec doesn't say, and a call is followed through only one change
+  of hours. So rules 2 and 3 below don't hold for a call that lasts through two, and this file
+  passes, though a caller who rings at 16:59 and waits six minutes is stranded:
+
+      approve "Voicemail"
+      start { hours { daily 09:00-17:00 { include team } otherwise { fallback "Voicemail" } } }
+      piece team { ring "Team" { unanswered { include backup } } }
+      piece backup { hours { daily 09:00-17:05 { fallback "Voicemail" } } }
+
+  Given a longest call, such as an hour, every change within it could be followed. With no limit,
+  files would fail for calls that ring all night.
 - **What does a routing file look like?** The spec gives no format, so README.md defines one.
 - **Does ringing a group count as reaching a person?** Only if someone answers, and nobody can
   promise that. So every ring needs a way on to an approved fallback. A desk that always answers
@@ -10,7 +21,12 @@
 - **What if the hours change during a call?** The spec follows calls one period at a time. That
   would miss a caller who waits in a menu at 16:59 and meets a second `hours` step at 17:00. So each
   change is also tried during every message, menu and ring, and what it finds counts like any other
-  fault. A call that lasts through two changes isn't followed through both.
+  fault.
+- **Should a silent caller who is stranded by a change of hours always be named?** Such a file
+  always fails. But the verdict's hours for a caller who presses nothing leave those calls out. And
+  if a key leads to the same dead end at other hours, only that way is listed, until it's mended.
+- **Should a very long outline be cut short?** Each ring or menu indents what follows it, so 1,000
+  rings in a row print 8 MB, and 10,000 print 800 MB and need 2 GB of memory.
 
 ## Rules that must always hold
 1. Every minute of the week is checked, including hours that cross midnight or the end of Sunday.

@@ -75,11 +75,14 @@ Any ring may go unanswered, so every call needs a way to an approved fallback.
 | Report | Meaning | Fails the file |
 |-|-|-|
 | DEAD END | A call can get to a `hangup`, a fallback that isn't approved, a missing `otherwise`, `silence` or `unanswered`, or a block that just stops. | yes |
-| LOOP WITH NO EXIT | No keys lead out of a loop. It's reported even if no call gets into it. | yes |
+| LOOP WITH NO EXIT | No keys lead from a loop to the end of the call. It's reported even if no call gets into it. | yes |
 | SILENT LOOP | A key leads out of a loop, but a caller who presses nothing is held there. | yes |
 | WARNING | A key leads out of a loop, and only a caller who has pressed a key gets in. | no |
 
-It also follows calls that are still in a message, a menu or a ring when the hours change.
+It also follows calls that are still in a message, a menu or a ring when the hours change, but only
+through one change. So if a call can get from hours that close at 17:00 to others that close at
+17:05, the file can pass although a caller who waits through both is stranded. To be safe, give the
+later hours an `otherwise` that leads to an approved fallback.
 
 ## What's proved, and what's tested
 
@@ -118,12 +121,13 @@ These are proved for any routing, once it has been read.
   accepted them all and the report was written. It's then 0 just when the routing passes.
 
 The proofs stop at the parser on one side, and at the wording on the other. So these are only tested:
-- That the parser makes the steps that a file describes, and refuses a file with a mistake.
+- That the parser makes the steps that a file describes, and refuses a file at its first mistake.
 - The words for each problem's place, hours, example and loop, the order of the problems, the
   verdict's counts, and the hours at which it says that a silent caller can be stranded.
 - That a fault which takes a change of hours is listed with every such change.
 - The outline.
-- That the command finishes and doesn't crash. test/run.sh runs it on very large files.
+- That the command finishes and doesn't crash. test/run.sh runs it on very large files, with a
+  limit on its time.
 
 That every step leads to a step which exists is checked on each run, as the files are read. Calls
 that last through two changes of hours aren't followed, so nothing is proved or tested of them.
