@@ -169,3 +169,36 @@ test "whatever mistakes the files have, the first is given with its line" (
     expect ran.stderr.starts_with("callflow: {places[0]}: ")
   })
 }
+
+test "a caller who waits through two changes of hours can fail the file" with scenarios {
+  text = `
+    approve "Voicemail"
+    start { hours { daily 09:00-17:00 { include team } otherwise { fallback "Voicemail" } } }
+    piece team { ring "Team" { unanswered { include backup } } }
+    piece backup { hours { daily 09:00-17:05 { fallback "Voicemail" } } }
+    `
+  stdout = `
+    daily 17:00-09:00
+      fallback "Voicemail" (approved)
+
+    daily 09:00-17:00
+      include team
+      ring "Team"
+        answered: a person
+        unanswered:
+          include backup
+          fallback "Voicemail" (approved)
+
+    line.flow:4: DEAD END: these hours don't cover this time, and have no otherwise branch
+      When:    calls still going on at daily 17:05
+      Example: call on Mon 16:59 and press nothing
+      Path:    17:05 comes during ring "Team" > no answer from "Team"
+
+    FAIL: 1 problem. Every minute of the week was checked, in 22 periods.
+
+    `
+  with_tool(() => {
+    write_file("line.flow", text)
+    expect run_command("line.flow") == CommandResult { exit_code: 1, stdout }
+  })
+}

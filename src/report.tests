@@ -120,3 +120,113 @@ test "an example says which menus to wait through before a key" {
     FAIL: 1 problem. Every minute of the week was checked, in 1 period.
     `
 }
+
+// The team closes at 17:00, and its backup at the given time.
+fn team_with_backup(closes: Str) -> Text {
+  text = `
+    approve "Voicemail"
+    start { hours { daily 09:00-17:00 { include team } otherwise { fallback "Voicemail" } } }
+    piece team { ring "Team" { unanswered { include backup } } }
+    piece backup { hours { daily 09:00-CLOSES { fallback "Voicemail" } } }
+    `
+  text.replace("CLOSES", closes)
+}
+
+test "a call that begins at 16:59 may be on the line at 17:59, but not at 18:00" {
+  expect report_on(team_with_backup("17:59")) == `
+    a.flow:4: DEAD END: these hours don't cover this time, and have no otherwise branch
+      When:    calls still going on at daily 17:59
+      Example: call on Mon 16:59 and press nothing
+      Path:    17:59 comes during ring "Team" > no answer from "Team"
+
+    FAIL: 1 problem. Every minute of the week was checked, in 22 periods.
+    `
+  expect report_on(team_with_backup("18:00")) == `
+    PASS: no dead ends or loops without an exit. Every minute of the week was checked, in 22 periods.
+    `
+}
+
+test "a path names each step during which the clock moves on" {
+  text = `
+    approve "Voicemail"
+    start { hours { mon-fri 09:00-17:00 { include day } otherwise { fallback "Voicemail" } } }
+    piece day { menu "For advice, press 1." { press 1 { include advice } silence { fallback "Voicemail" } } }
+    piece advice { hours { mon-fri 09:00-17:10 { fallback "Voicemail" } otherwise { include late } } }
+    piece late { hours { mon-fri 17:10-17:30 { ring "Late shift" { unanswered { include last } } } otherwise { fallback "Voicemail" } } }
+    piece last { hours { mon-fri 09:00-17:30 { fallback "Voicemail" } otherwise { hangup } } }
+    `
+  expect report_on(text) == `
+    a.flow:6: DEAD END: the line hangs up on the caller
+      When:    calls still going on at Mon-Fri 17:30
+      Example: call on Mon 16:59 and press 1
+      Path:    17:10 comes during menu "For advice, press 1." > press 1 > 17:30 comes during ring "Late shift" > no answer from "Late shift"
+
+    FAIL: 1 problem. Every minute of the week was checked, in 21 periods.
+    `
+}
+
+test "a call is followed past the end of Sunday, and into a silent loop" {
+  text = `
+    approve "Voicemail"
+    start { hours { sun 20:00-23:45 { include team } otherwise { fallback "Voicemail" } } }
+    piece team { ring "Team" { unanswered { include backup } } }
+    piece backup { hours { sun 20:00-00:15 { fallback "Voicemail" } otherwise { include hold } } }
+    piece hold { menu "To leave a message, press 1." { press 1 { fallback "Voicemail" } silence { include hold } } }
+    `
+  expect report_on(text) == `
+    a.flow:5: SILENT LOOP: a caller who presses nothing never gets to a fallback
+      When:    calls still going on at Mon 00:15
+      Example: call on Sun 23:44 and press nothing
+      Path:    00:15 comes during ring "Team" > no answer from "Team"
+      Loop:    menu "To leave a message, press 1." > include hold > and round again
+
+    FAIL: 1 problem. Every minute of the week was checked, in 4 periods.
+    `
+}
+
+test "no time passes between one hours step and the next" {
+  text = `
+    approve "Voicemail"
+    start { say "Welcome." hours { daily 09:00-17:00 { include backup } otherwise { fallback "Voicemail" } } }
+    piece backup { hours { daily 09:00-17:05 { ring "Backup" { unanswered { fallback "Voicemail" } } } } }
+    `
+  expect report_on(text) == `
+    PASS: no dead ends or loops without an exit. Every minute of the week was checked, in 22 periods.
+    `
+}
+
+test "a problem that one change leads to gets no more times from longer calls" {
+  text = `
+    approve "Voicemail"
+    start { hours { daily 09:00-17:00 { include team } daily 17:00-17:30 { say "We have just closed." fallback "Voicemail" } otherwise { fallback "Voicemail" } } }
+    piece team { ring "Team" { unanswered { include backup } } }
+    piece backup { hours { daily 09:00-17:00 { fallback "Voicemail" } } }
+    `
+  expect report_on(text) == `
+    a.flow:4: DEAD END: these hours don't cover this time, and have no otherwise branch
+      When:    calls still going on at daily 17:00
+      Example: call on Mon 16:59 and press nothing
+      Path:    17:00 comes during ring "Team" > no answer from "Team"
+
+    FAIL: 1 problem. Every minute of the week was checked, in 22 periods.
+    `
+}
+
+test "a loop with no exit that only a long call gets into has that call as its example" {
+  text = `
+    approve "Voicemail"
+    start { hours { daily 09:00-17:00 { include team } otherwise { fallback "Voicemail" } } }
+    piece team { ring "Team" { unanswered { include backup } } }
+    piece backup { hours { daily 09:00-17:05 { fallback "Voicemail" } otherwise { include hold } } }
+    piece hold { say "Please hold." include hold }
+    `
+  expect report_on(text) == `
+    a.flow:5: LOOP WITH NO EXIT: whatever the caller presses, the call never gets to a fallback
+      When:    calls still going on at daily 17:05
+      Example: call on Mon 16:59 and press nothing
+      Path:    17:05 comes during ring "Team" > no answer from "Team"
+      Loop:    say "Please hold." > include hold > and round again
+
+    FAIL: 1 problem. Every minute of the week was checked, in 22 periods.
+    `
+}
