@@ -2,14 +2,17 @@
 // The model shares no code with the checker.
 import ./check
 import ./parse
-import ./reading { read_minutes, read_moment }
+import ./reading { read_minutes, read_moment, read_time }
 import ./report
-import ./routings { Calendar, Routing, Waits, all_keys, clock, draw_routing }
+import ./routings { Calendar, Routing, Waits, all_keys, draw_routing, draw_shift_change }
 
 // A fault as one kind of caller meets it. `nodes` is a dead end, or a loop's nodes in rising order.
 data Fault { headline: Text, nodes: List<Int>, caller: Caller }
 
-type Caller = silent | pressing | late_silent | late_pressing | nobody
+// A late call began a minute ago, and a long one up to an hour ago.
+type Caller = silent | pressing | late_silent | late_pressing | long_silent | long_pressing | nobody
+
+const longest_call = 60
 
 const no_exit = "LOOP WITH NO EXIT: whatever the caller presses, the call never gets to a fallback"
 const silent_loop = "SILENT LOOP: a caller who presses nothing never gets to a fallback"
@@ -28,12 +31,27 @@ fn reachable(routing: Routing, waits: Waits, from: [Int], may_press: Bool) -> Se
   found
 }
 
-// Where a call can get to now, if it began a minute ago.
-fn reachable_late(routing: Routing, before: Waits, now: Waits, may_press: Bool) -> Set<Int> {
-  lingering = reachable(routing, before, [routing.start], may_press)
-    .keys()
-    .filter(node => routing.nodes[node].kind is :say(_) | :menu(_, _) | :ring(_))
-  reachable(routing, now, lingering, may_press)
+// The ways that calls are routed, in turn, from `age` minutes before this minute up to it.
+fn ways_since(calendar: Calendar, minute: Int, age: Int) -> List<Int> {
+  var ways = List.filled_by(age + 1, n => calendar.way_at[(minute - age + n).floor_mod(10_080)])
+  ways.dedup()
+  ways
+}
+
+// Where a call can get to under the last of these ways, if it may have begun under any of them.
+fn reachable_through(
+  routing: Routing,
+  calendar: Calendar,
+  ways: [Int],
+  may_press: Bool,
+) -> Set<Int> {
+  var found = Set<Int>()
+  for way in ways {
+    lingering = found.keys().filter(n => routing.nodes[n].kind is :say(_) | :menu(_, _) | :ring(_))
+    found = reachable(routing, calendar.ways[way], lingering + [routing.start], may_press)
+  }
+
+  found
 }
 
 // The nodes that waiting takes a call through before it's back at `first`, or none if it never is.
@@ -47,13 +65,17 @@ fn loop_from(waits: Waits, first: Int) -> List<Int>? {
   }
 }
 
-// The faults at one minute, each with the simplest caller who meets it.
-fn faults_at(routing: Routing, before: Waits, now: Waits) -> Set<Fault> {
+// The faults at one minute, each with the simplest caller who meets it. `late` and `long` are the
+// ways that those calls have been through.
+fn faults_at(routing: Routing, calendar: Calendar, late: [Int], long: [Int]) -> Set<Fault> {
+  now = calendar.ways[late[late.size - 1]]
   reach = [
     reachable(routing, now, [routing.start], false),
     reachable(routing, now, [routing.start], true),
-    reachable_late(routing, before, now, false),
-    reachable_late(routing, before, now, true),
+    reachable_through(routing, calendar, late, false),
+    reachable_through(routing, calendar, late, true),
+    reachable_through(routing, calendar, long, false),
+    reachable_through(routing, calendar, long, true),
   ]
 
   var faults = Set<Fault>()
@@ -70,11 +92,12 @@ fn faults_at(routing: Routing, before: Waits, now: Waits) -> Set<Fault> {
       continue
     }
 
-    if callers.first_where(caller => caller is :silent | :late_silent) is some(caller) {
+    if callers.first_where(caller => caller is :silent | :late_silent | :long_silent)
+        is some(caller) {
       faults.add(Fault { headline: silent_loop, nodes, caller })
     }
 
-    if simplest is :pressing | :late_pressing {
+    if simplest is :pressing | :late_pressing | :long_pressing {
       faults.add(Fault { headline: warning, nodes, caller: simplest })
     }
   }
@@ -84,14 +107,17 @@ fn faults_at(routing: Routing, before: Waits, now: Waits) -> Set<Fault> {
 
 // The faults that the report has to list, each with all of its minutes.
 fn faults_of(routing: Routing, calendar: Calendar) -> Map<Fault, List<Int>> {
-  var minutes_by_ways = Map<(Int, Int), List<Int>>(), faults = Map<Fault, List<Int>>()
-  for minute, way in calendar.way_at {
-    before = calendar.way_at[(minute + 10_079) % 10_080]
-    minutes_by_ways.get_or_insert((before, way), []).push(minute)
+  var minutes_by_ways = Map<(List<Int>, List<Int>), List<Int>>(), faults = Map<Fault, List<Int>>()
+  starts = period_starts(routing)
+  for minute in 0..10_080 {
+    // What a long call meets is listed only at the start of each period.
+    late = ways_since(calendar, minute, 1)
+    long = if starts.has(minute) { ways_since(calendar, minute, longest_call) } else { late }
+    minutes_by_ways.get_or_insert((late, long), []).push(minute)
   }
 
-  for (before, now), minutes in minutes_by_ways {
-    for fault in faults_at(routing, calendar.ways[before], calendar.ways[now]) {
+  for (late, long), minutes in minutes_by_ways {
+    for fault in faults_at(routing, calendar, late, long) {
       faults.get_or_insert(fault, []).extend(minutes)
     }
   }
@@ -114,18 +140,21 @@ fn field(problem: Str, label: Str) -> Str? {
     .trim()
 }
 
-// Makes an example call, and expects it to get to `goal`. Returns the minute at which it does.
-// Each menu gets the example's next key, and the path has to tell what happens.
+// Makes an example call, and expects it to get to `goal`. Returns the minute at which it does,
+// which may be in the week after. Each menu gets the example's next key, and the path has to tell
+// what happens.
 fn make_call(routing: Routing, calendar: Calendar, example: Str, path: Str?, goal: Int) -> Int {
   var events = if path is some(text) { text.split_text(" > ").list() } else { [] }
   keys = example[9..].strip_prefix(" and press ") else panic("no keys")
   var answers = if keys == "nothing" { [] } else { keys.split_text(", ").list() }
-  var minute = read_moment(example[..9]), n = routing.start
-  for _ in 0..=2 * routing.nodes.size {
+  var minute = read_moment(example[..9]), n = routing.start, named = Set<Int>()
+  for _ in 0..=(events.size + 1) * routing.nodes.size {
     node = routing.nodes[n]
-    if events.first() == "{clock((minute + 1) % 1440)} comes during {node.title}" {
-      expect node.kind is :say(_) | :menu(_, _) | :ring(_)
-      minute = (minute + 1) % 10_080
+    if events.first()?.strip_suffix(" comes during {node.title}") is some(time) {
+      expect node.kind is :say(_) | :menu(_, _) | :ring(_) and named.add(n)
+      wait = (read_time(time) - minute).floor_mod(1440)
+      minute += wait
+      expect wait > 0 and period_starts(routing).has(minute % 10_080)
       _ = events.remove(0)
     }
 
@@ -160,9 +189,17 @@ fn read_problem(routing: Routing, calendar: Calendar, problem: Str) -> (Fault, L
 
   var caller = Caller.nobody
   if field(problem, "Example: call on") is some(example) {
-    expect make_call(routing, calendar, example, field(problem, "Path:"), first) == minutes[0]
-    expect is_late == (read_moment(example[..9]) != minutes[0])
-    caller = caller_who(is_late, example.ends_with("press nothing"))
+    arrives = make_call(routing, calendar, example, field(problem, "Path:"), first)
+    age = arrives - read_moment(example[..9])
+    expect arrives % 10_080 == minutes[0] and age <= longest_call and is_late == (age > 0)
+    is_silent = example.ends_with("press nothing")
+    caller = caller_who(age, is_silent)
+
+    // No call that begins later gets there.
+    if is_late {
+      later = ways_since(calendar, minutes[0], age - 1)
+      expect not reachable_through(routing, calendar, later, not is_silent).has(first)
+    }
   } else {
     expect field(problem, "Example:") == "none, since no call gets into this loop" and not is_late
   }
@@ -174,15 +211,17 @@ fn read_problem(routing: Routing, calendar: Calendar, problem: Str) -> (Fault, L
   (Fault { headline, nodes: nodes.sorted(), caller }, minutes)
 }
 
-table caller_who(is_late: Bool, is_silent: Bool) -> Caller {
-  false | true  => :silent
-  false | false => :pressing
-  true  | true  => :late_silent
-  true  | false => :late_pressing
+table caller_who(age: Int, is_silent: Bool) -> Caller {
+  0 | true  => :silent
+  0 | false => :pressing
+  1 | true  => :late_silent
+  1 | false => :late_pressing
+  _ | true  => :long_silent
+  _ | false => :long_pressing
 }
 
 // The week is divided on Monday at midnight, and wherever any window opens or closes.
-fn period_count(routing: Routing) -> Int {
+fn period_starts(routing: Routing) -> Set<Int> {
   var starts = Set<Int>.of([0])
   for window in routing.conditions().flat_map(windows => windows) {
     for day in window.days {
@@ -192,7 +231,7 @@ fn period_count(routing: Routing) -> Int {
     }
   }
 
-  starts.size
+  starts
 }
 
 // The minutes at which a caller who presses nothing doesn't get to an approved fallback.
@@ -214,7 +253,7 @@ fn expect_verdict(routing: Routing, calendar: Calendar, faults: [Fault], verdict
   }
 
   also = if warnings == 0 { "" } else { ", with {warnings.with_noun("warning", "warnings")}" }
-  periods = period_count(routing).with_noun("period", "periods")
+  periods = period_starts(routing).size.with_noun("period", "periods")
   expect verdict.lines()[0]
     == "{outcome}{also}. Every minute of the week was checked, in {periods}."
 
@@ -264,6 +303,7 @@ test "the drawn routings have every kind of outcome" {
     _ = expect_report(routing, text)
     output.add(text)
     for fault, minutes in faults_of(routing, routing.calendar()) {
+      if fault.caller is :long_silent | :long_pressing { continue }
       seen.add((copy fault.headline.cut(':').0, fault.caller))
       if fault.caller is :late_silent | :late_pressing {
         most_changes = max(most_changes, minutes.size)
@@ -271,11 +311,38 @@ test "the drawn routings have every kind of outcome" {
     }
   }
 
-  // Dead ends have four kinds of caller, loops with no exit five, and the other loops two each.
+  // Apart from long calls, dead ends have four kinds of caller, loops with no exit five, and the
+  // other loops two each.
   expect seen.size == 13 and most_changes > 7
   for word in [
     "PASS", "DEAD END", "NO EXIT", "SILENT LOOP", "WARNING", "comes during", "no call gets",
   ] {
     expect output.contains(word)
   }
+}
+
+test "the report agrees with the model when many hours change close together" (seed: u64) {
+  routing = draw_shift_change(seed)
+  should_pass = expect_report(routing, report_on(routing))
+  expect check.passes(check.check(parse.parse(routing.files))) == should_pass
+}
+
+test "the drawn changes of shift have every kind of outcome that takes a long call" {
+  set_time_limit(120s)
+  var seen = Set<(Text, Caller)>(), most_waits = 0
+  for seed in 0..1000 {
+    routing = draw_shift_change(u64(seed))
+    text = report_on(routing)
+    for line in text.lines() { most_waits = max(most_waits, line.count("comes during")) }
+    for fault, _ in faults_of(routing, routing.calendar()) {
+      if fault.caller is :long_silent | :long_pressing {
+        seen.add((copy fault.headline.cut(':').0, fault.caller))
+      }
+    }
+
+    _ = expect_report(routing, text)
+  }
+
+  // Dead ends and loops with no exit have two kinds of caller, and the other loops one each.
+  expect seen.size == 6 and most_waits >= 3
 }

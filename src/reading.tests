@@ -8,7 +8,7 @@ fn read_day(name: Str) -> Int {
 }
 
 // Reads text such as "09:00".
-fn read_time(text: Str) -> Int {
+pub fn read_time(text: Str) -> Int {
   expect text.size == 5 and text[2] == ':' and number(text[3..]) < 60
   time = number(text[..2]) * 60 + number(text[3..])
   expect time <= 1440

@@ -26,6 +26,7 @@ pub data Press { keys: List<Text>, next: Int }
 pub data Window { days: List<Int>, opens: Int, closes: Int }
 
 pub const day_names: List<Text> = ["Mon", "Tue", "Wed", "Thu", "Fri", "Sat", "Sun"]
+const every_day: List<Int> = [0, 1, 2, 3, 4, 5, 6]
 pub const all_keys: List<Text> = ["1", "2", "3", "4", "5", "6", "7", "8", "9", "0", "*", "#"]
 
 pub fn clock(time: Int) -> Text { "{(time / 60).zero_pad(2)}:{(time % 60).zero_pad(2)}" }
@@ -45,22 +46,45 @@ type Drawing {
 }
 
 pub fn draw_routing(seed: u64) -> Routing {
+  var drawing = Drawing(seed)
+
+  // Steps share a few conditions, so that some faults take a change of hours to get to.
+  for _ in 0..drawing.rng.between(1, 5) {
+    condition = drawing.condition()
+    drawing.conditions.push(condition)
+  }
+
+  pieces = drawing.pieces()
+  start = drawing.block("start", drawing.rng.between(1, 4))
+  drawing.finish(start, pieces)
+}
+
+// Draws a routing that takes calls only up to a closing time, and whose other hours change in about
+// the hour after that. So many of its faults take a long call to get to.
+pub fn draw_shift_change(seed: u64) -> Routing {
+  var drawing = Drawing(seed)
+  closing = [1020, 1381, 1410, 1438, 1440][drawing.rng.below(5)]
+  for _ in 0..drawing.rng.between(2, 6) {
+    condition = drawing.shift_after(closing)
+    drawing.conditions.push(condition)
+  }
+
+  pieces = drawing.pieces()
+  start = drawing.start_until(closing)
+  drawing.finish(start, pieces)
+}
+
+fn Drawing.new(seed: u64) -> Drawing {
   var rng = random.new(seed)
   piece_count = rng.between(1, 6)
   slip_rate = [0.0, 0.02, 0.1, 0.3][rng.below(4)]
   include_rate = [0.2, 0.4, 0.7][rng.below(3)]
   files = List.filled(rng.between(1, 3), List<Text>())
-  var drawing = Drawing { rng, piece_count, slip_rate, include_rate, files }
-  drawing.routing()
+  Drawing { rng, piece_count, slip_rate, include_rate, files }
 }
 
-fn Drawing.routing(edit self) -> Routing {
-  // Steps share a few conditions, so that some faults take a change of hours to get to.
-  for _ in 0..@rng.between(1, 5) {
-    condition = @condition()
-    @conditions.push(condition)
-  }
-
+// Leaves a file chosen for the start.
+fn Drawing.pieces(edit self) -> List<Int> {
   var pieces = List<Int>()
   for piece in 0..@piece_count {
     @file = @rng.below(@files.size)
@@ -68,7 +92,38 @@ fn Drawing.routing(edit self) -> Routing {
   }
 
   @file = @rng.below(@files.size)
-  start = @block("start", @rng.between(1, 4))
+  pieces
+}
+
+fn Drawing.start_until(edit self, closing: Int) -> Int {
+  (text, window) = if @rng.chance(0.5) {
+    ("daily", Window { days: every_day, opens: 540, closes: closing })
+  } else {
+    ("sun", Window { days: [6], opens: 540, closes: closing })
+  }
+
+  _ = @write("start \{")
+  place = @write("hours \{")
+  _ = @write("{text} 09:00-{clock(closing)} \{")
+  greeting = @write("say \"Hello\"")
+  rest = @steps(4)
+  open = Shift { windows: [window], next: @add(greeting, "say \"Hello\"", :say(rest)) }
+  _ = @write("} otherwise \{")
+  closed = @one_line("fallback \"Voicemail\"", :approved)
+  _ = @write("} } }")
+  @add(place, "hours", :hours([open], closed))
+}
+
+// The times are often just within reach of a call that begins before `closing`, or just beyond it.
+fn Drawing.shift_after(edit self, closing: Int) -> (Text, List<Window>) {
+  var delays = [0, 1, 2, 5, 30, 58, 59, 60, 61]
+  @rng.shuffle(edit delays)
+  opens = if @rng.chance(0.5) { 540 } else { (closing + delays[0]) % 1440 }
+  closes = (closing + delays[1]) % 1440
+  ("daily {clock(opens)}-{clock(closes)}", [Window { days: every_day, opens, closes }])
+}
+
+fn Drawing.finish(edit self, start: Int, take pieces: List<Int>) -> Routing {
   for name in fallbacks[..3] {
     @file = @rng.below(@files.size)
     _ = @write("approve \"{name}\"")
