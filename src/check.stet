@@ -76,10 +76,10 @@ fn helps_silent_caller(flow: Flow, minute: Minute) -> Bool {
 // Where this caller can get to from `minute` on.
 pub fn Caller.search(self, flow: Flow, minute: Minute) -> Search {
   claim result.is_complete(flow, minute, @may_press)
-  claim if not @is_late { result.has(flow.start) }
+  claim if not @is_late { result.has(flow.start, 0) }
   claim if self is :late_pressing {
     every moves: List<Button?> {
-      if flow.lingers_at(minute, moves) is some(step) { result.has(step) }
+      if flow.lingers_at(minute, moves) is some(step) { result.has(step, 0) }
     }
   }
 
@@ -87,8 +87,8 @@ pub fn Caller.search(self, flow: Flow, minute: Minute) -> Search {
   claim has_true_routes(flow, minute, @may_press, @is_late, result)
 
   if not @is_late {
-    found = Search(flow, minute, [flow.start], @may_press)
-    proof misses_no_step(found, flow, minute, @may_press)
+    found = Search(flow, minute, [[flow.start]], @may_press)
+    proof misses_no_step(found, flow, minute, @may_press, 0)
     return found
   }
 
@@ -96,36 +96,37 @@ pub fn Caller.search(self, flow: Flow, minute: Minute) -> Search {
   var origins = List<StepId>()
   for step in 0..flow.steps.size {
     invariant every other in 0..step {
-      if earlier.has(other) and flow.takes_time(other) { origins.has(other) }
+      if earlier.has(other, 0) and flow.takes_time(other) { origins.has(other) }
     }
 
-    invariant every origin in origins { earlier.has(origin) and flow.takes_time(origin) }
+    invariant every origin in origins { earlier.has(origin, 0) and flow.takes_time(origin) }
 
-    if earlier.reaches(step) and flow.takes_time(step) { origins.push(step) }
+    if earlier.reaches(step, 0) and flow.takes_time(step) { origins.push(step) }
   }
 
   prove every moves: List<Button?> {
     if @may_press {
-      earlier.has(flow.after_moves(flow.start, week.minute_before(minute), moves))
+      earlier.has(flow.after_moves(flow.start, week.minute_before(minute), moves), 0)
     }
   } by {
-    misses_no_call(earlier, flow, week.minute_before(minute), true, flow.start, moves)
+    misses_no_call(earlier, flow, week.minute_before(minute), true, flow.start, 0, moves)
   }
 
-  found = Search(flow, minute, origins, @may_press)
-  proof misses_no_step(earlier, flow, week.minute_before(minute), @may_press)
-  proof misses_no_step(found, flow, minute, @may_press)
+  found = Search(flow, minute, [copy origins], @may_press)
+  proof misses_no_step(earlier, flow, week.minute_before(minute), @may_press, 0)
+  proof misses_no_step(found, flow, minute, @may_press, 0)
   proof routes_are_true(flow, minute, @may_press, true, origins, found)
   found
 }
 
 // Where a late caller can get to before the clock shows `minute`.
 pub fn Caller.search_before(self, flow: Flow, minute: Minute) -> Search {
-  claim result.is_complete(flow, week.minute_before(minute), @may_press) and result.has(flow.start)
-  claim result.is_sound(flow, week.minute_before(minute), @may_press, [flow.start])
+  claim result.is_complete(flow, week.minute_before(minute), @may_press)
+    and result.has(flow.start, 0)
+  claim result.is_sound(flow, week.minute_before(minute), @may_press, [[flow.start]])
   claim has_true_routes(flow, week.minute_before(minute), @may_press, false, result)
 
-  found = Search(flow, week.minute_before(minute), [flow.start], @may_press)
+  found = Search(flow, week.minute_before(minute), [[flow.start]], @may_press)
   found
 }
 
@@ -168,7 +169,7 @@ fn findings_at(flow: Flow, minute: Minute) -> List<Finding> {
 fn find_dead_ends(flow: Flow, searches: Searches) -> List<Finding> {
   claim every step in 0..flow.steps.size {
     every caller: Caller {
-      if searches.of(caller).has(step) { is_listed(flow, step, result) }
+      if searches.of(caller).has(step, 0) { is_listed(flow, step, result) }
     }
   }
 
@@ -177,9 +178,9 @@ fn find_dead_ends(flow: Flow, searches: Searches) -> List<Finding> {
       and found.step < flow.steps.size
       and flow.is_dead_end(found.step)
       and found.caller is some(caller)
-      and searches.of(caller).has(found.step)
+      and searches.of(caller).has(found.step, 0)
       and every other: Caller {
-        if Int(other) < Int(caller) { not searches.of(other).has(found.step) }
+        if Int(other) < Int(caller) { not searches.of(other).has(found.step, 0) }
       }
   }
 
@@ -233,13 +234,13 @@ fn find_loops(flow: Flow, minute: Minute, searches: Searches) -> List<Finding> {
 type Searches { silent: Search, pressing: Search, late_silent: Search, late_pressing: Search }
 
 fn Searches.first_caller_at(self, step: StepId) -> Caller? {
-  if @silent.reaches(step) { return :silent }
-  if @pressing.reaches(step) { return :pressing }
-  if @late_silent.reaches(step) { return :late_silent }
-  if @late_pressing.reaches(step) { :late_pressing } else { none }
+  if @silent.reaches(step, 0) { return :silent }
+  if @pressing.reaches(step, 0) { return :pressing }
+  if @late_silent.reaches(step, 0) { return :late_silent }
+  if @late_pressing.reaches(step, 0) { :late_pressing } else { none }
 }
 
 fn Searches.silent_caller_at(self, step: StepId) -> Caller? {
-  if @silent.reaches(step) { return :silent }
-  if @late_silent.reaches(step) { :late_silent } else { none }
+  if @silent.reaches(step, 0) { return :silent }
+  if @late_silent.reaches(step, 0) { :late_silent } else { none }
 }

@@ -59,7 +59,7 @@ pub spec fn Finding.is_real(self, flow: Flow, minute: Minute) -> Bool {
 
 // Whether the search has the steps that this caller gets to, and no others.
 pub spec fn Caller.finds_just(self, flow: Flow, minute: Minute, search: Search) -> Bool {
-  every step in 0..flow.steps.size { search.has(step) == @gets_to(flow, minute, step) }
+  every step in 0..flow.steps.size { search.has(step, 0) == @gets_to(flow, minute, step) }
 }
 
 spec fn Searches.of(self, caller: Caller) -> Search {
@@ -116,14 +116,14 @@ proof fn has_all_from(
   from: StepId,
   findings: [Finding],
 ) {
-  require search.is_complete(flow, minute, true), search.has(from)
+  require search.is_complete(flow, minute, true), search.has(from, 0)
   require every step in 0..flow.steps.size {
-    if search.has(step) { is_listed(flow, step, findings) }
+    if search.has(step, 0) { is_listed(flow, step, findings) }
   }
 
   claim has_dead_ends_from(flow, minute, from, findings)
 
-  prove every moves: List<Button?> { search.has(flow.after_moves(from, minute, moves)) }
+  prove every moves: List<Button?> { search.has(flow.after_moves(from, minute, moves), 0) }
 }
 
 // Whether each caller who stops pressing keys, wherever that is, goes on to an approved fallback or
@@ -156,7 +156,7 @@ spec fn has_finding(may_press: Bool, step: StepId, findings: [Finding]) -> Bool 
 // Whether the step has a finding for each caller who gets there.
 spec fn is_noted(searches: Searches, step: StepId, findings: [Finding]) -> Bool {
   every caller: Caller {
-    if searches.of(caller).has(step) { has_finding(caller.may_press, step, findings) }
+    if searches.of(caller).has(step, 0) { has_finding(caller.may_press, step, findings) }
   }
 }
 
@@ -185,7 +185,9 @@ proof fn all_are_accounted_for(
   }
 
   require every caller: Caller, step: StepId {
-    if step < flow.steps.size and searches.of(caller).has(step) { is_listed(flow, step, findings) }
+    if step < flow.steps.size and searches.of(caller).has(step, 0) {
+      is_listed(flow, step, findings)
+    }
   }
 
   claim accounts_for_all(flow, minute, findings)
@@ -194,7 +196,7 @@ proof fn all_are_accounted_for(
     if end < flow.steps.size
         and caller.gets_to(flow, minute, step)
         and leads_to(flow, minute, false, step, end) {
-      searches.of(caller).has(end)
+      searches.of(caller).has(end, 0)
     }
   } by {
     gets_further(caller, flow, minute, step, end)
@@ -243,7 +245,7 @@ proof fn routes_are_true(
   origins: [StepId],
   search: Search,
 ) {
-  require search.is_sound(flow, minute, may_press, origins)
+  require search.is_sound(flow, minute, may_press, [origins])
   require every origin in origins { may_begin_at(flow, is_late, origin) }
   claim has_true_routes(flow, minute, may_press, is_late, search)
 }

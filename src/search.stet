@@ -5,38 +5,47 @@ import ./week { Minute }
 
 part search_terms
 
+// How many minutes a call can last. One that begins at 16:59 may be on the line at 17:59.
+pub const longest_call = 60
+
+// Minutes since a call began.
+pub type Age = Int where 0 <= it <= longest_call
+
 // How a call leaves a step: by a key press, or with none by waiting.
 pub data Hop { from: StepId, button: Button? }
 
 // The hops that take a call from `origin` to some step.
 pub data Route { origin: StepId, hops: List<Hop> }
 
-type Arrival = unreached | origin | by(Hop)
+// The youngest call that gets to a step. It has no hop if it was there already.
+type Arrival { age: Age, hop: Hop? }
 
-pub type Search { arrivals: List<Arrival> }
+pub type Search { arrivals: List<Arrival?> }
 
-// Searches breadth first, so that routes are as short as they can be.
-pub fn Search.new(flow: Flow, minute: Minute, origins: [StepId], may_press: Bool) -> Search {
-  require origins.all(origin => origin < flow.steps.size)
+// `origins` has, for each age, the steps at which a call of that age may be. The youngest calls are
+// followed first, and each age breadth first, so that its routes are as short as they can be.
+pub fn Search.new(flow: Flow, minute: Minute, origins: [List<StepId>], may_press: Bool) -> Search {
+  proved require origins.size <= longest_call + 1
+    and every steps in origins { steps.all(origin => origin < flow.steps.size) }
   claim result.is_complete(flow, minute, may_press)
-  claim every origin in origins { result.has(origin) }
-  claim result.is_sound(flow, minute, may_press, origins)
-
-  var arrivals = List.filled(flow.steps.size, Arrival.unreached), queue = List<StepId>()
-  for origin in origins {
-    invariant are_real(flow, minute, may_press, origins, arrivals)
-
-    visit(edit arrivals, edit queue, origin, :origin)
+  claim every age in 0..origins.size {
+    every origin in origins[age] { result.has(origin, age) }
   }
 
-  var done = 0
-  while done < queue.size {
-    invariant every i in 0..done { is_followed(flow, minute, may_press, arrivals, queue[i]) }
+  claim result.is_sound(flow, minute, may_press, origins)
 
-    spec before = arrivals
-    follow(flow, minute, may_press, queue[done], edit arrivals, edit queue)
-    proof hops_are_real(flow, minute, may_press, origins, queue[done], before, arrivals)
-    done += 1
+  var arrivals = List<Arrival?>.filled(flow.steps.size, none), queue = List<StepId>(), done = 0
+  for age, steps in origins {
+    for origin in steps {
+      visit(edit arrivals, edit queue, origin, Arrival { age, hop: none })
+    }
+
+    while done < queue.size {
+      spec before = arrivals
+      follow(flow, minute, may_press, queue[done], age, edit arrivals, edit queue)
+      proof hops_are_real(flow, minute, may_press, origins, queue[done], age, before, arrivals)
+      done += 1
+    }
   }
 
   Search { arrivals }
@@ -48,62 +57,72 @@ fn follow(
   minute: Minute,
   may_press: Bool,
   from: StepId,
-  edit arrivals: List<Arrival>,
+  age: Age,
+  edit arrivals: List<Arrival?>,
   edit queue: List<StepId>,
 ) {
   proved require arrivals.size == flow.steps.size
-    and is_queued(arrivals, queue)
-    and is_reached(arrivals, from)
-  claim is_queued(arrivals, queue)
+    and is_queued(arrivals, queue, age)
+    and is_reached(arrivals, from, age)
+  claim is_queued(arrivals, queue, age)
     and extends(old arrivals, arrivals)
     and (old queue).is_prefix_of(queue)
-  claim is_followed(flow, minute, may_press, arrivals, from)
-  claim adds_only_hops(flow, minute, may_press, from, old arrivals, arrivals)
+  claim is_followed(flow, minute, may_press, arrivals, from, age)
+  claim adds_only_hops(flow, minute, may_press, from, age, old arrivals, arrivals)
 
   if flow.after_waiting(from, minute) is some(next) {
-    visit(edit arrivals, edit queue, next, :by(Hop { from, button: none }))
+    visit(edit arrivals, edit queue, next, Arrival { age, hop: Hop { from, button: none } })
   }
 
   if not may_press { return }
   for count, button in Button.all {
-    invariant is_queued(arrivals, queue)
+    invariant is_queued(arrivals, queue, age)
       and extends(old arrivals, arrivals)
       and (old queue).is_prefix_of(queue)
-    invariant is_reached(arrivals, flow.after_move(from, minute, none))
+    invariant is_reached(arrivals, flow.after_move(from, minute, none), age)
     invariant every tried: Button {
-      if Int(tried) < count { is_reached(arrivals, flow.after_move(from, minute, tried)) }
+      if Int(tried) < count {
+        is_reached(arrivals, flow.after_move(from, minute, tried), age)
+      }
     }
 
     if flow.after_pressing(from, button) is some(next) {
-      visit(edit arrivals, edit queue, next, :by(Hop { from, button }))
+      visit(edit arrivals, edit queue, next, Arrival { age, hop: Hop { from, button } })
     }
   }
 }
 
-fn visit(edit arrivals: List<Arrival>, edit queue: List<StepId>, step: StepId, arrival: Arrival) {
-  proved require step < arrivals.size and arrival is not :unreached and is_queued(arrivals, queue)
-  claim is_queued(arrivals, queue)
+fn visit(edit arrivals: List<Arrival?>, edit queue: List<StepId>, step: StepId, arrival: Arrival) {
+  proved require step < arrivals.size and is_queued(arrivals, queue, arrival.age)
+  claim is_queued(arrivals, queue, arrival.age)
     and extends(old arrivals, arrivals)
     and (old queue).is_prefix_of(queue)
-  claim is_reached(arrivals, step)
+  claim is_reached(arrivals, step, arrival.age)
   claim every other in 0..arrivals.size {
     arrivals[other] == (old arrivals)[other] or (other == step and arrivals[other] == arrival)
   }
 
-  if arrivals[step] is :unreached {
+  if arrivals[step] is none {
     arrivals[step] = arrival
     queue.push(step)
   }
 }
 
-pub fn Search.reaches(self, step: StepId) -> Bool { @arrivals[step] is not :unreached }
+// The age of the youngest call that gets to the step, or none if no call does.
+pub fn Search.age_at(self, step: StepId) -> Age? { @arrivals[step]?.age }
 
+// Whether a call that's no older than this gets to the step.
+pub fn Search.reaches(self, step: StepId, age: Age) -> Bool {
+  @age_at(step) is some(youngest) and youngest <= age
+}
+
+// The way that the youngest call gets there.
 pub fn Search.route_to(self, step: StepId) -> Route {
-  require @reaches(step)
+  require @age_at(step) is not none
   claim @arrives_by(result, step)
 
   var hops = List<Hop>(), origin = step
-  while @arrivals[origin] is :by(hop) {
+  while @arrivals[origin]?.hop is some(hop) {
     invariant origin == if hops.is_empty() { step } else { hops[hops.size - 1].from }
 
     hops.push(hop)

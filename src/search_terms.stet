@@ -1,20 +1,21 @@
 // The terms in which the search's claims are stated, and what follows from those claims.
 part of search
 
-spec fn is_reached(arrivals: [Arrival], step: Int) -> Bool {
-  0 <= step < arrivals.size and arrivals[step] is not :unreached
+// Whether a call that's no older than `age` has got to the step.
+spec fn is_reached(arrivals: [Arrival?], step: Int, age: Int) -> Bool {
+  0 <= step < arrivals.size and arrivals[step] is some(arrival) and arrival.age <= age
 }
 
-spec fn extends(before: [Arrival], after: [Arrival]) -> Bool {
+spec fn extends(before: [Arrival?], after: [Arrival?]) -> Bool {
   before.size == after.size and every step in 0..before.size {
-    if is_reached(before, step) { after[step] == before[step] }
+    if before[step] is not none { after[step] == before[step] }
   }
 }
 
-// Whether the queue has just the steps that have been reached.
-spec fn is_queued(arrivals: [Arrival], queue: [StepId]) -> Bool {
-  (every step in queue { is_reached(arrivals, step) }) and every step in 0..arrivals.size {
-    if is_reached(arrivals, step) { queue.has(step) }
+// Whether the queue has just the steps that have been reached, and no older call has been followed.
+spec fn is_queued(arrivals: [Arrival?], queue: [StepId], age: Int) -> Bool {
+  (every step in queue { is_reached(arrivals, step, age) }) and every step in 0..arrivals.size {
+    if arrivals[step] is not none { queue.has(step) }
   }
 }
 
@@ -22,20 +23,24 @@ spec fn is_followed(
   flow: Flow,
   minute: Minute,
   may_press: Bool,
-  arrivals: [Arrival],
+  arrivals: [Arrival?],
   step: StepId,
+  age: Int,
 ) -> Bool {
-  is_reached(arrivals, flow.after_move(step, minute, none))
-    and (not may_press
-      or every button: Button { is_reached(arrivals, flow.after_move(step, minute, button)) })
+  is_reached(arrivals, flow.after_move(step, minute, none), age)
+    and (not may_press or every button: Button {
+      is_reached(arrivals, flow.after_move(step, minute, button), age)
+    })
 }
 
-pub spec fn Search.has(self, step: Int) -> Bool { is_reached(@arrivals, step) }
+pub spec fn Search.has(self, step: Int, age: Int) -> Bool { is_reached(@arrivals, step, age) }
 
-// Whether no move leads out of the steps that were found.
+// Whether no move leads out of the steps that were found for any age.
 pub spec fn Search.is_complete(self, flow: Flow, minute: Minute, may_press: Bool) -> Bool {
   @arrivals.size == flow.steps.size and every step in 0..flow.steps.size {
-    if @has(step) { is_followed(flow, minute, may_press, @arrivals, step) }
+    if @arrivals[step] is some(arrival) {
+      is_followed(flow, minute, may_press, @arrivals, step, arrival.age)
+    }
   }
 }
 
@@ -45,39 +50,41 @@ pub proof fn misses_no_call(
   minute: Minute,
   may_press: Bool,
   from: StepId,
+  age: Int,
   moves: [Button?],
 ) {
-  require search.is_complete(flow, minute, may_press), search.has(from)
+  require search.is_complete(flow, minute, may_press), search.has(from, age)
   require calls.is_allowed(may_press, moves)
-  claim search.has(flow.after_moves(from, minute, moves))
+  claim search.has(flow.after_moves(from, minute, moves), age)
 
   if moves.size > 0 {
-    misses_no_call(search, flow, minute, may_press, from, moves[..moves.size - 1])
+    misses_no_call(search, flow, minute, may_press, from, age, moves[..moves.size - 1])
   }
 }
 
-pub proof fn misses_no_step(search: Search, flow: Flow, minute: Minute, may_press: Bool) {
+pub proof fn misses_no_step(search: Search, flow: Flow, minute: Minute, may_press: Bool, age: Int) {
   require search.is_complete(flow, minute, may_press)
   claim every from: StepId, to: StepId {
-    if search.has(from) and leads_to(flow, minute, may_press, from, to) { search.has(to) }
+    if search.has(from, age) and leads_to(flow, minute, may_press, from, to) { search.has(to, age) }
   }
 
   prove every from: StepId, call: calls.Call {
-    if search.has(from) and calls.is_allowed(may_press, call.moves) {
-      search.has(flow.after_moves(from, minute, call.moves))
+    if search.has(from, age) and calls.is_allowed(may_press, call.moves) {
+      search.has(flow.after_moves(from, minute, call.moves), age)
     }
   } by {
-    misses_no_call(search, flow, minute, may_press, from, call.moves)
+    misses_no_call(search, flow, minute, may_press, from, age, call.moves)
   }
 }
 
-// Whether a call can really get to each step that was found, and does by the hop that was noted.
+// Whether a call of the age that was noted can really get to each step that was found, and does by
+// the hop that was noted.
 pub spec fn Search.is_sound(
   self,
   flow: Flow,
   minute: Minute,
   may_press: Bool,
-  origins: [StepId],
+  origins: [List<StepId>],
 ) -> Bool {
   are_real(flow, minute, may_press, origins, @arrivals)
 }
@@ -86,18 +93,20 @@ spec fn are_real(
   flow: Flow,
   minute: Minute,
   may_press: Bool,
-  origins: [StepId],
-  arrivals: [Arrival],
+  origins: [List<StepId>],
+  arrivals: [Arrival?],
 ) -> Bool {
   every step in 0..arrivals.size {
-    match arrivals[step] {
-      :unreached => true
-      :origin => origins.has(step)
-      :by(hop) => is_reached(arrivals, hop.from) and hop.goes_to(flow, minute, may_press, step)
+    if arrivals[step] is some(arrival) {
+      arrival.age < origins.size
+        and match arrival.hop {
+          none => origins[arrival.age].has(step)
+          some(hop) => hop.from < arrivals.size
+            and arrivals[hop.from]?.age == arrival.age
+            and hop.goes_to(flow, minute, may_press, step)
+        }
+        and any origin in origins[arrival.age] { leads_to(flow, minute, may_press, origin, step) }
     }
-      and if is_reached(arrivals, step) {
-        any origin in origins { leads_to(flow, minute, may_press, origin, step) }
-      }
   }
 }
 
@@ -105,18 +114,21 @@ spec fn Hop.goes_to(self, flow: Flow, minute: Minute, may_press: Bool, to: Int) 
   (may_press or @button is none) and flow.after_move(@from, minute, @button) == to
 }
 
-// Whether each new arrival is by a hop from this step.
+// Whether each new arrival is of this age, and by a hop from this step.
 spec fn adds_only_hops(
   flow: Flow,
   minute: Minute,
   may_press: Bool,
   from: StepId,
-  before: [Arrival],
-  after: [Arrival],
+  age: Int,
+  before: [Arrival?],
+  after: [Arrival?],
 ) -> Bool {
   before.size == after.size and every step in 0..after.size {
     after[step] == before[step]
-      or (after[step] is :by(hop)
+      or (after[step] is some(arrival)
+        and arrival.age == age
+        and arrival.hop is some(hop)
         and hop.from == from
         and hop.goes_to(flow, minute, may_press, step))
   }
@@ -126,22 +138,24 @@ proof fn hops_are_real(
   flow: Flow,
   minute: Minute,
   may_press: Bool,
-  origins: [StepId],
+  origins: [List<StepId>],
   from: StepId,
-  before: [Arrival],
-  after: [Arrival],
+  age: Age,
+  before: [Arrival?],
+  after: [Arrival?],
 ) {
-  require are_real(flow, minute, may_press, origins, before), is_reached(before, from)
-  require extends(before, after), adds_only_hops(flow, minute, may_press, from, before, after)
+  require are_real(flow, minute, may_press, origins, before)
+  require from < before.size, before[from]?.age == age
+  require extends(before, after), adds_only_hops(flow, minute, may_press, from, age, before, after)
   require after.size == flow.steps.size
   claim are_real(flow, minute, may_press, origins, after)
 
   prove every step in 0..after.size {
-    if is_reached(after, step) {
-      any origin in origins { leads_to(flow, minute, may_press, origin, step) }
+    if after[step] is some(arrival) {
+      any origin in origins[arrival.age] { leads_to(flow, minute, may_press, origin, step) }
     }
   } by {
-    if after[step] != before[step] and after[step] is :by(hop) {
+    if after[step] != before[step] and after[step]?.hop is some(hop) {
       calls.leads_further(flow, minute, may_press, from, hop.button)
     }
   }
@@ -167,14 +181,14 @@ pub spec fn is_walk(
 }
 
 spec fn Search.has_hop(self, hop: Hop, to: StepId) -> Bool {
-  to < @arrivals.size and @arrivals[to] == :by(hop)
+  to < @arrivals.size and @arrivals[to]?.hop == hop
 }
 
 // Whether the route is the one that the search noted, as far back as that goes.
 pub spec fn Search.arrives_by(self, route: Route, step: StepId) -> Bool {
-  @has(step)
+  @has(step, longest_call)
     and position(route.hops, step, 0) == route.origin
     and route.origin < @arrivals.size
-    and @arrivals[route.origin] is not :by(_)
+    and @arrivals[route.origin]?.hop is none
     and every i in 0..route.hops.size { @has_hop(route.hops[i], position(route.hops, step, i + 1)) }
 }
