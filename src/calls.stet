@@ -25,6 +25,19 @@ pub spec fn is_allowed(may_press: Bool, moves: [Button?]) -> Bool {
   may_press or every move in moves { move is none }
 }
 
+// Whether a call that began at most `age` minutes ago can be at the step when the clock shows
+// `minute`. It's either new, or was in a message, a menu or a ring in the minute before.
+pub spec fn can_be_at(flow: Flow, minute: Minute, may_press: Bool, age: Int, step: StepId) -> Bool {
+  decreases age
+
+  leads_to(flow, minute, may_press, flow.start, step)
+    or (age > 0 and any origin in 0..flow.steps.size {
+      flow.takes_time(origin)
+        and can_be_at(flow, week.minute_before(minute), may_press, age - 1, origin)
+        and leads_to(flow, minute, may_press, origin, step)
+    })
+}
+
 proof fn leads_by(flow: Flow, minute: Minute, may_press: Bool, from: StepId, call: Call) {
   require is_allowed(may_press, call.moves)
   claim leads_to(flow, minute, may_press, from, flow.after_moves(from, minute, call.moves))

@@ -130,10 +130,7 @@ pub fn Flow.periods(self) -> List<Period> {
     any period in result { period.has(minute) }
   }
 
-  claim week.are_in_order(result)
-  claim every period in result {
-    every minute in period.first..=period.last { @routes_alike(minute, period.first) }
-  }
+  claim week.are_in_order(result) and @is_divided_into(result)
 
   spans = @spans()
   periods = week.divide(spans)
@@ -168,6 +165,15 @@ spec fn has_spans_of(spans: [Span], action: Action) -> Bool {
 // Whether every step sends a call the same way at both minutes.
 pub spec fn Flow.routes_alike(self, one: Minute, other: Minute) -> Bool {
   every step in 0..@steps.size { @after_waiting(step, one) == @after_waiting(step, other) }
+}
+
+// Whether calls are routed the same way throughout the period.
+pub spec fn Flow.is_steady(self, period: Period) -> Bool {
+  every minute in period.first..=period.last { @routes_alike(minute, period.first) }
+}
+
+pub spec fn Flow.is_divided_into(self, periods: [Period]) -> Bool {
+  week.fill_the_week(periods) and every period in periods { @is_steady(period) }
 }
 
 proof fn steady_hours_route_alike(flow: Flow, spans: [Span], period: Period, minute: Minute) {

@@ -40,7 +40,7 @@ pub fn describe_starts(periods: [Period]) -> Text {
 fn join_neighbors(periods: [Period]) -> List<Stretch> {
   var stretches = List<Stretch>()
   for period in periods {
-    length = period.last - period.first + 1
+    length = period.length()
     if edit stretches.last() is some(last) and last.first + last.length == period.first {
       last.length += length
     } else {

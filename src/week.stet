@@ -53,6 +53,16 @@ pub data Period { first: Minute, last: Minute } where first <= last
 
 pub fn Period.has(self, minute: Minute) -> Bool { @first <= minute <= @last }
 
+pub fn Period.length(self) -> Int { @last - @first + 1 }
+
+// Whether the periods follow one another with no gap, from the week's first minute to its last.
+pub spec fn fill_the_week(periods: [Period]) -> Bool {
+  periods.size > 0
+    and periods[0].first == 0
+    and periods[periods.size - 1].last == minutes_per_week - 1
+    and every i in 1..periods.size { periods[i - 1].last + 1 == periods[i].first }
+}
+
 // Whether each period is over before the next begins.
 pub spec fn are_in_order(periods: [Period]) -> Bool {
   every i in 1..periods.size { periods[i - 1].last < periods[i].first }
@@ -80,7 +90,7 @@ pub fn divide(spans: [Span]) -> List<Period> {
   }
 
   // Nor is one in two periods.
-  claim are_in_order(result)
+  claim are_in_order(result) and fill_the_week(result)
 
   // No hours open or close within a period, so its first minute can stand for all of it.
   claim every period in result { is_steady(spans, period.first, period.last) }
