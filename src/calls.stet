@@ -1,6 +1,6 @@
 // What it means for a call to get from one step to another. None of this runs.
 import ./flow { Button, Flow, StepId }
-import ./week { Minute }
+import ./week { Minute, Period }
 
 // Unlike a list in code, this can be of any length.
 pub spec data Call { moves: List<Button?> }
@@ -33,7 +33,7 @@ pub spec fn can_be_at(flow: Flow, minute: Minute, may_press: Bool, age: Int, ste
   leads_to(flow, minute, may_press, flow.start, step)
     or (age > 0 and any origin in 0..flow.steps.size {
       flow.takes_time(origin)
-        and can_be_at(flow, week.minute_before(minute), may_press, age - 1, origin)
+        and can_be_at(flow, week.minutes_before(minute, 1), may_press, age - 1, origin)
         and leads_to(flow, minute, may_press, origin, step)
     })
 }
@@ -199,4 +199,53 @@ proof fn goes_on_alike(flow: Flow, minute: Minute, one: Int, other: Int, more: I
   require one >= 0, other >= 0, more >= 0
   require flow.after_silence(minute, one) == flow.after_silence(minute, other)
   claim flow.after_silence(minute, one + more) == flow.after_silence(minute, other + more)
+}
+
+// What can happen in a call: a move, or the clock going on by a minute.
+pub type Event = move(Button?) | tick
+
+// A call that has lasted for `age` minutes, and is at this step when the clock shows `minute`.
+pub spec data Progress { step: StepId, minute: Minute, age: Int }
+
+// Where these events take a call. Time passes only during a message, a menu or a ring.
+pub spec fn after_events(flow: Flow, began: Minute, events: [Event]) -> Progress {
+  claim result.step < flow.steps.size and result.age >= 0
+
+  event = events.last() else return Progress { step: flow.start, minute: began, age: 0 }
+  call = after_events(flow, began, events[..events.size - 1])
+  match event {
+    :move(move) => Progress { ..call, step: flow.after_move(call.step, call.minute, move) }
+    :tick if flow.takes_time(call.step) => Progress {
+      ..call,
+      minute: (call.minute + 1) % 10_080,
+      age: call.age + 1,
+    }
+    :tick => call
+  }
+}
+
+// `can_be_at` leaves out no call.
+pub proof fn events_are_followed(
+  flow: Flow,
+  began: Minute,
+  may_press: Bool,
+  events: [Event],
+  age: Int,
+) {
+  require may_press or every event in events { event is not :move(some(_)) }
+
+  spec call = after_events(flow, began, events)
+  claim if call.age <= age { can_be_at(flow, call.minute, may_press, age, call.step) }
+}
+
+pub proof fn was_there_as_period_began(
+  flow: Flow,
+  period: Period,
+  minute: Minute,
+  may_press: Bool,
+  age: Int,
+  step: StepId,
+) {
+  require flow.is_steady(period), period.has(minute), can_be_at(flow, minute, may_press, age, step)
+  claim can_be_at(flow, period.first, may_press, age, step)
 }

@@ -1,19 +1,23 @@
 // Decides, for each period of the week, where callers can be stranded.
-import ./calls { leads_to }
-import ./flow { Button, Flow, StepId }
+import ./calls { can_be_at, leads_to }
+import ./flow { Flow, StepId }
+import ./history { History }
 import ./loops
-import ./search { Route, Search, is_walk, misses_no_call, misses_no_step }
+import ./search { Age, longest_call }
 import ./week { Minute, Period }
 
 part check_terms
 
-// The kinds of caller who are tried, simplest first. A late one calls in the last minute of the
-// period before, and is still on the line when the hours change.
-pub table Caller | may_press: Bool | is_late: Bool {
-  silent         | false           | false
-  pressing       | true            | false
-  late_silent    | false           | true
-  late_pressing  | true            | true
+// The kinds of caller who are tried, simplest first, with the most that their calls have lasted as
+// a period begins. A late one calls in the last minute of the period before, and is still on the
+// line when the hours change. A long call may go through many changes.
+pub table Caller | may_press: Bool | age: Age {
+  silent         | false           | 0
+  pressing       | true            | 0
+  late_silent    | false           | 1
+  late_pressing  | true            | 1
+  long_silent    | false           | longest_call
+  long_pressing  | true            | longest_call
 }
 
 pub table Fault | fails_file: Bool {
@@ -36,14 +40,15 @@ pub fn check(flow: Flow) -> List<PeriodCheck> {
   claim week.are_in_order(result.map(each => each.period))
 
   periods = flow.periods()
-  var checks = List<PeriodCheck>()
+  var checks = List<PeriodCheck>(), callers = Callers(flow, periods)
   for done, period in periods {
     invariant checks.size == done and every i in 0..done { checks[i].period == periods[i] }
 
+    callers.advance(flow, period)
     checks.push(PeriodCheck {
       period,
       helps_silent_caller: helps_silent_caller(flow, period.first),
-      findings: findings_at(flow, period.first),
+      findings: findings_at(flow, period.first, callers),
     })
   }
 
@@ -73,103 +78,26 @@ fn helps_silent_caller(flow: Flow, minute: Minute) -> Bool {
   flow.is_approved_fallback(step)
 }
 
-// Where this caller can get to from `minute` on.
-pub fn Caller.search(self, flow: Flow, minute: Minute) -> Search {
-  claim result.is_complete(flow, minute, @may_press)
-  claim if not @is_late { result.has(flow.start, 0) }
-  claim if self is :late_pressing {
-    every moves: List<Button?> {
-      if flow.lingers_at(minute, moves) is some(step) { result.has(step, 0) }
-    }
-  }
-
-  claim @finds_just(flow, minute, result)
-  claim has_true_routes(flow, minute, @may_press, @is_late, result)
-
-  if not @is_late {
-    found = Search(flow, minute, [[flow.start]], @may_press)
-    proof misses_no_step(found, flow, minute, @may_press, 0)
-    return found
-  }
-
-  earlier = @search_before(flow, minute)
-  var origins = List<StepId>()
-  for step in 0..flow.steps.size {
-    invariant every other in 0..step {
-      if earlier.has(other, 0) and flow.takes_time(other) { origins.has(other) }
-    }
-
-    invariant every origin in origins { earlier.has(origin, 0) and flow.takes_time(origin) }
-
-    if earlier.reaches(step, 0) and flow.takes_time(step) { origins.push(step) }
-  }
-
-  prove every moves: List<Button?> {
-    if @may_press {
-      earlier.has(flow.after_moves(flow.start, week.minute_before(minute), moves), 0)
-    }
-  } by {
-    misses_no_call(earlier, flow, week.minute_before(minute), true, flow.start, 0, moves)
-  }
-
-  found = Search(flow, minute, [copy origins], @may_press)
-  proof misses_no_step(earlier, flow, week.minute_before(minute), @may_press, 0)
-  proof misses_no_step(found, flow, minute, @may_press, 0)
-  proof routes_are_true(flow, minute, @may_press, true, origins, found)
-  found
-}
-
-// Where a late caller can get to before the clock shows `minute`.
-pub fn Caller.search_before(self, flow: Flow, minute: Minute) -> Search {
-  claim result.is_complete(flow, week.minute_before(minute), @may_press)
-    and result.has(flow.start, 0)
-  claim result.is_sound(flow, week.minute_before(minute), @may_press, [[flow.start]])
-  claim has_true_routes(flow, week.minute_before(minute), @may_press, false, result)
-
-  found = Search(flow, week.minute_before(minute), [[flow.start]], @may_press)
-  found
-}
-
-fn findings_at(flow: Flow, minute: Minute) -> List<Finding> {
+fn findings_at(flow: Flow, minute: Minute, callers: Callers) -> List<Finding> {
+  proved require callers.are_exact(flow, minute)
   claim has_every_dead_end(flow, minute, result)
   claim has_every_trap(flow, minute, result)
   claim every found in result { found.is_real(flow, minute) }
   claim accounts_for_all(flow, minute, result)
 
-  searches = Searches {
-    silent: Caller.silent.search(flow, minute),
-    pressing: Caller.pressing.search(flow, minute),
-    late_silent: Caller.late_silent.search(flow, minute),
-    late_pressing: Caller.late_pressing.search(flow, minute),
-  }
-
-  findings = find_dead_ends(flow, searches) + find_loops(flow, minute, searches)
+  findings = find_dead_ends(flow, callers) + find_loops(flow, minute, callers)
 
   prove accounts_for_all(flow, minute, findings) by {
-    all_are_accounted_for(flow, minute, searches, findings)
-  }
-
-  // A new call can't leave the steps that its search found.
-  proof has_all_from(flow, minute, searches.pressing, flow.start, findings)
-
-  // Nor can a call that lingers on from the minute before.
-  prove every moves: List<Button?> {
-    if flow.lingers_at(minute, moves) is some(step) {
-      has_dead_ends_from(flow, minute, step, findings)
-    }
-  } by {
-    if flow.lingers_at(minute, moves) is some(from) {
-      has_all_from(flow, minute, searches.late_pressing, from, findings)
-    }
+    all_are_accounted_for(flow, minute, callers, findings)
   }
 
   findings
 }
 
-fn find_dead_ends(flow: Flow, searches: Searches) -> List<Finding> {
+fn find_dead_ends(flow: Flow, callers: Callers) -> List<Finding> {
   claim every step in 0..flow.steps.size {
     every caller: Caller {
-      if searches.of(caller).has(step, 0) { is_listed(flow, step, result) }
+      if callers.has(caller, step) { is_listed(flow, step, result) }
     }
   }
 
@@ -178,15 +106,15 @@ fn find_dead_ends(flow: Flow, searches: Searches) -> List<Finding> {
       and found.step < flow.steps.size
       and flow.is_dead_end(found.step)
       and found.caller is some(caller)
-      and searches.of(caller).has(found.step, 0)
+      and callers.has(caller, found.step)
       and every other: Caller {
-        if Int(other) < Int(caller) { not searches.of(other).has(found.step, 0) }
+        if Int(other) < Int(caller) { not callers.has(other, found.step) }
       }
   }
 
   var findings = List<Finding>()
   for step in 0..flow.steps.size {
-    if flow.is_dead_end(step) and searches.first_caller_at(step) is some(caller) {
+    if flow.is_dead_end(step) and callers.first_at(step) is some(caller) {
       findings.push(Finding { fault: :dead_end, step, caller })
     }
   }
@@ -194,11 +122,11 @@ fn find_dead_ends(flow: Flow, searches: Searches) -> List<Finding> {
   findings
 }
 
-fn find_loops(flow: Flow, minute: Minute, searches: Searches) -> List<Finding> {
-  proved require searches.are_exact(flow, minute)
+fn find_loops(flow: Flow, minute: Minute, callers: Callers) -> List<Finding> {
+  proved require callers.are_exact(flow, minute)
   claim has_every_trap(flow, minute, result)
   claim every found in result { found.is_real(flow, minute) }
-  claim every step in 0..flow.steps.size { ends_or_is_noted(flow, minute, searches, step, result) }
+  claim every step in 0..flow.steps.size { ends_or_is_noted(flow, minute, callers, step, result) }
 
   var findings = List<Finding>()
   can_end = loops.can_end(flow, minute)
@@ -209,16 +137,16 @@ fn find_loops(flow: Flow, minute: Minute, searches: Searches) -> List<Finding> {
         or any found in findings { found.fault is :no_exit and found.step == earlier }
     }
 
-    invariant every earlier in waiting_loops[..done] { is_noted(searches, earlier, findings) }
+    invariant every earlier in waiting_loops[..done] { is_noted(callers, earlier, findings) }
 
-    first = searches.first_caller_at(step)
+    first = callers.first_at(step)
     if not can_end[step] {
       findings.push(Finding { fault: :no_exit, step, caller: first })
       continue
     }
 
-    // Both can be so, if the silent caller is a late one.
-    if searches.silent_caller_at(step) is some(caller) {
+    // Both can be so, if the silent caller gets there only after a change of hours.
+    if callers.first_silent_at(step) is some(caller) {
       findings.push(Finding { fault: :silent_loop, step, caller })
     }
 
@@ -230,17 +158,38 @@ fn find_loops(flow: Flow, minute: Minute, searches: Searches) -> List<Finding> {
   findings
 }
 
-// Where each kind of caller can get to.
-type Searches { silent: Search, pressing: Search, late_silent: Search, late_pressing: Search }
+// Where each kind of caller can get to, as one period after another begins.
+pub type Callers { silent: History, pressing: History }
 
-fn Searches.first_caller_at(self, step: StepId) -> Caller? {
-  if @silent.reaches(step, 0) { return :silent }
-  if @pressing.reaches(step, 0) { return :pressing }
-  if @late_silent.reaches(step, 0) { return :late_silent }
-  if @late_pressing.reaches(step, 0) { :late_pressing } else { none }
+pub fn Callers.new(flow: Flow, periods: [Period]) -> Callers {
+  proved require flow.is_divided_into(periods)
+  claim result.are_ready_for(flow, 0)
+
+  Callers { silent: History(flow, periods, false), pressing: History(flow, periods, true) }
 }
 
-fn Searches.silent_caller_at(self, step: StepId) -> Caller? {
-  if @silent.reaches(step, 0) { return :silent }
-  if @late_silent.reaches(step, 0) { :late_silent } else { none }
+pub fn Callers.advance(edit self, flow: Flow, period: Period) {
+  proved require @are_ready_for(flow, period.first) and flow.is_steady(period)
+  claim @are_exact(flow, period.first)
+    and @have_examples(flow, period.first)
+    and @are_ready_for(flow, period.last + 1)
+
+  @silent.advance(flow, period)
+  @pressing.advance(flow, period)
+}
+
+pub fn Callers.of(self, caller: Caller) -> read History {
+  if caller.may_press { @pressing } else { @silent }
+}
+
+fn Callers.reach(self, caller: Caller, step: StepId) -> Bool {
+  @of(caller).reaches(step, caller.age)
+}
+
+fn Callers.first_at(self, step: StepId) -> Caller? {
+  Caller.all.first_where(caller => @reach(caller, step))
+}
+
+fn Callers.first_silent_at(self, step: StepId) -> Caller? {
+  Caller.all.first_where(caller => not caller.may_press and @reach(caller, step))
 }

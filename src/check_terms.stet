@@ -5,13 +5,15 @@ part of check
 pub spec fn is_full_check(flow: Flow, checks: [PeriodCheck]) -> Bool {
   (every minute: Minute {
     any each in checks { each.period.has(minute) }
-  }) and every each in checks { is_right(flow, each) }
+  })
+    and flow.is_divided_into(checks.map(each => each.period))
+    and every each in checks { is_right(flow, each) }
 }
 
 // Whether the check says all that's so of its period's first minute, which stands for the rest.
 spec fn is_right(flow: Flow, each: PeriodCheck) -> Bool {
   first = each.period.first
-  (every minute in first..=each.period.last { flow.routes_alike(minute, first) })
+  flow.is_steady(each.period)
     and each.helps_silent_caller
       == flow.is_approved_fallback(flow.after_silence(first, flow.steps.size))
     and has_every_dead_end(flow, first, each.findings)
@@ -22,12 +24,7 @@ spec fn is_right(flow: Flow, each: PeriodCheck) -> Bool {
 
 // Whether this kind of caller can be at the step when the clock shows `minute`.
 pub spec fn Caller.gets_to(self, flow: Flow, minute: Minute, step: StepId) -> Bool {
-  if not @is_late { return leads_to(flow, minute, @may_press, flow.start, step) }
-  any origin in 0..flow.steps.size {
-    leads_to(flow, week.minute_before(minute), @may_press, flow.start, origin)
-      and flow.takes_time(origin)
-      and leads_to(flow, minute, @may_press, origin, step)
-  }
+  can_be_at(flow, minute, @may_press, @age, step)
 }
 
 // Whether the step has the fault, as README.md describes it, and the caller is the simplest who
@@ -49,33 +46,29 @@ pub spec fn Finding.is_real(self, flow: Flow, minute: Minute) -> Bool {
   caller.gets_to(flow, minute, @step) and match @fault {
     :dead_end => flow.is_dead_end(@step) and is_simplest
     :no_exit => is_loop and not has_exit and is_simplest
-    :silent_loop => is_loop
-      and has_exit
-      and not caller.may_press
-      and not (caller.is_late and Caller.silent.gets_to(flow, minute, @step))
+    :silent_loop => is_loop and has_exit and not caller.may_press and every other: Caller {
+      if Int(other) < Int(caller) { other.may_press or not other.gets_to(flow, minute, @step) }
+    }
     :needs_key => is_loop and has_exit and caller.may_press and is_simplest
   }
 }
 
-// Whether the search has the steps that this caller gets to, and no others.
-pub spec fn Caller.finds_just(self, flow: Flow, minute: Minute, search: Search) -> Bool {
-  every step in 0..flow.steps.size { search.has(step, 0) == @gets_to(flow, minute, step) }
-}
-
-spec fn Searches.of(self, caller: Caller) -> Search {
-  match caller {
-    :silent => @silent
-    :pressing => @pressing
-    :late_silent => @late_silent
-    :late_pressing => @late_pressing
+// Whether each kind of caller is said to reach the steps that they get to, and no others.
+spec fn Callers.are_exact(self, flow: Flow, minute: Minute) -> Bool {
+  every caller: Caller, step: StepId {
+    if step < flow.steps.size { @has(caller, step) == caller.gets_to(flow, minute, step) }
   }
 }
 
-spec fn Searches.are_exact(self, flow: Flow, minute: Minute) -> Bool {
-  Caller.silent.finds_just(flow, minute, @silent)
-    and Caller.pressing.finds_just(flow, minute, @pressing)
-    and Caller.late_silent.finds_just(flow, minute, @late_silent)
-    and Caller.late_pressing.finds_just(flow, minute, @late_pressing)
+spec fn Callers.has(self, caller: Caller, step: StepId) -> Bool {
+  @of(caller).has(step, caller.age)
+}
+
+pub spec fn Callers.are_ready_for(self, flow: Flow, minute: Int) -> Bool {
+  not @silent.may_press
+    and @pressing.may_press
+    and @silent.is_ready_for(flow, minute)
+    and @pressing.is_ready_for(flow, minute)
 }
 
 spec fn has_every_trap(flow: Flow, minute: Minute, findings: [Finding]) -> Bool {
@@ -86,19 +79,10 @@ spec fn has_every_trap(flow: Flow, minute: Minute, findings: [Finding]) -> Bool 
   }
 }
 
-// Whether the findings have each dead end that a call can get to, if it begins at this minute or
-// lingers on from the one before.
+// Whether the findings have each dead end that any kind of caller can get to.
 spec fn has_every_dead_end(flow: Flow, minute: Minute, findings: [Finding]) -> Bool {
-  has_dead_ends_from(flow, minute, flow.start, findings) and every moves: List<Button?> {
-    if flow.lingers_at(minute, moves) is some(step) {
-      has_dead_ends_from(flow, minute, step, findings)
-    }
-  }
-}
-
-spec fn has_dead_ends_from(flow: Flow, minute: Minute, from: StepId, findings: [Finding]) -> Bool {
-  every moves: List<Button?> {
-    is_listed(flow, flow.after_moves(from, minute, moves), findings)
+  every caller: Caller, step: StepId {
+    if caller.gets_to(flow, minute, step) { is_listed(flow, step, findings) }
   }
 }
 
@@ -107,23 +91,6 @@ pub spec fn is_listed(flow: Flow, step: StepId, findings: [Finding]) -> Bool {
   step >= flow.steps.size
     or not flow.is_dead_end(step)
     or any found in findings { found.fault is :dead_end and found.step == step }
-}
-
-proof fn has_all_from(
-  flow: Flow,
-  minute: Minute,
-  search: Search,
-  from: StepId,
-  findings: [Finding],
-) {
-  require search.is_complete(flow, minute, true), search.has(from, 0)
-  require every step in 0..flow.steps.size {
-    if search.has(step, 0) { is_listed(flow, step, findings) }
-  }
-
-  claim has_dead_ends_from(flow, minute, from, findings)
-
-  prove every moves: List<Button?> { search.has(flow.after_moves(from, minute, moves), 0) }
 }
 
 // Whether each caller who stops pressing keys, wherever that is, goes on to an approved fallback or
@@ -154,40 +121,33 @@ spec fn has_finding(may_press: Bool, step: StepId, findings: [Finding]) -> Bool 
 }
 
 // Whether the step has a finding for each caller who gets there.
-spec fn is_noted(searches: Searches, step: StepId, findings: [Finding]) -> Bool {
+spec fn is_noted(callers: Callers, step: StepId, findings: [Finding]) -> Bool {
   every caller: Caller {
-    if searches.of(caller).has(step, 0) { has_finding(caller.may_press, step, findings) }
+    if callers.has(caller, step) { has_finding(caller.may_press, step, findings) }
   }
 }
 
 spec fn ends_or_is_noted(
   flow: Flow,
   minute: Minute,
-  searches: Searches,
+  callers: Callers,
   step: StepId,
   findings: [Finding],
 ) -> Bool {
   any end in 0..flow.steps.size {
     leads_to(flow, minute, false, step, end)
-      and (flow.is_ending(end) or is_noted(searches, end, findings))
+      and (flow.is_ending(end) or is_noted(callers, end, findings))
   }
 }
 
-proof fn all_are_accounted_for(
-  flow: Flow,
-  minute: Minute,
-  searches: Searches,
-  findings: [Finding],
-) {
-  require searches.are_exact(flow, minute)
+proof fn all_are_accounted_for(flow: Flow, minute: Minute, callers: Callers, findings: [Finding]) {
+  require callers.are_exact(flow, minute)
   require every step in 0..flow.steps.size {
-    ends_or_is_noted(flow, minute, searches, step, findings)
+    ends_or_is_noted(flow, minute, callers, step, findings)
   }
 
   require every caller: Caller, step: StepId {
-    if step < flow.steps.size and searches.of(caller).has(step, 0) {
-      is_listed(flow, step, findings)
-    }
+    if step < flow.steps.size and callers.has(caller, step) { is_listed(flow, step, findings) }
   }
 
   claim accounts_for_all(flow, minute, findings)
@@ -196,7 +156,7 @@ proof fn all_are_accounted_for(
     if end < flow.steps.size
         and caller.gets_to(flow, minute, step)
         and leads_to(flow, minute, false, step, end) {
-      searches.of(caller).has(end, 0)
+      callers.has(caller, end)
     }
   } by {
     gets_further(caller, flow, minute, step, end)
@@ -216,36 +176,10 @@ proof fn gets_further(caller: Caller, flow: Flow, minute: Minute, step: StepId, 
   }
 }
 
-// Whether a call can follow each route that the search gives, from the start or, if it's late, from
-// a step where it can linger.
-pub spec fn has_true_routes(
-  flow: Flow,
-  minute: Minute,
-  may_press: Bool,
-  is_late: Bool,
-  search: Search,
-) -> Bool {
-  every route: Route, step: StepId {
-    if search.arrives_by(route, step) {
-      may_begin_at(flow, is_late, route.origin)
-        and is_walk(flow, minute, may_press, route.origin, route.hops, step)
-    }
-  }
-}
-
-spec fn may_begin_at(flow: Flow, is_late: Bool, step: StepId) -> Bool {
-  if is_late { step < flow.steps.size and flow.takes_time(step) } else { step == flow.start }
-}
-
-proof fn routes_are_true(
-  flow: Flow,
-  minute: Minute,
-  may_press: Bool,
-  is_late: Bool,
-  origins: [StepId],
-  search: Search,
-) {
-  require search.is_sound(flow, minute, may_press, [origins])
-  require every origin in origins { may_begin_at(flow, is_late, origin) }
-  claim has_true_routes(flow, minute, may_press, is_late, search)
+// Whether the example calls that these give really get to their steps at this minute.
+pub spec fn Callers.have_examples(self, flow: Flow, minute: Minute) -> Bool {
+  not @silent.may_press
+    and @pressing.may_press
+    and @silent.has_examples(flow, minute)
+    and @pressing.has_examples(flow, minute)
 }

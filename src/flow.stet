@@ -212,12 +212,6 @@ pub spec fn Flow.after_moves(self, from: StepId, minute: Minute, moves: [Button?
   @after_move(@after_moves(from, minute, moves[..moves.size - 1]), minute, moves[moves.size - 1])
 }
 
-// Where a call that makes these moves in the minute before can be when the clock shows `minute`.
-pub spec fn Flow.lingers_at(self, minute: Minute, moves: [Button?]) -> StepId? {
-  step = @after_moves(@start, week.minute_before(minute), moves)
-  if @takes_time(step) { step } else { none }
-}
-
 // Whether a call that's at one of these steps never ends, and never leaves them, whatever is
 // pressed.
 pub spec fn Flow.has_no_exit(self, minute: Minute, trap: [StepId]) -> Bool {

@@ -18,13 +18,94 @@ spec fn History.is_at(self, flow: Flow, period: Period) -> Bool {
   @stages.size > 0 and @latest().period == period and flow.is_steady(period)
 }
 
-spec fn History.leads_up_to(self, flow: Flow, minute: Minute) -> Bool {
+spec fn History.leads_up_to(self, flow: Flow, minute: Int) -> Bool {
   @stages.size > 0
     and @is_at(flow, @latest().period)
-    and @latest().period.last == week.minute_before(minute)
+    and (@latest().period.last + 1) % minutes_per_week == minute % minutes_per_week
 }
 
 // Whether enough calls have been followed to move on to a period that begins at this minute.
-pub spec fn History.is_ready_for(self, flow: Flow, minute: Minute) -> Bool {
+pub spec fn History.is_ready_for(self, flow: Flow, minute: Int) -> Bool {
   @leads_up_to(flow, minute) and @is_exact(flow, longest_call - @latest().period.length())
+}
+
+pub spec fn History.has(self, step: StepId, age: Int) -> Bool {
+  @stages.size > 0 and @latest().search.has(step, age)
+}
+
+// Whether each call that's traced back really gets to its step at this minute.
+pub spec fn History.has_examples(self, flow: Flow, minute: Minute) -> Bool {
+  @is_linked(flow) and @latest().period.first == minute
+}
+
+// Whether each stage's calls are new, or were at the same step in the stage before.
+spec fn History.is_linked(self, flow: Flow) -> Bool {
+  @stages.size > 0
+    and (every stage in @stages { stage.is_true(flow, @may_press) })
+    and every i in 1..@stages.size { @stages[i].follows(flow, @stages[i - 1]) }
+}
+
+spec fn Stage.is_true(self, flow: Flow, may_press: Bool) -> Bool {
+  flow.is_steady(@period)
+    and @search.has_true_hops(flow, @period.first, may_press)
+    and every step in 0..flow.steps.size {
+      if @search.begins_at(step, 0) { step == flow.start }
+    }
+}
+
+spec fn Stage.follows(self, flow: Flow, before: Stage) -> Bool {
+  (before.period.last + 1) % minutes_per_week == @period.first
+    and every step in 0..flow.steps.size {
+      every age in 1..=longest_call {
+        if @search.begins_at(step, age) { before.carries_over(flow, step, age) }
+      }
+    }
+}
+
+// Whether the youngest call that waits at this step has this age as the next period begins.
+spec fn Stage.carries_over(self, flow: Flow, step: StepId, older: Int) -> Bool {
+  step < flow.steps.size
+    and flow.takes_time(step)
+    and @search.youngest(step) is some(age)
+    and older == age + @time_spent(age)
+}
+
+// Whether a caller can make this call, from the start, and is then at the step at `minute`. The
+// clock only moves forward, and only during a message, a menu or a ring.
+pub spec fn Example.leads_to(
+  self,
+  flow: Flow,
+  minute: Minute,
+  may_press: Bool,
+  step: StepId,
+) -> Bool {
+  @origin_of(0) == flow.start and @goes_on_to(flow, minute, may_press, step)
+}
+
+// The same, from wherever its first leg begins.
+spec fn Example.goes_on_to(
+  self,
+  flow: Flow,
+  minute: Minute,
+  may_press: Bool,
+  step: StepId,
+) -> Bool {
+  is_walk(flow, minute, may_press, @route.origin, @route.hops, step) and every i, leg in @earlier {
+    end = @origin_of(i + 1)
+    is_walk(
+      flow,
+      week.minutes_before(minute, leg.ago),
+      may_press,
+      leg.route.origin,
+      leg.route.hops,
+      end,
+    )
+      and end < flow.steps.size
+      and flow.takes_time(end)
+      and leg.ago > (@earlier.get(i + 1)?.ago else 0)
+  }
+}
+
+spec fn Example.origin_of(self, leg: Int) -> StepId {
+  if 0 <= leg < @earlier.size { @earlier[leg].route.origin } else { @route.origin }
 }

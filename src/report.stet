@@ -1,9 +1,10 @@
 // Lists what the check found, with an example call for each problem, and gives the verdict.
 import ./calls { leads_to }
-import ./check { Caller, Fault, Finding, PeriodCheck, has_true_routes }
+import ./check { Caller, Callers, Fault, Finding, PeriodCheck }
 import ./flow { Action, Flow, Step, StepId }
+import ./history { Example, Leg }
 import ./loops
-import ./search { Hop, Route, Search, is_walk }
+import ./search { Hop }
 import ./times
 import ./week { Minute, Period }
 
@@ -15,17 +16,15 @@ type Problem {
   caller: Caller?,
   periods: List<Period>,
   steps: List<StepId>,  // a dead end, or a loop from where the example enters it
-  example: Example?,
+  example: Example?,    // a call that meets it as the first of its periods begins
 }
-
-// A call that meets a problem in the first of its periods. A late caller makes the `earlier` hops
-// in the minute before, and is at the route's origin when the period begins.
-type Example { earlier: List<Hop>?, route: Route }
 
 // The same fault at the same steps, in whatever order.
 type Identity = (Fault, List<StepId>)
 
 pub fn lines(flow: Flow, checks: [PeriodCheck]) -> List<Text> {
+  proved require flow.is_divided_into(checks.map(each => each.period))
+
   // Each finding has a heading in the report, at its own step or at another of its loop.
   claim every each in checks {
     every finding in each.findings {
@@ -48,6 +47,7 @@ pub fn lines(flow: Flow, checks: [PeriodCheck]) -> List<Text> {
 
 // Returns the problems in the order of the files' lines.
 fn gather(flow: Flow, checks: [PeriodCheck]) -> List<Problem> {
+  proved require flow.is_divided_into(checks.map(each => each.period))
   claim every each in checks {
     every finding in each.findings { is_covered(result, flow, each.period, finding) }
   }
@@ -55,6 +55,7 @@ fn gather(flow: Flow, checks: [PeriodCheck]) -> List<Problem> {
   claim every problem in result { problem.is_true(flow, checks) }
 
   var problems = Map<Identity, List<Problem>>()
+  var callers = Callers(flow, checks.map(each => each.period))
   for done, each in checks {
     // No problem is made up, and no finding so far has been lost.
     invariant are_true(problems, flow, checks)
@@ -62,10 +63,10 @@ fn gather(flow: Flow, checks: [PeriodCheck]) -> List<Problem> {
       has_all(problems, flow, earlier.period, earlier.findings)
     }
 
-    var examples = Examples { minute: each.period.first }
+    callers.advance(flow, each.period)
     for count, finding in each.findings {
       // The same is so partway through a period.
-      invariant examples.are_for(flow, each.period.first) and are_true(problems, flow, checks)
+      invariant are_true(problems, flow, checks)
       invariant every earlier in checks[..done] {
         has_all(problems, flow, earlier.period, earlier.findings)
       }
@@ -78,7 +79,7 @@ fn gather(flow: Flow, checks: [PeriodCheck]) -> List<Problem> {
       identity = (finding.fault, steps.sorted())
       edit alike = problems.get_or_insert(identity, [])
       spec had = alike
-      add_to(edit alike, edit examples, flow, each.period, finding, steps)
+      add_to(edit alike, callers, flow, each.period, finding, steps)
       proof group_stays_true(had, alike, identity, steps, flow, checks, each, finding)
       proof stays_kept(before, problems, flow)
 
@@ -100,16 +101,15 @@ fn gather(flow: Flow, checks: [PeriodCheck]) -> List<Problem> {
 // Adds the period to the problem that has the finding's caller, or starts that problem.
 fn add_to(
   edit alike: List<Problem>,
-  edit examples: Examples,
+  callers: Callers,
   flow: Flow,
   period: Period,
   finding: Finding,
   steps: [StepId],
 ) {
-  proved require examples.are_for(flow, period.first)
+  proved require callers.have_examples(flow, period.first)
     and steps.size > 0
     and steps[0] == finding.step
-  claim examples.are_for(flow, period.first)
   claim is_added(old alike, alike, flow, period, finding, steps)
 
   if edit alike.first_where(problem => problem.caller == finding.caller) is some(problem) {
@@ -117,7 +117,7 @@ fn add_to(
     return
   }
 
-  alike.push(examples.new_problem(flow, period, finding, steps))
+  alike.push(new_problem(callers, flow, period, finding, steps))
 }
 
 fn in_order(flow: Flow, problems: Map<Identity, List<Problem>>) -> List<Problem> {
@@ -133,16 +133,18 @@ fn in_order(flow: Flow, problems: Map<Identity, List<Problem>>) -> List<Problem>
   })
 }
 
-// Once an ordinary call meets a fault, it adds nothing to say that a late one does too, or that at
-// other hours none does.
+// Once a call meets a fault, it adds nothing to say that a longer one does too, or that at other
+// hours none does.
 fn most_direct(alike: [Problem]) -> List<Problem> {
   claim every problem in result { alike.has(problem) }
   claim has_most_direct(result, alike)
 
-  ordinary = alike.filter(problem => problem.caller is some(caller) and not caller.is_late)
-  if not ordinary.is_empty() { return ordinary }
-  late = alike.filter(problem => problem.caller is not none)
-  if late.is_empty() { copy alike } else { late }
+  alike.filter(problem => not alike.any(other => is_more_direct(other.caller, problem.caller)))
+}
+
+fn is_more_direct(one: Caller?, other: Caller?) -> Bool {
+  caller = one else return false
+  other is not some(rival) or caller.age < rival.age
 }
 
 fn steps_of(flow: Flow, minute: Minute, finding: Finding) -> List<StepId> {
@@ -153,22 +155,16 @@ fn steps_of(flow: Flow, minute: Minute, finding: Finding) -> List<StepId> {
   loops.steps_from(flow, minute, finding.step)
 }
 
-// Keeps one period's searches, since each may give many examples.
-type Examples {
-  minute: Minute,
-  searches: Map<Caller, Search> = Map(),
-  earlier_searches: Map<Caller, Search> = Map(),
-}
-
-fn Examples.new_problem(
-  edit self,
+fn new_problem(
+  callers: Callers,
   flow: Flow,
   period: Period,
   finding: Finding,
   steps: [StepId],
 ) -> Problem {
-  proved require @are_for(flow, period.first) and steps.size > 0 and steps[0] == finding.step
-  claim @are_for(flow, period.first)
+  proved require callers.have_examples(flow, period.first)
+    and steps.size > 0
+    and steps[0] == finding.step
   claim result.fault == finding.fault
     and result.caller == finding.caller
     and result.periods == [period]
@@ -182,20 +178,11 @@ fn Examples.new_problem(
     example: none,
   }
 
-  if finding.caller is some(caller) { problem.set_example(@call_to(flow, caller, finding.step)) }
+  if finding.caller is some(caller) {
+    problem.set_example(callers.of(caller).call_to(finding.step))
+  }
+
   problem
-}
-
-fn Examples.call_to(edit self, flow: Flow, caller: Caller, step: StepId) -> Example {
-  proved require @are_for(flow, @minute)
-  claim @are_for(flow, old @minute) and result.leads_to(flow, caller, @minute, step)
-
-  minute = @minute
-  route = @searches.get_or_insert_by(caller, () => caller.search(flow, minute)).route_to(step)
-  if not caller.is_late { return Example { earlier: none, route } }
-
-  before = @earlier_searches.get_or_insert_by(caller, () => caller.search_before(flow, minute))
-  Example { earlier: before.route_to(route.origin).hops, route }
 }
 
 // Takes a call that leads to the first of `steps`, and keeps it as far as it meets any of those.
@@ -203,7 +190,7 @@ fn Problem.set_example(edit self, take example: Example) {
   proved require @steps.size > 0
   claim @fault == old @fault and @caller == old @caller and @periods == old @periods
   claim is_among(@steps, old @steps)
-  claim @example is some(kept) and kept.is_cut_from(old example, @steps[0], (old @steps)[0])
+  claim @example is some(kept) and is_cut_from(kept, old example, @steps[0], (old @steps)[0])
 
   positions = Map.of_pairs(List.filled_by(@steps.size, index => (@steps[index], index)))
   if example.route.hops.find_where(hop => positions.has(hop.from)) is some(count) {
@@ -218,7 +205,7 @@ fn Problem.set_example(edit self, take example: Example) {
 fn Problem.lines(self, flow: Flow) -> List<Text> {
   claim result.has(heading(flow, @fault, @steps[0]))
 
-  is_late = @caller is some(caller) and caller.is_late
+  is_late = @caller is some(caller) and caller.age > 0
   when = if is_late {
     "calls still going on at {times.describe_starts(@periods)}"
   } else {
@@ -227,7 +214,7 @@ fn Problem.lines(self, flow: Flow) -> List<Text> {
 
   var lines: List<Text> = [heading(flow, @fault, @steps[0]), "  When:    {when}"]
   if @example is some(example) {
-    lines.append(example.lines(flow, @periods[0].first))
+    lines.append(example_lines(example, flow, @periods[0].first))
   } else {
     lines.push("  Example: none, since no call gets into this loop")
   }
@@ -240,15 +227,19 @@ fn Problem.lines(self, flow: Flow) -> List<Text> {
   lines
 }
 
-fn Example.lines(self, flow: Flow, minute: Minute) -> List<Text> {
-  var called = minute, hops = copy @route.hops, path = events(flow, hops)
-  if @earlier is some(earlier) {
-    called = week.minute_before(minute)
-    hops = earlier + hops
-    change = "{times.clock(minute)} comes during {flow.steps[@route.origin].action.title()}"
-    path = events(flow, earlier) + [change] + path
+fn example_lines(example: Example, flow: Flow, minute: Minute) -> List<Text> {
+  var hops = List<Hop>(), path = List<Text>()
+  for count, leg in example.earlier + [Leg { ago: 0, route: example.route }] {
+    if count > 0 {
+      time = times.clock(week.minutes_before(minute, leg.ago))
+      path.push("{time} comes during {flow.steps[leg.route.origin].action.title()}")
+    }
+
+    hops.extend(leg.route.hops)
+    path.append(events(flow, leg.route.hops))
   }
 
+  called = week.minutes_before(minute, example.age())
   var lines: List<Text> = ["  Example: call on {times.moment(called)} and press {keys(flow, hops)}"]
   if not path.is_empty() { lines.push("  Path:    {path.join(" > ")}") }
   lines

@@ -20,50 +20,39 @@ spec fn is_among(some_steps: [StepId], steps: [StepId]) -> Bool {
 spec fn Problem.has_true_example(self, flow: Flow) -> Bool {
   if @steps.is_empty() or @periods.is_empty() { return false }
   caller = @caller else return @example is none
-  @example is some(example) and example.leads_to(flow, caller, @periods[0].first, @steps[0])
-}
-
-// Whether this caller can make the call, from the start, and is then at the step at `minute`.
-spec fn Example.leads_to(self, flow: Flow, caller: Caller, minute: Minute, step: StepId) -> Bool {
-  origin = @route.origin
-  if not is_walk(flow, minute, caller.may_press, origin, @route.hops, step) { return false }
-  earlier = @earlier else return not caller.is_late and origin == flow.start
-  caller.is_late
-    and is_walk(flow, week.minute_before(minute), caller.may_press, flow.start, earlier, origin)
-    and origin < flow.steps.size
-    and flow.takes_time(origin)
+  @example is some(example)
+    and example.leads_to(flow, @periods[0].first, caller.may_press, @steps[0])
+    and example.age() <= 60
 }
 
 // Whether this is the call that `whole` makes to `end`, as far as it gets to `step`.
-spec fn Example.is_cut_from(self, whole: Example, step: StepId, end: StepId) -> Bool {
-  @earlier == whole.earlier
-    and @route.origin == whole.route.origin
-    and @route.hops.is_prefix_of(whole.route.hops)
-    and step == search.position(whole.route.hops, end, @route.hops.size)
+spec fn is_cut_from(cut: Example, whole: Example, step: StepId, end: StepId) -> Bool {
+  cut.earlier == whole.earlier
+    and cut.route.origin == whole.route.origin
+    and cut.route.hops.is_prefix_of(whole.route.hops)
+    and step == search.position(whole.route.hops, end, cut.route.hops.size)
 }
 
-// Whether the searches that have been kept are good for this flow and minute.
-spec fn Examples.are_for(self, flow: Flow, minute: Minute) -> Bool {
-  @minute == minute
-    and (every caller, kept in @searches {
-      has_true_routes(flow, minute, caller.may_press, caller.is_late, kept)
-    })
-    and every caller, kept in @earlier_searches {
-      has_true_routes(flow, week.minute_before(minute), caller.may_press, false, kept)
-    }
-}
-
-// Whether some problem is about the finding. If a new call meets the finding, the problem also has
-// to have its caller and its period.
+// Whether some problem is about the finding. Unless a shorter call meets that problem, it also has
+// to have the finding's caller and its period.
 spec fn is_covered(problems: [Problem], flow: Flow, period: Period, finding: Finding) -> Bool {
   any problem in problems {
     problem.steps.size > 0
       and is_about((problem.fault, problem.steps), flow, period.first, finding)
-      and (not is_ordinary(finding.caller) or problem.lists(period, finding.caller))
+      and (problem.lists(period, finding.caller) or hides(problem.caller, finding.caller))
   }
 }
 
-spec fn is_ordinary(caller: Caller?) -> Bool { caller is some(:silent | :pressing) }
+spec fn hides(one: Caller?, other: Caller?) -> Bool { rank(one) < rank(other) }
+
+spec fn rank(caller: Caller?) -> Int {
+  match caller {
+    some(:silent | :pressing) => 0
+    some(:late_silent | :late_pressing) => 1
+    some(:long_silent | :long_pressing) => 2
+    none => 3
+  }
+}
 
 spec fn Problem.lists(self, period: Period, caller: Caller?) -> Bool {
   @caller == caller and @periods.has(period)
@@ -209,10 +198,11 @@ proof fn group_stays_true(
   claim is_true_group(after, identity, flow, checks) and keeps_group(before, after)
 }
 
-// Whether some of the problems that are alike were chosen, including all that new calls meet.
+// Whether each of the problems that are alike was chosen, or is hidden by one that was.
 spec fn has_most_direct(chosen: [Problem], alike: [Problem]) -> Bool {
-  (alike.is_empty() or any problem in alike { chosen.has(problem) }) and every problem in alike {
-    if is_ordinary(problem.caller) { chosen.has(problem) }
+  every problem in alike {
+    chosen.has(problem)
+      or any other in alike { chosen.has(other) and hides(other.caller, problem.caller) }
   }
 }
 

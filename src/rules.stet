@@ -1,7 +1,7 @@
 // The rules in NOTES.md, proved of whatever `check` returns. None of this runs.
-import ./calls { leads_to }
+import ./calls { Event, after_events, can_be_at, leads_to }
 import ./check { Caller, Fault, Finding, PeriodCheck, is_full_check, passes }
-import ./flow { Button, Flow, StepId }
+import ./flow { Flow, StepId }
 import ./loops
 import ./week { Minute }
 
@@ -16,21 +16,27 @@ pub proof fn silent_caller_is_helped(flow: Flow, checks: [PeriodCheck], minute: 
   }
 }
 
-// So does one who is in a message, a menu or a ring when the clock moves on to `minute`.
-pub proof fn late_silent_caller_is_helped(
+// So does one who has pressed nothing in a call of up to 60 minutes, however the hours have
+// changed.
+pub proof fn waiting_caller_is_helped(
   flow: Flow,
   checks: [PeriodCheck],
-  minute: Minute,
-  step: StepId,
+  began: Minute,
+  events: [Event],
 ) {
-  require is_full_check(flow, checks), passes(checks), step < flow.steps.size
-  require can_be_at(flow, minute, false, step)
-  claim any end in 0..flow.steps.size {
-    leads_to(flow, minute, false, step, end) and flow.is_approved_fallback(end)
+  require is_full_check(flow, checks), passes(checks)
+  require every event in events { event is not :move(some(_)) }
+
+  spec call = after_events(flow, began, events)
+  claim if call.age <= 60 {
+    any end in 0..flow.steps.size {
+      leads_to(flow, call.minute, false, call.step, end) and flow.is_approved_fallback(end)
+    }
   }
 
-  if checks.first_where(each => each.period.has(minute)) is some(each) {
-    waits_are_accounted_for(flow, checks, each, minute, false, step)
+  calls.events_are_followed(flow, began, false, events, 60)
+  if call.age <= 60 and checks.first_where(each => each.period.has(call.minute)) is some(each) {
+    waits_are_accounted_for(flow, checks, each, call.minute, false, call.step)
   }
 }
 
@@ -45,74 +51,37 @@ pub proof fn waits_are_accounted_for(
   step: StepId,
 ) {
   require is_full_check(flow, checks), checks.has(each), each.period.has(minute)
-  require step < flow.steps.size, can_be_at(flow, minute, may_press, step)
+  require step < flow.steps.size, can_be_at(flow, minute, may_press, 60, step)
   claim check.accounts_for(flow, minute, may_press, step, each.findings)
 
   spec first = each.period.first
-  spec ordinary = if may_press { Caller.pressing } else { Caller.silent }
-  spec late = if may_press { Caller.late_pressing } else { Caller.late_silent }
+  spec caller = if may_press { Caller.long_pressing } else { Caller.long_silent }
   calls.lead_alike(flow, minute, first)
-  if minute != first {
-    calls.lead_alike(flow, minute - 1, first)
-    prove every origin in 0..flow.steps.size {
-      if leads_to(flow, first, may_press, flow.start, origin)
-          and leads_to(flow, first, may_press, origin, step) {
-        leads_to(flow, first, may_press, flow.start, step)
-      }
-    } by {
-      calls.leads_on(flow, first, may_press, flow.start, origin, step)
-    }
-  }
-
-  prove ordinary.gets_to(flow, first, step) or late.gets_to(flow, first, step)
+  calls.was_there_as_period_began(flow, each.period, minute, may_press, 60, step)
+  prove caller.gets_to(flow, first, step)
   prove check.accounts_for(flow, first, may_press, step, each.findings)
 }
 
-// Whenever a call is made and whatever is pressed, a dead end that it gets to is found.
+// Whenever a call is made, whatever is pressed and however the hours change, a dead end that it
+// gets to within 60 minutes is found.
 pub proof fn dead_ends_are_found(
   flow: Flow,
   checks: [PeriodCheck],
-  minute: Minute,
-  moves: List<Button?>,
+  began: Minute,
+  events: [Event],
 ) {
   require is_full_check(flow, checks)
 
-  spec end = flow.after_moves(flow.start, minute, moves)
-  claim if flow.is_dead_end(end) {
-    is_found(checks, minute, :dead_end, end) and not passes(checks)
+  spec call = after_events(flow, began, events)
+  claim if call.age <= 60 and flow.is_dead_end(call.step) {
+    is_found(checks, call.minute, :dead_end, call.step) and not passes(checks)
   }
 
-  if checks.first_where(each => each.period.has(minute)) is some(each) {
-    calls.moves_go_alike(flow, minute, each.period.first, flow.start, moves)
-  }
-}
-
-// The same is so if the clock moves on to `minute` during a message, a menu or a ring.
-pub proof fn dead_ends_of_late_calls_are_found(
-  flow: Flow,
-  checks: [PeriodCheck],
-  minute: Minute,
-  earlier: List<Button?>,
-  later: List<Button?>,
-  step: StepId,
-) {
-  require is_full_check(flow, checks), flow.lingers_at(minute, earlier) == step
-  require earlier.size + later.size <= 1 << 48
-
-  spec end = flow.after_moves(step, minute, later)
-  claim if flow.is_dead_end(end) {
-    is_found(checks, minute, :dead_end, end) and not passes(checks)
-  }
-
-  if checks.first_where(each => each.period.has(minute)) is some(each) {
-    if minute == each.period.first {
-      prove check.is_listed(flow, end, each.findings)
-    } else {
-      calls.moves_go_alike(flow, minute - 1, each.period.first, flow.start, earlier)
-      calls.moves_go_alike(flow, minute, each.period.first, flow.start, earlier)
-      calls.moves_add_up(flow, minute, flow.start, earlier, later)
-      dead_ends_are_found(flow, checks, minute, earlier + later)
-    }
+  calls.events_are_followed(flow, began, true, events, 60)
+  if call.age <= 60 and checks.first_where(each => each.period.has(call.minute)) is some(each) {
+    calls.was_there_as_period_began(flow, each.period, call.minute, true, 60, call.step)
+    prove Caller.long_pressing.gets_to(flow, each.period.first, call.step)
+    prove check.is_listed(flow, call.step, each.findings)
   }
 }
 
@@ -179,20 +148,11 @@ pub proof fn only_faulty_files_fail(flow: Flow, checks: [PeriodCheck]) {
 spec fn strands_callers(flow: Flow, minute: Minute, step: StepId) -> Bool {
   if step >= flow.steps.size { return false }
   if loops.is_in_loop(flow, minute, step) {
-    return not loops.has_exit(flow, minute, step) or can_be_at(flow, minute, false, step)
+    return not loops.has_exit(flow, minute, step) or can_be_at(flow, minute, false, 60, step)
   }
 
   flow.is_dead_end(step)
-    and (can_be_at(flow, minute, false, step) or can_be_at(flow, minute, true, step))
-}
-
-// Whether a call that began at this minute, or lingers on from the one before, can get to the step.
-spec fn can_be_at(flow: Flow, minute: Minute, may_press: Bool, step: StepId) -> Bool {
-  leads_to(flow, minute, may_press, flow.start, step) or any origin in 0..flow.steps.size {
-    leads_to(flow, week.minute_before(minute), may_press, flow.start, origin)
-      and flow.takes_time(origin)
-      and leads_to(flow, minute, may_press, origin, step)
-  }
+    and (can_be_at(flow, minute, false, 60, step) or can_be_at(flow, minute, true, 60, step))
 }
 
 spec fn is_found(checks: [PeriodCheck], minute: Minute, fault: Fault, step: StepId) -> Bool {

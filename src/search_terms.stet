@@ -35,6 +35,25 @@ spec fn is_followed(
 
 pub spec fn Search.has(self, step: Int, age: Int) -> Bool { is_reached(@arrivals, step, age) }
 
+pub spec fn Search.youngest(self, step: StepId) -> Age? {
+  if step < @arrivals.size { @age_at(step) } else { none }
+}
+
+// Whether the youngest call at the step has this age, and was there already.
+pub spec fn Search.begins_at(self, step: StepId, age: Int) -> Bool {
+  step < @arrivals.size
+    and @arrivals[step] is some(arrival)
+    and arrival.hop is none
+    and arrival.age == age
+}
+
+// Whether each hop that was noted is one that a call can make.
+pub spec fn Search.has_true_hops(self, flow: Flow, minute: Minute, may_press: Bool) -> Bool {
+  @arrivals.size == flow.steps.size and every step in 0..@arrivals.size {
+    if @arrivals[step]?.hop is some(hop) { hop.goes_to(flow, minute, may_press, step) }
+  }
+}
+
 // Whether no move leads out of the steps that were found for any age.
 pub spec fn Search.is_complete(self, flow: Flow, minute: Minute, may_press: Bool) -> Bool {
   @arrivals.size == flow.steps.size and every step in 0..flow.steps.size {

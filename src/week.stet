@@ -8,10 +8,10 @@ pub type Day = mon | tue | wed | thu | fri | sat | sun
 // Minutes since Monday 00:00.
 pub type Minute = Int where 0 <= it < minutes_per_week
 
-pub fn minute_before(minute: Minute) -> Minute {
-  claim (result + 1) % 10_080 == minute
+pub fn minutes_before(minute: Minute, count: Minute) -> Minute {
+  claim (result + count) % 10_080 == minute
 
-  if minute == 0 { minutes_per_week - 1 } else { minute - 1 }
+  if minute < count { minute + minutes_per_week - count } else { minute - count }
 }
 
 // Minutes since midnight. Hours may close at 24:00, but can't open then.
