@@ -15,6 +15,7 @@ type Problem {
   fault: Fault,
   caller: Caller?,
   periods: List<Period>,
+  position: Size,       // among the findings of its first period
   steps: List<StepId>,  // a dead end, or a loop from where the example enters it
   example: Example?,    // a call that meets it as the first of its periods begins
 }
@@ -79,7 +80,7 @@ fn gather(flow: Flow, checks: [PeriodCheck]) -> List<Problem> {
       identity = (finding.fault, steps.sorted())
       edit alike = problems.get_or_insert(identity, [])
       spec had = alike
-      add_to(edit alike, callers, flow, each.period, finding, steps)
+      add_to(edit alike, callers, flow, each.period, finding, count, steps)
       proof group_stays_true(had, alike, identity, steps, flow, checks, each, finding)
       proof stays_kept(before, problems, flow)
 
@@ -105,6 +106,7 @@ fn add_to(
   flow: Flow,
   period: Period,
   finding: Finding,
+  position: Size,
   steps: [StepId],
 ) {
   proved require callers.have_examples(flow, period.first)
@@ -117,7 +119,7 @@ fn add_to(
     return
   }
 
-  alike.push(new_problem(callers, flow, period, finding, steps))
+  alike.push(new_problem(callers, flow, period, finding, position, steps))
 }
 
 fn in_order(flow: Flow, problems: Map<Identity, List<Problem>>) -> List<Problem> {
@@ -127,10 +129,21 @@ fn in_order(flow: Flow, problems: Map<Identity, List<Problem>>) -> List<Problem>
 
   claim every _, alike in problems { has_most_direct(result, alike) }
 
-  problems.values().flat_map(alike => most_direct(alike)).sorted_by(problem => {
+  groups = problems.values().sorted_by(alike => first_found(alike))
+  groups.flat_map(alike => most_direct(alike)).sorted_by(problem => {
     place = flow.steps[problem.steps[0]].place
     (copy place.file, place.line)
   })
+}
+
+// Faults on one line are listed in the order that they were found. A long call doesn't move up one
+// that's found without it, as a loop with no exit always is.
+fn first_found(alike: [Problem]) -> (Minute, Size) {
+  first = alike.first_where(
+    problem => problem.fault is :no_exit
+      or problem.caller is not some(:long_silent | :long_pressing)
+  ) else alike[0]
+  (first.periods[0].first, first.position)
 }
 
 // Once a call meets a fault, it adds nothing to say that a longer one does too, or that at other
@@ -160,6 +173,7 @@ fn new_problem(
   flow: Flow,
   period: Period,
   finding: Finding,
+  position: Size,
   steps: [StepId],
 ) -> Problem {
   proved require callers.have_examples(flow, period.first)
@@ -174,6 +188,7 @@ fn new_problem(
     fault: finding.fault,
     caller: finding.caller,
     periods: [period],
+    position,
     steps,
     example: none,
   }

@@ -230,3 +230,17 @@ test "a loop with no exit that only a long call gets into has that call as its e
     FAIL: 1 problem. Every minute of the week was checked, in 22 periods.
     `
 }
+
+test "a long call that isn't listed doesn't reorder the problems on one line" {
+  text = `
+    approve "v"
+    start { hours { mon 09:00-17:00 { say "a" include b } tue 09:00-17:00 { include ends } otherwise { fallback "v" } } }
+    piece b { hours { mon 09:00-17:05 { fallback "v" } otherwise { include ends } } }
+    piece ends { hours { tue 09:00-10:00 { fallback "first" } otherwise { fallback "second" } } }
+    `
+  examples = report_on(text).lines().filter(line => line.contains("Example"))
+  expect examples == [
+    "  Example: call on Tue 09:00 and press nothing",
+    "  Example: call on Tue 10:00 and press nothing",
+  ]
+}
