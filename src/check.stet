@@ -129,8 +129,11 @@ fn find_loops(flow: Flow, minute: Minute, callers: Callers) -> List<Finding> {
   claim every step in 0..flow.steps.size { ends_or_is_noted(flow, minute, callers, step, result) }
 
   var findings = List<Finding>()
-  can_end = loops.can_end(flow, minute)
   waiting_loops = loops.waiting_loops(flow, minute)
+
+  // Looking for exits is the slowest part of the check, and most routings have no need of it.
+  if waiting_loops.is_empty() { return findings }
+  can_end = loops.can_end(flow, minute)
   for done, step in waiting_loops {
     invariant every earlier in waiting_loops[..done] {
       can_end[earlier]

@@ -58,6 +58,27 @@ for between in '{ include shift }' ','; do
   expect rota.flow 1 'SILENT LOOP'
 done
 
+# Each of 5,040 shifts has a fallback that stays open for the given number of minutes after it ends.
+# If a call can outlast that, each shift has a dead end of its own, some 30 periods on.
+handovers() {
+  awk -v cover="$1" 'function clock(m) { return sprintf("%02d:%02d", m % 1440 / 60, m % 60) }
+  BEGIN {
+    split("mon tue wed thu fri sat sun", days)
+    print "approve \"v\" start { hours {"
+    for (m = 0; m < 10080; m += 2) {
+      opens = days[int(m / 1440) + 1] " " clock(m)
+      printf "%s-%s { ring \"r\" { unanswered { hours { %s-%s { fallback \"v\" } } } } }\n",
+        opens, clock(m + 2), opens, clock(m + 2 + cover)
+    }
+    print "} }"
+  }' > handovers.flow
+}
+handovers 58
+expect handovers.flow 1 'FAIL: 5,040 problems.'
+grep -qF 'Example: call on Sun 23:59 and press nothing' out
+handovers 60
+expect handovers.flow 0 'PASS'
+
 # Each of 100,000 pieces includes the next, and the last is given by the argument.
 chain() {
   awk -v last="$1" 'BEGIN {
