@@ -236,6 +236,115 @@ pub proof fn events_are_followed(
 
   spec call = after_events(flow, began, events)
   claim if call.age <= age { can_be_at(flow, call.minute, may_press, age, call.step) }
+
+  if events.last() is some(event) {
+    spec before = after_events(flow, began, events[..events.size - 1])
+    events_are_followed(flow, began, may_press, events[..events.size - 1], age)
+    events_are_followed(flow, began, may_press, events[..events.size - 1], age - 1)
+    match event {
+      :move(move) => {
+        one_move(flow, before.minute, may_press, before.step, move)
+        if before.age <= age {
+          goes_on(flow, before.minute, may_press, age, before.step, call.step)
+        }
+      }
+      :tick => {
+        leads_to_itself(flow, call.minute, may_press, call.step)
+        prove if flow.takes_time(before.step) {
+          week.minutes_before(call.minute, 1) == before.minute
+        }
+      }
+    }
+  } else {
+    leads_to_itself(flow, began, may_press, flow.start)
+  }
+}
+
+pub proof fn goes_on(
+  flow: Flow,
+  minute: Minute,
+  may_press: Bool,
+  age: Int,
+  via: StepId,
+  to: StepId,
+) {
+  require can_be_at(flow, minute, may_press, age, via), leads_to(flow, minute, may_press, via, to)
+  claim can_be_at(flow, minute, may_press, age, to)
+
+  prove every origin: StepId {
+    if leads_to(flow, minute, may_press, origin, via) {
+      leads_to(flow, minute, may_press, origin, to)
+    }
+  } by {
+    leads_on(flow, minute, may_press, origin, via, to)
+  }
+}
+
+// Where a call can be, so can one that's allowed to be older.
+pub proof fn older_calls_get_there(
+  flow: Flow,
+  minute: Minute,
+  may_press: Bool,
+  age: Int,
+  older: Int,
+  step: StepId,
+) {
+  decreases age
+  require can_be_at(flow, minute, may_press, age, step), age <= older
+  claim can_be_at(flow, minute, may_press, older, step)
+
+  spec before = week.minutes_before(minute, 1)
+  if age > 0 {
+    prove every origin in 0..flow.steps.size {
+      if can_be_at(flow, before, may_press, age - 1, origin) {
+        can_be_at(flow, before, may_press, older - 1, origin)
+      }
+    } by {
+      older_calls_get_there(flow, before, may_press, age - 1, older - 1, origin)
+    }
+  }
+}
+
+// Within a period, a call only gets older.
+pub proof fn calls_age_in_period(
+  flow: Flow,
+  period: Period,
+  minute: Minute,
+  may_press: Bool,
+  age: Int,
+) {
+  decreases minute
+  require flow.is_steady(period), period.has(minute), age >= 0
+
+  spec then = max(age - (minute - period.first), 0)
+  claim every step: StepId {
+    can_be_at(flow, minute, may_press, age, step)
+      == can_be_at(flow, period.first, may_press, then, step)
+  }
+
+  lead_alike(flow, minute, period.first)
+  if minute > period.first and age > 0 {
+    calls_age_in_period(flow, period, minute - 1, may_press, age - 1)
+    prove week.minutes_before(minute, 1) == minute - 1
+    prove every origin: StepId, step: StepId {
+      if can_be_at(flow, period.first, may_press, then, origin)
+          and leads_to(flow, period.first, may_press, origin, step) {
+        can_be_at(flow, period.first, may_press, then, step)
+      }
+    } by {
+      goes_on(flow, period.first, may_press, then, origin, step)
+    }
+
+    prove every origin in 0..flow.steps.size {
+      if then > 0
+          and flow.takes_time(origin)
+          and can_be_at(flow, week.minutes_before(period.first, 1), may_press, then - 1, origin) {
+        can_be_at(flow, period.first, may_press, then, origin)
+      }
+    } by {
+      leads_to_itself(flow, period.first, may_press, origin)
+    }
+  }
 }
 
 pub proof fn was_there_as_period_began(
@@ -246,6 +355,19 @@ pub proof fn was_there_as_period_began(
   age: Int,
   step: StepId,
 ) {
-  require flow.is_steady(period), period.has(minute), can_be_at(flow, minute, may_press, age, step)
+  require flow.is_steady(period),
+    period.has(minute),
+    age >= 0,
+    can_be_at(flow, minute, may_press, age, step)
   claim can_be_at(flow, period.first, may_press, age, step)
+
+  calls_age_in_period(flow, period, minute, may_press, age)
+  older_calls_get_there(
+    flow,
+    period.first,
+    may_press,
+    max(age - (minute - period.first), 0),
+    age,
+    step,
+  )
 }

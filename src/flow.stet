@@ -173,6 +173,8 @@ pub spec fn Flow.is_steady(self, period: Period) -> Bool {
 }
 
 pub spec fn Flow.is_divided_into(self, periods: [Period]) -> Bool {
+  opaque
+
   week.fill_the_week(periods) and every period in periods { @is_steady(period) }
 }
 

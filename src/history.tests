@@ -30,12 +30,12 @@ test "a call is followed for 60 minutes, through a change in each, and into Mond
 
 test "a call that waits at one step through many periods has one leg up to it" {
   flow = late_on_sunday()
-  example = history_at(flow, at(:mon, 0)).call_to(flow.pieces["end"])
+  example = history_at(flow, at(:mon, 0)).call_to(flow, flow.pieces["end"])
   expect example.earlier.map(leg => (leg.ago, leg.route.origin)) == [(60, flow.start)]
   expect example.route.origin == flow.pieces["wait"]
 }
 
 test "a new call has no earlier legs" {
   flow = late_on_sunday()
-  expect history_at(flow, at(:sun, 23)).call_to(flow.pieces["end"]).age() == 0
+  expect history_at(flow, at(:sun, 23)).call_to(flow, flow.pieces["end"]).age() == 0
 }

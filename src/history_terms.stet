@@ -15,13 +15,11 @@ spec fn Stage.is_exact(self, flow: Flow, may_press: Bool, oldest: Int) -> Bool {
 }
 
 spec fn History.is_at(self, flow: Flow, period: Period) -> Bool {
-  @stages.size > 0 and @latest().period == period and flow.is_steady(period)
+  @is_linked(flow) and @latest().period == period
 }
 
 spec fn History.leads_up_to(self, flow: Flow, minute: Int) -> Bool {
-  @stages.size > 0
-    and @is_at(flow, @latest().period)
-    and (@latest().period.last + 1) % minutes_per_week == minute % minutes_per_week
+  @is_linked(flow) and (@latest().period.last + 1) % minutes_per_week == minute % minutes_per_week
 }
 
 // Whether enough calls have been followed to move on to a period that begins at this minute.
@@ -70,6 +68,88 @@ spec fn Stage.carries_over(self, flow: Flow, step: StepId, older: Int) -> Bool {
     and older == age + @time_spent(age)
 }
 
+// Whether the origins are the start, for new calls, and what's carried over from the first `count`
+// steps.
+spec fn Stage.hands_on(self, flow: Flow, origins: [List<StepId>], count: Int) -> Bool {
+  origins.size == longest_call + 1
+    and origins[0] == [flow.start]
+    and every age in 1..=longest_call {
+      every step: StepId {
+        origins[age].has(step) == (step < count and @carries_over(flow, step, age))
+      }
+    }
+}
+
+proof fn next_is_exact(
+  flow: Flow,
+  may_press: Bool,
+  before: Stage,
+  origins: [List<StepId>],
+  after: Stage,
+  age: Age,
+  step: StepId,
+) {
+  spec minute = after.period.first
+
+  require flow.is_steady(before.period), (before.period.last + 1) % minutes_per_week == minute
+  require before.is_exact(flow, may_press, age - before.period.length())
+  require before.hands_on(flow, origins, flow.steps.size), step < flow.steps.size
+  require after.search.is_complete(flow, minute, may_press),
+    after.search.is_sound(flow, minute, may_press, origins)
+  require every older in 0..origins.size {
+    every origin in origins[older] { after.search.has(origin, older) }
+  }
+
+  claim after.search.has(step, age) == can_be_at(flow, minute, may_press, age, step)
+
+  misses_no_step(after.search, flow, minute, may_press, age)
+  prove after.search.has(flow.start, 0)
+  if age > 0 {
+    prove week.minutes_before(minute, 1) == before.period.last
+    calls.calls_age_in_period(flow, before.period, before.period.last, may_press, age - 1)
+
+    // The calls that can be on the line in the minute before are the ones that are carried over.
+    spec then = max(age - before.period.length(), 0)
+    prove every origin in 0..flow.steps.size {
+      can_be_at(flow, before.period.last, may_press, age - 1, origin)
+        == before.search.has(origin, then)
+    }
+
+    prove every origin in 0..flow.steps.size {
+      if flow.takes_time(origin) and before.search.has(origin, then) {
+        after.search.has(origin, age)
+      }
+    } by {
+      if before.search.youngest(origin) is some(youngest) {
+        prove origins[youngest + before.time_spent(youngest)].has(origin)
+      }
+    }
+
+    prove every older in 1..=age {
+      every origin in origins[older] {
+        origin < flow.steps.size and flow.takes_time(origin) and before.search.has(origin, then)
+      }
+    }
+  }
+}
+
+// Whether the call to `step` has been traced back to the stage at `index`, `ago` minutes earlier.
+spec fn History.has_traced(self, index: Int, ago: Int, example: Example, step: StepId) -> Bool {
+  if not 0 <= index < @stages.size { return false }
+  stage = @stages[index]
+  origin = example.origin_of(0)
+  age = stage.search.youngest(origin) else return false
+  total = @latest().search.youngest(step) else return false
+  stage.search.begins_at(origin, age)
+    and 0 <= example.age() <= ago
+    and ago + age == total
+    and if age == 0 {
+      example.age() == ago
+    } else {
+      (stage.period.first + ago) % minutes_per_week == @latest().period.first
+    }
+}
+
 // Whether a caller can make this call, from the start, and is then at the step at `minute`. The
 // clock only moves forward, and only during a message, a menu or a ring.
 pub spec fn Example.leads_to(
@@ -104,8 +184,4 @@ spec fn Example.goes_on_to(
       and flow.takes_time(end)
       and leg.ago > (@earlier.get(i + 1)?.ago else 0)
   }
-}
-
-spec fn Example.origin_of(self, leg: Int) -> StepId {
-  if 0 <= leg < @earlier.size { @earlier[leg].route.origin } else { @route.origin }
 }

@@ -130,7 +130,9 @@ fn in_order(flow: Flow, problems: Map<Identity, List<Problem>>) -> List<Problem>
   claim every _, alike in problems { has_most_direct(result, alike) }
 
   groups = problems.values().sorted_by(alike => first_found(alike))
-  groups.flat_map(alike => most_direct(alike)).sorted_by(problem => {
+  chosen = groups.flat_map(alike => most_direct(alike))
+  prove every alike in groups { has_most_direct(chosen, alike) }
+  chosen.sorted_by(problem => {
     place = flow.steps[problem.steps[0]].place
     (copy place.file, place.line)
   })
@@ -152,12 +154,8 @@ fn most_direct(alike: [Problem]) -> List<Problem> {
   claim every problem in result { alike.has(problem) }
   claim has_most_direct(result, alike)
 
-  alike.filter(problem => not alike.any(other => is_more_direct(other.caller, problem.caller)))
-}
-
-fn is_more_direct(one: Caller?, other: Caller?) -> Bool {
-  caller = one else return false
-  other is not some(rival) or caller.age < rival.age
+  youngest = alike.filter_map(problem => problem.caller?.age).min()
+  alike.filter(problem => problem.caller?.age == youngest)
 }
 
 fn steps_of(flow: Flow, minute: Minute, finding: Finding) -> List<StepId> {
@@ -194,7 +192,7 @@ fn new_problem(
   }
 
   if finding.caller is some(caller) {
-    problem.set_example(callers.of(caller).call_to(finding.step))
+    problem.set_example(callers.of(caller).call_to(flow, finding.step))
   }
 
   problem

@@ -198,11 +198,10 @@ proof fn group_stays_true(
   claim is_true_group(after, identity, flow, checks) and keeps_group(before, after)
 }
 
-// Whether each of the problems that are alike was chosen, or is hidden by one that was.
+// Whether each of the problems that are alike was chosen, unless another hides it.
 spec fn has_most_direct(chosen: [Problem], alike: [Problem]) -> Bool {
   every problem in alike {
-    chosen.has(problem)
-      or any other in alike { chosen.has(other) and hides(other.caller, problem.caller) }
+    chosen.has(problem) or any other in alike { hides(other.caller, problem.caller) }
   }
 }
 
@@ -229,5 +228,7 @@ proof fn kept_is_covered(
       problem.steps.size > 0
         and is_about((problem.fault, problem.steps), flow, period.first, finding)
     }
+
+    if alike.min_by(problem => rank(problem.caller)) is some(best) { prove chosen.has(best) }
   }
 }

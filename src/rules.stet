@@ -143,6 +143,24 @@ pub proof fn only_faulty_files_fail(flow: Flow, checks: [PeriodCheck]) {
       calls.silence_ends_soon(flow, minute, end)
     }
   }
+
+  prove every each in checks {
+    every found in each.findings {
+      if found.fault.fails_file { strands_callers(flow, each.period.first, found.step) }
+    }
+  } by {
+    prove found.is_real(flow, each.period.first)
+    if found.caller is some(caller) {
+      calls.older_calls_get_there(
+        flow,
+        each.period.first,
+        caller.may_press,
+        caller.age,
+        60,
+        found.step,
+      )
+    }
+  }
 }
 
 spec fn strands_callers(flow: Flow, minute: Minute, step: StepId) -> Bool {

@@ -21,6 +21,12 @@ pub data Route { origin: StepId, hops: List<Hop> }
 type Arrival { age: Age, hop: Hop? }
 
 pub type Search { arrivals: List<Arrival?> }
+  // No time passes in a hop.
+  claim every step in 0..@arrivals.size {
+    if @arrivals[step] is some(arrival) and arrival.hop is some(hop) {
+      hop.from < @arrivals.size and @arrivals[hop.from]?.age == arrival.age
+    }
+  }
 
 // `origins` has, for each age, the steps at which a call of that age may be. The youngest calls are
 // followed first, and each age breadth first, so that its routes are as short as they can be.
@@ -36,11 +42,34 @@ pub fn Search.new(flow: Flow, minute: Minute, origins: [List<StepId>], may_press
 
   var arrivals = List<Arrival?>.filled(flow.steps.size, none), queue = List<StepId>(), done = 0
   for age, steps in origins {
-    for origin in steps {
+    invariant arrivals.size == flow.steps.size
+      and done == queue.size
+      and is_queued(arrivals, queue, age)
+    invariant are_real(flow, minute, may_press, origins, arrivals)
+    invariant every i in 0..done { is_done(flow, minute, may_press, arrivals, queue[i]) }
+    invariant has_origins(arrivals, origins, age)
+
+    for count, origin in steps {
+      invariant arrivals.size == flow.steps.size
+        and is_queued(arrivals, queue, age)
+        and is_pending(queue, done, arrivals, age)
+      invariant are_real(flow, minute, may_press, origins, arrivals)
+      invariant every i in 0..done { is_done(flow, minute, may_press, arrivals, queue[i]) }
+      invariant has_origins(arrivals, origins, age)
+      invariant every i in 0..count { is_reached(arrivals, steps[i], age) }
+
+      proof calls.leads_to_itself(flow, minute, may_press, origin)
       visit(edit arrivals, edit queue, origin, Arrival { age, hop: none })
     }
 
     while done < queue.size {
+      invariant arrivals.size == flow.steps.size
+        and is_queued(arrivals, queue, age)
+        and is_pending(queue, done, arrivals, age)
+      invariant are_real(flow, minute, may_press, origins, arrivals)
+      invariant every i in 0..done { is_done(flow, minute, may_press, arrivals, queue[i]) }
+      invariant has_origins(arrivals, origins, age + 1)
+
       spec before = arrivals
       follow(flow, minute, may_press, queue[done], age, edit arrivals, edit queue)
       proof hops_are_real(flow, minute, may_press, origins, queue[done], age, before, arrivals)
@@ -66,7 +95,7 @@ fn follow(
     and is_reached(arrivals, from, age)
   claim is_queued(arrivals, queue, age)
     and extends(old arrivals, arrivals)
-    and (old queue).is_prefix_of(queue)
+    and grows(old queue, queue, arrivals, age)
   claim is_followed(flow, minute, may_press, arrivals, from, age)
   claim adds_only_hops(flow, minute, may_press, from, age, old arrivals, arrivals)
 
@@ -78,7 +107,7 @@ fn follow(
   for count, button in Button.all {
     invariant is_queued(arrivals, queue, age)
       and extends(old arrivals, arrivals)
-      and (old queue).is_prefix_of(queue)
+      and grows(old queue, queue, arrivals, age)
     invariant is_reached(arrivals, flow.after_move(from, minute, none), age)
     invariant every tried: Button {
       if Int(tried) < count {
@@ -96,7 +125,7 @@ fn visit(edit arrivals: List<Arrival?>, edit queue: List<StepId>, step: StepId, 
   proved require step < arrivals.size and is_queued(arrivals, queue, arrival.age)
   claim is_queued(arrivals, queue, arrival.age)
     and extends(old arrivals, arrivals)
-    and (old queue).is_prefix_of(queue)
+    and grows(old queue, queue, arrivals, arrival.age)
   claim is_reached(arrivals, step, arrival.age)
   claim every other in 0..arrivals.size {
     arrivals[other] == (old arrivals)[other] or (other == step and arrivals[other] == arrival)
@@ -120,10 +149,12 @@ pub fn Search.reaches(self, step: StepId, age: Age) -> Bool {
 pub fn Search.route_to(self, step: StepId) -> Route {
   require @age_at(step) is not none
   claim @arrives_by(result, step)
+  claim @youngest(step) is some(age) and @begins_at(result.origin, age)
 
   var hops = List<Hop>(), origin = step
   while @arrivals[origin]?.hop is some(hop) {
     invariant origin == if hops.is_empty() { step } else { hops[hops.size - 1].from }
+    invariant origin < @arrivals.size and @youngest(origin) == @youngest(step)
 
     hops.push(hop)
     origin = hop.from

@@ -19,6 +19,38 @@ spec fn is_queued(arrivals: [Arrival?], queue: [StepId], age: Int) -> Bool {
   }
 }
 
+// Whether the queue has only been added to, with steps of this age.
+spec fn grows(before: [StepId], after: [StepId], arrivals: [Arrival?], age: Int) -> Bool {
+  before.is_prefix_of(after) and is_pending(after, before.size, arrivals, age)
+}
+
+// Whether the steps in the queue from `from` on are all of this age.
+spec fn is_pending(queue: [StepId], from: Int, arrivals: [Arrival?], age: Int) -> Bool {
+  0 <= from <= queue.size and every i in from..queue.size {
+    queue[i] < arrivals.size and arrivals[queue[i]] is some(arrival) and arrival.age == age
+  }
+}
+
+// Whether the origins of the first `count` ages have been reached.
+spec fn has_origins(arrivals: [Arrival?], origins: [List<StepId>], count: Int) -> Bool {
+  every age in 0..min(count, origins.size) {
+    every origin in origins[age] { is_reached(arrivals, origin, age) }
+  }
+}
+
+// Whether the youngest call at the step has been followed.
+spec fn is_done(
+  flow: Flow,
+  minute: Minute,
+  may_press: Bool,
+  arrivals: [Arrival?],
+  step: StepId,
+) -> Bool {
+  step < arrivals.size
+    and arrivals[step] is some(arrival)
+    and is_followed(flow, minute, may_press, arrivals, step, arrival.age)
+}
+
 spec fn is_followed(
   flow: Flow,
   minute: Minute,
