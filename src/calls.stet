@@ -248,15 +248,8 @@ pub proof fn events_are_followed(
           goes_on(flow, before.minute, may_press, age, before.step, call.step)
         }
       }
-      :tick => {
-        leads_to_itself(flow, call.minute, may_press, call.step)
-        prove if flow.takes_time(before.step) {
-          week.minutes_before(call.minute, 1) == before.minute
-        }
-      }
+      :tick => leads_to_itself(flow, call.minute, may_press, call.step)
     }
-  } else {
-    leads_to_itself(flow, began, may_press, flow.start)
   }
 }
 
@@ -325,7 +318,6 @@ pub proof fn calls_age_in_period(
   lead_alike(flow, minute, period.first)
   if minute > period.first and age > 0 {
     calls_age_in_period(flow, period, minute - 1, may_press, age - 1)
-    prove week.minutes_before(minute, 1) == minute - 1
     prove every origin: StepId, step: StepId {
       if can_be_at(flow, period.first, may_press, then, origin)
           and leads_to(flow, period.first, may_press, origin, step) {

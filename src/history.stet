@@ -34,10 +34,7 @@ pub fn History.new(flow: Flow, periods: [Period], may_press: Bool) -> History {
       min(periods[index - 1].first - periods[from].first, longest_call),
     )
 
-    spec oldest: Age = min(periods[index].first - periods[from].first, longest_call)
-    prove history.is_exact(flow, oldest - history.latest().period.length())
     history.advance(flow, periods[index])
-    prove history.is_exact(flow, oldest)
   }
 
   history
@@ -52,14 +49,9 @@ pub fn History.advance(edit self, flow: Flow, period: Period) {
   }
 
   stage = @latest().next(flow, period, @may_press)
-  while @stages[1..].sum(kept => kept.period.length()) >= longest_call {
-    invariant @may_press == old @may_press
-      and @is_linked(flow)
-      and identical(@latest(), (old self).latest())
 
-    _ = @stages.remove(0)
-  }
-
+  // The oldest stage is dropped once no call that began in it can still be on the line.
+  while @stages[1..].sum(kept => kept.period.length()) >= longest_call { _ = @stages.remove(0) }
   @stages.push(stage)
 }
 
@@ -110,6 +102,7 @@ fn Stage.origins_after(self, flow: Flow) -> List<List<StepId>> {
   var origins = List.filled(longest_call + 1, List<StepId>())
   origins[0].push(flow.start)
   for step in 0..flow.steps.size {
+    // The calls at the steps so far have been carried over.
     invariant @hands_on(flow, origins, step)
 
     age = @search.age_at(step) else continue

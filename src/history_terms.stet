@@ -103,18 +103,18 @@ proof fn next_is_exact(
   claim after.search.has(step, age) == can_be_at(flow, minute, may_press, age, step)
 
   misses_no_step(after.search, flow, minute, may_press, age)
-  prove after.search.has(flow.start, 0)
   if age > 0 {
-    prove week.minutes_before(minute, 1) == before.period.last
     calls.calls_age_in_period(flow, before.period, before.period.last, may_press, age - 1)
 
-    // The calls that can be on the line in the minute before are the ones that are carried over.
     spec then = max(age - before.period.length(), 0)
+
+    // A call that's on the line in the minute before was there as that period began.
     prove every origin in 0..flow.steps.size {
       can_be_at(flow, before.period.last, may_press, age - 1, origin)
         == before.search.has(origin, then)
     }
 
+    // Those that can wait are carried over, and no others.
     prove every origin in 0..flow.steps.size {
       if flow.takes_time(origin) and before.search.has(origin, then) {
         after.search.has(origin, age)

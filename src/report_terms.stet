@@ -228,7 +228,5 @@ proof fn kept_is_covered(
       problem.steps.size > 0
         and is_about((problem.fault, problem.steps), flow, period.first, finding)
     }
-
-    if alike.min_by(problem => rank(problem.caller)) is some(best) { prove chosen.has(best) }
   }
 }

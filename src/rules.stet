@@ -55,10 +55,8 @@ pub proof fn waits_are_accounted_for(
   claim check.accounts_for(flow, minute, may_press, step, each.findings)
 
   spec first = each.period.first
-  spec caller = if may_press { Caller.long_pressing } else { Caller.long_silent }
   calls.lead_alike(flow, minute, first)
   calls.was_there_as_period_began(flow, each.period, minute, may_press, 60, step)
-  prove caller.gets_to(flow, first, step)
   prove check.accounts_for(flow, first, may_press, step, each.findings)
 }
 
@@ -80,7 +78,6 @@ pub proof fn dead_ends_are_found(
   calls.events_are_followed(flow, began, true, events, 60)
   if call.age <= 60 and checks.first_where(each => each.period.has(call.minute)) is some(each) {
     calls.was_there_as_period_began(flow, each.period, call.minute, true, 60, call.step)
-    prove Caller.long_pressing.gets_to(flow, each.period.first, call.step)
     prove check.is_listed(flow, call.step, each.findings)
   }
 }
@@ -149,7 +146,6 @@ pub proof fn only_faulty_files_fail(flow: Flow, checks: [PeriodCheck]) {
       if found.fault.fails_file { strands_callers(flow, each.period.first, found.step) }
     }
   } by {
-    prove found.is_real(flow, each.period.first)
     if found.caller is some(caller) {
       calls.older_calls_get_there(
         flow,

@@ -45,15 +45,8 @@ pub fn Search.new(flow: Flow, minute: Minute, origins: [List<StepId>], may_press
     invariant arrivals.size == flow.steps.size
       and done == queue.size
       and is_queued(arrivals, queue, age)
-    invariant are_real(flow, minute, may_press, origins, arrivals)
-    invariant every i in 0..done { is_done(flow, minute, may_press, arrivals, queue[i]) }
-    invariant has_origins(arrivals, origins, age)
 
     for count, origin in steps {
-      invariant arrivals.size == flow.steps.size
-        and is_queued(arrivals, queue, age)
-        and is_pending(queue, done, arrivals, age)
-      invariant are_real(flow, minute, may_press, origins, arrivals)
       invariant every i in 0..done { is_done(flow, minute, may_press, arrivals, queue[i]) }
       invariant has_origins(arrivals, origins, age)
       invariant every i in 0..count { is_reached(arrivals, steps[i], age) }
@@ -66,9 +59,7 @@ pub fn Search.new(flow: Flow, minute: Minute, origins: [List<StepId>], may_press
       invariant arrivals.size == flow.steps.size
         and is_queued(arrivals, queue, age)
         and is_pending(queue, done, arrivals, age)
-      invariant are_real(flow, minute, may_press, origins, arrivals)
       invariant every i in 0..done { is_done(flow, minute, may_press, arrivals, queue[i]) }
-      invariant has_origins(arrivals, origins, age + 1)
 
       spec before = arrivals
       follow(flow, minute, may_press, queue[done], age, edit arrivals, edit queue)
@@ -154,7 +145,6 @@ pub fn Search.route_to(self, step: StepId) -> Route {
   var hops = List<Hop>(), origin = step
   while @arrivals[origin]?.hop is some(hop) {
     invariant origin == if hops.is_empty() { step } else { hops[hops.size - 1].from }
-    invariant origin < @arrivals.size and @youngest(origin) == @youngest(step)
 
     hops.push(hop)
     origin = hop.from
