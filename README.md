@@ -79,10 +79,17 @@ Any ring may go unanswered, so every call needs a way to an approved fallback.
 | SILENT LOOP | A key leads out of a loop, but a caller who presses nothing is held there. | yes |
 | WARNING | A key leads out of a loop, and only a caller who has pressed a key gets in. | no |
 
-It also follows calls that are still in a message, a menu or a ring when the hours change, but only
-through one change. So if a call can get from hours that close at 17:00 to others that close at
-17:05, the file can pass although a caller who waits through both is stranded. To be safe, give the
-later hours an `otherwise` that leads to an approved fallback.
+A call can last 60 minutes, so one that begins at 16:59 may be on the line at 17:59, but not at
+18:00. Time passes during a message, a menu or a ring, and the call is followed through every change
+of hours within that limit. What it meets counts like any other problem:
+
+    line.flow:4: DEAD END: these hours don't cover this time, and have no otherwise branch
+      When:    calls still going on at daily 17:05
+      Example: call on Mon 16:59 and press nothing
+      Path:    17:05 comes during ring "Team" > no answer from "Team"
+
+The verdict's line "A caller who presses nothing can be stranded" speaks only of calls that meet no
+change of hours. A problem such as this one fails the file, but adds no hours to that line.
 
 ## What's proved, and what's tested
 
@@ -95,28 +102,32 @@ These are proved for any routing, once it has been read.
 
 **Nothing is missed** (src/rules.stet)
 - If the routing passes, then at any minute, a caller who presses nothing and whom nobody answers
-  gets to an approved fallback. That holds if the hours change once during the call.
+  gets to an approved fallback. That holds however often the hours change in a call of up to 60
+  minutes.
 - Any dead end that a call can get to is found, and fails the routing. That holds for any minute and
-  any keys, and if the hours change once during the call.
+  any keys, however often the hours change in a call of up to 60 minutes.
 - A loop that has no exit at some minute is found, and fails the routing.
-- A caller who stops pressing keys, wherever that is, gets to an approved fallback or to a dead end
-  or a loop that has been found.
+- A caller who stops pressing keys, anywhere in such a call, gets to an approved fallback or to a
+  dead end or a loop that has been found.
 
 **Nothing is made up** (src/rules.stet)
 - Each dead end, loop and warning that's found is really there, and the kind of caller who is said
-  to meet it can get to it. If no call is said to get into a loop, none does as its period begins.
-- A fault is put down to a change of hours only if no new call meets it in that period. If a new
-  call meets it with no keys, it isn't put down to a key press.
+  to meet it can get to it within 60 minutes. If no call is said to get into a loop, none does as
+  its period begins.
+- A fault is put down to a change of hours only if no new call meets it in that period, and to a
+  longer call only if none from the minute before does. If a new call meets it with no keys, it
+  isn't put down to a key press.
 - A routing fails only if it has a dead end that a call can get to, a loop with no exit, or a loop
   that holds a caller who presses nothing.
 
 **The report and the exit code** (src/report.stet and src/main.stet)
 - Everything that's found has a heading in the report that's printed. The verdict is printed too,
   and says PASS just when the routing passes.
-- The periods that are kept for a problem are ones in which it was found. If a call meets it with no
-  change of hours, none of those periods is left out.
+- The periods that are kept for a problem are ones in which it was found. A period is left out only
+  if a shorter call meets the same fault, or if no call meets it then and some call does at other
+  hours.
 - Each problem that a caller meets has an example call, whose minute, keys and waits lead from the
-  start to the step that heads the problem.
+  start to the step that heads the problem, in no more than 60 minutes.
 - Given a valid command line, the exit code is 0 or 1 only if every file was read, the parser
   accepted them all and the report was written. It's then 0 just when the routing passes.
 
@@ -124,14 +135,14 @@ The proofs stop at the parser on one side, and at the wording on the other. So t
 - That the parser makes the steps that a file describes, and refuses a file at its first mistake.
 - The words for each problem's place, hours, example and loop, the order of the problems, the
   verdict's counts, and the hours at which it says that a silent caller can be stranded.
-- That a fault which takes a change of hours is listed with every such change.
+- That an example begins as late as it can, and that a fault isn't listed again for longer calls.
 - The outline.
 - That the command finishes and doesn't crash. test/run.sh runs it on very large files, with a
   limit on its time.
 
-That every step leads to a step which exists is checked on each run, as the files are read. Calls
-that last through two changes of hours aren't followed, so nothing is proved or tested of them.
+That every step leads to a step which exists is checked on each run, as the files are read.
 
-The tests draw routings with nested blocks, several files, every key, and steps with many branches
-and hours. They compare the outline and the report with a separate model that tries all 10,080
-minutes. They read each printed day and time back into minutes, and dial each printed example.
+The tests draw routings with nested blocks, several files, every key, steps with many branches and
+hours, and hours that change close together. They compare the outline and the report with a separate
+model that tries all 10,080 minutes. They read each printed day and time back into minutes, and dial
+each printed example.
