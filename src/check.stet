@@ -36,7 +36,7 @@ pub data Finding { fault: Fault, step: StepId, caller: Caller? }
 pub data PeriodCheck { period: Period, helps_silent_caller: Bool, findings: List<Finding> }
 
 pub fn check(flow: Flow) -> List<PeriodCheck> {
-  claim is_full_check(flow, result)
+  claim is_full_check(flow, result) and is_ready_to_report(flow, result)
   claim week.are_in_order(result.map(each => each.period))
 
   periods = flow.periods()

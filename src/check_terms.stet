@@ -53,8 +53,26 @@ pub spec fn Finding.is_real(self, flow: Flow, minute: Minute) -> Bool {
   }
 }
 
+// The part of `is_full_check` that the report's examples rely on.
+pub spec fn is_ready_to_report(flow: Flow, checks: [PeriodCheck]) -> Bool {
+  flow.is_divided_into(checks.map(each => each.period)) and every each in checks {
+    every found in each.findings { found.has_true_caller(flow, each.period.first) }
+  }
+}
+
+// Whether the caller gets to the step, and needs a change of hours to do so unless the call is new.
+pub spec fn Finding.has_true_caller(self, flow: Flow, minute: Minute) -> Bool {
+  opaque
+
+  caller = @caller else return true
+  new = if caller.may_press { Caller.pressing } else { Caller.silent }
+  @step < flow.steps.size
+    and caller.gets_to(flow, minute, @step)
+    and (caller == new or not new.gets_to(flow, minute, @step))
+}
+
 // Whether each kind of caller is said to reach the steps that they get to, and no others.
-spec fn Callers.are_exact(self, flow: Flow, minute: Minute) -> Bool {
+pub spec fn Callers.are_exact(self, flow: Flow, minute: Minute) -> Bool {
   every caller: Caller, step: StepId {
     if step < flow.steps.size { @has(caller, step) == caller.gets_to(flow, minute, step) }
   }

@@ -24,7 +24,7 @@ type Problem {
 type Identity = (Fault, List<StepId>)
 
 pub fn lines(flow: Flow, checks: [PeriodCheck]) -> List<Text> {
-  proved require flow.is_divided_into(checks.map(each => each.period))
+  proved require check.is_ready_to_report(flow, checks)
 
   // Each finding has a heading in the report, at its own step or at another of its loop.
   claim every each in checks {
@@ -48,7 +48,7 @@ pub fn lines(flow: Flow, checks: [PeriodCheck]) -> List<Text> {
 
 // Returns the problems in the order of the files' lines.
 fn gather(flow: Flow, checks: [PeriodCheck]) -> List<Problem> {
-  proved require flow.is_divided_into(checks.map(each => each.period))
+  proved require check.is_ready_to_report(flow, checks)
   claim every each in checks {
     every finding in each.findings { is_covered(result, flow, each.period, finding) }
   }
@@ -110,6 +110,8 @@ fn add_to(
   steps: [StepId],
 ) {
   proved require callers.have_examples(flow, period.first)
+    and callers.are_exact(flow, period.first)
+    and finding.has_true_caller(flow, period.first)
     and steps.size > 0
     and steps[0] == finding.step
   claim is_added(old alike, alike, flow, period, finding, steps)
@@ -175,6 +177,8 @@ fn new_problem(
   steps: [StepId],
 ) -> Problem {
   proved require callers.have_examples(flow, period.first)
+    and callers.are_exact(flow, period.first)
+    and finding.has_true_caller(flow, period.first)
     and steps.size > 0
     and steps[0] == finding.step
   claim result.fault == finding.fault

@@ -22,7 +22,8 @@ spec fn Problem.has_true_example(self, flow: Flow) -> Bool {
   caller = @caller else return @example is none
   @example is some(example)
     and example.leads_to(flow, @periods[0].first, caller.may_press, @steps[0])
-    and example.age() <= 60
+    and example.age() <= min(caller.age, 60)
+    and (example.age() == 0) == (caller.age == 0)
 }
 
 // Whether this is the call that `whole` makes to `end`, as far as it gets to `step`.
