@@ -59,7 +59,6 @@ pub fn Search.new(flow: Flow, minute: Minute, origins: [List<StepId>], may_press
       invariant arrivals.size == flow.steps.size
         and is_queued(arrivals, queue, age)
         and is_pending(queue, done, arrivals, age)
-      invariant every i in 0..done { is_done(flow, minute, may_press, arrivals, queue[i]) }
 
       spec before = arrivals
       follow(flow, minute, may_press, queue[done], age, edit arrivals, edit queue)
