@@ -1,7 +1,8 @@
 # Notes
 
 ## Open questions about the spec
-None.
+- May the limit be 0s, or over 60m? The ticket gives a range only for the lengths of steps. For now
+  the limit has the same range, since waits over 60m count as equal and can't be held to a longer one.
 
 ## Rules that must always hold
 1. Every minute of the week is checked, including hours that cross midnight or the end of Sunday.
@@ -11,6 +12,10 @@ None.
 4. A loop with no exit is always reported, even if no caller can get into it today.
 5. Each example call really leads to its problem, and lasts no more than 60 minutes.
 6. A file that can't be read or understood never passes.
+7. If a file with a limit passes, no wait is longer, whenever it begins and however the hours change
+   during it.
+8. Each LONG WAIT's example really waits as long as its heading says.
+9. Lengths and limits never hide a dead end or a loop.
 
 ## Other rules
 - Times are those on the helpline's own clock. There are no dates, holidays or time zones.
@@ -24,6 +29,10 @@ None.
   are refused in a comment or in quoted text, since editors disagree on them. Elsewhere they're
   spaces.
 - Hours that open and close at the same time are refused, since they could mean all day or never.
+- A length's units are in lower case, with minutes first. Either number may be 0 or over 59, as in
+  `0m90s`, so long as the total is in range.
+- A step with no length is a mistake once a limit has been read, even a later one, and is then given
+  ahead of any mistake that's written after the step.
 - Blocks nest at most 1,000 deep, so that the stack can't overflow. Includes have no such limit.
 - A dead end that no call can get to isn't reported.
 - Periods that route calls alike share one outline, which shows each piece once. It's never cut
@@ -38,6 +47,12 @@ None.
   meet it with no keys, or for hours when no call gets to it.
 - For a fault that takes a change of hours, "When" lists the start of each period in which such a
   call meets it. The example meets it as the first of those starts, and begins as late as it can.
+- A `press` that no call can get to begins no wait. One with several keys gets one LONG WAIT, whose
+  example uses the first of them in the order 1 to 9, 0, *, #.
+- A LONG WAIT's path names only the starts of periods, like any other. "Wait" says when the key is
+  pressed, which may be later in the last of those periods.
+- A wait that gets into a loop of nothing but `include` and `hours` never ends, since the clock
+  doesn't move there. If it isn't yet past the limit, "Wait" stops at the last step before the loop.
 - Monday 00:00 is the start of the first period, even if no hours change then.
 - Control characters and direction marks from a file are printed as U+FFFD in the report, and as
   escapes such as `\x1b` in a message about a mistake.
