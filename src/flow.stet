@@ -1,4 +1,5 @@
 // A helpline's routing, and where each step sends a call.
+import ./lengths { Length }
 import ./tokens { Place }
 import ./week { Minute, Period, Span }
 
@@ -20,7 +21,8 @@ pub table Button | label: Str {
 // A position in a Flow's steps.
 pub type StepId = Size
 
-pub data Step { place: Place, action: Action }
+// Only a message, a menu or a ring can have a length.
+pub data Step { place: Place, action: Action, length: Length? = none }
 
 pub type Action =
   | say(text: Text, next: StepId)
@@ -33,7 +35,12 @@ pub type Action =
   | gap(Gap)
 
 // The step much as a file has it, without its branches.
-pub fn Action.title(self) -> Text {
+pub fn Step.title(self) -> Text {
+  length = @length else return @action.title()
+  "{@action.title()} {lengths.describe(length)}"
+}
+
+fn Action.title(self) -> Text {
   match self {
     :say(text, _) => "say \"{text}\""
     :include(piece) => "include {piece}"

@@ -202,3 +202,42 @@ test "a caller who waits through two changes of hours can fail the file" with sc
     expect run_command("line.flow") == CommandResult { exit_code: 1, stdout }
   })
 }
+
+// Runs the command on these files, in this order.
+fn expect_run(files: [(Str, Str)], expected: CommandResult) {
+  with_tool(() => {
+    for (name, text) in files { write_file(name, text) }
+    expect run_command(files.map(file => copy file.0).join(" ")) == expected
+  })
+}
+
+test "lengths are printed, and don't hide a dead end that takes a longer call" with scenarios {
+  line = `
+    approve "Voicemail"
+    start { hours { daily 09:00-17:00 { include team } otherwise { say "Closed." fallback "Voicemail" } } }
+    piece team { ring "Team" 30s { unanswered { include backup } } }
+    piece backup { hours { daily 09:00-17:05 { fallback "Voicemail" } } }
+    `
+  stdout = `
+    daily 17:00-09:00
+      say "Closed."
+      fallback "Voicemail" (approved)
+
+    daily 09:00-17:00
+      include team
+      ring "Team" 30s
+        answered: a person
+        unanswered:
+          include backup
+          fallback "Voicemail" (approved)
+
+    line.flow:4: DEAD END: these hours don't cover this time, and have no otherwise branch
+      When:    calls still going on at daily 17:05
+      Example: call on Mon 16:59 and press nothing
+      Path:    17:05 comes during ring "Team" 30s > no answer from "Team"
+
+    FAIL: 1 problem. Every minute of the week was checked, in 22 periods.
+
+    `
+  expect_run([("line.flow", line)], CommandResult { exit_code: 1, stdout })
+}

@@ -33,7 +33,7 @@ fn outline_at(flow: Flow, minute: Minute) -> List<Text> {
 
     action = flow.steps[step].action
     if action is :include(piece) and not shown_pieces.add(piece) {
-      lines.push(indented(depth, "{action.title()} (shown above)"))
+      lines.push(indented(depth, "{flow.steps[step].title()} (shown above)"))
       continue
     }
 
@@ -60,10 +60,11 @@ fn outline_at(flow: Flow, minute: Minute) -> List<Text> {
 
 // An `hours` step has no line, since the outline's heading says when it applies.
 fn step_line(flow: Flow, step: StepId) -> Text? {
-  Step { place, action } = flow.steps[step]
+  Step { place, action, .. } = flow.steps[step]
   if action is :hours(_, _) { return none }
   if flow.is_dead_end(step) { return "DEAD END at {place}: {report.why_stranded(action)}" }
-  if flow.is_approved_fallback(step) { "{action.title()} (approved)" } else { action.title() }
+  title = flow.steps[step].title()
+  if flow.is_approved_fallback(step) { "{title} (approved)" } else { title }
 }
 
 fn indented(depth: Size, line: Str) -> Text { "  ".repeat(depth) + line }

@@ -1,6 +1,7 @@
 // Reads routing files into one Flow. README.md describes the format.
 import ./flow { Action, Button, Choice, Flow, Gap, HoursBranch, Step, StepId }
 import ./hours
+import ./lengths { Length }
 import ./tokens { Mistake, Place, Tokens }
 
 pub data Source { name: Text, bytes: List<u8> }
@@ -77,8 +78,8 @@ fn Draft.read_definition(edit self, edit input: Tokens) {
 
 fn read_piece_name(edit input: Tokens) -> Text { input.word("a piece's name", word => copy word) }
 
-fn Draft.add(edit self, place: Place, take action: Action) -> StepId {
-  @steps.push(Step { place, action })
+fn Draft.add(edit self, take step: Step) -> StepId {
+  @steps.push(step)
   @steps.size - 1
 }
 
@@ -88,27 +89,35 @@ fn Draft.read_block(edit self, edit input: Tokens) -> StepId {
   max_depth max_nesting
 
   input.pass(:open)
-  var messages = List<(Place, Text)>(), place = input.place()
+  var messages = List<(Place, Text, Length?)>(), place = input.place()
   while input.eat_keyword("say") {
-    messages.push((place, input.quoted("a message")))
+    text = input.quoted("a message")
+    messages.push((place, text, lengths.read_if_given(edit input)))
     place = input.place()
   }
 
-  action = @read_action(edit input, place)
+  last = @read_step(edit input, place)
   if not input.eat(:close) {
     fail input.unexpected("`}`, since a call doesn't come back from the step on line {place.line}")
   }
 
-  var first = @add(place, action)
-  for (said_at, text) in reverse messages { first = @add(said_at, :say(text, first)) }
+  var first = @add(last)
+  for (said_at, text, length) in reverse messages {
+    first = @add(Step { place: said_at, action: :say(text, first), length })
+  }
+
   first
 }
 
-fn Draft.read_action(edit self, edit input: Tokens, place: Place) -> Action {
-  if input.peek() is :close { return :gap(:end_of_block) }
-  if input.eat_keyword("hours") { return @read_hours(edit input, place) }
+fn Draft.read_step(edit self, edit input: Tokens, place: Place) -> Step {
   if input.eat_keyword("menu") { return @read_menu(edit input, place) }
   if input.eat_keyword("ring") { return @read_ring(edit input, place) }
+  Step { place, action: @read_instant_action(edit input, place) }
+}
+
+fn Draft.read_instant_action(edit self, edit input: Tokens, place: Place) -> Action {
+  if input.peek() is :close { return :gap(:end_of_block) }
+  if input.eat_keyword("hours") { return @read_hours(edit input, place) }
   if input.eat_keyword("include") { return :include(read_piece_name(edit input)) }
   if input.eat_keyword("fallback") { return :fallback(input.quoted("a fallback's name")) }
   if input.eat_keyword("hangup") { return :hang_up }
@@ -126,8 +135,9 @@ fn Draft.read_hours(edit self, edit input: Tokens, place: Place) -> Action {
   :hours(branches, @read_last_branch(edit input, place, "otherwise", :no_otherwise))
 }
 
-fn Draft.read_menu(edit self, edit input: Tokens, place: Place) -> Action {
+fn Draft.read_menu(edit self, edit input: Tokens, place: Place) -> Step {
   prompt = input.quoted("the menu's prompt")
+  length = lengths.read_if_given(edit input)
   input.pass(:open)
   var choices = List<Choice>()
   while input.eat_keyword("press") {
@@ -135,7 +145,8 @@ fn Draft.read_menu(edit self, edit input: Tokens, place: Place) -> Action {
     choices.push(Choice { buttons, next: @read_block(edit input) })
   }
 
-  :menu(prompt, choices, @read_last_branch(edit input, place, "silence", :no_silence))
+  silence = @read_last_branch(edit input, place, "silence", :no_silence)
+  Step { place, action: :menu(prompt, choices, silence), length }
 }
 
 // Reads a list of keys, or `other` for all those that aren't `taken`.
@@ -163,10 +174,16 @@ fn read_buttons(edit input: Tokens, taken: [Button]) -> List<Button> {
   }
 }
 
-fn Draft.read_ring(edit self, edit input: Tokens, place: Place) -> Action {
+fn Draft.read_ring(edit self, edit input: Tokens, place: Place) -> Step {
   group = input.quoted("a group's name")
-  if not input.eat(:open) { return :ring(group, @add(place, :gap(:no_unanswered))) }
-  :ring(group, @read_last_branch(edit input, place, "unanswered", :no_unanswered))
+  length = lengths.read_if_given(edit input)
+  unanswered = if input.eat(:open) {
+    @read_last_branch(edit input, place, "unanswered", :no_unanswered)
+  } else {
+    @add(Step { place, action: :gap(:no_unanswered) })
+  }
+
+  Step { place, action: :ring(group, unanswered), length }
 }
 
 // Reads the branch that ends the step at `place`, and the step's closing brace. If the branch is
@@ -178,7 +195,7 @@ fn Draft.read_last_branch(
   keyword: Str,
   gap: Gap,
 ) -> StepId {
-  if input.eat(:close) { return @add(place, :gap(gap)) }
+  if input.eat(:close) { return @add(Step { place, action: :gap(gap) }) }
   if not input.eat_keyword(keyword) { fail input.unexpected("`{keyword}` or `}`") }
   first = @read_block(edit input)
   if not input.eat(:close) {

@@ -191,3 +191,20 @@ test "quoted text never runs over a line break" {
   line_break = line_breaks[each(0..line_breaks.size)]
   expect mistake_in("start \{\nsay \"a{line_break}b\" }").starts_with("2: ")
 }
+
+test "a message, a menu or a ring may have a length" {
+  flow = flow_of(`start { say "a" 5s say "b" menu "c" 2m { silence { ring "d" 90s } } }`)
+  expect flow.steps.map(step => step.title()).reversed()
+    == [`say "a" 5s`, `say "b"`, `menu "c" 2m`, `ring "d" 1m30s`, "nothing"]
+}
+
+test "a length that's out of range or misspelled is given with its line" {
+  word = each("0s", "60m1s", "30", "1h")
+  expect mistake_in("start \{\n{each("say", "menu", "ring")} \"a\" {word} }")
+    == "2: expected a length from 1s to 60m, such as 45s, 2m or 1m30s, but found `{word}`"
+}
+
+test "no other step has a length, and none has two" {
+  step = each(`fallback "a"`, "hangup", "include p", "hours", `say "a" 5s`, `ring "a" 1m`)
+  expect mistake_in("start \{ {step} 5s } piece p \{}").ends_with("but found `5s`")
+}

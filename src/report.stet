@@ -237,7 +237,7 @@ fn Problem.lines(self, flow: Flow) -> List<Text> {
   }
 
   if @fault is not :dead_end {
-    titles = @steps.map(step => flow.steps[step].action.title())
+    titles = @steps.map(step => flow.steps[step].title())
     lines.push("  Loop:    {titles.join(" > ")} > and round again")
   }
 
@@ -249,7 +249,7 @@ fn example_lines(example: Example, flow: Flow, minute: Minute) -> List<Text> {
   for count, leg in example.earlier + [Leg { ago: 0, route: example.route }] {
     if count > 0 {
       time = times.clock(week.minutes_before(minute, leg.ago))
-      path.push("{time} comes during {flow.steps[leg.route.origin].action.title()}")
+      path.push("{time} comes during {flow.steps[leg.route.origin].title()}")
     }
 
     hops.extend(leg.route.hops)
@@ -263,7 +263,7 @@ fn example_lines(example: Example, flow: Flow, minute: Minute) -> List<Text> {
 }
 
 fn heading(flow: Flow, fault: Fault, step: StepId) -> Text {
-  Step { place, action } = flow.steps[step]
+  Step { place, action, .. } = flow.steps[step]
   "{place}: {headline(fault, action)}"
 }
 
