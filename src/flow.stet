@@ -64,8 +64,16 @@ pub table Gap   | description: Str {
   no_unanswered | "this ring has no unanswered branch"
 }
 
-pub data Flow { steps: List<Step>, start: StepId, pieces: Map<Text, StepId>, approved: Set<Text> }
-  where start < steps.size, steps.all(step => is_linked(step.action, steps.size, pieces))
+pub data Flow {
+  steps: List<Step>,
+  start: StepId,
+  pieces: Map<Text, StepId>,
+  approved: Set<Text>,
+  limit: Length?,  // on each wait
+}
+  where start < steps.size,
+    steps.all(step => is_linked(step.action, steps.size, pieces)),
+    limit is none or steps.all(step => step.action.takes_time() == (step.length is not none))
 
 // Whether all that the action leads to exists.
 fn is_linked(action: Action, count: Size, pieces: Map<Text, StepId>) -> Bool {
@@ -110,8 +118,10 @@ pub fn Flow.after_pressing(self, step: StepId, button: Button) -> StepId? {
 pub fn Flow.takes_time(self, step: StepId) -> Bool {
   require step < @steps.size
 
-  @steps[step].action is :say(_, _) | :menu(_, _, _) | :ring(_, _)
+  @steps[step].action.takes_time()
 }
+
+fn Action.takes_time(self) -> Bool { self is :say(_, _) | :menu(_, _, _) | :ring(_, _) }
 
 pub fn Flow.is_ending(self, step: StepId) -> Bool {
   require step < @steps.size

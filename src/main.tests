@@ -241,3 +241,22 @@ test "lengths are printed, and don't hide a dead end that takes a longer call" w
     `
   expect_run([("line.flow", line)], CommandResult { exit_code: 1, stdout })
 }
+
+test "a limit in another file needs a length on a step that no call gets to" with scenarios {
+  line = `
+    approve "Voicemail"
+    start { ring "Team" 30s { unanswered { fallback "Voicemail" } } }
+    piece spare {
+      say "We're closed for the holiday."
+      fallback "Voicemail"
+    }
+    `
+  policy = `
+    max-wait 1m
+    `
+  message = "line.flow:4: this step needs a length, such as 30s, since policy.flow:1 sets a limit"
+  expect_run([("line.flow", line), ("policy.flow", policy)], CommandResult {
+    exit_code: 2,
+    stderr: "callflow: {message}\n",
+  })
+}

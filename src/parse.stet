@@ -17,40 +17,68 @@ const max_nesting = 1000
 // Where a piece or the start block was written, and its first step.
 type Definition { place: Place, first: StepId }
 
+type Limit { place: Place, length: Length }
+
+// A message, a menu or a ring with no length, and how many steps had been added when it was read.
+type Untimed { place: Place, steps_before: Size }
+
 // What the files have said so far.
 type Draft {
   steps: List<Step> = [],
   start: Definition? = none,
   pieces: Map<Text, Definition> = Map(),
   approved: Set<Text> = Set(),
+  limit: Limit? = none,
+  first_untimed: Untimed? = none,
 }
 
-// The files share their pieces and approvals, in whatever order they come.
+// The files share their pieces, approvals and limit, in whatever order they come.
 pub fn parse(sources: [Source]) -> Flow {
   var draft = Draft {}
   for source in sources {
-    var input = Tokens(source.name, source.bytes)
-    while not input.eat(:end) {
-      draft.read_definition(edit input) catch TooDeep(_) {
-        fail Mistake { place: input.place(), message: "blocks are nested over {max_nesting} deep" }
-      }
-    }
+    draft.read_file(source) catch Mistake(mistake) { fail draft.missing_length() else mistake }
   }
 
   draft.finish()
 }
 
+fn Draft.read_file(edit self, source: Source) {
+  var input = Tokens(source.name, source.bytes)
+  while not input.eat(:end) {
+    @read_definition(edit input) catch TooDeep(_) {
+      fail Mistake { place: input.place(), message: "blocks are nested over {max_nesting} deep" }
+    }
+  }
+}
+
+// The first step with no length is a mistake if there's a limit, which may come before or after it.
+fn Draft.missing_length(self) -> Mistake? {
+  limit = try @limit
+  Mistake {
+    place: (try @first_untimed).place,
+    message: "this step needs a length, such as 30s, since {limit.place} sets a limit",
+  }
+}
+
 fn Draft.finish(take self) -> Flow {
   start = @start else fail NoStart {}
-  for step in @steps {
+  if @first_untimed is some(untimed) and @missing_length() is some(mistake) {
+    @check_includes(@steps[..untimed.steps_before])
+    fail mistake
+  }
+
+  @check_includes(@steps)
+  var pieces = Map<Text, StepId>()
+  for name, piece in @pieces { pieces[name] = piece.first }
+  Flow { steps: @steps, start: start.first, pieces, approved: @approved, limit: @limit?.length }
+}
+
+fn Draft.check_includes(self, steps: [Step]) {
+  for step in steps {
     if step.action is :include(piece) and not @pieces.has(piece) {
       fail Mistake { place: step.place, message: "none of the files has a piece named `{piece}`" }
     }
   }
-
-  var pieces = Map<Text, StepId>()
-  for name, piece in @pieces { pieces[name] = piece.first }
-  Flow { steps: @steps, start: start.first, pieces, approved: @approved }
 }
 
 fn Draft.read_definition(edit self, edit input: Tokens) {
@@ -71,12 +99,28 @@ fn Draft.read_definition(edit self, edit input: Tokens) {
     @pieces[name] = Definition { place, first }
   } else if input.eat_keyword("approve") {
     @approved.add(input.quoted("a fallback's name"))
+  } else if input.eat_keyword("max-wait") {
+    if @limit is some(earlier) {
+      fail Mistake { place, message: "there's already a `max-wait`, at {earlier.place}" }
+    }
+
+    @limit = Limit { place, length: lengths.read(edit input) }
   } else {
     fail input.unexpected("`start`, `piece` or `approve`")
   }
 }
 
 fn read_piece_name(edit input: Tokens) -> Text { input.word("a piece's name", word => copy word) }
+
+// Reads the length of the step at `place`, if it has one.
+fn Draft.read_length(edit self, edit input: Tokens, place: Place) -> Length? {
+  length = lengths.read_if_given(edit input)
+  if length is none and @first_untimed is none {
+    @first_untimed = Untimed { place, steps_before: @steps.size }
+  }
+
+  length
+}
 
 fn Draft.add(edit self, take step: Step) -> StepId {
   @steps.push(step)
@@ -92,7 +136,7 @@ fn Draft.read_block(edit self, edit input: Tokens) -> StepId {
   var messages = List<(Place, Text, Length?)>(), place = input.place()
   while input.eat_keyword("say") {
     text = input.quoted("a message")
-    messages.push((place, text, lengths.read_if_given(edit input)))
+    messages.push((place, text, @read_length(edit input, place)))
     place = input.place()
   }
 
@@ -137,7 +181,7 @@ fn Draft.read_hours(edit self, edit input: Tokens, place: Place) -> Action {
 
 fn Draft.read_menu(edit self, edit input: Tokens, place: Place) -> Step {
   prompt = input.quoted("the menu's prompt")
-  length = lengths.read_if_given(edit input)
+  length = @read_length(edit input, place)
   input.pass(:open)
   var choices = List<Choice>()
   while input.eat_keyword("press") {
@@ -176,7 +220,7 @@ fn read_buttons(edit input: Tokens, taken: [Button]) -> List<Button> {
 
 fn Draft.read_ring(edit self, edit input: Tokens, place: Place) -> Step {
   group = input.quoted("a group's name")
-  length = lengths.read_if_given(edit input)
+  length = @read_length(edit input, place)
   unanswered = if input.eat(:open) {
     @read_last_branch(edit input, place, "unanswered", :no_unanswered)
   } else {

@@ -208,3 +208,42 @@ test "no other step has a length, and none has two" {
   step = each(`fallback "a"`, "hangup", "include p", "hours", `say "a" 5s`, `ring "a" 1m`)
   expect mistake_in("start \{ {step} 5s } piece p \{}").ends_with("but found `5s`")
 }
+
+test "any file may set the limit, but only once" {
+  start = Source("a.flow", `start { ring "a" 5s }`)
+  limit = Source("b.flow", "max-wait 90s")
+  expect parse([start]).limit is none
+  expect parse([start, limit]).limit == 90 and parse([limit, start]).limit == 90
+  expect parse([limit, start, Source("c.flow", "\nmax-wait 90s")]) fails Mistake {
+    place: Place { file: "c.flow", line: 2 },
+    message: "there's already a `max-wait`, at b.flow:1",
+  }
+}
+
+test "the limit is a length, and isn't set inside a block" {
+  expect mistake_in("start \{}\nmax-wait {each("", "0s", "60m1s", "3", "\"3m\"")}")
+    .starts_with("2: expected a length from 1s to 60m")
+  expect mistake_in("start \{ max-wait 3m }").ends_with("but found `max-wait`")
+}
+
+test "with a limit, the first step that's written with no length is refused" {
+  lines = [
+    `start { say "a" ?`,
+    `menu "b" ? { press 1 {`,
+    `ring "c" ? } } }`,
+    `piece p { say "d" ? }`,
+  ]
+  first = each(0..4)
+  text = List.filled_by(4, n => lines[n].replace("?", if n < first { "5s" } else { "" })).join("\n")
+  expect mistake_in(text) == "no mistake"
+  expect mistake_in("{text}\nmax-wait 1m")
+    == "{first + 1}: this step needs a length, such as 30s, since a.flow:5 sets a limit"
+}
+
+test "of a missing length and another mistake, the one that's written first is given" {
+  untimed = `piece a { say "a" }`
+  other = each("piece b \{ include c }", "piece b \{ please }", "max-wait 2m")
+  expect mistake_in("max-wait 1m start \{}\n{untimed}\n{other}").starts_with("2: this step needs")
+  expect mistake_in("max-wait 1m start \{}\n{other}\n{untimed}")
+    == mistake_in("max-wait 1m start \{}\n{other}")
+}
