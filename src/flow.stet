@@ -123,6 +123,13 @@ pub fn Flow.takes_time(self, step: StepId) -> Bool {
 
 fn Action.takes_time(self) -> Bool { self is :say(_, _) | :menu(_, _, _) | :ring(_, _) }
 
+// How long the step lasts in a wait. With a limit, each step that takes time has a length.
+pub fn Flow.seconds_at(self, step: StepId) -> Int {
+  require step < @steps.size
+
+  @steps[step].length else 0
+}
+
 pub fn Flow.is_ending(self, step: StepId) -> Bool {
   require step < @steps.size
 

@@ -8,6 +8,11 @@ pub type Day = mon | tue | wed | thu | fri | sat | sun
 // Minutes since Monday 00:00.
 pub type Minute = Int where 0 <= it < minutes_per_week
 
+// Seconds since Monday 00:00:00. A wait can go on into the week after.
+pub type Second = Int where 0 <= it < 2 * minutes_per_week * 60
+
+pub fn minute_at(second: Second) -> Minute { second / 60 % minutes_per_week }
+
 pub fn minutes_before(minute: Minute, count: Minute) -> Minute {
   claim (result + count) % 10_080 == minute
 
