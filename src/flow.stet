@@ -1,6 +1,6 @@
 // A helpline's routing, and where each step sends a call.
 import ./lengths { Length }
-import ./tokens { Place }
+import ./tokens { Place, Spot }
 import ./week { Minute, Period, Span }
 
 pub table Button | label: Str {
@@ -54,7 +54,7 @@ fn Action.title(self) -> Text {
 }
 
 pub data HoursBranch { spans: List<Span>, next: StepId }
-pub data Choice { buttons: List<Button>, next: StepId }
+pub data Choice { spot: Spot, buttons: List<Button>, next: StepId }
 
 // Something that a file leaves unsaid. It's a step like any other, so a call can end there.
 pub table Gap   | description: Str {
@@ -67,6 +67,7 @@ pub table Gap   | description: Str {
 pub data Flow {
   steps: List<Step>,
   start: StepId,
+  start_spot: Spot,
   pieces: Map<Text, StepId>,
   approved: Set<Text>,
   limit: Length?,  // on each wait

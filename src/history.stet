@@ -122,6 +122,9 @@ fn Stage.time_spent(self, age: Age) -> Int {
 // Whether a call that's no older than this can be at the step as the latest period begins.
 pub fn History.reaches(self, step: StepId, age: Age) -> Bool { @latest().search.reaches(step, age) }
 
+// The age of the youngest call that can be at the step then, or none if no call can.
+pub fn History.age_at(self, step: StepId) -> Age? { @latest().search.age_at(step) }
+
 // Traces the youngest such call back to the start.
 pub fn History.call_to(self, flow: Flow, step: StepId) -> Example {
   proved require @is_linked(flow)

@@ -2,7 +2,7 @@
 import ./flow { Action, Button, Choice, Flow, Gap, HoursBranch, Step, StepId }
 import ./hours
 import ./lengths { Length }
-import ./tokens { Mistake, Place, Tokens }
+import ./tokens { Mistake, Place, Spot, Tokens }
 
 pub data Source { name: Text, bytes: List<u8> }
 
@@ -15,7 +15,7 @@ pub data NoStart {}
 const max_nesting = 1000
 
 // Where a piece or the start block was written, and its first step.
-type Definition { place: Place, first: StepId }
+type Definition { spot: Spot, first: StepId }
 
 type Limit { place: Place, length: Length }
 
@@ -70,7 +70,14 @@ fn Draft.finish(take self) -> Flow {
   @check_includes(@steps)
   var pieces = Map<Text, StepId>()
   for name, piece in @pieces { pieces[name] = piece.first }
-  Flow { steps: @steps, start: start.first, pieces, approved: @approved, limit: @limit?.length }
+  Flow {
+    steps: @steps,
+    start: start.first,
+    start_spot: start.spot,
+    pieces,
+    approved: @approved,
+    limit: @limit?.length,
+  }
 }
 
 fn Draft.check_includes(self, steps: [Step]) {
@@ -82,21 +89,25 @@ fn Draft.check_includes(self, steps: [Step]) {
 }
 
 fn Draft.read_definition(edit self, edit input: Tokens) {
-  place = input.place()
+  spot = input.spot()
+  place = spot.place
   if input.eat_keyword("start") {
     if @start is some(earlier) {
-      fail Mistake { place, message: "there's already a `start` block, at {earlier.place}" }
+      fail Mistake { place, message: "there's already a `start` block, at {earlier.spot.place}" }
     }
 
-    @start = Definition { place, first: @read_block(edit input) }
+    @start = Definition { spot, first: @read_block(edit input) }
   } else if input.eat_keyword("piece") {
     name = read_piece_name(edit input)
     if @pieces.get(name) is some(earlier) {
-      fail Mistake { place, message: "there's already a piece named `{name}`, at {earlier.place}" }
+      fail Mistake {
+        place,
+        message: "there's already a piece named `{name}`, at {earlier.spot.place}",
+      }
     }
 
     first = @read_block(edit input)
-    @pieces[name] = Definition { place, first }
+    @pieces[name] = Definition { spot, first }
   } else if input.eat_keyword("approve") {
     @approved.add(input.quoted("a fallback's name"))
   } else if input.eat_keyword("max-wait") {
@@ -183,10 +194,11 @@ fn Draft.read_menu(edit self, edit input: Tokens, place: Place) -> Step {
   prompt = input.quoted("the menu's prompt")
   length = @read_length(edit input, place)
   input.pass(:open)
-  var choices = List<Choice>()
+  var choices = List<Choice>(), spot = input.spot()
   while input.eat_keyword("press") {
     buttons = read_buttons(edit input, choices.flat_map(choice => choice.buttons))
-    choices.push(Choice { buttons, next: @read_block(edit input) })
+    choices.push(Choice { spot, buttons, next: @read_block(edit input) })
+    spot = input.spot()
   }
 
   silence = @read_last_branch(edit input, place, "silence", :no_silence)

@@ -7,6 +7,9 @@ pub Place is Shown {
   fn text(self) -> Text { "{@file}:{@line}" }
 }
 
+// Where a word is. `token` counts from the top of the file, so it orders the words on one line.
+pub data Spot { place: Place, token: Size }
+
 // Something in a file that has to be corrected before the routing can be checked.
 pub data Mistake { place: Place, message: Text }
 
@@ -98,6 +101,8 @@ pub fn Tokens.peek(self) -> read Token { @tokens[@position].0 }
 
 // Where the next token is.
 pub fn Tokens.place(self) -> Place { Place { file: @file, line: @tokens[@position].1 } }
+
+pub fn Tokens.spot(self) -> Spot { Spot { place: @place(), token: @position } }
 
 // Passes the next token if it's this one.
 pub fn Tokens.eat(edit self, token: Token) -> Bool {
