@@ -9,10 +9,12 @@ import ./outline
 import ./parse { NoStart, Source }
 import ./report
 import ./tokens { Mistake }
+import ./waits
 
 // Checks a helpline's phone routing for every minute of the week, and shows where a caller could
-// be stranded. Name the file with the `start` block, and any files with shared pieces or
-// approvals. Exits with 0 if the routing passes, 1 if it fails, and 2 if it couldn't be checked.
+// be stranded or wait too long. Name the file with the `start` block, and any files with shared
+// pieces, approvals or the limit. Exits with 0 if the routing passes, 1 if it fails, and 2 if it
+// couldn't be checked.
 data Options { files: Files }
 
 type Files = List<cli.File> where it.size > 0
@@ -63,7 +65,7 @@ fn main() -> u8 {
   claim after cli.read<Options>(_, _, _, _, _) returned _ {
     result == 2
       or (print returned _ and any read_flow(_) returned flow {
-        result == if check.passes(check.check(flow)) { 0 } else { 1 }
+        result == if report.passes(check.check(flow), waits.check(flow)) { 0 } else { 1 }
       })
   }
 
@@ -73,7 +75,7 @@ fn main() -> u8 {
 
   claim before print(printed) {
     any read_flow(_) returned flow {
-      every line in report.lines(flow, check.check(flow)) { printed.has(line) }
+      every line in report.lines(flow, check.check(flow), waits.check(flow)) { printed.has(line) }
     }
   }
 
@@ -87,7 +89,8 @@ fn main() -> u8 {
   }
 
   checks = check.check(flow)
-  lines = outline.lines(flow, checks.map(each => each.period)) + report.lines(flow, checks)
+  timing = waits.check(flow)
+  lines = outline.lines(flow, checks.map(each => each.period)) + report.lines(flow, checks, timing)
   print(lines) catch e { return give_up("the report is incomplete: {e}") }
-  if check.passes(checks) { 0 } else { 1 }
+  if report.passes(checks, timing) { 0 } else { 1 }
 }

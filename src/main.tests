@@ -260,3 +260,307 @@ test "a limit in another file needs a length on a step that no call gets to" wit
     stderr: "callflow: {message}\n",
   })
 }
+
+test "a call that queues for the day team and then the evening team waits too long" with scenarios {
+  line = `
+    approve "Voicemail"
+    max-wait 3m
+    start { hours { daily 09:00-17:00 { include day } otherwise { include late } } }
+    piece day { ring "Day" 2m { unanswered { include late } } }
+    piece late { hours { daily 17:00-22:00 { include evening } otherwise { fallback "Voicemail" } } }
+    piece evening { ring "Evening" 90s { unanswered { fallback "Voicemail" } } }
+    `
+  stdout = `
+    daily 22:00-09:00
+      include late
+      fallback "Voicemail" (approved)
+
+    daily 09:00-17:00
+      include day
+      ring "Day" 2m
+        answered: a person
+        unanswered:
+          include late
+          fallback "Voicemail" (approved)
+
+    daily 17:00-22:00
+      include late
+      include evening
+      ring "Evening" 1m30s
+        answered: a person
+        unanswered:
+          fallback "Voicemail" (approved)
+
+    line.flow:3: LONG WAIT: a caller can wait 3m30s from here, and the limit is 3m
+      When:    daily 16:58-17:00
+      Example: call on Mon 16:58 and press nothing
+      Wait:    Mon 16:58:00 > ring "Day" 2m > ring "Evening" 1m30s
+
+    FAIL: 1 problem. Every minute of the week was checked, in 22 periods.
+    The longest wait is 3m30s, and the limit is 3m.
+
+    `
+  expect_run([("line.flow", line)], CommandResult { exit_code: 1, stdout })
+}
+
+test "a key begins a new wait, and exactly the limit is fine" with scenarios {
+  line = `
+    start {
+      say "Welcome." 10s
+      include main
+    }
+    piece main {
+      menu "For advice, press 2." 20s {
+        press 2 { ring "Advice" 120s { unanswered { fallback "Voicemail" } } }
+        press * { include main }
+        silence { ring "Listeners" 1m30s { unanswered { fallback "Voicemail" } } }
+      }
+    }
+    `
+  policy = `
+    approve "Voicemail"
+    max-wait 2m
+    `
+  stdout = `
+    all week
+      say "Welcome." 10s
+      include main
+      menu "For advice, press 2." 20s
+        press 2:
+          ring "Advice" 2m
+            answered: a person
+            unanswered:
+              fallback "Voicemail" (approved)
+        press *:
+          include main (shown above)
+        silence:
+          ring "Listeners" 1m30s
+            answered: a person
+            unanswered:
+              fallback "Voicemail" (approved)
+
+    PASS: no dead ends or loops without an exit. Every minute of the week was checked, in 1 period.
+    The longest wait is 2m, and the limit is 2m.
+
+    `
+  expect_run([("line.flow", line), ("policy.flow", policy)], CommandResult { stdout })
+}
+
+test "a long wait follows a dead end on its line, and gives its earliest second" with scenarios {
+  line = `
+    approve "Voicemail"
+    max-wait 2m
+    start { hours { mon-fri 09:00-17:00 { include main } otherwise { fallback "Voicemail" } } }
+    piece main {
+      menu "For advice, press 2." 20s {
+        press 1 { hangup } press 2 {
+          ring "Advice" 2m1s { unanswered { include backup } }
+        }
+        silence { fallback "Voicemail" }
+      }
+    }
+    piece backup {
+      hours {
+        wed 12:00-14:00 { ring "Manager" 45s { unanswered { fallback "Voicemail" } } }
+        otherwise { fallback "Voicemail" }
+      }
+    }
+    `
+  stdout = `
+    Mon-Thu 17:00-09:00; Fri 17:00 to Mon 09:00
+      fallback "Voicemail" (approved)
+
+    Mon-Tue, Thu-Fri 09:00-17:00; Wed 09:00-12:00; Wed 14:00-17:00
+      include main
+      menu "For advice, press 2." 20s
+        press 1:
+          DEAD END at line.flow:6: the line hangs up on the caller
+        press 2:
+          ring "Advice" 2m1s
+            answered: a person
+            unanswered:
+              include backup
+              fallback "Voicemail" (approved)
+        silence:
+          fallback "Voicemail" (approved)
+
+    Wed 12:00-14:00
+      include main
+      menu "For advice, press 2." 20s
+        press 1:
+          DEAD END at line.flow:6: the line hangs up on the caller
+        press 2:
+          ring "Advice" 2m1s
+            answered: a person
+            unanswered:
+              include backup
+              ring "Manager" 45s
+                answered: a person
+                unanswered:
+                  fallback "Voicemail" (approved)
+        silence:
+          fallback "Voicemail" (approved)
+
+    line.flow:6: DEAD END: the line hangs up on the caller
+      When:    Mon-Fri 09:00-17:00
+      Example: call on Mon 09:00 and press 1
+      Path:    press 1
+
+    line.flow:6: LONG WAIT: a caller can wait 2m46s from here, and the limit is 2m
+      When:    Mon-Fri 09:00-18:00
+      Example: call on Wed 11:57 and press 2
+      Path:    press 2
+      Wait:    Wed 11:57:59 > ring "Advice" 2m1s > ring "Manager" 45s
+
+    FAIL: 2 problems. Every minute of the week was checked, in 13 periods.
+    The longest wait is 2m46s, and the limit is 2m.
+
+    `
+  expect_run([("line.flow", line)], CommandResult { exit_code: 1, stdout })
+}
+
+test "a key can be pressed after its menu has closed" with scenarios {
+  line = `
+    approve "Voicemail"
+    max-wait 1m
+    start { hours { fri 09:00-17:00 { include main } otherwise { fallback "Voicemail" } } }
+    piece main {
+      menu "To talk, press 1." 15s {
+        press 1 { include talk }
+        silence { fallback "Voicemail" }
+      }
+    }
+    piece talk {
+      hours {
+        fri 09:00-17:00 { ring "Team" 1m { unanswered { fallback "Voicemail" } } }
+        otherwise { ring "On call" 5m { unanswered { fallback "Voicemail" } } }
+      }
+    }
+    `
+  stdout = `
+    Fri 17:00 to Fri 09:00
+      fallback "Voicemail" (approved)
+
+    Fri 09:00-17:00
+      include main
+      menu "To talk, press 1." 15s
+        press 1:
+          include talk
+          ring "Team" 1m
+            answered: a person
+            unanswered:
+              fallback "Voicemail" (approved)
+        silence:
+          fallback "Voicemail" (approved)
+
+    line.flow:6: LONG WAIT: a caller can wait 5m from here, and the limit is 1m
+      When:    Fri 17:00-18:00
+      Example: call on Fri 16:59 and press 1
+      Path:    17:00 comes during menu "To talk, press 1." 15s > press 1
+      Wait:    Fri 17:00:00 > ring "On call" 5m
+
+    FAIL: 1 problem. Every minute of the week was checked, in 3 periods.
+    The longest wait is 5m, and the limit is 1m.
+
+    `
+  expect_run([("line.flow", line)], CommandResult { exit_code: 1, stdout })
+}
+
+test "a wait that never ends is over 60m, and is shown until it passes the limit" with scenarios {
+  line = `
+    approve "Voicemail"
+    max-wait 2m
+    start {
+      menu "To hold, press 1." 10s {
+        press 1 { include hold }
+        silence { fallback "Voicemail" }
+      }
+    }
+    piece hold {
+      ring "Team" 45s { unanswered {
+        menu "For voicemail, press 9." 15s {
+          press 9 { fallback "Voicemail" }
+          silence { include hold }
+        }
+      } }
+    }
+    `
+  stdout = `
+    all week
+      menu "To hold, press 1." 10s
+        press 1:
+          include hold
+          ring "Team" 45s
+            answered: a person
+            unanswered:
+              menu "For voicemail, press 9." 15s
+                press 9:
+                  fallback "Voicemail" (approved)
+                silence:
+                  include hold (shown above)
+        silence:
+          fallback "Voicemail" (approved)
+
+    line.flow:5: LONG WAIT: a caller can wait over 60m from here, and the limit is 2m
+      When:    all week
+      Example: call on Mon 00:00 and press 1
+      Path:    press 1
+      Wait:    Mon 00:00:00 > ring "Team" 45s > menu "For voicemail, press 9." 15s > ring "Team" 45s > menu "For voicemail, press 9." 15s > ring "Team" 45s
+
+    line.flow:10: WARNING: a caller who stops pressing keys here never gets to a fallback
+      When:    all week
+      Example: call on Mon 00:00 and press 1
+      Path:    press 1
+      Loop:    ring "Team" 45s > menu "For voicemail, press 9." 15s > include hold > and round again
+
+    FAIL: 1 problem, with 1 warning. Every minute of the week was checked, in 1 period.
+    The longest wait is over 60m, and the limit is 2m.
+
+    `
+  expect_run([("line.flow", line)], CommandResult { exit_code: 1, stdout })
+}
+
+test "a wait goes on past the end of Sunday" with scenarios {
+  line = `
+    approve "Voicemail"
+    max-wait 1m
+    start { say "Welcome." 5s include weekend }
+    piece weekend { hours {
+      sat-sun 00:00-24:00 { ring "Weekend" 20s { unanswered { include week } } }
+      otherwise { include week }
+    } }
+    piece week { hours {
+      mon-fri 00:00-24:00 { ring "Week" 50s { unanswered { fallback "Voicemail" } } }
+      otherwise { fallback "Voicemail" }
+    } }
+    `
+  stdout = `
+    Mon-Fri all day
+      say "Welcome." 5s
+      include weekend
+      include week
+      ring "Week" 50s
+        answered: a person
+        unanswered:
+          fallback "Voicemail" (approved)
+
+    Sat-Sun all day
+      say "Welcome." 5s
+      include weekend
+      ring "Weekend" 20s
+        answered: a person
+        unanswered:
+          include week
+          fallback "Voicemail" (approved)
+
+    line.flow:3: LONG WAIT: a caller can wait 1m15s from here, and the limit is 1m
+      When:    Sun 23:59-24:00
+      Example: call on Sun 23:59 and press nothing
+      Wait:    Sun 23:59:35 > say "Welcome." 5s > ring "Weekend" 20s > ring "Week" 50s
+
+    FAIL: 1 problem. Every minute of the week was checked, in 7 periods.
+    The longest wait is 1m15s, and the limit is 1m.
+
+    `
+  expect_run([("line.flow", line)], CommandResult { exit_code: 1, stdout })
+}

@@ -5,6 +5,7 @@ import ./parse
 import ./reading { read_minutes, read_moment, read_time }
 import ./report
 import ./routings { Calendar, Routing, Waits, all_keys, draw_routing, draw_shift_change }
+import ./waits
 
 // A fault as one kind of caller meets it. `nodes` is a dead end, or a loop's nodes in rising order.
 data Fault { headline: Text, nodes: List<Int>, caller: Caller }
@@ -284,7 +285,7 @@ pub fn expect_report(routing: Routing, output: Str) -> Bool {
 
 fn report_on(routing: Routing) -> Text {
   flow = parse.parse(routing.files)
-  report.lines(flow, check.check(flow)).join("\n")
+  report.lines(flow, check.check(flow), waits.check(flow)).join("\n")
 }
 
 test "the report agrees with the model, and its example calls work" (seed: u64) {

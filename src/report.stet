@@ -3,9 +3,13 @@ import ./calls { leads_to }
 import ./check { Caller, Callers, Fault, Finding, PeriodCheck }
 import ./flow { Action, Flow, Step, StepId }
 import ./history { Example, Leg }
+import ./lengths { Length }
 import ./loops
 import ./search { Hop }
+import ./timer { Wait, over_an_hour }
 import ./times
+import ./tokens { Place }
+import ./waits { OriginCheck, WaitCheck }
 import ./week { Minute, Period }
 
 part report_terms
@@ -23,7 +27,14 @@ type Problem {
 // The same fault at the same steps, in whatever order.
 type Identity = (Fault, List<StepId>)
 
-pub fn lines(flow: Flow, checks: [PeriodCheck]) -> List<Text> {
+// What the report says of one problem or long wait.
+type Entry { place: Place, lines: List<Text> }
+
+pub fn passes(checks: [PeriodCheck], timing: WaitCheck?) -> Bool {
+  check.passes(checks) and waits.passes(timing)
+}
+
+pub fn lines(flow: Flow, checks: [PeriodCheck], timing: WaitCheck?) -> List<Text> {
   proved require check.is_ready_to_report(flow, checks)
 
   // Each finding has a heading in the report, at its own step or at another of its loop.
@@ -40,13 +51,21 @@ pub fn lines(flow: Flow, checks: [PeriodCheck]) -> List<Text> {
     every line in problem.lines(flow) { result.has(line) }
   }
 
-  claim every line in verdict(checks, gather(flow, checks)) { result.has(line) }
+  claim every line in verdict(checks, gather(flow, checks), timing) { result.has(line) }
 
   problems = gather(flow, checks)
-  problems.flat_map(problem => problem.lines(flow) + [""]) + verdict(checks, problems)
+  var entries = problems.map(problem => Entry {
+    place: flow.steps[problem.steps[0]].place,
+    lines: problem.lines(flow),
+  })
+
+  // The sort is stable, so long waits follow the other problems on their line.
+  if timing is some(checked) { entries.append(long_waits(flow, checked)) }
+  entries.sort_by(entry => (copy entry.place.file, entry.place.line))
+  entries.flat_map(entry => entry.lines + [""]) + verdict(checks, problems, timing)
 }
 
-// Returns the problems in the order of the files' lines.
+// Returns the problems in the order that they were found.
 fn gather(flow: Flow, checks: [PeriodCheck]) -> List<Problem> {
   proved require check.is_ready_to_report(flow, checks)
   claim every each in checks {
@@ -89,7 +108,7 @@ fn gather(flow: Flow, checks: [PeriodCheck]) -> List<Problem> {
     }
   }
 
-  chosen = in_order(flow, problems)
+  chosen = in_order(problems)
   prove every each in checks {
     every finding in each.findings { is_covered(chosen, flow, each.period, finding) }
   } by {
@@ -124,7 +143,7 @@ fn add_to(
   alike.push(new_problem(callers, flow, period, finding, position, steps))
 }
 
-fn in_order(flow: Flow, problems: Map<Identity, List<Problem>>) -> List<Problem> {
+fn in_order(problems: Map<Identity, List<Problem>>) -> List<Problem> {
   claim every problem in result {
     any _, alike in problems { alike.has(problem) }
   }
@@ -134,10 +153,7 @@ fn in_order(flow: Flow, problems: Map<Identity, List<Problem>>) -> List<Problem>
   groups = problems.values().sorted_by(alike => first_found(alike))
   chosen = groups.flat_map(alike => most_direct(alike))
   prove every alike in groups { has_most_direct(chosen, alike) }
-  chosen.sorted_by(problem => {
-    place = flow.steps[problem.steps[0]].place
-    (copy place.file, place.line)
-  })
+  chosen
 }
 
 // Faults on one line are listed in the order that they were found. A long call doesn't move up one
@@ -231,7 +247,7 @@ fn Problem.lines(self, flow: Flow) -> List<Text> {
 
   var lines: List<Text> = [heading(flow, @fault, @steps[0]), "  When:    {when}"]
   if @example is some(example) {
-    lines.append(example_lines(example, flow, @periods[0].first))
+    lines.append(example_lines(example, flow, @periods[0].first, none))
   } else {
     lines.push("  Example: none, since no call gets into this loop")
   }
@@ -244,7 +260,8 @@ fn Problem.lines(self, flow: Flow) -> List<Text> {
   lines
 }
 
-fn example_lines(example: Example, flow: Flow, minute: Minute) -> List<Text> {
+// The caller may go on to press a key where the example ends.
+fn example_lines(example: Example, flow: Flow, minute: Minute, key: Hop?) -> List<Text> {
   var hops = List<Hop>(), path = List<Text>()
   for count, leg in example.earlier + [Leg { ago: 0, route: example.route }] {
     if count > 0 {
@@ -254,6 +271,11 @@ fn example_lines(example: Example, flow: Flow, minute: Minute) -> List<Text> {
 
     hops.extend(leg.route.hops)
     path.append(events(flow, leg.route.hops))
+  }
+
+  if key is some(hop) {
+    hops.push(hop)
+    path.append(events(flow, [hop]))
   }
 
   called = week.minutes_before(minute, example.age())
@@ -307,22 +329,79 @@ fn events(flow: Flow, hops: [Hop]) -> List<Text> {
   })
 }
 
-fn verdict(checks: [PeriodCheck], problems: [Problem]) -> List<Text> {
-  claim result[0].starts_with(if check.passes(checks) { "PASS" } else { "FAIL" })
+// Those on one line are in written order.
+fn long_waits(flow: Flow, checked: WaitCheck) -> List<Entry> {
+  checked.too_long().sorted_by(each => each.origin.spot.token).map(each => Entry {
+    place: each.origin.spot.place,
+    lines: long_wait_lines(flow, each, checked.limit),
+  })
+}
 
-  checked = "Every minute of the week was checked, in {checks.size.with_noun("period", "periods")}."
-  failures = problems.count(problem => problem.fault.fails_file)
-  warnings = problems.size - failures
-  also = if warnings == 0 { "" } else { ", with {warnings.with_noun("warning", "warnings")}" }
-  if check.passes(checks) {
-    return ["PASS: no dead ends or loops without an exit{also}. {checked}"]
+fn long_wait_lines(flow: Flow, each: OriginCheck, limit: Length) -> List<Text> {
+  approach = each.approach else panic("a wait that's too long has an example")
+  titles = timed_steps(flow, each, limit).map(step => flow.steps[step].title())
+  var lines: List<Text> = [
+    wait_heading(each.origin.spot.place, each.survey.longest, limit),
+    "  When:    {times.describe(each.survey.too_long)}",
+  ]
+
+  lines.append(example_lines(approach.example, flow, approach.minute, each.origin.key))
+  lines.push("  Wait:    {([times.instant(each.survey.second)] + titles).join(" > ")}")
+  lines
+}
+
+fn wait_heading(place: Place, wait: Wait, limit: Length) -> Text {
+  what = "a caller can wait {describe_wait(wait)} from here"
+  "{place}: LONG WAIT: {what}, and the limit is {lengths.describe(limit)}"
+}
+
+fn describe_wait(wait: Wait) -> Text {
+  if wait == over_an_hour { "over 60m" } else { lengths.describe(wait) }
+}
+
+// The messages, menus and rings of the longest wait. If that's over an hour, they stop once it's
+// past the limit, or in a loop that takes no time.
+fn timed_steps(flow: Flow, each: OriginCheck, limit: Length) -> List<StepId> {
+  var steps = List<StepId>(), step = each.origin.first, waited = 0, passed_at_once = Set<StepId>()
+  while each.survey.longest < over_an_hour or waited <= limit {
+    next = flow.after_waiting(step, week.minute_at(each.survey.second + waited)) else break
+    if flow.takes_time(step) {
+      steps.push(step)
+      waited += flow.seconds_at(step)
+      passed_at_once.clear()
+    } else if not passed_at_once.add(step) {
+      break
+    }
+
+    step = next
   }
 
-  var lines: List<Text> = ["FAIL: {failures.with_noun("problem", "problems")}{also}. {checked}"]
+  steps
+}
+
+fn verdict(checks: [PeriodCheck], problems: [Problem], timing: WaitCheck?) -> List<Text> {
+  claim result[0].starts_with(if passes(checks, timing) { "PASS" } else { "FAIL" })
+
+  checked = "Every minute of the week was checked, in {checks.size.with_noun("period", "periods")}."
+  warnings = problems.count(problem => not problem.fault.fails_file)
+  failures = problems.size - warnings + (timing?.too_long().size else 0)
+  also = if warnings == 0 { "" } else { ", with {warnings.with_noun("warning", "warnings")}" }
+  var lines: List<Text> = if passes(checks, timing) {
+    ["PASS: no dead ends or loops without an exit{also}. {checked}"]
+  } else {
+    ["FAIL: {failures.with_noun("problem", "problems")}{also}. {checked}"]
+  }
+
   stranded = checks.filter(each => not each.helps_silent_caller).map(each => each.period)
   if not stranded.is_empty() {
     lines.push("A caller who presses nothing can be stranded: {times.describe(stranded)}")
   }
 
+  if timing is some(timed) { lines.push(longest_wait_line(timed)) }
   lines
+}
+
+fn longest_wait_line(timed: WaitCheck) -> Text {
+  longest = describe_wait(timed.longest())
+  "The longest wait is {longest}, and the limit is {lengths.describe(timed.limit)}."
 }

@@ -2,7 +2,7 @@ import ./samples { flow_of }
 
 fn report_on(text: Str) -> Text {
   flow = flow_of(text)
-  lines(flow, check.check(flow)).join("\n")
+  lines(flow, check.check(flow), waits.check(flow)).join("\n")
 }
 
 test "each dead end has its hours, and a day, a time and keys that lead to it" {
@@ -244,3 +244,57 @@ test "a long call that isn't listed doesn't reorder the problems on one line" {
     "  Example: call on Tue 10:00 and press nothing",
   ]
 }
+
+test "long waits on one line follow its other problems, in written order" {
+  inner = `menu "b" 1s { press 1 { ring "c" 3m } }`
+  text = `max-wait 1m piece p { menu "a" 1s { press 3 { say "d" 2m INNER } press 2 { ring "e" 4m } } }`.replace(
+    "INNER",
+    inner,
+  ) + ` start { say "f" 5m include p }`
+  headings = report_on(text).lines().filter(line => line.starts_with("a.flow:1: "))
+  expect headings[..4].all(heading => heading.contains("DEAD END"))
+  expect headings[4..].map(heading => copy heading.words().list()[7])
+    == ["2m1s", "3m", "4m", "5m1s"]
+}
+
+test "a wait in a loop that takes no time is over 60m, and is shown as far as that loop" {
+  text = `
+    max-wait 1m
+    start { say "Hello" 5s include spin }
+    piece spin { include spin }
+    `
+  expect report_on(text) == `
+    a.flow:2: LONG WAIT: a caller can wait over 60m from here, and the limit is 1m
+      When:    all week
+      Example: call on Mon 00:00 and press nothing
+      Wait:    Mon 00:00:00 > say "Hello" 5s
+
+    a.flow:3: LOOP WITH NO EXIT: whatever the caller presses, the call never gets to a fallback
+      When:    all week
+      Example: call on Mon 00:00 and press nothing
+      Loop:    include spin > and round again
+
+    FAIL: 2 problems. Every minute of the week was checked, in 1 period.
+    A caller who presses nothing can be stranded: all week
+    The longest wait is over 60m, and the limit is 1m.
+    `
+}
+
+test "a key may be pressed well after the last change of hours in its path" {
+  text = `
+    approve "v" max-wait 2m
+    start { hours { tue 09:00-17:00 { include main } otherwise { fallback "v" } } }
+    piece main { menu "Main" 5s { press 1 { ring "Team" 2m { unanswered { include late } } } silence { fallback "v" } } }
+    piece late { hours { tue 17:30-23:00 { say "Sorry" 1s fallback "v" } otherwise { fallback "v" } } }
+    `
+  expect report_on(text).starts_with(`
+    a.flow:3: LONG WAIT: a caller can wait 2m1s from here, and the limit is 2m
+      When:    Tue 17:28-18:00
+      Example: call on Tue 16:59 and press 1
+      Path:    17:00 comes during menu "Main" 5s > press 1
+      Wait:    Tue 17:28:00 > ring "Team" 2m > say "Sorry" 1s
+    `)
+}
+
+expect report_on(`approve "v" max-wait 1s start { fallback "v" }`)
+  .ends_with("\nThe longest wait is 0s, and the limit is 1s.")

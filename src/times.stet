@@ -1,5 +1,5 @@
 // Puts parts of the week into words.
-import ./week { Minute, Period, minutes_per_day, minutes_per_week }
+import ./week { Minute, Period, Second, minutes_per_day, minutes_per_week }
 
 // Minutes in a row, which may run on from Sunday into Monday.
 type Stretch { first: Minute, length: Int }
@@ -77,6 +77,11 @@ fn describe_days(days: [Int]) -> Text {
 
 // Gives text such as "Mon 09:00".
 pub fn moment(minute: Minute) -> Text { "{day_names[day_of(minute)]} {clock(minute)}" }
+
+// Gives text such as "Mon 09:00:30".
+pub fn instant(second: Second) -> Text {
+  "{moment(week.minute_at(second))}:{(second % 60).zero_pad(2)}"
+}
 
 const day_names: List<Text> = ["Mon", "Tue", "Wed", "Thu", "Fri", "Sat", "Sun"]
 

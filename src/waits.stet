@@ -42,6 +42,10 @@ pub fn check(flow: Flow) -> WaitCheck? {
 
 pub fn WaitCheck.longest(self) -> Wait { @origins.map(each => each.survey.longest).max() else 0 }
 
+pub fn WaitCheck.too_long(self) -> List<OriginCheck> {
+  @origins.filter(each => each.survey.longest > @limit)
+}
+
 pub fn passes(waits: WaitCheck?) -> Bool {
   checked = waits else return true
   checked.longest() <= checked.limit
