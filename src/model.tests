@@ -33,14 +33,14 @@ fn reachable(routing: Routing, waits: Waits, from: [Int], may_press: Bool) -> Se
 }
 
 // The ways that calls are routed, in turn, from `age` minutes before this minute up to it.
-fn ways_since(calendar: Calendar, minute: Int, age: Int) -> List<Int> {
+pub fn ways_since(calendar: Calendar, minute: Int, age: Int) -> List<Int> {
   var ways = List.filled_by(age + 1, n => calendar.way_at[(minute - age + n).floor_mod(10_080)])
   ways.dedup()
   ways
 }
 
 // Where a call can get to under the last of these ways, if it may have begun under any of them.
-fn reachable_through(
+pub fn reachable_through(
   routing: Routing,
   calendar: Calendar,
   ways: [Int],
@@ -135,7 +135,7 @@ fn Fault.hides(self, other: Fault) -> Bool {
 }
 
 // The rest of the line that begins with this label.
-fn field(problem: Str, label: Str) -> Str? {
+pub fn field(problem: Str, label: Str) -> Str? {
   (try problem.lines().first_where(line => line.trim().starts_with(label))).trim()
     .trim_prefix(label)
     .trim()
@@ -144,7 +144,7 @@ fn field(problem: Str, label: Str) -> Str? {
 // Makes an example call, and expects it to get to `goal`. Returns the minute at which it does,
 // which may be in the week after. Each menu gets the example's next key, and the path has to tell
 // what happens.
-fn make_call(routing: Routing, calendar: Calendar, example: Str, path: Str?, goal: Int) -> Int {
+pub fn make_call(routing: Routing, calendar: Calendar, example: Str, path: Str?, goal: Int) -> Int {
   var events = if path is some(text) { text.split_text(" > ").list() } else { [] }
   keys = example[9..].strip_prefix(" and press ") else panic("no keys")
   var answers = if keys == "nothing" { [] } else { keys.split_text(", ").list() }
@@ -162,7 +162,8 @@ fn make_call(routing: Routing, calendar: Calendar, example: Str, path: Str?, goa
     if events.is_empty() and answers.is_empty() and n == goal { return minute }
     var next = calendar.at(minute)[n]
     if node.kind is :ring(_) {
-      expect events.remove(0) == node.title.replace("ring", "no answer from")
+      expect events.remove(0)
+        == "no answer from {node.title.cut_last('"').0.trim_prefix("ring ")}\""
     } else if node.kind is :menu(_, _) {
       key = if answers.is_empty() { "nothing" } else { answers.remove(0).trim_prefix("then ") }
       expect events.remove(0) == if key == "nothing" { "silence" } else { "press {key}" }
@@ -222,7 +223,7 @@ table caller_who(age: Int, is_silent: Bool) -> Caller {
 }
 
 // The week is divided on Monday at midnight, and wherever any window opens or closes.
-fn period_starts(routing: Routing) -> Set<Int> {
+pub fn period_starts(routing: Routing) -> Set<Int> {
   var starts = Set<Int>.of([0])
   for window in routing.conditions().flat_map(windows => windows) {
     for day in window.days {
@@ -244,9 +245,15 @@ fn stranded_minutes(routing: Routing, calendar: Calendar) -> List<Int> {
   List.filled_by(10_080, minute => minute).filter(minute => not is_helped[calendar.way_at[minute]])
 }
 
-fn expect_verdict(routing: Routing, calendar: Calendar, faults: [Fault], verdict: Str) {
+fn expect_verdict(
+  routing: Routing,
+  calendar: Calendar,
+  faults: [Fault],
+  long_waits: Int,
+  verdict: Str,
+) {
   warnings = faults.count(fault => fault.headline == warning)
-  failures = faults.size - warnings
+  failures = faults.size - warnings + long_waits
   outcome = if failures == 0 {
     "PASS: no dead ends or loops without an exit"
   } else {
@@ -262,8 +269,9 @@ fn expect_verdict(routing: Routing, calendar: Calendar, faults: [Fault], verdict
   expect (stranded.map(when => read_minutes(when)) else []) == stranded_minutes(routing, calendar)
 }
 
-// Expects the report to be the model's. Returns whether the routing should pass.
-pub fn expect_report(routing: Routing, output: Str) -> Bool {
+// Expects the report to be the model's. Returns whether the routing should pass. Any long waits
+// have been taken out of it, but still count.
+pub fn expect_report(routing: Routing, output: Str, long_waits: Int = 0) -> Bool {
   calendar = routing.calendar()
   expected = faults_of(routing, calendar)
   var parts = output.split_text("\n\n").list()
@@ -279,11 +287,11 @@ pub fn expect_report(routing: Routing, output: Str) -> Bool {
 
   expect places.is_sorted()
 
-  expect_verdict(routing, calendar, expected.keys(), verdict)
-  expected.all((fault, _) => fault.headline == warning)
+  expect_verdict(routing, calendar, expected.keys(), long_waits, verdict)
+  long_waits == 0 and expected.all((fault, _) => fault.headline == warning)
 }
 
-fn report_on(routing: Routing) -> Text {
+pub fn report_on(routing: Routing) -> Text {
   flow = parse.parse(routing.files)
   report.lines(flow, check.check(flow), waits.check(flow)).join("\n")
 }

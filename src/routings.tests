@@ -4,10 +4,17 @@ import random
 import ./parse { Source }
 
 // `pieces` has the first node of p0, p1 and so on.
-pub data Routing { nodes: List<Node>, start: Int, pieces: List<Int>, files: List<Source> }
+pub data Routing {
+  nodes: List<Node>,
+  start: Int,
+  start_place: Text,
+  pieces: List<Int>,
+  limit: Int?,
+  files: List<Source>,
+}
 
 // Each step has a line to itself, which it shares only with its missing branch.
-pub data Node { place: Text, title: Text, kind: Kind }
+pub data Node { place: Text, title: Text, kind: Kind, seconds: Int = 0 }
 
 // Apart from an include's, each number is a position in the nodes.
 pub type Kind =
@@ -20,7 +27,7 @@ pub type Kind =
   | stranded(reason: Text)
 
 pub data Shift { windows: List<Window>, next: Int }
-pub data Press { keys: List<Text>, next: Int }
+pub data Press { place: Text, keys: List<Text>, next: Int }
 
 // A day of 7 or more is in the week after.
 pub data Window { days: List<Int>, opens: Int, closes: Int }
@@ -43,10 +50,12 @@ type Drawing {
   files: List<List<Text>>,
   file: Int = 0,
   nodes: List<Node> = [],
+  // in seconds, for steps to choose from. If it's empty, there's no limit.
+  lengths: List<Int> = [],
 }
 
-pub fn draw_routing(seed: u64) -> Routing {
-  var drawing = Drawing(seed)
+pub fn draw_routing(seed: u64, is_timed: Bool = false) -> Routing {
+  var drawing = Drawing(seed, is_timed)
 
   // Steps share a few conditions, so that some faults take a change of hours to get to.
   for _ in 0..drawing.rng.between(1, 5) {
@@ -55,14 +64,15 @@ pub fn draw_routing(seed: u64) -> Routing {
   }
 
   pieces = drawing.pieces()
+  place = drawing.next_place()
   start = drawing.block("start", drawing.rng.between(1, 4))
-  drawing.finish(start, pieces)
+  drawing.finish(start, place, pieces)
 }
 
 // Draws a routing that takes calls only up to a closing time, and whose other hours change in about
 // the hour after that. So many of its faults take a long call to get to.
-pub fn draw_shift_change(seed: u64) -> Routing {
-  var drawing = Drawing(seed)
+pub fn draw_shift_change(seed: u64, is_timed: Bool = false) -> Routing {
+  var drawing = Drawing(seed, is_timed)
   closing = [1020, 1381, 1410, 1438, 1440][drawing.rng.below(5)]
   for _ in 0..drawing.rng.between(2, 6) {
     condition = drawing.shift_after(closing)
@@ -70,17 +80,38 @@ pub fn draw_shift_change(seed: u64) -> Routing {
   }
 
   pieces = drawing.pieces()
+  place = drawing.next_place()
   start = drawing.start_until(closing)
-  drawing.finish(start, pieces)
+  drawing.finish(start, place, pieces)
 }
 
-fn Drawing.new(seed: u64) -> Drawing {
+fn Drawing.new(seed: u64, is_timed: Bool) -> Drawing {
   var rng = random.new(seed)
   piece_count = rng.between(1, 6)
   slip_rate = [0.0, 0.02, 0.1, 0.3][rng.below(4)]
   include_rate = [0.2, 0.4, 0.7][rng.below(3)]
   files = List.filled(rng.between(1, 3), List<Text>())
-  Drawing { rng, piece_count, slip_rate, include_rate, files }
+  lengths = List.filled_by(if is_timed { 4 } else { 0 }, _ => draw_length(edit rng))
+  Drawing { rng, piece_count, slip_rate, include_rate, files, lengths }
+}
+
+// Many lengths are about a minute or an hour, or add up to one.
+fn draw_length(edit rng: random.Rng) -> Int {
+  if rng.chance(0.3) { return rng.between(1, 400) }
+  [1, 7, 30, 59, 60, 61, 90, 120, 1200, 1800, 3540, 3599, 3600][rng.below(13)]
+}
+
+// Gives text such as "1m30s".
+pub fn spell(seconds: Int) -> Text {
+  parts = [(seconds / 60, "m"), (seconds % 60, "s")].filter(part => part.0 > 0)
+  if parts.is_empty() { "0s" } else { parts.map(part => "{part.0}{part.1}").join("") }
+}
+
+// Returns the title of a message, a menu or a ring, and its length.
+fn Drawing.timed(edit self, title: Str) -> (Text, Int) {
+  if @lengths.is_empty() { return (title, 0) }
+  seconds = @lengths[@rng.below(@lengths.size)]
+  ("{title} {spell(seconds)}", seconds)
 }
 
 // Leaves a file chosen for the start.
@@ -105,9 +136,10 @@ fn Drawing.start_until(edit self, closing: Int) -> Int {
   _ = @write("start \{")
   place = @write("hours \{")
   _ = @write("{text} 09:00-{clock(closing)} \{")
-  greeting = @write("say \"Hello\"")
+  (title, seconds) = @timed("say \"Hello\"")
+  greeting = @write(title)
   rest = @steps(4)
-  open = Shift { windows: [window], next: @add(greeting, "say \"Hello\"", :say(rest)) }
+  open = Shift { windows: [window], next: @add(greeting, title, :say(rest), seconds) }
   _ = @write("} otherwise \{")
   closed = @one_line("fallback \"Voicemail\"", :approved)
   _ = @write("} } }")
@@ -123,16 +155,24 @@ fn Drawing.shift_after(edit self, closing: Int) -> (Text, List<Window>) {
   ("daily {clock(opens)}-{clock(closes)}", [Window { days: every_day, opens, closes }])
 }
 
-fn Drawing.finish(edit self, start: Int, take pieces: List<Int>) -> Routing {
+fn Drawing.finish(edit self, start: Int, start_place: Str, take pieces: List<Int>) -> Routing {
   for name in fallbacks[..3] {
     @file = @rng.below(@files.size)
     _ = @write("approve \"{name}\"")
   }
 
+  // Some waits last exactly as long as the limit.
+  var limit: Int? = none
+  if not @lengths.is_empty() {
+    seconds = min(@lengths[..@rng.between(1, 4)].sum(), 3600)
+    _ = @write("max-wait {seconds}s")
+    limit = seconds
+  }
+
   var files = List<Source>()
   for n, lines in @files { files.push(Source("f{n}.flow", lines.join("\n"))) }
 
-  Routing { nodes: @nodes, start, pieces, files }
+  Routing { nodes: @nodes, start, start_place, pieces, limit, files }
 }
 
 // Returns the line's place.
@@ -141,8 +181,10 @@ fn Drawing.write(edit self, line: Str) -> Text {
   "f{@file}.flow:{@files[@file].size}"
 }
 
-fn Drawing.add(edit self, place: Str, title: Str, take kind: Kind) -> Int {
-  @nodes.push(Node { place, title, kind })
+fn Drawing.next_place(self) -> Text { "f{@file}.flow:{@files[@file].size + 1}" }
+
+fn Drawing.add(edit self, place: Str, title: Str, take kind: Kind, seconds: Int = 0) -> Int {
+  @nodes.push(Node { place, title, kind, seconds })
   @nodes.size - 1
 }
 
@@ -159,10 +201,10 @@ fn Drawing.block(edit self, label: Str, depth: Int) -> Int {
 fn Drawing.steps(edit self, depth: Int) -> Int {
   name = "{@file}-{@files[@file].size}"
   if @rng.chance(0.2) {
-    title = "say \"{name}\""
+    (title, seconds) = @timed("say \"{name}\"")
     place = @write(title)
     next = @steps(depth)
-    return @add(place, title, :say(next))
+    return @add(place, title, :say(next), seconds)
   }
 
   if depth == 0 { return @last_step() }
@@ -191,7 +233,7 @@ fn Drawing.bad_ending(edit self) -> Int {
     0 => @one_line("hangup", :stranded("the line hangs up on the caller"))
     1 => @one_line("fallback \"{name}\"", :stranded("the fallback \"{name}\" isn't approved"))
     else => {
-      closing_brace = "f{@file}.flow:{@files[@file].size + 1}"
+      closing_brace = @next_place()
       @add(closing_brace, "", :stranded("the block ends without sending the call anywhere"))
     }
   }
@@ -220,7 +262,8 @@ fn Drawing.hours(edit self, depth: Int) -> Int {
   @add(place, "hours", :hours(shifts, otherwise))
 }
 
-fn Drawing.menu(edit self, title: Str, depth: Int) -> Int {
+fn Drawing.menu(edit self, name: Str, depth: Int) -> Int {
+  (title, seconds) = @timed(name)
   place = @write("{title} \{")
   var presses = List<Press>(), unused = copy all_keys
   @rng.shuffle(edit unused)
@@ -231,14 +274,17 @@ fn Drawing.menu(edit self, title: Str, depth: Int) -> Int {
     taken = unused.split_off(max(unused.size - count, 0))
     keys = if is_other { all_keys.filter(key => taken.has(key)) } else { taken }
     label = if is_other { "other" } else { keys.join(", ") }
-    presses.push(Press { keys, next: @block("press {label}", @rng.between(0, depth)) })
+    pressed_at = @next_place()
+    next = @block("press {label}", @rng.between(0, depth))
+    presses.push(Press { place: pressed_at, keys, next })
   }
 
   silence = @last_branch(place, "silence", "this menu has no silence branch", depth)
-  @add(place, title, :menu(presses, silence))
+  @add(place, title, :menu(presses, silence), seconds)
 }
 
-fn Drawing.ring(edit self, title: Str, depth: Int) -> Int {
+fn Drawing.ring(edit self, name: Str, depth: Int) -> Int {
+  (title, seconds) = @timed(name)
   missing = "this ring has no unanswered branch"
   has_braces = not @slips()
   place = @write(if has_braces { "{title} \{" } else { title })
@@ -248,7 +294,7 @@ fn Drawing.ring(edit self, title: Str, depth: Int) -> Int {
     @add(place, "", :stranded(missing))
   }
 
-  @add(place, title, :ring(unanswered))
+  @add(place, title, :ring(unanswered), seconds)
 }
 
 // Closes the step at `place`.
