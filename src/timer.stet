@@ -107,9 +107,17 @@ fn Timer.position(self, step: StepId, second: Int) -> Size {
   @runs[step].partition_point(run => run.first > second)
 }
 
-// The step's run that has this second, which has to be in `minutes`. It may stop short of a change.
-pub fn Timer.run_at(self, step: StepId, second: Second) -> Run {
-  run = @runs[step][@position(step, second)]
-  if not run.first <= second <= run.last { panic("each step is timed for every second") }
-  Run { first: second, last: min(run.last, @minutes.last * 60 + 59), wait: run.wait }
+// The waits that begin at the step in these minutes, which have to be among the timer's. The
+// earliest comes first.
+pub fn Timer.runs_in(self, step: StepId, minutes: Period) -> List<Run> {
+  var found = List<Run>(), second: Second = minutes.first * 60
+  end = minutes.last * 60 + 59
+  for run in reverse @runs[step][..@position(step, second) + 1] {
+    if not run.first <= second <= run.last { break }
+    found.push(Run { first: second, last: min(run.last, end), wait: run.wait })
+    if run.last >= end { return found }
+    second = run.last + 1
+  }
+
+  panic("each step is timed for every second")
 }

@@ -3,14 +3,9 @@ import ./samples { at, flow_of }
 // The waits from the start in these minutes, each with the first second at which it begins.
 fn waits_in(text: Str, first: Minute, last: Minute) -> List<(Int, Int)> {
   flow = flow_of(text)
-  timer = Timer(flow, flow.periods(), Period { first, last })
-  var waits = List<(Int, Int)>()
-  for second in first * 60..last * 60 + 60 {
-    waits.push((second - first * 60, timer.run_at(flow.start, second).wait))
-  }
-
-  waits.dedup_by(each => each.1)
-  waits
+  minutes = Period { first, last }
+  runs = Timer(flow, flow.periods(), minutes).runs_in(flow.start, minutes)
+  runs.map(run => (run.first - first * 60, Int(run.wait)))
 }
 
 test "a wait adds up messages, menus and rings, as far as a fallback or a dead end" {

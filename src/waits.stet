@@ -85,25 +85,17 @@ fn OriginCheck.add_period(
   last = if age == 0 { period.last } else { min(period.last, period.first + longest_call - age) }
 
   before = @survey.longest
-  @survey.add_minutes(timer, @origin.first, Period { first: period.first, last }, limit)
+  for run in timer.runs_in(@origin.first, Period { first: period.first, last }) {
+    @survey.add_run(run, limit)
+  }
+
   if @survey.longest > max(before, limit) {
     minute = if age == 0 { week.minute_at(@survey.second) } else { period.first }
     @approach = Approach { example: history.call_to(flow, @origin.step()), minute }
   }
 }
 
-// Adds the waits that begin at this step in these minutes, which come after all those so far.
-fn Survey.add_minutes(edit self, timer: Timer, step: StepId, minutes: Period, limit: Length) {
-  var second = minutes.first * 60
-  end = minutes.last * 60 + 60
-  while second < end {
-    run = timer.run_at(step, second)
-    last = min(run.last, end - 1)
-    @add_run(Run { first: second, last, wait: run.wait }, limit)
-    second = last + 1
-  }
-}
-
+// The run has to come after all those so far.
 fn Survey.add_run(edit self, run: Run, limit: Length) {
   if run.wait > @longest {
     @longest = run.wait
@@ -111,11 +103,10 @@ fn Survey.add_run(edit self, run: Run, limit: Length) {
   }
 
   if run.wait <= limit { return }
-  var minutes = Period { first: run.first / 60, last: run.last / 60 }
-  if @too_long.last() is some(latest) and minutes.first <= latest.last + 1 {
-    minutes = Period { first: latest.first, last: minutes.last }
-    _ = @too_long.pop()
+  minutes = Period { first: run.first / 60, last: run.last / 60 }
+  if edit @too_long.last() is some(latest) and minutes.first <= latest.last + 1 {
+    latest = Period { first: latest.first, last: minutes.last }
+  } else {
+    @too_long.push(minutes)
   }
-
-  @too_long.push(minutes)
 }
