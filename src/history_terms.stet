@@ -31,6 +31,15 @@ pub spec fn History.has(self, step: StepId, age: Int) -> Bool {
   @stages.size > 0 and @latest().search.has(step, age)
 }
 
+pub spec fn History.youngest(self, step: StepId) -> Age? {
+  if @stages.size > 0 { @latest().search.youngest(step) } else { none }
+}
+
+// Whether it has every call, whatever is pressed, as this period begins.
+pub spec fn History.is_at_pressing(self, flow: Flow, period: Period) -> Bool {
+  @may_press and @is_at(flow, period) and @is_exact(flow, longest_call)
+}
+
 // Whether each call that's traced back really gets to its step at this minute.
 pub spec fn History.has_examples(self, flow: Flow, minute: Minute) -> Bool {
   @is_linked(flow) and @latest().period.first == minute
@@ -184,4 +193,10 @@ spec fn Example.goes_on_to(
       and flow.takes_time(end)
       and leg.ago > (@earlier.get(i + 1)?.ago else 0)
   }
+}
+
+// A new call goes the same way at any minute that's routed alike.
+pub proof fn goes_alike(example: Example, flow: Flow, one: Minute, other: Minute, step: StepId) {
+  require example.leads_to(flow, one, true, step), example.age() == 0, flow.routes_alike(other, one)
+  claim example.leads_to(flow, other, true, step)
 }

@@ -79,9 +79,16 @@ pub fn waiting_loops(flow: Flow, minute: Minute) -> List<StepId> {
 pub fn steps_from(flow: Flow, minute: Minute, first: StepId) -> List<StepId> {
   claim result.size > 0 and result[0] == first
   claim every member in result { leads_to(flow, minute, false, first, member) }
+  claim is_closed(flow, minute, result)
 
   var steps = List<StepId>(), step = first
   loop {
+    invariant every member in steps {
+      member < flow.steps.size
+        and flow.after_waiting(member, minute) is some(next)
+        and (next == step or steps.has(next))
+    }
+
     proof calls.leads_further(flow, minute, false, step, none)
     steps.push(step)
     step = flow.after_waiting(step, minute) else panic("a loop has no ending")

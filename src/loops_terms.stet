@@ -13,6 +13,13 @@ spec fn waits_on_to(flow: Flow, minute: Minute, from: StepId, to: StepId) -> Boo
     and leads_to(flow, minute, false, next, to)
 }
 
+// Whether waiting leads from each of these steps to one of them.
+pub spec fn is_closed(flow: Flow, minute: Minute, steps: [StepId]) -> Bool {
+  every step in steps {
+    step < flow.steps.size and flow.after_waiting(step, minute) is some(next) and steps.has(next)
+  }
+}
+
 // Whether some keys, or none, take a call from this step to an ending.
 pub spec fn has_exit(flow: Flow, minute: Minute, step: StepId) -> Bool {
   any end in 0..flow.steps.size {

@@ -51,9 +51,31 @@ pub fn lines(flow: Flow, checks: [PeriodCheck], timing: WaitCheck?) -> List<Text
     every line in problem.lines(flow) { result.has(line) }
   }
 
+  // So does each long wait.
+  claim if timing is some(checked) {
+    every each in checked.too_long() {
+      result.has(wait_heading(each.origin.spot.place, each.survey.longest, checked.limit))
+    }
+  }
+
   claim every line in verdict(checks, gather(flow, checks), timing) { result.has(line) }
 
   problems = gather(flow, checks)
+  listing(flow, problems, timing) + verdict(checks, problems, timing)
+}
+
+// Lists the problems and long waits in the order of the files' lines.
+fn listing(flow: Flow, problems: [Problem], timing: WaitCheck?) -> List<Text> {
+  claim every problem in problems {
+    every line in problem.lines(flow) { result.has(line) }
+  }
+
+  claim if timing is some(checked) {
+    every each in checked.too_long() {
+      result.has(wait_heading(each.origin.spot.place, each.survey.longest, checked.limit))
+    }
+  }
+
   var entries = problems.map(problem => Entry {
     place: flow.steps[problem.steps[0]].place,
     lines: problem.lines(flow),
@@ -61,8 +83,16 @@ pub fn lines(flow: Flow, checks: [PeriodCheck], timing: WaitCheck?) -> List<Text
 
   // The sort is stable, so long waits follow the other problems on their line.
   if timing is some(checked) { entries.append(long_waits(flow, checked)) }
-  entries.sort_by(entry => (copy entry.place.file, entry.place.line))
-  entries.flat_map(entry => entry.lines + [""]) + verdict(checks, problems, timing)
+  by_place(entries)
+}
+
+fn by_place(entries: [Entry]) -> List<Text> {
+  claim every entry in entries {
+    every line in entry.lines { result.has(line) }
+  }
+
+  sorted = entries.sorted_by(entry => (copy entry.place.file, entry.place.line))
+  sorted.flat_map(entry => entry.lines + [""])
 }
 
 // Returns the problems in the order that they were found.
@@ -331,6 +361,12 @@ fn events(flow: Flow, hops: [Hop]) -> List<Text> {
 
 // Those on one line are in written order.
 fn long_waits(flow: Flow, checked: WaitCheck) -> List<Entry> {
+  claim every each in checked.too_long() {
+    any entry in result {
+      entry.lines.has(wait_heading(each.origin.spot.place, each.survey.longest, checked.limit))
+    }
+  }
+
   checked.too_long().sorted_by(each => each.origin.spot.token).map(each => Entry {
     place: each.origin.spot.place,
     lines: long_wait_lines(flow, each, checked.limit),
@@ -338,6 +374,8 @@ fn long_waits(flow: Flow, checked: WaitCheck) -> List<Entry> {
 }
 
 fn long_wait_lines(flow: Flow, each: OriginCheck, limit: Length) -> List<Text> {
+  claim result.has(wait_heading(each.origin.spot.place, each.survey.longest, limit))
+
   approach = each.approach else panic("a wait that's too long has an example")
   titles = timed_steps(flow, each, limit).map(step => flow.steps[step].title())
   var lines: List<Text> = [

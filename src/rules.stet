@@ -1,8 +1,11 @@
-// The rules in NOTES.md, proved of whatever `check` returns. None of this runs.
+// The rules in NOTES.md, proved of whatever the two checks return. None of this runs.
 import ./calls { Event, after_events, can_be_at, leads_to }
 import ./check { Caller, Fault, Finding, PeriodCheck, is_full_check, passes }
-import ./flow { Flow, StepId }
+import ./flow { Button, Flow, StepId }
 import ./loops
+import ./report
+import ./timer { ends_within }
+import ./waits { OriginCheck, WaitCheck }
 import ./week { Minute }
 
 // If a file passes, then at any minute, a caller who presses nothing and whom nobody answers gets
@@ -157,6 +160,98 @@ pub proof fn only_faulty_files_fail(flow: Flow, checks: [PeriodCheck]) {
       )
     }
   }
+}
+
+// If a file with a limit passes, the wait that begins with a call ends within that limit, at
+// whatever second the call is made.
+pub proof fn first_wait_is_short(flow: Flow, checked: WaitCheck, minute: Minute, second: Int) {
+  require checked.is_full(flow), waits.passes(checked), 0 <= second < 60
+  claim flow.limit is some(limit) and ends_in_time(flow, flow.start, minute * 60 + second, limit)
+
+  calls.leads_to_itself(flow, minute, true, flow.start)
+  prove can_be_at(flow, minute, true, 60, flow.start)
+  if checked.origins.first_where(each => each.origin.key is none) is some(each) {
+    wait_is_short(flow, checked, each, minute, second)
+  }
+}
+
+// So does the wait after any key that has a branch, at any second of a call of up to 60 minutes.
+pub proof fn later_waits_are_short(
+  flow: Flow,
+  checked: WaitCheck,
+  began: Minute,
+  events: [Event],
+  button: Button,
+  second: Int,
+) {
+  require checked.is_full(flow), waits.passes(checked), 0 <= second < 60
+
+  spec call = after_events(flow, began, events)
+  claim if call.age <= 60 and flow.after_pressing(call.step, button) is some(next) {
+    flow.limit is some(limit) and ends_in_time(flow, next, call.minute * 60 + second, limit)
+  }
+
+  calls.events_are_followed(flow, began, true, events, 60)
+  if call.age <= 60
+      and flow.after_pressing(call.step, button) is some(next)
+      and checked.origins.first_where(
+        each => each.origin.key?.from == call.step and each.origin.first == next
+      ) is some(each) {
+    wait_is_short(flow, checked, each, call.minute, second)
+  }
+}
+
+// Whether the wait gets to a fallback or a dead end, and takes no longer than this.
+spec fn ends_in_time(flow: Flow, step: StepId, second: Int, limit: Int) -> Bool {
+  any seconds in 0..=limit { ends_within(flow, step, second, seconds) }
+}
+
+proof fn wait_is_short(
+  flow: Flow,
+  checked: WaitCheck,
+  each: OriginCheck,
+  minute: Minute,
+  second: Int,
+) {
+  require checked.is_full(flow), waits.passes(checked), checked.origins.has(each), 0 <= second < 60
+  require can_be_at(flow, minute, true, 60, each.origin.step())
+  claim ends_in_time(flow, each.origin.first, minute * 60 + second, checked.limit)
+
+  prove each.origin.is_open(flow, minute * 60 + second)
+  prove timer.wait_at(flow, each.origin.first, minute * 60 + second) <= checked.limit
+}
+
+// A long wait's example gets to its menu, in time to press its key at the second that's given, or
+// else is a call at that second. The wait then lasts just as long as is said.
+pub proof fn long_waits_are_real(flow: Flow, checked: WaitCheck, each: OriginCheck) {
+  require checked.is_full(flow), checked.too_long().has(each)
+
+  spec second = each.survey.second
+  spec wait = each.survey.longest
+  spec first = each.origin.first
+  claim each.approach is some(call) and match each.origin.key {
+    none => first == flow.start and call.minute == second / 60 and call.example.age() == 0
+    some(key) => key.button is some(button)
+      and call.example.leads_to(flow, call.minute, true, key.from)
+      and 0 <= second / 60 - call.minute <= 60 - call.example.age()
+      and flow.after_pressing(key.from, button) == first
+  }
+
+  claim flow.limit is some(limit) and wait > limit
+  claim not ends_in_time(flow, first, second, wait - 1)
+  claim wait > 3600 or ends_in_time(flow, first, second, wait)
+}
+
+// Waits fail a file only if one of them is too long.
+pub proof fn only_long_waits_fail(checked: WaitCheck) {
+  claim waits.passes(checked) == checked.too_long().is_empty()
+}
+
+// A file has to pass both checks, and nothing more. The rules about dead ends and loops hold for
+// any flow, so lengths and limits hide none of those.
+pub proof fn both_checks_count(checks: [PeriodCheck], timing: WaitCheck?) {
+  claim report.passes(checks, timing)
+    == (passes(checks) and if timing is some(checked) { waits.passes(checked) } else { true })
 }
 
 spec fn strands_callers(flow: Flow, minute: Minute, step: StepId) -> Bool {

@@ -7,6 +7,8 @@ import ./lengths
 import ./loops
 import ./week { Minute, Period, Second, minutes_per_week }
 
+part timer_terms
+
 // Stands for any wait that outlasts 60 minutes, or never ends.
 pub const over_an_hour = lengths.longest + 1
 
@@ -19,8 +21,10 @@ pub data Run { first: Second, last: Second, wait: Wait }
 // Times the waits that begin in `minutes`. Each step's runs go from the latest to the earliest.
 pub type Timer { pub readonly minutes: Period, runs: List<List<Run>> }
 
-// `periods` are the flow's.
 pub fn Timer.new(flow: Flow, periods: [Period], minutes: Period) -> Timer {
+  proved require flow.is_divided_into(periods)
+  claim result.minutes == minutes and result.is_true(flow)
+
   // A wait that's still going on at the horizon has lasted over an hour, if it began in `minutes`.
   // So it makes no difference what happens then.
   horizon = minutes.last + 61
@@ -28,6 +32,8 @@ pub fn Timer.new(flow: Flow, periods: [Period], minutes: Period) -> Timer {
   var timer = Timer { minutes, runs: List.filled(flow.steps.size, [beyond]) }
   var end = horizon
   while end > minutes.first {
+    invariant timer.minutes == minutes and timer.is_true(flow)
+
     minute = (end - 1) % minutes_per_week
     period = periods.first_where(period => period.has(minute)) else panic("they fill the week")
     start = max(end - 1 - (minute - period.first), minutes.first)
@@ -43,6 +49,9 @@ type Stretch { first: Second, last: Second, minute: Minute }
 
 // Times each step through the stretch, which ends just before the runs so far.
 fn Timer.go_back(edit self, flow: Flow, stretch: Stretch) {
+  proved require @is_true(flow) and stretch.is_steady(flow)
+  claim @is_true(flow) and @minutes == old @minutes
+
   nexts = List.filled_by(flow.steps.size, step => flow.after_waiting(step, stretch.minute))
   for step in loops.waiting_loops(flow, stretch.minute) {
     @time_loop(flow, stretch, nexts, loops.steps_from(flow, stretch.minute, step))
@@ -63,8 +72,15 @@ fn Timer.go_back(edit self, flow: Flow, stretch: Stretch) {
 
 // Each round of a loop gets further back, by as long as the loop lasts.
 fn Timer.time_loop(edit self, flow: Flow, stretch: Stretch, nexts: [StepId?], steps: [StepId]) {
+  proved require @is_true(flow)
+    and stretch.is_steady(flow)
+    and are_nexts(nexts, flow, stretch.minute)
+  proved require loops.is_closed(flow, stretch.minute, steps)
+  claim @is_true(flow) and @minutes == old @minutes
+
   if steps.all(step => flow.seconds_at(step) == 0) {
     for step in steps {
+      proof spinning_is_true(flow, @horizon(), stretch, steps, step)
       @add(step, Run { first: stretch.first, last: stretch.last, wait: over_an_hour })
     }
 
@@ -78,18 +94,32 @@ fn Timer.time_loop(edit self, flow: Flow, stretch: Stretch, nexts: [StepId?], st
 
 // Times the step as far back in the stretch as the next step's runs allow.
 fn Timer.extend(edit self, flow: Flow, stretch: Stretch, step: StepId, after: StepId?) {
-  next = after else return @add(step, Run { first: stretch.first, last: stretch.last, wait: 0 })
+  proved require @is_true(flow) and stretch.is_steady(flow)
+  proved require step < flow.steps.size and after == flow.after_waiting(step, stretch.minute)
+  claim @is_true(flow) and @minutes == old @minutes
+
+  next = after else {
+    proof endings_are_true(flow, @horizon(), stretch, step)
+    return @add(step, Run { first: stretch.first, last: stretch.last, wait: 0 })
+  }
+
   length = flow.seconds_at(step)
   for index in @position(next, @earliest(step) - 1 + length)..@runs[next].size {
     later = @runs[next][index]
     first = max(later.first - length, stretch.first)
     last = min(later.last - length, min(@earliest(step) - 1, stretch.last))
     if first > last { return }
-    @add(step, Run { first, last, wait: min(length + later.wait, over_an_hour) })
+    run = Run { first, last, wait: min(length + later.wait, over_an_hour) }
+    proof earlier_is_true(flow, @horizon(), stretch, step, next, later, run)
+    @add(step, run)
   }
 }
 
 fn Timer.add(edit self, step: StepId, run: Run) {
+  claim @minutes == old @minutes and every flow: Flow {
+    if (old self).is_true(flow) and run.is_true(flow, @horizon(), step) { @is_true(flow) }
+  }
+
   if edit @runs[step].last() is some(later)
       and later.wait == run.wait
       and later.first == run.last + 1 {
@@ -110,9 +140,25 @@ fn Timer.position(self, step: StepId, second: Int) -> Size {
 // The waits that begin at the step in these minutes, which have to be among the timer's. The
 // earliest comes first.
 pub fn Timer.runs_in(self, step: StepId, minutes: Period) -> List<Run> {
+  proved require minutes.last <= @minutes.last
+  claim fill(result, minutes)
+  claim every flow: Flow {
+    every run in result {
+      if @is_true(flow) { run.is_exact(flow, step) }
+    }
+  } by {
+    is_as_it_seems(flow, @horizon(), step, run)
+  }
+
   var found = List<Run>(), second: Second = minutes.first * 60
   end = minutes.last * 60 + 59
   for run in reverse @runs[step][..@position(step, second) + 1] {
+    invariant every flow: Flow {
+      if @is_true(flow) {
+        every each in found { each.is_true(flow, @horizon(), step) }
+      }
+    }
+
     if not run.first <= second <= run.last { break }
     found.push(Run { first: second, last: min(run.last, end), wait: run.wait })
     if run.last >= end { return found }

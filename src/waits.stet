@@ -1,11 +1,14 @@
 // Holds every wait to the limit, from the start and from each key that has a branch.
+import ./calls { can_be_at }
 import ./flow { Button, Flow, StepId }
-import ./history { Example, History }
+import ./history { Example, History, goes_alike }
 import ./lengths { Length }
-import ./search { Hop, longest_call }
-import ./timer { Run, Timer, Wait }
+import ./search { Age, Hop, longest_call }
+import ./timer { Run, Timer, Wait, wait_at }
 import ./tokens { Spot }
 import ./week { Minute, Period, Second, minutes_per_week }
+
+part waits_terms
 
 // A `start` or a `press`, with the key that's pressed, and the step at which its waits begin.
 pub data Origin { spot: Spot, key: Hop?, first: StepId }
@@ -27,14 +30,35 @@ const minutes_per_timer = 120
 
 // Returns none if there's no limit.
 pub fn check(flow: Flow) -> WaitCheck? {
+  claim if result is some(checked) { checked.is_full(flow) } else { flow.limit is none }
+
   limit = try flow.limit
   periods = flow.periods()
-  var checks = origins(flow).map(origin => OriginCheck { origin })
+  all = origins(flow)
+  var checks = all.map(origin => OriginCheck { origin })
   var history = History(flow, periods, true), timer = timer_for(flow, periods, periods[0])
-  for period in periods {
+  for done, period in periods {
+    spec start = if done == 0 { 0 } else { periods[done - 1].last + 1 }
+
+    invariant history.may_press and history.is_ready_for(flow, start) and timer.is_true(flow)
+    invariant checks.size == all.size and every i in 0..all.size {
+      checks[i].origin == all[i] and checks[i].is_right(flow, limit, start * 60)
+    }
+
     history.advance(flow, period)
     if timer.minutes.last < period.last { timer = timer_for(flow, periods, period) }
-    for edit each in checks { each.add_period(flow, limit, period, history, timer) }
+    for count, edit each in checks {
+      invariant checks.size == all.size and every i in 0..all.size {
+        checks[i].origin == all[i]
+          and checks[i].is_right(
+            flow,
+            limit,
+            if i < count { period.last * 60 + 60 } else { period.first * 60 },
+          )
+      }
+
+      each.add_period(flow, limit, period, history, timer)
+    }
   }
 
   WaitCheck { limit, origins: checks }
@@ -52,16 +76,39 @@ pub fn passes(waits: WaitCheck?) -> Bool {
 }
 
 fn timer_for(flow: Flow, periods: [Period], period: Period) -> Timer {
+  proved require flow.is_divided_into(periods)
+  claim result.is_true(flow) and result.minutes.last >= period.last
+
   last = min(max(period.last, period.first + minutes_per_timer - 1), minutes_per_week - 1)
   Timer(flow, periods, Period { first: period.first, last })
 }
 
 fn origins(flow: Flow) -> List<Origin> {
+  claim are_all_origins(flow, result)
+
   var origins: List<Origin> = [Origin { spot: flow.start_spot, key: none, first: flow.start }]
   for from, step in flow.steps {
+    invariant origins.size > 0
+      and origins[0].key is none
+      and every origin in origins { origin.is_real(flow) }
+    invariant every menu in 0..from { has_keys_of(flow, menu, origins) }
+
     :menu(_, choices, _) = step.action else continue
-    for choice in choices {
-      button = Button.all.first_where(button => choice.buttons.has(button)) else continue
+    for done, choice in choices {
+      invariant origins.size > 0
+        and origins[0].key is none
+        and every origin in origins { origin.is_real(flow) }
+      invariant every menu in 0..from { has_keys_of(flow, menu, origins) }
+      invariant every i in 0..done {
+        every button: Button {
+          if flow.after_pressing(from, button) == choices[i].next {
+            has_branch(origins, from, choices[i].next)
+          }
+        }
+      }
+
+      button = Button.all.first_where(button => flow.after_pressing(from, button) == choice.next)
+        else continue
       origins.push(Origin { spot: choice.spot, key: Hop { from, button }, first: choice.next })
     }
   }
@@ -70,7 +117,7 @@ fn origins(flow: Flow) -> List<Origin> {
 }
 
 // The step that a call has to be at for a wait to begin here.
-fn Origin.step(self) -> StepId { @key?.from else @first }
+pub fn Origin.step(self) -> StepId { @key?.from else @first }
 
 fn OriginCheck.add_period(
   edit self,
@@ -80,23 +127,56 @@ fn OriginCheck.add_period(
   history: History,
   timer: Timer,
 ) {
+  proved require flow.is_steady(period) and history.is_at_pressing(flow, period)
+  proved require timer.is_true(flow) and period.last <= timer.minutes.last
+  proved require @origin.is_real(flow) and @is_right(flow, limit, period.first * 60)
+  claim @origin == old @origin and @is_right(flow, limit, period.last * 60 + 60)
+
+  proof is_open_until_too_old(flow, @origin, period, history, history.youngest(@origin.step()))
+
   // New calls can get there throughout the period. Any others stay until they're too old.
-  age = history.age_at(@origin.step()) else return
+  age = history.age_at(@origin.step()) else {
+    proof skips_closed(@survey, flow, @origin, limit, period.first * 60, period.last * 60 + 60)
+    return
+  }
+
   last = if age == 0 { period.last } else { min(period.last, period.first + longest_call - age) }
 
   before = @survey.longest
-  for run in timer.runs_in(@origin.first, Period { first: period.first, last }) {
+  runs = timer.runs_in(@origin.first, Period { first: period.first, last })
+  for done, run in runs {
+    spec end = if done == 0 { period.first * 60 } else { runs[done - 1].last + 1 }
+
+    invariant @survey.has_longest(flow, @origin, end)
+      and @survey.has_minutes(flow, @origin, limit, end)
+    invariant @survey.longest >= before
+      and if @survey.longest == before {
+        @survey.second == (old @survey).second
+      } else {
+        @survey.second >= period.first * 60
+      }
+
+    spec so_far = @survey
     @survey.add_run(run, limit)
+    proof run_is_counted(so_far, @survey, flow, @origin, limit, run)
   }
 
+  proof skips_closed(@survey, flow, @origin, limit, last * 60 + 60, period.last * 60 + 60)
   if @survey.longest > max(before, limit) {
     minute = if age == 0 { week.minute_at(@survey.second) } else { period.first }
-    @approach = Approach { example: history.call_to(flow, @origin.step()), minute }
+    example = history.call_to(flow, @origin.step())
+    proof if age == 0 {
+      goes_alike(example, flow, period.first, minute, @origin.step())
+    }
+
+    @approach = Approach { example, minute }
   }
 }
 
 // The run has to come after all those so far.
 fn Survey.add_run(edit self, run: Run, limit: Length) {
+  claim @is_after(old self, run, limit)
+
   if run.wait > @longest {
     @longest = run.wait
     @second = run.first
