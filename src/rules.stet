@@ -169,7 +169,6 @@ pub proof fn first_wait_is_short(flow: Flow, checked: WaitCheck, minute: Minute,
   claim flow.limit is some(limit) and ends_in_time(flow, flow.start, minute * 60 + second, limit)
 
   calls.leads_to_itself(flow, minute, true, flow.start)
-  prove can_be_at(flow, minute, true, 60, flow.start)
   if checked.origins.first_where(each => each.origin.key is none) is some(each) {
     wait_is_short(flow, checked, each, minute, second)
   }
@@ -218,7 +217,6 @@ proof fn wait_is_short(
   claim ends_in_time(flow, each.origin.first, minute * 60 + second, checked.limit)
 
   prove each.origin.is_open(flow, minute * 60 + second)
-  prove timer.wait_at(flow, each.origin.first, minute * 60 + second) <= checked.limit
 }
 
 // A long wait's example gets to its menu, in time to press its key at the second that's given, or

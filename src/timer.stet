@@ -98,10 +98,7 @@ fn Timer.extend(edit self, flow: Flow, stretch: Stretch, step: StepId, after: St
   proved require step < flow.steps.size and after == flow.after_waiting(step, stretch.minute)
   claim @is_true(flow) and @minutes == old @minutes
 
-  next = after else {
-    proof endings_are_true(flow, @horizon(), stretch, step)
-    return @add(step, Run { first: stretch.first, last: stretch.last, wait: 0 })
-  }
+  next = after else return @add(step, Run { first: stretch.first, last: stretch.last, wait: 0 })
 
   length = flow.seconds_at(step)
   for index in @position(next, @earliest(step) - 1 + length)..@runs[next].size {

@@ -120,21 +120,6 @@ proof fn ends_after(flow: Flow, step: StepId, second: Int, seconds: Int, moves: 
 proof fn is_as_it_seems(flow: Flow, horizon: Int, step: StepId, run: Run) {
   require run.last + 3600 < horizon, run.is_true(flow, horizon, step)
   claim run.is_exact(flow, step)
-
-  prove every second in run.first..=run.last { wait_at(flow, step, second) == run.wait } by {
-    prove seems_to_last(flow, horizon, step, second, run.wait)
-  }
-}
-
-proof fn endings_are_true(flow: Flow, horizon: Int, stretch: Stretch, step: StepId) {
-  require step < flow.steps.size, flow.is_ending(step)
-  claim Run { first: stretch.first, last: stretch.last, wait: 0 }.is_true(flow, horizon, step)
-
-  prove every second: Int, seconds: Int {
-    ends_within(flow, step, second, seconds) == (seconds >= 0)
-  } by {
-    takes_one_step(flow, step, second, seconds)
-  }
 }
 
 proof fn earlier_is_true(
@@ -165,10 +150,7 @@ proof fn earlier_is_true(
       }
     }
   } by {
-    prove flow.after_waiting(step, minute_of(second)) == next
-    prove seems_to_last(flow, horizon, next, second + length, later.wait)
     takes_one_step(flow, step, second, seconds)
-    takes_one_step(flow, next, second + length, seconds - length)
   }
 }
 

@@ -88,9 +88,6 @@ fn origins(flow: Flow) -> List<Origin> {
 
   var origins: List<Origin> = [Origin { spot: flow.start_spot, key: none, first: flow.start }]
   for from, step in flow.steps {
-    invariant origins.size > 0
-      and origins[0].key is none
-      and every origin in origins { origin.is_real(flow) }
     invariant every menu in 0..from { has_keys_of(flow, menu, origins) }
 
     :menu(_, choices, _) = step.action else continue
@@ -98,7 +95,6 @@ fn origins(flow: Flow) -> List<Origin> {
       invariant origins.size > 0
         and origins[0].key is none
         and every origin in origins { origin.is_real(flow) }
-      invariant every menu in 0..from { has_keys_of(flow, menu, origins) }
       invariant every i in 0..done {
         every button: Button {
           if flow.after_pressing(from, button) == choices[i].next {
@@ -135,10 +131,7 @@ fn OriginCheck.add_period(
   proof is_open_until_too_old(flow, @origin, period, history, history.youngest(@origin.step()))
 
   // New calls can get there throughout the period. Any others stay until they're too old.
-  age = history.age_at(@origin.step()) else {
-    proof skips_closed(@survey, flow, @origin, limit, period.first * 60, period.last * 60 + 60)
-    return
-  }
+  age = history.age_at(@origin.step()) else return
 
   last = if age == 0 { period.last } else { min(period.last, period.first + longest_call - age) }
 

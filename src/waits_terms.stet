@@ -111,10 +111,7 @@ proof fn is_open_until_too_old(
     history.is_at_pressing(flow, period),
     origin.step() < flow.steps.size
   require history.youngest(origin.step()) == age
-  claim origin.step() != flow.start or age == 0 by {
-    calls.leads_to_itself(flow, period.first, true, flow.start)
-    prove can_be_at(flow, period.first, true, 0, flow.start)
-  }
+  claim origin.step() != flow.start or age == 0
 
   claim every second in period.first * 60..period.last * 60 + 60 {
     origin.is_open(flow, second)
