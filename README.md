@@ -2,7 +2,7 @@
 
 Checks a helpline's phone routing for every minute of the week. It follows key presses, silence and
 unanswered calls, prints the flow as an outline, and gives a day, a time and keys for each place
-where a caller could be stranded.
+where a caller could be stranded. It can also hold every caller's wait to a limit.
 
     stet build -o tmp/callflow
     tmp/callflow examples/helpline.flow examples/shared.flow
@@ -78,6 +78,7 @@ Any ring may go unanswered, so every call needs a way to an approved fallback.
 | LOOP WITH NO EXIT | No keys lead from a loop to the end of the call. It's reported even if no call gets into it. | yes |
 | SILENT LOOP | A key leads out of a loop, but a caller who presses nothing is held there. | yes |
 | WARNING | A key leads out of a loop, and only a caller who has pressed a key gets in. | no |
+| LONG WAIT | A wait from a `start` or a `press` can last longer than the limit. | yes |
 
 A call can last 60 minutes, so one that begins at 16:59 may be on the line at 17:59, but not at
 18:00. Time passes during a message, a menu or a ring, and the call is followed through every change
@@ -90,6 +91,41 @@ of hours within that limit. What it meets counts like any other problem:
 
 The verdict's line "A caller who presses nothing can be stranded" speaks only of calls that meet no
 change of hours. A problem such as this one fails the file, but adds no hours to that line.
+
+## Waits
+
+A `say`, `menu` or `ring` may have a length after its text, and any one file may set a limit. Both
+are from 1s to 60m. With a limit, each of those steps needs a length, even if no call gets there.
+
+    max-wait 3m
+
+    piece evening {
+      say "Please hold." 5s
+      ring "Evening" 1m30s { unanswered { fallback "Voicemail" } }
+    }
+
+A wait begins as a call begins, and afresh at each key that has a branch. Nobody answers, nothing is
+pressed and each step lasts exactly its length, until a fallback or a dead end. An `hours` step goes
+by the clock as the wait gets to it. A call can begin at any second, and a key can be pressed at any
+second of a minute in which a call can be at its menu: until 17:59:59 if that closes at 17:00.
+
+A wait that's longer than the limit fails the file. One that outlasts 60 minutes, or never ends, is
+`over 60m`. So with a limit, a loop that would only get a WARNING can fail the file.
+
+    line.flow:3: LONG WAIT: a caller can wait 3m30s from here, and the limit is 3m
+      When:    daily 16:58-17:00
+      Example: call on Mon 16:58 and press nothing
+      Wait:    Mon 16:58:00 > ring "Day" 2m > ring "Evening" 1m30s
+
+    FAIL: 1 problem. Every minute of the week was checked, in 22 periods.
+    The longest wait is 3m30s, and the limit is 3m.
+
+"When" has every minute in which a wait that's too long can begin. The rest is about the longest,
+and the earliest in the week of any that are as long. "Example" and "Path" lead to its beginning.
+"Wait" gives its first second and its steps, which for `over 60m` stop once it's past the limit.
+
+Lengths count only within waits, since phone systems overrun. Dead ends, loops and periods are found
+just as they are without lengths, so a call may still spend up to an hour in a `ring` of 30s.
 
 ## What's proved, and what's tested
 
@@ -117,8 +153,18 @@ These are proved for any routing, once it has been read.
 - A fault is put down to a change of hours only if no new call meets it in that period, and to a
   longer call only if none from the minute before does. If a new call meets it with no keys, it
   isn't put down to a key press.
-- A routing fails only if it has a dead end that a call can get to, a loop with no exit, or a loop
-  that holds a caller who presses nothing.
+- A routing fails only if it has a dead end that a call can get to, a loop with no exit, a loop that
+  holds a caller who presses nothing, or a wait that's too long.
+
+**Waits** (src/rules.stet and src/waits.stet)
+- If a routing with a limit passes, every wait ends within the limit, however the hours change
+  during it. That holds for a call at any second, and for any key at any second of a call of up to 60
+  minutes.
+- Each long wait that's found has an example call that gets to its beginning within 60 minutes, and
+  the wait then lasts exactly as long as was found, or over 60m. No wait from there is longer, and no
+  earlier one is as long.
+- The minutes that are found for it are just those in which a wait that's too long can begin.
+- All that's proved about dead ends and loops holds whatever the lengths and the limit are.
 
 **The report and the exit code** (src/report.stet and src/main.stet)
 - Everything that's found has a heading in the report that's printed. The verdict is printed too,
@@ -135,14 +181,17 @@ The proofs stop at the parser on one side, and at the wording on the other. So t
 - That the parser makes the steps that a file describes, and refuses a file at its first mistake.
 - The words for each problem's place, hours, example and loop, the order of the problems, the
   verdict's counts, and the hours at which it says that a silent caller can be stranded.
+- The words for each long wait, including the steps on its "Wait" line, and the line that gives the
+  longest wait.
 - That an example begins as late as it can, and that a fault isn't listed again for longer calls.
 - The outline.
-- That the command finishes and doesn't crash. test/run.sh runs it on very large files, with a
-  limit on its time.
+- That the command finishes and doesn't crash. The scripts in test/ run it on very large files, with
+  a limit on its time.
 
-That every step leads to a step which exists is checked on each run, as the files are read.
+Three things are checked on each run: that every step leads to a step which exists, that with a limit
+every message, menu and ring has a length, and that no second was left untimed.
 
 The tests draw routings with nested blocks, several files, every key, steps with many branches and
 hours, and hours that change close together. They compare the outline and the report with a separate
 model that tries all 10,080 minutes. They read each printed day and time back into minutes, and dial
-each printed example.
+each printed example. A second model sits through the wait from each second of the week.
