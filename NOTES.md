@@ -1,14 +1,16 @@
 # Notes
 
 ## Open questions about the spec
-- May the limit be 0s, or over 60m? The ticket gives a range only for the lengths of steps. For now
-  the limit has the same range, since waits over 60m count as equal and can't be held to a longer one.
+- What if a caller gets to a `goodbye` with no key, as in `silence { goodbye }`? The ticket speaks
+  only of callers who press one. SPEC.md says that a caller who presses nothing must reach a person
+  or an approved fallback, so for now it's a dead end for that caller, and fails the file.
 
 ## Rules that must always hold
 1. Every minute of the week is checked, including hours that cross midnight or the end of Sunday.
 2. If a file passes, a caller who presses nothing gets to a person or an approved fallback, however
    often the hours change in a call of up to 60 minutes.
-3. Every dead end that such a call can get to, by any keys, is reported and fails the file.
+3. Every dead end that such a call can get to, by any keys, is reported and fails the file. A
+   `goodbye` is one only for a caller who has pressed nothing.
 4. A loop with no exit is always reported, even if no caller can get into it today.
 5. Each example call really leads to its problem, and lasts no more than 60 minutes.
 6. A file that can't be read or understood never passes.
@@ -16,6 +18,7 @@
    during it.
 8. Each LONG WAIT's example really waits as long as its heading says.
 9. Lengths and limits never hide a dead end or a loop.
+10. A caller who chooses `goodbye` by a key is never reported as stranded there.
 
 ## Other rules
 - Times are those on the helpline's own clock. There are no dates, holidays or time zones.
@@ -35,6 +38,10 @@
   ahead of any mistake that's written after the step.
 - Blocks nest at most 1,000 deep, so that the stack can't overflow. Includes have no such limit.
 - A dead end that no call can get to isn't reported.
+- A key that a menu ignores doesn't choose a `goodbye`.
+- A `goodbye` that strands silent callers is listed only for their hours and with their example, even
+  if a key leads there too. The outline still shows it as `goodbye`, since it shows a piece once for
+  all callers.
 - Periods that route calls alike share one outline, which shows each piece once. It's never cut
   short, however long it is.
 - A fault gets one example, from the first period that has it, however many paths lead to it. It's
