@@ -87,7 +87,7 @@ test "a mistake's message can't send escape codes either" with scenarios {
   with_tool(() => {
     write_file("a.flow", "\u{1b}[2J\u{202e}")
     expect run_command("a.flow") == refusal(
-      "a.flow:1: expected `start`, `piece` or `approve`, but found `\\x1b[2J\\xe2\\x80\\xae`"
+      "a.flow:1: expected `start`, `piece`, `approve` or `max-wait`, but found `\\x1b[2J\\xe2\\x80\\xae`"
     )
   })
 }
@@ -114,7 +114,7 @@ test "the mistake that's given is the first, and has its line" with scenarios {
   with_tool(() => {
     write_file("a.flow", "aprove \"v\"\nstart \{\nsay \"Hello\nfallback \"v\" }")
     expect run_command("a.flow")
-      == refusal("a.flow:1: expected `start`, `piece` or `approve`, but found `aprove`")
+      == refusal("a.flow:1: expected `start`, `piece`, `approve` or `max-wait`, but found `aprove`")
   })
 }
 
@@ -563,4 +563,16 @@ test "a wait goes on past the end of Sunday" with scenarios {
 
     `
   expect_run([("line.flow", line)], CommandResult { exit_code: 1, stdout })
+}
+
+test "the message for a misspelled limit names `max-wait`" with scenarios {
+  line = `
+    approve "Crisis line"
+    maxwait 3m
+    start { fallback "Crisis line" }
+    `
+  expect_run(
+    [("line.flow", line)],
+    refusal("line.flow:2: expected `start`, `piece`, `approve` or `max-wait`, but found `maxwait`"),
+  )
 }

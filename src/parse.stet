@@ -117,7 +117,7 @@ fn Draft.read_definition(edit self, edit input: Tokens) {
 
     @limit = Limit { place, length: lengths.read(edit input) }
   } else {
-    fail input.unexpected("`start`, `piece` or `approve`")
+    fail input.unexpected("`start`, `piece`, `approve` or `max-wait`")
   }
 }
 

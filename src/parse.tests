@@ -76,7 +76,8 @@ test "a mistake is given with its line" {
   expect mistake_in(`start { fallback “a” }`)
     == "1: expected a fallback's name in straight double quotes, but found `“a”`"
   expect mistake_in(`approve " "`) == "1: expected a fallback's name, but found \" \""
-  expect mistake_in(`start {} }`) == "1: expected `start`, `piece` or `approve`, but found `}`"
+  expect mistake_in(`start {} }`)
+    == "1: expected `start`, `piece`, `approve` or `max-wait`, but found `}`"
   expect mistake_in(`start hangup`) == "1: expected `\{`, but found `hangup`"
   expect mistake_in(`start { include "a" }`) == "1: expected a piece's name, but found \"a\""
   expect mistake_in(`start { menu "a" { press 1, 1 {} } }`)
