@@ -114,7 +114,7 @@ fn find_dead_ends(flow: Flow, callers: Callers) -> List<Finding> {
 
   var findings = List<Finding>()
   for step in 0..flow.steps.size {
-    if flow.is_dead_end(step) and callers.first_at(step) is some(caller) {
+    if callers.first_stranded_at(flow, step) is some(caller) {
       findings.push(Finding { fault: :dead_end, step, caller })
     }
   }
@@ -195,4 +195,10 @@ fn Callers.first_at(self, step: StepId) -> Caller? {
 
 fn Callers.first_silent_at(self, step: StepId) -> Caller? {
   Caller.all.first_where(caller => not caller.may_press and @reach(caller, step))
+}
+
+// A caller who may press keys, and presses none, is also one of the silent kinds.
+fn Callers.first_stranded_at(self, flow: Flow, step: StepId) -> Caller? {
+  if flow.is_dead_end(step) { return @first_at(step) }
+  if flow.is_goodbye(step) { @first_silent_at(step) } else { none }
 }

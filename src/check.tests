@@ -83,3 +83,40 @@ test "a late silent caller doesn't hide the warning for the rest of the period" 
   expect found_in(text).filter(found => found.0 == nine)
     == [(nine, :silent_loop, :late_silent), (nine, :needs_key, :pressing)]
 }
+
+test "a goodbye is a dead end for a caller who has pressed nothing" {
+  text = each(
+    `start { goodbye }`,
+    `start { ring "Team" { unanswered { goodbye } } }`,
+    `start { menu "m" { press 9 { goodbye } silence { goodbye } } }`,
+  )
+  expect found_in(text) == [(0, :dead_end, :silent)] and not file_passes(text)
+}
+
+test "a key chooses a goodbye, even if the caller is silent at a later menu" {
+  text = `approve "v" start { menu "a" { press 3 { menu "b" { silence { goodbye } } } silence { fallback "v" } } }`
+  expect found_in(text) == [] and file_passes(text)
+}
+
+test "a goodbye that no call gets to is no fault" {
+  expect file_passes(`approve "v" start { fallback "v" } piece unused { goodbye }`)
+}
+
+test "a key to a goodbye doesn't excuse a loop that holds a silent caller" {
+  text = `start { include a } piece a { menu "a" { press 9 { goodbye } silence { include a } } }`
+  expect found_in(text) == [(0, :silent_loop, :silent)] and not file_passes(text)
+}
+
+test "a key to a goodbye doesn't hide a silent caller who gets there as the hours change" {
+  text = `
+    approve "v"
+    start { hours { mon 09:00-17:00 { say "a" include b } otherwise { include m } } }
+    piece b { hours { mon 09:00-CLOSES { fallback "v" } otherwise { include leave } } }
+    piece m { menu "m" { press 9 { include leave } silence { fallback "v" } } }
+    piece leave { goodbye }
+    `
+  expect found_in(text.replace("CLOSES", "17:00")) == [(at(:mon, 17), :dead_end, :late_silent)]
+  expect found_in(text.replace("CLOSES", "17:59")) == [(at(:mon, 17, 59), :dead_end, :long_silent)]
+  expect not file_passes(text.replace("CLOSES", each("17:00", "17:59")))
+  expect file_passes(text.replace("CLOSES", "18:00"))
+}

@@ -32,6 +32,7 @@ pub type Action =
   | ring(group: Text, unanswered: StepId)
   | fallback(name: Text)
   | hang_up
+  | goodbye
   | gap(Gap)
 
 // The step much as a file has it, without its branches.
@@ -49,6 +50,7 @@ fn Action.title(self) -> Text {
     :ring(group, _) => "ring \"{group}\""
     :fallback(name) => "fallback \"{name}\""
     :hang_up => "hangup"
+    :goodbye => "goodbye"
     :gap(_) => "nothing"
   }
 }
@@ -83,7 +85,7 @@ fn is_linked(action: Action, count: Size, pieces: Map<Text, StepId>) -> Bool {
     :include(piece) => pieces.get(piece) is some(next) and next < count
     :hours(branches, otherwise) => otherwise < count and branches.all(branch => branch.next < count)
     :menu(_, choices, silence) => silence < count and choices.all(choice => choice.next < count)
-    :fallback(_) | :hang_up | :gap(_) => true
+    :fallback(_) | :hang_up | :goodbye | :gap(_) => true
   }
 }
 
@@ -97,7 +99,7 @@ pub fn Flow.after_waiting(self, step: StepId, minute: Minute) -> StepId? {
     :say(_, next) | :menu(_, _, next) | :ring(_, next) => next
     :include(piece) => @pieces.get(piece)
     :hours(branches, otherwise) => open_branch(branches, minute)?.next else otherwise
-    :fallback(_) | :hang_up | :gap(_) => none
+    :fallback(_) | :hang_up | :goodbye | :gap(_) => none
   }
 }
 
@@ -134,7 +136,7 @@ pub fn Flow.seconds_at(self, step: StepId) -> Int {
 pub fn Flow.is_ending(self, step: StepId) -> Bool {
   require step < @steps.size
 
-  @steps[step].action is :fallback(_) | :hang_up | :gap(_)
+  @steps[step].action is :fallback(_) | :hang_up | :goodbye | :gap(_)
 }
 
 pub fn Flow.is_approved_fallback(self, step: StepId) -> Bool {
@@ -143,10 +145,24 @@ pub fn Flow.is_approved_fallback(self, step: StepId) -> Bool {
   @steps[step].action is :fallback(name) and @approved.has(name)
 }
 
+pub fn Flow.is_goodbye(self, step: StepId) -> Bool {
+  require step < @steps.size
+
+  @steps[step].action is :goodbye
+}
+
+// Whether any caller who gets here is stranded, whatever they've pressed.
 pub fn Flow.is_dead_end(self, step: StepId) -> Bool {
   require step < @steps.size
 
-  @is_ending(step) and not @is_approved_fallback(step)
+  @is_ending(step) and not @is_approved_fallback(step) and not @is_goodbye(step)
+}
+
+// Whether it's a dead end for this caller. One who has pressed no key hasn't chosen a goodbye.
+pub fn Flow.strands(self, step: StepId, has_pressed: Bool) -> Bool {
+  require step < @steps.size
+
+  @is_dead_end(step) or (@is_goodbye(step) and not has_pressed)
 }
 
 // Divides the week wherever an hours condition changes.

@@ -576,3 +576,258 @@ test "the message for a misspelled limit names `max-wait`" with scenarios {
     refusal("line.flow:2: expected `start`, `piece`, `approve` or `max-wait`, but found `maxwait`"),
   )
 }
+
+test "a key may end the call at a goodbye, at once or after a message" with scenarios {
+  line = `
+    approve "Crisis line"
+    start {
+      menu "For our address, press 3. To leave, press 9." {
+        press 3 { say "We're at 4 Mill Lane." goodbye }
+        press 9 { goodbye }
+        silence { ring "Listeners" { unanswered { fallback "Crisis line" } } }
+      }
+    }
+    `
+  stdout = `
+    all week
+      menu "For our address, press 3. To leave, press 9."
+        press 3:
+          say "We're at 4 Mill Lane."
+          goodbye
+        press 9:
+          goodbye
+        silence:
+          ring "Listeners"
+            answered: a person
+            unanswered:
+              fallback "Crisis line" (approved)
+
+    PASS: no dead ends or loops without an exit. Every minute of the week was checked, in 1 period.
+
+    `
+  expect_run([("line.flow", line)], CommandResult { stdout })
+}
+
+test "a key chooses a goodbye through hours, a ring and a piece of that name" with scenarios {
+  line = `
+    approve "Crisis line"
+    start {
+      menu "Main" {
+        press 2 {
+          hours {
+            mon-fri 09:00-17:00 { ring "Office" { unanswered { include goodbye } } }
+            otherwise { say "The office is shut." include goodbye }
+          }
+        }
+        press 9 { include goodbye }
+        silence { fallback "Crisis line" }
+      }
+    }
+    `
+  pieces = `
+    piece goodbye { say "Take care." goodbye }
+    `
+  stdout = `
+    Mon-Thu 17:00-09:00; Fri 17:00 to Mon 09:00
+      menu "Main"
+        press 2:
+          say "The office is shut."
+          include goodbye
+          say "Take care."
+          goodbye
+        press 9:
+          include goodbye (shown above)
+        silence:
+          fallback "Crisis line" (approved)
+
+    Mon-Fri 09:00-17:00
+      menu "Main"
+        press 2:
+          ring "Office"
+            answered: a person
+            unanswered:
+              include goodbye
+              say "Take care."
+              goodbye
+        press 9:
+          include goodbye (shown above)
+        silence:
+          fallback "Crisis line" (approved)
+
+    PASS: no dead ends or loops without an exit. Every minute of the week was checked, in 11 periods.
+
+    `
+  expect_run([("line.flow", line), ("shared.flow", pieces)], CommandResult { stdout })
+}
+
+test "a hangup beside a goodbye is still a dead end" with scenarios {
+  line = `
+    approve "Crisis line"
+    start {
+      menu "Main" {
+        press 8 { hangup }
+        press 9 { goodbye }
+        silence { fallback "Crisis line" }
+      }
+    }
+    `
+  stdout = `
+    all week
+      menu "Main"
+        press 8:
+          DEAD END at line.flow:4: the line hangs up on the caller
+        press 9:
+          goodbye
+        silence:
+          fallback "Crisis line" (approved)
+
+    line.flow:4: DEAD END: the line hangs up on the caller
+      When:    all week
+      Example: call on Mon 00:00 and press 8
+      Path:    press 8
+
+    FAIL: 1 problem. Every minute of the week was checked, in 1 period.
+
+    `
+  expect_run([("line.flow", line)], CommandResult { exit_code: 1, stdout })
+}
+
+test "a key that leads to a goodbye is a way out of a loop" with scenarios {
+  line = `
+    approve "Crisis line"
+    start { menu "Main" { press 3 { include address } silence { fallback "Crisis line" } } }
+    piece address {
+      menu "We're at 4 Mill Lane. To finish, press 9." {
+        press 9 { goodbye }
+        silence { include address }
+      }
+    }
+    `
+  stdout = `
+    all week
+      menu "Main"
+        press 3:
+          include address
+          menu "We're at 4 Mill Lane. To finish, press 9."
+            press 9:
+              goodbye
+            silence:
+              include address (shown above)
+        silence:
+          fallback "Crisis line" (approved)
+
+    line.flow:4: WARNING: a caller who stops pressing keys here never gets to a fallback
+      When:    all week
+      Example: call on Mon 00:00 and press 3
+      Path:    press 3
+      Loop:    menu "We're at 4 Mill Lane. To finish, press 9." > include address > and round again
+
+    PASS: no dead ends or loops without an exit, with 1 warning. Every minute of the week was checked, in 1 period.
+
+    `
+  expect_run([("line.flow", line)], CommandResult { stdout })
+}
+
+test "a wait ends at a goodbye, which adds nothing to it" with scenarios {
+  line = `
+    approve "Crisis line"
+    max-wait 1m
+    start {
+      menu "Main" 10s {
+        press 3 { say "Our address" 1m goodbye }
+        press 4 { say "Our services" 45s say "Take care." 20s goodbye }
+        press 9 { goodbye }
+        silence { fallback "Crisis line" }
+      }
+    }
+    `
+  stdout = `
+    all week
+      menu "Main" 10s
+        press 3:
+          say "Our address" 1m
+          goodbye
+        press 4:
+          say "Our services" 45s
+          say "Take care." 20s
+          goodbye
+        press 9:
+          goodbye
+        silence:
+          fallback "Crisis line" (approved)
+
+    line.flow:6: LONG WAIT: a caller can wait 1m5s from here, and the limit is 1m
+      When:    all week
+      Example: call on Mon 00:00 and press 4
+      Path:    press 4
+      Wait:    Mon 00:00:00 > say "Our services" 45s > say "Take care." 20s
+
+    FAIL: 1 problem. Every minute of the week was checked, in 1 period.
+    The longest wait is 1m5s, and the limit is 1m.
+
+    `
+  expect_run([("line.flow", line)], CommandResult { exit_code: 1, stdout })
+}
+
+test "nothing may follow a goodbye" with scenarios {
+  line = `
+    approve "Crisis line"
+    start {
+      menu "Main" {
+        press 9 { goodbye say "Take care." }
+        silence { fallback "Crisis line" }
+      }
+    }
+    `
+  message = "line.flow:4: expected `}`, since a call doesn't come back from the step on line 4, but found `say`"
+  expect_run([("line.flow", line)], refusal(message))
+}
+
+test "the message for a word that isn't a step names `goodbye`" with scenarios {
+  line = `
+    approve "Crisis line"
+    start { menu "Main" { press 9 { bye } silence { fallback "Crisis line" } } }
+    `
+  message = "line.flow:2: expected `say`, `hours`, `menu`, `ring`, `include`, `fallback`, `hangup`, `goodbye` or `}`, but found `bye`"
+  expect_run([("line.flow", line)], refusal(message))
+}
+
+test "a shared goodbye is a dead end only in the hours when silence leads there" with scenarios {
+  line = `
+    approve "Crisis line"
+    start {
+      menu "Main" {
+        press 9 { include leave }
+        silence { hours { daily 09:00-17:00 { fallback "Crisis line" } otherwise { include leave } } }
+      }
+    }
+    piece leave { goodbye }
+    `
+  stdout = `
+    daily 17:00-09:00
+      menu "Main"
+        press 9:
+          include leave
+          goodbye
+        silence:
+          include leave (shown above)
+
+    daily 09:00-17:00
+      menu "Main"
+        press 9:
+          include leave
+          goodbye
+        silence:
+          fallback "Crisis line" (approved)
+
+    line.flow:8: DEAD END: this goodbye ends the call for a caller who has pressed nothing
+      When:    daily 17:00-09:00
+      Example: call on Mon 00:00 and press nothing
+      Path:    silence
+
+    FAIL: 1 problem. Every minute of the week was checked, in 15 periods.
+    A caller who presses nothing can be stranded: daily 17:00-09:00
+
+    `
+  expect_run([("line.flow", line)], CommandResult { exit_code: 1, stdout })
+}

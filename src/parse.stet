@@ -176,7 +176,10 @@ fn Draft.read_instant_action(edit self, edit input: Tokens, place: Place) -> Act
   if input.eat_keyword("include") { return :include(read_piece_name(edit input)) }
   if input.eat_keyword("fallback") { return :fallback(input.quoted("a fallback's name")) }
   if input.eat_keyword("hangup") { return :hang_up }
-  fail input.unexpected("`say`, `hours`, `menu`, `ring`, `include`, `fallback`, `hangup` or `}`")
+  if input.eat_keyword("goodbye") { return :goodbye }
+  fail input.unexpected(
+    "`say`, `hours`, `menu`, `ring`, `include`, `fallback`, `hangup`, `goodbye` or `}`"
+  )
 }
 
 fn Draft.read_hours(edit self, edit input: Tokens, place: Place) -> Action {

@@ -206,7 +206,8 @@ test "a length that's out of range or misspelled is given with its line" {
 }
 
 test "no other step has a length, and none has two" {
-  step = each(`fallback "a"`, "hangup", "include p", "hours", `say "a" 5s`, `ring "a" 1m`)
+  step =
+    each(`fallback "a"`, "hangup", "goodbye", "include p", "hours", `say "a" 5s`, `ring "a" 1m`)
   expect mistake_in("start \{ {step} 5s } piece p \{}").ends_with("but found `5s`")
 }
 
@@ -247,4 +248,9 @@ test "of a missing length and another mistake, the one that's written first is g
   expect mistake_in("max-wait 1m start \{}\n{untimed}\n{other}").starts_with("2: this step needs")
   expect mistake_in("max-wait 1m start \{}\n{other}\n{untimed}")
     == mistake_in("max-wait 1m start \{}\n{other}")
+}
+
+test "a goodbye takes no text, and needs no length under a limit" {
+  expect mistake_in(`start { goodbye "Take care." }`).ends_with(`but found "Take care."`)
+  expect mistake_in("max-wait 1s start \{ goodbye }") == "no mistake"
 }

@@ -333,6 +333,7 @@ pub fn why_stranded(action: Action) -> Text {
   match action {
     :fallback(name) => "the fallback \"{name}\" isn't approved"
     :hang_up => "the line hangs up on the caller"
+    :goodbye => "this goodbye ends the call for a caller who has pressed nothing"
     :gap(gap) => gap.description
     else => panic("a call goes on from this step")
   }

@@ -14,7 +14,7 @@ pub proof fn waiting_follows_the_file(flow: Flow, step: StepId, minute: Minute) 
     :hours(branches, otherwise) => takes_first_open(branches, otherwise, minute, next)
     :menu(_, _, silence) => next == silence
     :ring(_, unanswered) => next == unanswered
-    :fallback(_) | :hang_up | :gap(_) => next is none
+    :fallback(_) | :hang_up | :goodbye | :gap(_) => next is none
   }
 }
 
@@ -55,18 +55,22 @@ pub proof fn keys_follow_the_file(flow: Flow, step: StepId, button: Button) {
   }
 }
 
-// A call may end only at a fallback that's approved, and the clock moves on only while the caller
-// is listening to something.
-pub proof fn steps_are_judged_by_their_kind(flow: Flow, step: StepId) {
+// A call may end only at a fallback that's approved, or after a key at a goodbye. The clock moves
+// on only while the caller is listening to something.
+pub proof fn steps_are_judged_by_their_kind(flow: Flow, step: StepId, has_pressed: Bool) {
   require step < flow.steps.size
 
   spec is_good = flow.is_approved_fallback(step)
-  spec is_bad = flow.is_dead_end(step)
+  spec is_bad = flow.strands(step, has_pressed)
   spec is_slow = flow.takes_time(step)
   claim match flow.steps[step].action {
     :say(_, _) | :menu(_, _, _) | :ring(_, _) => not is_good and not is_bad and is_slow
     :include(_) | :hours(_, _) => not is_good and not is_bad and not is_slow
     :fallback(name) => is_good == flow.approved.has(name) and is_bad != is_good and not is_slow
     :hang_up | :gap(_) => not is_good and is_bad and not is_slow
+    :goodbye => not is_good and is_bad != has_pressed and not is_slow
   }
+
+  claim flow.is_dead_end(step) == flow.strands(step, true)
+  claim flow.is_goodbye(step) == (flow.steps[step].action is :goodbye)
 }
