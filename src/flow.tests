@@ -6,8 +6,8 @@ fn Flow.name_of(self, step: StepId) -> Text { "{@steps[step].place} {@is_dead_en
 
 fn name_of(node: Node) -> Text { "{node.place} {node.kind is :stranded(_)}" }
 
-test "each step that's read sends calls where its file says" (seed: u64) {
-  routing = draw_routing(seed)
+test "each step that's read sends calls where its file says" (seed: u64, has_goodbyes: Bool) {
+  routing = draw_routing(seed, has_goodbyes: has_goodbyes)
   calendar = routing.calendar()
   flow = parse.parse(routing.files)
   names = routing.nodes.map(node => name_of(node))

@@ -94,9 +94,10 @@ test "a mistake's message can't send escape codes either" with scenarios {
 
 test "the command prints the outline and the model's report, and exits by its verdict" (
   seed: u64,
+  has_goodbyes: Bool,
   is_reversed: Bool,
 ) with scenarios {
-  routing = draw_routing(seed)
+  routing = draw_routing(seed, has_goodbyes: has_goodbyes)
   flow = parse.parse(routing.files)
   outlines = outline.lines(flow, flow.periods()).join("\n") + "\n"
   var names = routing.files.map(file => copy file.name)

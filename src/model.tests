@@ -15,6 +15,7 @@ type Caller = silent | pressing | late_silent | late_pressing | long_silent | lo
 
 const longest_call = 60
 
+const unchosen = "DEAD END: this goodbye ends the call for a caller who has pressed nothing"
 const no_exit = "LOOP WITH NO EXIT: whatever the caller presses, the call never gets to a fallback"
 const silent_loop = "SILENT LOOP: a caller who presses nothing never gets to a fallback"
 const warning = "WARNING: a caller who stops pressing keys here never gets to a fallback"
@@ -87,16 +88,18 @@ fn faults_at(routing: Routing, calendar: Calendar, late: [Int], long: [Int]) -> 
       faults.add(Fault { headline: "DEAD END: {reason}", nodes: [n], caller: simplest })
     }
 
+    silent = callers.first_where(caller => caller is :silent | :late_silent | :long_silent)
+    if node.kind is :goodbye and silent is some(caller) {
+      faults.add(Fault { headline: unchosen, nodes: [n], caller })
+    }
+
     nodes = (loop_from(now, n) else continue).sorted()
     if reachable(routing, now, [n], true).all(other => now[other] is not none) {
       faults.add(Fault { headline: no_exit, nodes, caller: simplest })
       continue
     }
 
-    if callers.first_where(caller => caller is :silent | :late_silent | :long_silent)
-        is some(caller) {
-      faults.add(Fault { headline: silent_loop, nodes, caller })
-    }
+    if silent is some(caller) { faults.add(Fault { headline: silent_loop, nodes, caller }) }
 
     if simplest is :pressing | :late_pressing | :long_pressing {
       faults.add(Fault { headline: warning, nodes, caller: simplest })
@@ -182,7 +185,7 @@ fn read_problem(routing: Routing, calendar: Calendar, problem: Str) -> (Fault, L
   (place, some(headline)) = problem.lines()[0].cut_text(": ") else panic("no headline")
   is_dead_end = headline.starts_with("DEAD END")
   first = routing.nodes.find_where(
-    node => node.place == place and (node.kind is :stranded(_)) == is_dead_end
+    node => node.place == place and (node.kind is :stranded(_) | :goodbye) == is_dead_end
   ) else panic("the files have no such step")
 
   when = field(problem, "When:") else panic("no hours")
@@ -296,8 +299,11 @@ pub fn report_on(routing: Routing) -> Text {
   report.lines(flow, check.check(flow), waits.check(flow)).join("\n")
 }
 
-test "the report agrees with the model, and its example calls work" (seed: u64) {
-  routing = draw_routing(seed)
+test "the report agrees with the model, and its example calls work" (
+  seed: u64,
+  has_goodbyes: Bool,
+) {
+  routing = draw_routing(seed, has_goodbyes: has_goodbyes)
   should_pass = expect_report(routing, report_on(routing))
   expect check.passes(check.check(parse.parse(routing.files))) == should_pass
 }
@@ -330,8 +336,11 @@ test "the drawn routings have every kind of outcome" {
   }
 }
 
-test "the report agrees with the model when many hours change close together" (seed: u64) {
-  routing = draw_shift_change(seed)
+test "the report agrees with the model when many hours change close together" (
+  seed: u64,
+  has_goodbyes: Bool,
+) {
+  routing = draw_shift_change(seed, has_goodbyes: has_goodbyes)
   should_pass = expect_report(routing, report_on(routing))
   expect check.passes(check.check(parse.parse(routing.files))) == should_pass
 }
@@ -354,4 +363,27 @@ test "the drawn changes of shift have every kind of outcome that takes a long ca
 
   // Dead ends and loops with no exit have two kinds of caller, and the other loops one each.
   expect seen.size == 6 and most_waits >= 3
+}
+
+test "the drawn goodbyes strand each kind of silent caller, and no one who presses a key" {
+  set_time_limit(120s)
+  var stranded = Set<Caller>(), chosen = 0
+  for seed in 0..300 {
+    for routing in [
+      draw_routing(u64(seed), has_goodbyes: true),
+      draw_shift_change(u64(seed), has_goodbyes: true),
+    ] {
+      calendar = routing.calendar()
+      if expect_report(routing, report_on(routing)) {
+        reached = reachable(routing, calendar.at(540), [routing.start], true)
+        if reached.any(n => routing.nodes[n].kind is :goodbye) { chosen += 1 }
+      }
+
+      for fault, _ in faults_of(routing, calendar) {
+        if fault.headline == unchosen { stranded.add(fault.caller) }
+      }
+    }
+  }
+
+  expect stranded == Set<Caller>.of([:silent, :late_silent, :long_silent]) and chosen > 0
 }

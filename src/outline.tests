@@ -54,6 +54,7 @@ fn model_outline(
   var text = "{margin}{node.title}\n", rest_margin = copy margin
   match node.kind {
     :approved => return "{margin}{node.title} (approved)\n"
+    :goodbye => return "{margin}goodbye\n"
     :stranded(reason) => return "{margin}DEAD END at {node.place}: {reason}\n"
     :include(piece) => if not shown.add(piece) { return "{margin}{node.title} (shown above)\n" }
     :say(_) => {}
@@ -77,8 +78,11 @@ fn model_outline(
   text + model_outline(routing, waits, next, rest_margin, edit shown)
 }
 
-test "each minute is under one heading, whose outline is the model's" (seed: u64) {
-  routing = draw_routing(seed)
+test "each minute is under one heading, whose outline is the model's" (
+  seed: u64,
+  has_goodbyes: Bool,
+) {
+  routing = draw_routing(seed, has_goodbyes: has_goodbyes)
   calendar = routing.calendar()
   outlines = calendar.ways.map(waits => {
     var shown = Set<Int>()

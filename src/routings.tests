@@ -24,6 +24,7 @@ pub type Kind =
   | menu(List<Press>, silence: Int)
   | ring(Int)
   | approved
+  | goodbye
   | stranded(reason: Text)
 
 pub data Shift { windows: List<Window>, next: Int }
@@ -46,6 +47,7 @@ type Drawing {
   piece_count: Int,
   slip_rate: F64,     // how often a branch is left out, or a call is ended badly
   include_rate: F64,  // how often a block ends by including a piece, and so may loop
+  goodbye_rate: F64,  // how often a block ends with a goodbye
   conditions: List<(Text, List<Window>)> = [],
   files: List<List<Text>>,
   file: Int = 0,
@@ -54,8 +56,8 @@ type Drawing {
   lengths: List<Int> = [],
 }
 
-pub fn draw_routing(seed: u64, is_timed: Bool = false) -> Routing {
-  var drawing = Drawing(seed, is_timed)
+pub fn draw_routing(seed: u64, is_timed: Bool = false, has_goodbyes: Bool = false) -> Routing {
+  var drawing = Drawing(seed, is_timed, has_goodbyes)
 
   // Steps share a few conditions, so that some faults take a change of hours to get to.
   for _ in 0..drawing.rng.between(1, 5) {
@@ -71,8 +73,8 @@ pub fn draw_routing(seed: u64, is_timed: Bool = false) -> Routing {
 
 // Draws a routing that takes calls only up to a closing time, and whose other hours change in about
 // the hour after that. So many of its faults take a long call to get to.
-pub fn draw_shift_change(seed: u64, is_timed: Bool = false) -> Routing {
-  var drawing = Drawing(seed, is_timed)
+pub fn draw_shift_change(seed: u64, is_timed: Bool = false, has_goodbyes: Bool = false) -> Routing {
+  var drawing = Drawing(seed, is_timed, has_goodbyes)
   closing = [1020, 1381, 1410, 1438, 1440][drawing.rng.below(5)]
   for _ in 0..drawing.rng.between(2, 6) {
     condition = drawing.shift_after(closing)
@@ -85,14 +87,15 @@ pub fn draw_shift_change(seed: u64, is_timed: Bool = false) -> Routing {
   drawing.finish(start, place, pieces)
 }
 
-fn Drawing.new(seed: u64, is_timed: Bool) -> Drawing {
+fn Drawing.new(seed: u64, is_timed: Bool, has_goodbyes: Bool) -> Drawing {
   var rng = random.new(seed)
   piece_count = rng.between(1, 6)
   slip_rate = [0.0, 0.02, 0.1, 0.3][rng.below(4)]
   include_rate = [0.2, 0.4, 0.7][rng.below(3)]
   files = List.filled(rng.between(1, 3), List<Text>())
   lengths = List.filled_by(if is_timed { 4 } else { 0 }, _ => draw_length(edit rng))
-  Drawing { rng, piece_count, slip_rate, include_rate, files, lengths }
+  goodbye_rate = if has_goodbyes { [0.05, 0.2, 0.4][rng.below(3)] } else { 0.0 }
+  Drawing { rng, piece_count, slip_rate, include_rate, goodbye_rate, files, lengths }
 }
 
 // Many lengths are about a minute or an hour, or add up to one.
@@ -218,6 +221,7 @@ fn Drawing.steps(edit self, depth: Int) -> Int {
 
 fn Drawing.last_step(edit self) -> Int {
   if @slips() { return @bad_ending() }
+  if @goodbye_rate > 0.0 and @rng.chance(@goodbye_rate) { return @one_line("goodbye", :goodbye) }
   if @rng.chance(@include_rate) {
     piece = @rng.below(@piece_count)
     return @one_line("include p{piece}", :include(piece))
@@ -385,7 +389,7 @@ pub fn Routing.calendar(self) -> Calendar {
         :hours(shifts, otherwise) => shifts.first_where(
           shift => conditions.find(shift.windows) is some(n) and open[n]
         )?.next else otherwise
-        :approved | :stranded(_) => none
+        :approved | :goodbye | :stranded(_) => none
       }))
     }
 

@@ -188,12 +188,18 @@ fn expect_waits(routing: Routing) -> Text {
   output
 }
 
-test "long waits agree with the model, and their example calls work" (seed: u64) {
-  _ = expect_waits(draw_routing(seed, is_timed: true))
+test "long waits agree with the model, and their example calls work" (
+  seed: u64,
+  has_goodbyes: Bool,
+) {
+  _ = expect_waits(draw_routing(seed, is_timed: true, has_goodbyes: has_goodbyes))
 }
 
-test "long waits agree with the model when many hours change close together" (seed: u64) {
-  _ = expect_waits(draw_shift_change(seed, is_timed: true))
+test "long waits agree with the model when many hours change close together" (
+  seed: u64,
+  has_goodbyes: Bool,
+) {
+  _ = expect_waits(draw_shift_change(seed, is_timed: true, has_goodbyes: has_goodbyes))
 }
 
 // These seeds are tried however little time a run has.

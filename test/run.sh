@@ -52,6 +52,8 @@ for between in '{ include shift }' ','; do
   expect rota.flow 0 'PASS'
   rota "$between" 'hangup'
   expect rota.flow 1 'DEAD END'
+  rota "$between" 'menu "m" { press 9 { goodbye } silence { fallback "v" } }'
+  expect rota.flow 0 'PASS'
   rota "$between" 'ring "r" { unanswered { include rota } }'
   expect rota.flow 1 'LOOP WITH NO EXIT'
   rota "$between" 'menu "m" { press 1 { fallback "v" } silence { include rota } }'
@@ -89,6 +91,8 @@ chain() {
 }
 chain 'fallback "v"' > chain.flow
 expect chain.flow 0 'PASS'
+chain 'goodbye' > chain.flow
+expect chain.flow 1 'this goodbye ends the call for a caller who has pressed nothing'
 chain 'include p0' > loop.flow
 expect loop.flow 1 'LOOP WITH NO EXIT'
 
