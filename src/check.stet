@@ -97,18 +97,20 @@ fn findings_at(flow: Flow, minute: Minute, callers: Callers) -> List<Finding> {
 fn find_dead_ends(flow: Flow, callers: Callers) -> List<Finding> {
   claim every step in 0..flow.steps.size {
     every caller: Caller {
-      if callers.has(caller, step) { is_listed(flow, step, result) }
+      if callers.has(caller, step) { is_listed(flow, caller.may_press, step, result) }
     }
   }
 
   claim every found in result {
     found.fault is :dead_end
       and found.step < flow.steps.size
-      and flow.is_dead_end(found.step)
       and found.caller is some(caller)
+      and flow.strands(found.step, caller.may_press)
       and callers.has(caller, found.step)
       and every other: Caller {
-        if Int(other) < Int(caller) { not callers.has(other, found.step) }
+        if Int(other) < Int(caller) and flow.strands(found.step, other.may_press) {
+          not callers.has(other, found.step)
+        }
       }
   }
 

@@ -44,7 +44,11 @@ pub spec fn Finding.is_real(self, flow: Flow, minute: Minute) -> Bool {
   }
 
   caller.gets_to(flow, minute, @step) and match @fault {
-    :dead_end => flow.is_dead_end(@step) and is_simplest
+    :dead_end => flow.strands(@step, caller.may_press) and every other: Caller {
+      if Int(other) < Int(caller) and flow.strands(@step, other.may_press) {
+        not other.gets_to(flow, minute, @step)
+      }
+    }
     :no_exit => is_loop and not has_exit and is_simplest
     :silent_loop => is_loop and has_exit and not caller.may_press and every other: Caller {
       if Int(other) < Int(caller) { other.may_press or not other.gets_to(flow, minute, @step) }
@@ -100,19 +104,20 @@ spec fn has_every_trap(flow: Flow, minute: Minute, findings: [Finding]) -> Bool 
 // Whether the findings have each dead end that any kind of caller can get to.
 spec fn has_every_dead_end(flow: Flow, minute: Minute, findings: [Finding]) -> Bool {
   every caller: Caller, step: StepId {
-    if caller.gets_to(flow, minute, step) { is_listed(flow, step, findings) }
+    if caller.gets_to(flow, minute, step) { is_listed(flow, caller.may_press, step, findings) }
   }
 }
 
-// Whether the step is among the findings, if it's a dead end.
-pub spec fn is_listed(flow: Flow, step: StepId, findings: [Finding]) -> Bool {
+// Whether the step is among the findings, if it's a dead end for this kind of caller.
+pub spec fn is_listed(flow: Flow, may_press: Bool, step: StepId, findings: [Finding]) -> Bool {
   step >= flow.steps.size
-    or not flow.is_dead_end(step)
+    or not flow.strands(step, may_press)
     or any found in findings { found.fault is :dead_end and found.step == step }
 }
 
-// Whether each caller who stops pressing keys, wherever that is, goes on to an approved fallback or
-// to a finding. For one who has pressed nothing, it has to be a finding that fails the file.
+// Whether each caller who stops pressing keys, wherever that is, goes on to an approved fallback,
+// a goodbye or a finding. For one who has pressed nothing, it has to be the fallback or a finding
+// that fails the file.
 pub spec fn accounts_for_all(flow: Flow, minute: Minute, findings: [Finding]) -> Bool {
   every caller: Caller, step: StepId {
     if step < flow.steps.size and caller.gets_to(flow, minute, step) {
@@ -130,7 +135,9 @@ pub spec fn accounts_for(
 ) -> Bool {
   any end in 0..flow.steps.size {
     leads_to(flow, minute, false, step, end)
-      and (flow.is_approved_fallback(end) or has_finding(may_press, end, findings))
+      and (flow.is_approved_fallback(end)
+        or (may_press and flow.is_goodbye(end))
+        or has_finding(may_press, end, findings))
   }
 }
 
@@ -165,7 +172,9 @@ proof fn all_are_accounted_for(flow: Flow, minute: Minute, callers: Callers, fin
   }
 
   require every caller: Caller, step: StepId {
-    if step < flow.steps.size and callers.has(caller, step) { is_listed(flow, step, findings) }
+    if step < flow.steps.size and callers.has(caller, step) {
+      is_listed(flow, caller.may_press, step, findings)
+    }
   }
 
   claim accounts_for_all(flow, minute, findings)

@@ -43,8 +43,8 @@ pub proof fn waiting_caller_is_helped(
   }
 }
 
-// A caller who stops pressing keys, wherever that is, gets to an approved fallback or to a step
-// that has been found. So no silent loop is missed, and no warning.
+// A caller who stops pressing keys, wherever that is, gets to an approved fallback, to a step that
+// has been found, or after a key to a goodbye. So no silent loop is missed, and no warning.
 pub proof fn waits_are_accounted_for(
   flow: Flow,
   checks: [PeriodCheck],
@@ -81,7 +81,56 @@ pub proof fn dead_ends_are_found(
   calls.events_are_followed(flow, began, true, events, 60)
   if call.age <= 60 and checks.first_where(each => each.period.has(call.minute)) is some(each) {
     calls.was_there_as_period_began(flow, each.period, call.minute, true, 60, call.step)
-    prove check.is_listed(flow, call.step, each.findings)
+    prove check.is_listed(flow, true, call.step, each.findings)
+  }
+}
+
+// So is a goodbye that such a call gets to with no key.
+pub proof fn unchosen_goodbyes_are_found(
+  flow: Flow,
+  checks: [PeriodCheck],
+  began: Minute,
+  events: [Event],
+) {
+  require is_full_check(flow, checks)
+  require every event in events { event is not :move(some(_)) }
+
+  spec call = after_events(flow, began, events)
+  claim if call.age <= 60 and flow.steps[call.step].action is :goodbye {
+    is_found(checks, call.minute, :dead_end, call.step) and not passes(checks)
+  }
+
+  calls.events_are_followed(flow, began, false, events, 60)
+  if call.age <= 60 and checks.first_where(each => each.period.has(call.minute)) is some(each) {
+    calls.was_there_as_period_began(flow, each.period, call.minute, false, 60, call.step)
+    prove check.is_listed(flow, false, call.step, each.findings)
+  }
+}
+
+// A caller who chooses a goodbye by a key is never said to be stranded there. Whatever is found at
+// one is about a caller who presses nothing, and who really gets there in that period.
+pub proof fn chosen_goodbyes_strand_nobody(
+  flow: Flow,
+  checks: [PeriodCheck],
+  each: PeriodCheck,
+  found: Finding,
+) {
+  require is_full_check(flow, checks), checks.has(each), each.findings.has(found)
+  claim found.step < flow.steps.size
+  claim if flow.steps[found.step].action is :goodbye {
+    found.caller is some(:silent | :late_silent | :long_silent)
+      and can_be_at(flow, each.period.first, false, 60, found.step)
+  }
+
+  if found.caller is some(caller) {
+    calls.older_calls_get_there(
+      flow,
+      each.period.first,
+      caller.may_press,
+      caller.age,
+      60,
+      found.step,
+    )
   }
 }
 
@@ -200,7 +249,7 @@ pub proof fn later_waits_are_short(
   }
 }
 
-// Whether the wait gets to a fallback or a dead end, and takes no longer than this.
+// Whether the wait gets to a fallback, a goodbye or a dead end, and takes no longer than this.
 spec fn ends_in_time(flow: Flow, step: StepId, second: Int, limit: Int) -> Bool {
   any seconds in 0..=limit { ends_within(flow, step, second, seconds) }
 }
@@ -258,8 +307,8 @@ spec fn strands_callers(flow: Flow, minute: Minute, step: StepId) -> Bool {
     return not loops.has_exit(flow, minute, step) or can_be_at(flow, minute, false, 60, step)
   }
 
-  flow.is_dead_end(step)
-    and (can_be_at(flow, minute, false, 60, step) or can_be_at(flow, minute, true, 60, step))
+  (flow.strands(step, false) and can_be_at(flow, minute, false, 60, step))
+    or (flow.strands(step, true) and can_be_at(flow, minute, true, 60, step))
 }
 
 spec fn is_found(checks: [PeriodCheck], minute: Minute, fault: Fault, step: StepId) -> Bool {

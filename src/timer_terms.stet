@@ -1,7 +1,7 @@
 // What it means for a wait to last so long, and the lemmas that the timer's claims need.
 part of timer
 
-// Whether a wait that's at this step, at this second, gets to a fallback or a dead end within so
+// Whether a wait that's at this step, at this second, gets to the end of the call within so
 // many seconds and moves. Nothing is pressed, nobody answers, and each step lasts its length.
 spec fn ends_by(flow: Flow, step: StepId, second: Int, seconds: Int, moves: Int) -> Bool {
   decreases moves
