@@ -42,6 +42,7 @@ pub fn Search.new(flow: Flow, minute: Minute, origins: [List<StepId>], may_press
 
   var arrivals = List<Arrival?>.filled(flow.steps.size, none), queue = List<StepId>(), done = 0
   for age, steps in origins {
+    // Every younger call has been followed to its end before this age begins.
     invariant arrivals.size == flow.steps.size
       and done == queue.size
       and is_queued(arrivals, queue, age)
