@@ -61,7 +61,8 @@ come back from that step, so nothing may follow it.
 | `ring "group" { … }` | Reaches a person if someone answers, or else takes `unanswered`. |
 | `include name` | Carries on with that piece. A piece may include itself, as a menu that repeats does. |
 | `fallback "name"` | Ends the call at a voicemail, a recording or another line. |
-| `hangup` | Ends the call. |
+| `hangup` | Ends the call, which is always a dead end. |
+| `goodbye` | Ends the call as the caller has chosen, by a key at any earlier menu: `press 9 { goodbye }`. |
 
 `otherwise`, `silence` and `unanswered` come last in their steps. Days are written as `mon`,
 `fri-mon` or `daily`, and times with four digits, as in `09:00-17:00`, which is open at 16:59 and
@@ -70,11 +71,12 @@ into Saturday. A whole day is `00:00-24:00`.
 
 ## What it reports
 
-Any ring may go unanswered, so every call needs a way to an approved fallback.
+Any ring may go unanswered, so every call needs a way to an approved fallback, or after a key to a
+`goodbye`. A caller who has pressed nothing hasn't chosen a `goodbye`, so it's a dead end for them.
 
 | Report | Meaning | Fails the file |
 |-|-|-|
-| DEAD END | A call can get to a `hangup`, a fallback that isn't approved, a missing `otherwise`, `silence` or `unanswered`, or a block that just stops. | yes |
+| DEAD END | A call can get to a `hangup`, a fallback that isn't approved, a missing `otherwise`, `silence` or `unanswered`, or a block that just stops. Or it can get to a `goodbye` with no key. | yes |
 | LOOP WITH NO EXIT | No keys lead from a loop to the end of the call. It's reported even if no call gets into it. | yes |
 | SILENT LOOP | A key leads out of a loop, but a caller who presses nothing is held there. | yes |
 | WARNING | A key leads out of a loop, and only a caller who has pressed a key gets in. | no |
@@ -105,9 +107,10 @@ are from 1s to 60m. With a limit, each of those steps needs a length, even if no
     }
 
 A wait begins as a call begins, and afresh at each key that has a branch. Nobody answers, nothing is
-pressed and each step lasts exactly its length, until a fallback or a dead end. An `hours` step goes
-by the clock as the wait gets to it. A call can begin at any second, and a key can be pressed at any
-second of a minute in which a call can be at its menu: until 17:59:59 if that closes at 17:00.
+pressed and each step lasts exactly its length, until a fallback, a `goodbye` or a dead end. An
+`hours` step goes by the clock as the wait gets to it. A call can begin at any second, and a key can
+be pressed at any second of a minute in which a call can be at its menu: until 17:59:59 if that
+closes at 17:00.
 
 A wait that's longer than the limit fails the file. One that outlasts 60 minutes, or never ends, is
 `over 60m`. So with a limit, a loop that would only get a WARNING can fail the file.
@@ -141,15 +144,18 @@ These are proved for any routing, once it has been read.
   gets to an approved fallback. That holds however often the hours change in a call of up to 60
   minutes.
 - Any dead end that a call can get to is found, and fails the routing. That holds for any minute and
-  any keys, however often the hours change in a call of up to 60 minutes.
+  any keys, however often the hours change in a call of up to 60 minutes. So is any `goodbye` that
+  such a call can get to with no key.
 - A loop that has no exit at some minute is found, and fails the routing.
-- A caller who stops pressing keys, anywhere in such a call, gets to an approved fallback or to a
-  dead end or a loop that has been found.
+- A caller who stops pressing keys, anywhere in such a call, gets to an approved fallback, to a
+  dead end or a loop that has been found, or after a key to a `goodbye`.
 
 **Nothing is made up** (src/rules.stet)
 - Each dead end, loop and warning that's found is really there, and the kind of caller who is said
   to meet it can get to it within 60 minutes. If no call is said to get into a loop, none does as
   its period begins.
+- A caller who chooses `goodbye` by a key is never found to be stranded there. Whatever is found at
+  a `goodbye` is put down to a caller who presses nothing, and who really gets there.
 - A fault is put down to a change of hours only if no new call meets it in that period, and to a
   longer call only if none from the minute before does. If a new call meets it with no keys, it
   isn't put down to a key press.
@@ -184,7 +190,7 @@ The proofs stop at the parser on one side, and at the wording on the other. So t
 - The words for each long wait, including the steps on its "Wait" line, and the line that gives the
   longest wait.
 - That an example begins as late as it can, and that a fault isn't listed again for longer calls.
-- The outline.
+- The outline, including that it never marks a `goodbye` as a dead end.
 - That the command finishes and doesn't crash. The scripts in test/ run it on very large files, with
   a limit on its time.
 
