@@ -132,7 +132,9 @@ just as they are without lengths, so a call may still spend up to an hour in a `
 
 ## What's proved, and what's tested
 
-These are proved for any routing, once it has been read.
+These are proved for any routing, once it has been read. They cover a call made at any minute,
+however often the hours change during it, but only for its first 60 minutes. A dead end or a silent
+loop that takes longer to get to isn't found, even if the lengths add up to more.
 
 **Hours and steps** (src/week.stet and src/step_rules.stet)
 - Hours are open exactly when a calendar and a clock say so, across midnight and the end of Sunday.
@@ -140,44 +142,43 @@ These are proved for any routing, once it has been read.
 - Each step sends a call where the table of steps says, however many branches and hours it has.
 
 **Nothing is missed** (src/rules.stet)
-- If the routing passes, then at any minute, a caller who presses nothing and whom nobody answers
-  gets to an approved fallback. That holds however often the hours change in a call of up to 60
-  minutes.
-- Any dead end that a call can get to is found, and fails the routing. That holds for any minute and
-  any keys, however often the hours change in a call of up to 60 minutes. So is any `goodbye` that
-  such a call can get to with no key.
+- If the routing passes, a caller who presses nothing and whom nobody answers is always on the way
+  to an approved fallback, and gets there once the hours stop changing. How long that takes is
+  proved only with a limit.
+- Every dead end that a call can get to, by any keys, is found and fails the routing. That includes
+  a `goodbye` that a call can get to with no key.
 - A loop that has no exit at some minute is found, and fails the routing.
-- A caller who stops pressing keys, anywhere in such a call, gets to an approved fallback, to a
-  dead end or a loop that has been found, or after a key to a `goodbye`.
+- A caller who stops pressing keys, at any point, is on the way to an approved fallback, to a dead
+  end or a loop that has been found, or after a key to a `goodbye`.
 
 **Nothing is made up** (src/rules.stet)
 - Each dead end, loop and warning that's found is really there, and the kind of caller who is said
-  to meet it can get to it within 60 minutes. If no call is said to get into a loop, none does as
-  its period begins.
+  to meet it can get to it. If a loop is found with no call that gets into it, none does in that
+  period.
 - A caller who chooses `goodbye` by a key is never found to be stranded there. Whatever is found at
   a `goodbye` is put down to a caller who presses nothing, and who really gets there.
-- A fault is put down to a change of hours only if no new call meets it in that period, and to a
-  longer call only if none from the minute before does. If a new call meets it with no keys, it
-  isn't put down to a key press.
+- In each period, a fault is put down to the simplest call that meets it: one made in that period,
+  or else in the minute before it, or else earlier. For each of those, a call with no keys comes
+  before one with keys.
 - A routing fails only if it has a dead end that a call can get to, a loop with no exit, a loop that
   holds a caller who presses nothing, or a wait that's too long.
 
 **Waits** (src/rules.stet and src/waits.stet)
-- If a routing with a limit passes, every wait ends within the limit, however the hours change
-  during it. That holds for a call at any second, and for any key at any second of a call of up to 60
+- If a routing with a limit passes, every wait ends within the limit, at whatever second the call
+  is made or the key is pressed. A wait is timed to its end, even if that's past the call's 60
   minutes.
-- Each long wait that's found has an example call that gets to its beginning within 60 minutes, and
-  the wait then lasts exactly as long as was found, or over 60m. No wait from there is longer, and no
-  earlier one is as long.
-- The minutes that are found for it are just those in which a wait that's too long can begin.
+- Each long wait that's found has an example call that gets to its beginning, and the wait then
+  lasts exactly as long as was found, or over 60m. No wait from there is longer, and none earlier in
+  the week is as long.
+- Its "When" is made from just those minutes in which a wait that's too long can begin.
 - All that's proved about dead ends and loops holds whatever the lengths and the limit are.
 
 **The report and the exit code** (src/report.stet and src/main.stet)
 - Everything that's found has a heading in the report that's printed. The verdict is printed too,
   and says PASS just when the routing passes.
-- The periods that are kept for a problem are ones in which it was found. A period is left out only
-  if a shorter call meets the same fault, or if no call meets it then and some call does at other
-  hours.
+- A problem's "When" is made from the periods in which it was found, and no others. One of those is
+  left out only if a shorter call meets the same fault, or if it's a loop that calls get into only
+  at other hours.
 - Each problem that a caller meets has an example call, whose minute, keys and waits lead from the
   start to the step that heads the problem, in no more than 60 minutes.
 - Given a valid command line, the exit code is 0 or 1 only if every file was read, the parser
@@ -189,7 +190,9 @@ The proofs stop at the parser on one side, and at the wording on the other. So t
   verdict's counts, and the hours at which it says that a silent caller can be stranded.
 - The words for each long wait, including the steps on its "Wait" line, and the line that gives the
   longest wait.
-- That an example begins as late as it can, and that a fault isn't listed again for longer calls.
+- That the report lists nothing besides what was found, and doesn't list a fault again for longer
+  calls.
+- That an example begins as late as it can.
 - The outline, including that it never marks a `goodbye` as a dead end.
 - That the command finishes and doesn't crash. The scripts in test/ run it on very large files, with
   a limit on its time.
