@@ -1,9 +1,7 @@
 # Notes
 
 ## Open questions about the spec
-- What if a caller gets to a `goodbye` with no key, as in `silence { goodbye }`? The ticket speaks
-  only of callers who press one. SPEC.md says that a caller who presses nothing must reach a person
-  or an approved fallback, so for now it's a dead end for that caller, and fails the file.
+None.
 
 ## Rules that must always hold
 1. Every minute of the week is checked, including hours that cross midnight or the end of Sunday.
@@ -37,7 +35,7 @@
 - A step with no length is a mistake once a limit has been read, even a later one, and is then given
   ahead of any mistake that's written after the step.
 - Blocks nest at most 1,000 deep, so that the stack can't overflow. Includes have no such limit.
-- A dead end that no call can get to isn't reported.
+- A dead end that no call can get to isn't reported, and nor is a piece that's never included.
 - A key that a menu ignores doesn't choose a `goodbye`.
 - A `goodbye` that strands silent callers is listed only for their hours and with their example, even
   if a key leads there too. The outline still shows it as `goodbye`, since it shows a piece once for
