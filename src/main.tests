@@ -832,3 +832,25 @@ test "a shared goodbye is a dead end only in the hours when silence leads there"
     `
   expect_run([("line.flow", line)], CommandResult { exit_code: 1, stdout })
 }
+
+test "a byte order mark, a zero-width space or a tab can be seen in a message" with scenarios {
+  marked = "\u{feff}approve \"Voicemail\"\n\u{feff}start \{ fallback \"Voicemail\" }\n"
+  expect_run(
+    [("line.flow", marked)],
+    refusal(
+      "line.flow:2: expected `start`, `piece`, `approve` or `max-wait`, but found `\\xef\\xbb\\xbfstart`"
+    ),
+  )
+
+  expect_run(
+    [("line.flow", "start \{ include night\u{200b} } piece night \{}")],
+    refusal("line.flow:1: none of the files has a piece named `night\\xe2\\x80\\x8b`"),
+  )
+
+  expect_run(
+    [("line.flow", "start \{ \"a\tb\" }")],
+    refusal(
+      "line.flow:1: expected `say`, `hours`, `menu`, `ring`, `include`, `fallback`, `hangup`, `goodbye` or `}`, but found \"a\\x09b\""
+    ),
+  )
+}
