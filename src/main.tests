@@ -854,3 +854,31 @@ test "a byte order mark, a zero-width space or a tab can be seen in a message" w
     ),
   )
 }
+
+// A file's name and text for each way that a message can quote them. Each has a ~ in that part.
+const quoting_mistakes: List<(Text, Text)> = [
+  ("a.flow", `~start {}`),
+  ("a.flow", `start { "a~b~" }`),
+  ("a.flow", `start { say "a" 5~s }`),
+  ("a.flow", `start { include a~ }`),
+  ("a.flow", `piece a~ {} piece a~ {}`),
+  ("a~.flow", `start {} start {}`),
+]
+
+test "every message escapes each byte of a character that can't be seen" with scenarios {
+  (name, text) = quoting_mistakes[each(0..quoting_mistakes.size)]
+  hidden = each("\u{1}", "\t", "\u{1b}", "\u{7f}", "\u{9b}", "\u{200b}", "\u{202e}", "\u{feff}")
+  escapes = hidden.bytes.map(byte => "\\x{Int(byte).hex(2)}").join("")
+
+  // Outside quotes, a tab only separates two words.
+  if hidden == "\t" and not text.contains("\"a~") and not name.contains("~") { return }
+  with_tool(() => {
+    write_file(name, "\n{text}")
+    plain = run_command(name).stderr
+    expect plain.contains("~")
+
+    write_file(name.replace("~", hidden), "\n{text.replace("~", hidden)}")
+    expect run_command("'{name.replace("~", hidden)}'")
+      == CommandResult { exit_code: 2, stderr: plain.replace("~", escapes) }
+  })
+}
