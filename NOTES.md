@@ -60,4 +60,5 @@ None.
   doesn't move there. If it isn't yet past the limit, "Wait" stops at the last step before the loop.
 - Monday 00:00 is the start of the first period, even if no hours change then.
 - Control characters and direction marks from a file are printed as U+FFFD in the report, and as
-  escapes such as `\x1b` in a message about a mistake.
+  escapes such as `\x1b` in a message about a mistake. Such a message also escapes a byte order mark
+  and a zero-width space, but not the joiners that Persian text and emoji need.

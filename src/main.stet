@@ -48,7 +48,14 @@ fn read_flow(files: [cli.File]) -> Flow {
   parse.parse(sources)
 }
 
-fn give_up(message: Str) -> u8 { io.report(2, "callflow: {system.unquoted_line(message)}") }
+// `unquoted_line` escapes the other control characters in the same way, but leaves these three.
+fn give_up(message: Str) -> u8 {
+  visible = message
+    .replace("\t", `\x09`)
+    .replace("\u{200b}", `\xe2\x80\x8b`)
+    .replace("\u{feff}", `\xef\xbb\xbf`)
+  io.report(2, "callflow: {system.unquoted_line(visible)}")
+}
 
 // Names and prompts come from the files, so they mustn't be able to drive the terminal.
 fn print(lines: [Text]) {
