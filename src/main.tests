@@ -882,3 +882,13 @@ test "every message escapes each byte of a character that can't be seen" with sc
       == CommandResult { exit_code: 2, stderr: plain.replace("~", escapes) }
   })
 }
+
+test "a length with a space in it gets the message about lengths" with scenarios {
+  line = `
+    approve "Voicemail"
+    start { say "Welcome." 1m 30s fallback "Voicemail" }
+    `
+  message =
+    "line.flow:2: expected a length from 1s to 60m, such as 45s, 2m or 1m30s, but found `30s`"
+  expect_run([("line.flow", line)], refusal(message))
+}
