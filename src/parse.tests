@@ -211,6 +211,25 @@ test "no other step has a length, and none has two" {
   expect mistake_in("start \{ {step} 5s } piece p \{}").ends_with("but found `5s`")
 }
 
+test "a word that begins with a digit, after any length, gets the message about lengths" (
+  seed: u64,
+  choice: u16,
+) {
+  files = draw_routing(seed, is_timed: true).files
+  word = each("30s", "2m", "5", "9th")
+  file = files[choice % files.size]
+  var lines =
+    (file.bytes.utf8() else panic("it was written as text")).lines().map(line => copy line)
+  for n in 0..lines.size {
+    if lines[n].words().first() is not some("say" | "menu" | "ring" | "max-wait") { continue }
+    line = copy lines[n]
+    lines[n] = "{line.trim_suffix(" \{")} {word}{if line.ends_with("\{") { " \{" } else { "" }}"
+    expect mistake_in(lines.join("\n"))
+      == "{n + 1}: expected a length from 1s to 60m, such as 45s, 2m or 1m30s, but found `{word}`"
+    lines[n] = line
+  }
+}
+
 test "any file may set the limit, but only once" {
   start = Source("a.flow", `start { ring "a" 5s }`)
   limit = Source("b.flow", "max-wait 90s")
