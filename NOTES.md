@@ -31,7 +31,8 @@ None.
   spaces.
 - Hours that open and close at the same time are refused, since they could mean all day or never.
 - A length's units are in lower case, with minutes first. Either number may be 0 or over 59, as in
-  `0m90s`, so long as the total is in range.
+  `0m90s`, so long as the total is in range. A length is one word, so `1m 30s` is refused at `30s`,
+  and sets no limit.
 - A step with no length is a mistake once a limit has been read, even a later one, and is then given
   ahead of any mistake that's written after the step.
 - Blocks nest at most 1,000 deep, so that the stack can't overflow. Includes have no such limit.

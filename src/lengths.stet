@@ -6,14 +6,22 @@ pub const longest = 60 * 60
 // In seconds.
 pub type Length = Int where 1 <= it <= longest
 
+const wanted = "a length from 1s to 60m, such as 45s, 2m or 1m30s"
+
 pub fn read(edit input: Tokens) -> Length {
-  input.word("a length from 1s to 60m, such as 45s, 2m or 1m30s", parse)
+  length = input.word(wanted, parse)
+
+  // The length has a space in it, as in `1m 30s`.
+  if is_next(input) { fail input.unexpected(wanted) }
+  length
+}
+
+pub fn read_if_given(edit input: Tokens) -> Length? {
+  if is_next(input) { read(edit input) } else { none }
 }
 
 // No keyword begins with a digit, so a word that does is meant as a length.
-pub fn read_if_given(edit input: Tokens) -> Length? {
-  if input.peek() is :word(word) and word[0].is_digit() { read(edit input) } else { none }
-}
+fn is_next(input: Tokens) -> Bool { input.peek() is :word(word) and word[0].is_digit() }
 
 fn parse(word: Str) -> Length? {
   (minutes, rest) = if word.cut('m') is (before, some(after)) {

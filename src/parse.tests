@@ -230,6 +230,10 @@ test "a word that begins with a digit, after any length, gets the message about 
   }
 }
 
+test "a limit with a space in it isn't read, so no step needs a length yet" {
+  expect mistake_in("start \{ say \"a\" }\nmax-wait 1m 30s").starts_with("2: expected a length")
+}
+
 test "any file may set the limit, but only once" {
   start = Source("a.flow", `start { ring "a" 5s }`)
   limit = Source("b.flow", "max-wait 90s")
