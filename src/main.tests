@@ -892,3 +892,40 @@ test "a length with a space in it gets the message about lengths" with scenarios
     "line.flow:2: expected a length from 1s to 60m, such as 45s, 2m or 1m30s, but found `30s`"
   expect_run([("line.flow", line)], refusal(message))
 }
+
+test "hours that the branches above cover get a warning, and an unused piece doesn't"
+    with scenarios {
+  line = `
+    approve "Voicemail"
+    start { hours {
+      daily 09:00-17:00 { ring "Office" { unanswered { fallback "Voicemail" } } }
+      wed 12:00-14:00 { ring "Cover" }
+      wed 16:00-19:00 { say "Late opening." fallback "Voicemail" }
+      wed 10:00-19:00 { hangup }
+      otherwise { fallback "Voicemail" }
+    } }
+    piece spare { ring "Night" }
+    `
+  stdout = `
+    Mon-Tue, Thu-Sun 17:00-09:00; Wed 19:00-09:00
+      fallback "Voicemail" (approved)
+
+    daily 09:00-17:00
+      ring "Office"
+        answered: a person
+        unanswered:
+          fallback "Voicemail" (approved)
+
+    Wed 17:00-19:00
+      say "Late opening."
+      fallback "Voicemail" (approved)
+
+    line.flow:4: WARNING: these hours are never used, since the branches above cover them
+
+    line.flow:6: WARNING: these hours are never used, since the branches above cover them
+
+    PASS: no dead ends or loops without an exit, with 2 warnings. Every minute of the week was checked, in 20 periods.
+
+    `
+  expect_run([("line.flow", line)], CommandResult { stdout })
+}
