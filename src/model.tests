@@ -4,7 +4,9 @@ import ./check
 import ./parse
 import ./reading { read_minutes, read_moment, read_time }
 import ./report
-import ./routings { Calendar, Routing, Waits, all_keys, draw_routing, draw_shift_change }
+import ./routings {
+  Calendar, Routing, Waits, all_keys, draw_routing, draw_shift_change, open_minutes,
+}
 import ./waits
 
 // A fault as one kind of caller meets it. `nodes` is a dead end, or a loop's nodes in rising order.
@@ -19,6 +21,7 @@ const unchosen = "DEAD END: this goodbye ends the call for a caller who has pres
 const no_exit = "LOOP WITH NO EXIT: whatever the caller presses, the call never gets to a fallback"
 const silent_loop = "SILENT LOOP: a caller who presses nothing never gets to a fallback"
 const warning = "WARNING: a caller who stops pressing keys here never gets to a fallback"
+const never_used = "WARNING: these hours are never used, since the branches above cover them"
 
 fn reachable(routing: Routing, waits: Waits, from: [Int], may_press: Bool) -> Set<Int> {
   var found = Set<Int>(), pending = copy from
@@ -137,6 +140,8 @@ fn Fault.hides(self, other: Fault) -> Bool {
   @headline == other.headline and @nodes == other.nodes and Int(@caller) / 2 < Int(other.caller) / 2
 }
 
+fn Fault.is_failure(self) -> Bool { not @headline.starts_with("WARNING") }
+
 // The rest of the line that begins with this label.
 pub fn field(problem: Str, label: Str) -> Str? {
   (try problem.lines().first_where(line => line.trim().starts_with(label))).trim()
@@ -248,6 +253,23 @@ fn stranded_minutes(routing: Routing, calendar: Calendar) -> List<Int> {
   List.filled_by(10_080, minute => minute).filter(minute => not is_helped[calendar.way_at[minute]])
 }
 
+// The heading for each branch that opens no minute which the branches above it haven't.
+fn unused_shifts(routing: Routing) -> List<Text> {
+  var headings = List<Text>()
+  for node in routing.nodes {
+    :hours(shifts, _) = node.kind else continue
+    var windows = List<routings.Window>(), above = open_minutes([])
+    for shift in shifts {
+      for window in shift.windows { windows.push_unique(window) }
+      so_far = open_minutes(windows)
+      if so_far == above { headings.push("{shift.place}: {never_used}") }
+      above = so_far
+    }
+  }
+
+  headings
+}
+
 fn expect_verdict(
   routing: Routing,
   calendar: Calendar,
@@ -255,8 +277,8 @@ fn expect_verdict(
   long_waits: Int,
   verdict: Str,
 ) {
-  warnings = faults.count(fault => fault.headline == warning)
-  failures = faults.size - warnings + long_waits
+  failures = faults.count(fault => fault.is_failure()) + long_waits
+  warnings = faults.count(fault => not fault.is_failure()) + unused_shifts(routing).size
   outcome = if failures == 0 {
     "PASS: no dead ends or loops without an exit"
   } else {
@@ -279,7 +301,11 @@ pub fn expect_report(routing: Routing, output: Str, long_waits: Int = 0) -> Bool
   expected = faults_of(routing, calendar)
   var parts = output.split_text("\n\n").list()
   verdict = parts.pop() else panic("no verdict")
-  reported = parts.map(problem => read_problem(routing, calendar, problem))
+  expect parts.filter(part => part.ends_with(never_used)).map(part => copy part).sorted()
+    == unused_shifts(routing).sorted()
+  reported = parts
+    .filter(part => not part.ends_with(never_used))
+    .map(problem => read_problem(routing, calendar, problem))
   expect reported.size == expected.size and Map.of_pairs(reported) == expected
 
   // The problems are in the order of the files' lines.
@@ -291,7 +317,7 @@ pub fn expect_report(routing: Routing, output: Str, long_waits: Int = 0) -> Bool
   expect places.is_sorted()
 
   expect_verdict(routing, calendar, expected.keys(), long_waits, verdict)
-  long_waits == 0 and expected.all((fault, _) => fault.headline == warning)
+  long_waits == 0 and expected.all((fault, _) => not fault.is_failure())
 }
 
 pub fn report_on(routing: Routing) -> Text {
@@ -330,7 +356,14 @@ test "the drawn routings have every kind of outcome" {
   // other loops two each.
   expect seen.size == 13 and most_changes > 7
   for word in [
-    "PASS", "DEAD END", "NO EXIT", "SILENT LOOP", "WARNING", "comes during", "no call gets",
+    "PASS",
+    "DEAD END",
+    "NO EXIT",
+    "SILENT LOOP",
+    warning,
+    never_used,
+    "comes during",
+    "no call gets",
   ] {
     expect output.contains(word)
   }

@@ -27,7 +27,7 @@ pub type Kind =
   | goodbye
   | stranded(reason: Text)
 
-pub data Shift { windows: List<Window>, next: Int }
+pub data Shift { place: Text, windows: List<Window>, next: Int }
 pub data Press { place: Text, keys: List<Text>, next: Int }
 
 // A day of 7 or more is in the week after.
@@ -138,11 +138,16 @@ fn Drawing.start_until(edit self, closing: Int) -> Int {
 
   _ = @write("start \{")
   place = @write("hours \{")
-  _ = @write("{text} 09:00-{clock(closing)} \{")
+  opens_at = @write("{text} 09:00-{clock(closing)} \{")
   (title, seconds) = @timed("say \"Hello\"")
   greeting = @write(title)
   rest = @steps(4)
-  open = Shift { windows: [window], next: @add(greeting, title, :say(rest), seconds) }
+  open = Shift {
+    place: opens_at,
+    windows: [window],
+    next: @add(greeting, title, :say(rest), seconds),
+  }
+
   _ = @write("} otherwise \{")
   closed = @one_line("fallback \"Voicemail\"", :approved)
   _ = @write("} } }")
@@ -258,7 +263,8 @@ fn Drawing.hours(edit self, depth: Int) -> Int {
   var shifts = List<Shift>()
   for _ in 0..@branch_count() {
     (text, windows) = copy @conditions[@rng.below(@conditions.size)]
-    shifts.push(Shift { windows, next: @block(text, @rng.between(0, depth)) })
+    opens_at = @next_place()
+    shifts.push(Shift { place: opens_at, windows, next: @block(text, @rng.between(0, depth)) })
   }
 
   missing = "these hours don't cover this time, and have no otherwise branch"
@@ -341,7 +347,7 @@ fn Drawing.time(edit self) -> Int {
 }
 
 // Runs a clock from each opening time until it shows the closing time.
-fn open_minutes(windows: [Window]) -> List<Bool> {
+pub fn open_minutes(windows: [Window]) -> List<Bool> {
   var is_open = List.filled(10_080, false)
   for window in windows {
     for day in window.days {
