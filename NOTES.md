@@ -37,6 +37,8 @@ None.
   ahead of any mistake that's written after the step.
 - Blocks nest at most 1,000 deep, so that the stack can't overflow. Includes have no such limit.
 - A dead end that no call can get to isn't reported, and nor is a piece that's never included.
+- Hours are unused only if their own step's branches cover them. Hours that an outer step rules out
+  get no warning.
 - A key that a menu ignores doesn't choose a `goodbye`.
 - A `goodbye` that strands silent callers is listed only for their hours and with their example, even
   if a key leads there too. The outline still shows it as `goodbye`, since it shows a piece once for

@@ -55,7 +55,7 @@ fn Action.title(self) -> Text {
   }
 }
 
-pub data HoursBranch { spans: List<Span>, next: StepId }
+pub data HoursBranch { place: Place, spans: List<Span>, next: StepId }
 pub data Choice { spot: Spot, buttons: List<Button>, next: StepId }
 
 // Something that a file leaves unsaid. It's a step like any other, so a call can end there.
@@ -105,8 +105,10 @@ pub fn Flow.after_waiting(self, step: StepId, minute: Minute) -> StepId? {
 
 // If hours overlap, the first branch wins.
 fn open_branch(branches: [HoursBranch], minute: Minute) -> read HoursBranch? {
-  branches.first_where(branch => branch.spans.any(span => span.covers(minute)))
+  branches.first_where(branch => branch.covers(minute))
 }
+
+pub fn HoursBranch.covers(self, minute: Minute) -> Bool { @spans.any(span => span.covers(minute)) }
 
 // Where the call goes if the caller presses this button, or none if that changes nothing.
 pub fn Flow.after_pressing(self, step: StepId, button: Button) -> StepId? {
@@ -184,7 +186,7 @@ pub fn Flow.periods(self) -> List<Period> {
   periods
 }
 
-fn Flow.spans(self) -> List<Span> {
+pub fn Flow.spans(self) -> List<Span> {
   claim every step in @steps { has_spans_of(result, step.action) }
 
   var spans = List<Span>()
@@ -196,7 +198,7 @@ fn Flow.spans(self) -> List<Span> {
   spans
 }
 
-spec fn has_spans_of(spans: [Span], action: Action) -> Bool {
+pub spec fn has_spans_of(spans: [Span], action: Action) -> Bool {
   :hours(branches, _) = action else return true
   every branch in branches {
     every span in branch.spans { spans.has(span) }

@@ -186,8 +186,9 @@ fn Draft.read_hours(edit self, edit input: Tokens, place: Place) -> Action {
   input.pass(:open)
   var branches = List<HoursBranch>()
   while input.peek() is :word(word) and word != "otherwise" {
+    opens_at = input.place()
     spans = hours.read(edit input)
-    branches.push(HoursBranch { spans, next: @read_block(edit input) })
+    branches.push(HoursBranch { place: opens_at, spans, next: @read_block(edit input) })
   }
 
   :hours(branches, @read_last_branch(edit input, place, "otherwise", :no_otherwise))

@@ -9,6 +9,7 @@ import ./search { Hop }
 import ./timer { Wait, over_an_hour }
 import ./times
 import ./tokens { Place }
+import ./unused
 import ./waits { OriginCheck, WaitCheck }
 import ./week { Minute, Period }
 
@@ -27,7 +28,7 @@ type Problem {
 // The same fault at the same steps, in whatever order.
 type Identity = (Fault, List<StepId>)
 
-// What the report says of one problem or long wait.
+// What the report says of one problem, long wait or unused branch.
 type Entry { place: Place, lines: List<Text> }
 
 pub fn passes(checks: [PeriodCheck], timing: WaitCheck?) -> Bool {
@@ -58,14 +59,17 @@ pub fn lines(flow: Flow, checks: [PeriodCheck], timing: WaitCheck?) -> List<Text
     }
   }
 
-  claim every line in verdict(checks, gather(flow, checks), timing) { result.has(line) }
+  claim every line in verdict(checks, gather(flow, checks), timing, unused.find(flow).size) {
+    result.has(line)
+  }
 
   problems = gather(flow, checks)
-  listing(flow, problems, timing) + verdict(checks, problems, timing)
+  never_used = unused.find(flow)
+  listing(flow, problems, timing, never_used) + verdict(checks, problems, timing, never_used.size)
 }
 
-// Lists the problems and long waits in the order of the files' lines.
-fn listing(flow: Flow, problems: [Problem], timing: WaitCheck?) -> List<Text> {
+// Lists all that was found, in the order of the files' lines.
+fn listing(flow: Flow, problems: [Problem], timing: WaitCheck?, never_used: [Place]) -> List<Text> {
   claim every problem in problems {
     every line in problem.lines(flow) { result.has(line) }
   }
@@ -81,8 +85,9 @@ fn listing(flow: Flow, problems: [Problem], timing: WaitCheck?) -> List<Text> {
     lines: problem.lines(flow),
   })
 
-  // The sort is stable, so long waits follow the other problems on their line.
+  // The sort is stable, so long waits follow the problems on their line, and unused hours are last.
   if timing is some(checked) { entries.append(long_waits(flow, checked)) }
+  entries.append(never_used.map(place => Entry { place, lines: [unused_heading(place)] }))
   by_place(entries)
 }
 
@@ -328,6 +333,10 @@ fn headline(fault: Fault, action: Action) -> Text {
   }
 }
 
+fn unused_heading(place: Place) -> Text {
+  "{place}: WARNING: these hours are never used, since the branches above cover them"
+}
+
 // Says what's wrong with a step that's a dead end.
 pub fn why_stranded(action: Action) -> Text {
   match action {
@@ -418,12 +427,17 @@ fn timed_steps(flow: Flow, each: OriginCheck, limit: Length) -> List<StepId> {
   steps
 }
 
-fn verdict(checks: [PeriodCheck], problems: [Problem], timing: WaitCheck?) -> List<Text> {
+fn verdict(
+  checks: [PeriodCheck],
+  problems: [Problem],
+  timing: WaitCheck?,
+  other_warnings: Size,
+) -> List<Text> {
   claim result[0].starts_with(if passes(checks, timing) { "PASS" } else { "FAIL" })
 
   checked = "Every minute of the week was checked, in {checks.size.with_noun("period", "periods")}."
-  warnings = problems.count(problem => not problem.fault.fails_file)
-  failures = problems.size - warnings + (timing?.too_long().size else 0)
+  warnings = problems.count(problem => not problem.fault.fails_file) + other_warnings
+  failures = problems.count(problem => problem.fault.fails_file) + (timing?.too_long().size else 0)
   also = if warnings == 0 { "" } else { ", with {warnings.with_noun("warning", "warnings")}" }
   var lines: List<Text> = if passes(checks, timing) {
     ["PASS: no dead ends or loops without an exit{also}. {checked}"]

@@ -298,3 +298,11 @@ test "a key may be pressed well after the last change of hours in its path" {
 
 expect report_on(`approve "v" max-wait 1s start { fallback "v" }`)
   .ends_with("\nThe longest wait is 0s, and the limit is 1s.")
+
+test "unused hours are listed after anything else on their line, once for each branch" {
+  text = `max-wait 1m start { hours { daily 00:00-24:00 { ring "a" 2m } mon 09:00-17:00 {} tue 09:00-17:00 {} } }`
+  headings = report_on(text).lines().filter(line => line.starts_with("a.flow:1: "))
+  expect headings.map(heading => copy heading.words().list()[1])
+    == ["DEAD", "LONG", "WARNING:", "WARNING:"]
+  expect report_on(text).contains("FAIL: 2 problems, with 2 warnings.")
+}
