@@ -929,3 +929,69 @@ test "hours that the branches above cover get a warning, and an unused piece doe
     `
   expect_run([("line.flow", line)], CommandResult { stdout })
 }
+
+test "with every length and no limit, a wait of over 60m from the start fails the file"
+    with scenarios {
+  line = `
+    approve "Voicemail"
+    start { hours { daily 09:00-17:00 { include team } otherwise { fallback "Voicemail" } } }
+    piece team { ring "Team" 40m { unanswered { ring "Backup" 30m { unanswered { include last } } } } }
+    piece last { hours { daily 09:00-18:00 { fallback "Voicemail" } otherwise { hangup } } }
+    `
+  stdout = `
+    daily 17:00-09:00
+      fallback "Voicemail" (approved)
+
+    daily 09:00-17:00
+      include team
+      ring "Team" 40m
+        answered: a person
+        unanswered:
+          ring "Backup" 30m
+            answered: a person
+            unanswered:
+              include last
+              fallback "Voicemail" (approved)
+
+    line.flow:2: LONG WAIT: a caller can wait over 60m from here, and the limit is 60m
+      When:    daily 09:00-17:00
+      Example: call on Mon 09:00 and press nothing
+      Wait:    Mon 09:00:00 > ring "Team" 40m > ring "Backup" 30m
+
+    FAIL: 1 problem. Every minute of the week was checked, in 22 periods.
+    The longest wait is over 60m, and the limit is 60m.
+
+    `
+  expect_run([("line.flow", line)], CommandResult { exit_code: 1, stdout })
+}
+
+test "with no limit, a wait of exactly 60m adds nothing, and nor does one from a key"
+    with scenarios {
+  line = `
+    approve "Voicemail"
+    start { ring "Team" 59m { unanswered { include hold } } }
+    piece hold { menu "To keep holding, press 1." 1m {
+      press 1 { ring "Backup" 60m { unanswered { include hold } } }
+      silence { fallback "Voicemail" }
+    } }
+    `
+  stdout = `
+    all week
+      ring "Team" 59m
+        answered: a person
+        unanswered:
+          include hold
+          menu "To keep holding, press 1." 1m
+            press 1:
+              ring "Backup" 60m
+                answered: a person
+                unanswered:
+                  include hold (shown above)
+            silence:
+              fallback "Voicemail" (approved)
+
+    PASS: no dead ends or loops without an exit. Every minute of the week was checked, in 1 period.
+
+    `
+  expect_run([("line.flow", line)], CommandResult { stdout })
+}
