@@ -183,6 +183,12 @@ fn Drawing.finish(edit self, start: Int, start_place: Str, take pieces: List<Int
   Routing { nodes: @nodes, start, start_place, pieces, limit, files }
 }
 
+// The limit is the last line of its file, so no other line moves.
+pub fn Routing.without_limit(self) -> Routing {
+  files = @files.map(file => Source(file.name, file.bytes.cut_bytes("max-wait").0))
+  Routing { ..self, limit: none, files }
+}
+
 // Returns the line's place.
 fn Drawing.write(edit self, line: Str) -> Text {
   @files[@file].push(line)

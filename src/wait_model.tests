@@ -220,3 +220,38 @@ test "the drawn routings have every kind of wait" {
     expect long_waits.contains(word)
   }
 }
+
+// Whether a silent caller who calls at this second gets to an approved fallback within an hour.
+fn is_helped_in_time(routing: Routing, calendar: Calendar, begins: Int) -> Bool {
+  var n = routing.start, waited = 0
+  if sit_through(routing, calendar, n, begins, _ => {}) == over_60m { return false }
+  while calendar.at((begins + waited) / 60)[n] is some(next) {
+    waited += routing.nodes[n].seconds
+    n = next
+  }
+
+  routing.nodes[n].kind is :approved
+}
+
+test "with every length and no limit, a file passes only if silent callers are helped in an hour" {
+  set_time_limit(120s)
+  var passed = 0
+  for seed in 0..200 {
+    for timed in [
+      draw_routing(u64(seed), is_timed: true, has_goodbyes: seed % 2 == 0),
+      draw_shift_change(u64(seed), is_timed: true, has_goodbyes: seed % 2 == 0),
+    ] {
+      routing = timed.without_limit()
+      if not report_on(routing).contains("PASS") { continue }
+      passed += 1
+      calendar = routing.calendar()
+      for minute in Set.of(first_alike(calendar)) {
+        for second in 0..60 {
+          expect is_helped_in_time(routing, calendar, minute * 60 + second)
+        }
+      }
+    }
+  }
+
+  expect passed > 50
+}
