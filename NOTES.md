@@ -17,6 +17,8 @@ None.
 8. Each LONG WAIT's example really waits as long as its heading says.
 9. Lengths and limits never hide a dead end or a loop.
 10. A caller who chooses `goodbye` by a key is never reported as stranded there.
+11. If every message, menu and ring has a length and the file passes, a caller who presses nothing
+    gets to a person or an approved fallback within 60 minutes.
 
 ## Other rules
 - Times are those on the helpline's own clock. There are no dates, holidays or time zones.

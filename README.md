@@ -127,6 +127,14 @@ A wait that's longer than the limit fails the file. One that outlasts 60 minutes
 and the earliest in the week of any that are as long. "Example" and "Path" lead to its beginning.
 "Wait" gives its first second and its steps, which for `over 60m` stop once it's past the limit.
 
+With no limit, a routing that would otherwise pass, and that gives every `say`, `menu` and `ring` a
+length, has its wait from `start` held to 60m. If that wait can be longer, the file fails with the
+LONG WAIT and the last line that `max-wait 60m` would give it. If it can't, nothing is added.
+
+Apart from that wait, and those under a limit, nothing after a call's 60th minute is checked. So a
+file can pass though a dead end or a loop lies beyond it, for a caller who has pressed a key, or for
+a silent caller if any step has no length or the phone system overruns.
+
 Lengths count only within waits, since phone systems overrun. Dead ends, loops and periods are found
 just as they are without lengths, so a call may still spend up to an hour in a `ring` of 30s.
 

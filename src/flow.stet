@@ -76,7 +76,12 @@ pub data Flow {
 }
   where start < steps.size,
     steps.all(step => is_linked(step.action, steps.size, pieces)),
-    limit is none or steps.all(step => step.action.takes_time() == (step.length is not none))
+    limit is none or has_every_length(steps)
+
+// Whether each message, menu and ring has a length, and no other step does.
+pub fn has_every_length(steps: [Step]) -> Bool {
+  steps.all(step => step.action.takes_time() == (step.length is not none))
+}
 
 // Whether all that the action leads to exists.
 fn is_linked(action: Action, count: Size, pieces: Map<Text, StepId>) -> Bool {

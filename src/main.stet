@@ -72,7 +72,8 @@ fn main() -> u8 {
   claim after cli.read<Options>(_, _, _, _, _) returned _ {
     result == 2
       or (print returned _ and any read_flow(_) returned flow {
-        result == if report.passes(check.check(flow), waits.check(flow)) { 0 } else { 1 }
+        checks = check.check(flow)
+        result == if report.passes(checks, waits.check(flow, check.passes(checks))) { 0 } else { 1 }
       })
   }
 
@@ -82,7 +83,10 @@ fn main() -> u8 {
 
   claim before print(printed) {
     any read_flow(_) returned flow {
-      every line in report.lines(flow, check.check(flow), waits.check(flow)) { printed.has(line) }
+      checks = check.check(flow)
+      every line in report.lines(flow, checks, waits.check(flow, check.passes(checks))) {
+        printed.has(line)
+      }
     }
   }
 
@@ -96,7 +100,7 @@ fn main() -> u8 {
   }
 
   checks = check.check(flow)
-  timing = waits.check(flow)
+  timing = waits.check(flow, check.passes(checks))
   lines = outline.lines(flow, checks.map(each => each.period)) + report.lines(flow, checks, timing)
   print(lines) catch e { return give_up("the report is incomplete: {e}") }
   if report.passes(checks, timing) { 0 } else { 1 }

@@ -142,6 +142,10 @@ fn Fault.hides(self, other: Fault) -> Bool {
 
 fn Fault.is_failure(self) -> Bool { not @headline.starts_with("WARNING") }
 
+pub fn has_failure(routing: Routing, calendar: Calendar) -> Bool {
+  faults_of(routing, calendar).any((fault, _) => fault.is_failure())
+}
+
 // The rest of the line that begins with this label.
 pub fn field(problem: Str, label: Str) -> Str? {
   (try problem.lines().first_where(line => line.trim().starts_with(label))).trim()
@@ -322,7 +326,8 @@ pub fn expect_report(routing: Routing, output: Str, long_waits: Int = 0) -> Bool
 
 pub fn report_on(routing: Routing) -> Text {
   flow = parse.parse(routing.files)
-  report.lines(flow, check.check(flow), waits.check(flow)).join("\n")
+  checks = check.check(flow)
+  report.lines(flow, checks, waits.check(flow, check.passes(checks))).join("\n")
 }
 
 test "the report agrees with the model, and its example calls work" (

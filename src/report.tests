@@ -2,7 +2,8 @@ import ./samples { flow_of }
 
 fn report_on(text: Str) -> Text {
   flow = flow_of(text)
-  lines(flow, check.check(flow), waits.check(flow)).join("\n")
+  checks = check.check(flow)
+  lines(flow, checks, waits.check(flow, check.passes(checks))).join("\n")
 }
 
 test "each dead end has its hours, and a day, a time and keys that lead to it" {
@@ -305,4 +306,17 @@ test "unused hours are listed after anything else on their line, once for each b
   expect headings.map(heading => copy heading.words().list()[1])
     == ["DEAD", "LONG", "WARNING:", "WARNING:"]
   expect report_on(text).contains("FAIL: 2 problems, with 2 warnings.")
+}
+
+test "with no limit, hours that hand a silent caller back and forth for ever fail the file" {
+  text = `
+    approve "v"
+    start { include a }
+    piece a { hours { EVEN { ring "A" 10m { unanswered { include b } } } otherwise { fallback "v" } } }
+    piece b { hours { EVEN { fallback "v" } otherwise { ring "B" 10m { unanswered { include a } } } } }
+    `
+  even = List.filled_by(72, n => "daily {times.clock(n * 20)}-{times.clock(n * 20 + 10)}")
+  routing = text.replace("EVEN", even.join(", "))
+  expect report_on(routing).contains("a.flow:2: LONG WAIT: a caller can wait over 60m")
+  expect report_on(routing) == report_on(routing + " max-wait 60m")
 }

@@ -2,7 +2,8 @@
 // second. The model shares no code with the checker.
 import ./check
 import ./model {
-  expect_report, field, make_call, period_starts, reachable_through, report_on, ways_since,
+  expect_report, field, has_failure, make_call, period_starts, reachable_through, report_on,
+  ways_since,
 }
 import ./parse
 import ./reading { read_minutes }
@@ -26,6 +27,7 @@ fn sources_of(routing: Routing) -> List<Source> {
   var sources: List<Source> = [
     Source { place: routing.start_place, menu: none, keys: [], first: routing.start },
   ]
+  if routing.limit is none { return sources }
   for n, node in routing.nodes {
     :menu(presses, _) = node.kind else continue
     for press in presses {
@@ -158,11 +160,16 @@ fn place_of(problem: Str) -> (Text, Int) {
 
 // Expects the report to be the models'. Returns it.
 fn expect_waits(routing: Routing) -> Text {
-  limit = routing.limit else panic("the routing is timed")
+  limit = routing.limit else 3600
   calendar = routing.calendar()
   all = worst_waits(routing, calendar, limit)
   too_long = all.filter(each => each.1.seconds > limit)
   output = report_on(routing)
+  if routing.limit is none and (too_long.is_empty() or has_failure(routing, calendar)) {
+    _ = expect_report(routing, output)
+    return output
+  }
+
   var parts = output.split_text("\n\n").list()
   verdict = parts.pop() else panic("no verdict")
   expect parts.map(problem => (place_of(problem), problem.contains("LONG WAIT"))).is_sorted()
@@ -184,7 +191,8 @@ fn expect_waits(routing: Routing) -> Text {
   // The other model knows nothing of lengths, so it finds whatever they might hide.
   should_pass = expect_report(routing, others.join("\n\n"), too_long.size)
   flow = parse.parse(routing.files)
-  expect report.passes(check.check(flow), waits.check(flow)) == should_pass
+  checks = check.check(flow)
+  expect report.passes(checks, waits.check(flow, check.passes(checks))) == should_pass
   output
 }
 
@@ -235,14 +243,16 @@ fn is_helped_in_time(routing: Routing, calendar: Calendar, begins: Int) -> Bool 
 
 test "with every length and no limit, a file passes only if silent callers are helped in an hour" {
   set_time_limit(120s)
-  var passed = 0
+  var passed = 0, too_long = 0
   for seed in 0..200 {
     for timed in [
       draw_routing(u64(seed), is_timed: true, has_goodbyes: seed % 2 == 0),
       draw_shift_change(u64(seed), is_timed: true, has_goodbyes: seed % 2 == 0),
     ] {
       routing = timed.without_limit()
-      if not report_on(routing).contains("PASS") { continue }
+      output = expect_waits(routing)
+      if output.contains("LONG WAIT") { too_long += 1 }
+      if not output.contains("PASS") { continue }
       passed += 1
       calendar = routing.calendar()
       for minute in Set.of(first_alike(calendar)) {
@@ -253,5 +263,5 @@ test "with every length and no limit, a file passes only if silent callers are h
     }
   }
 
-  expect passed > 50
+  expect passed > 50 and too_long > 10
 }

@@ -1,6 +1,7 @@
-// Holds every wait to the limit, from the start and from each key that has a branch.
+// Holds every wait to the limit, from the start and from each key that has a branch. With no limit,
+// it may still hold the wait from the start to an hour.
 import ./calls { can_be_at }
-import ./flow { Button, Flow, StepId }
+import ./flow { Button, Flow, StepId, has_every_length }
 import ./history { Example, History, goes_alike }
 import ./lengths { Length }
 import ./search { Age, Hop, longest_call }
@@ -28,13 +29,24 @@ pub data WaitCheck { limit: Length, origins: List<OriginCheck> }
 // A timer also looks at the hour after its own minutes, so it pays to have it cover a few periods.
 const minutes_per_timer = 120
 
-// Returns none if there's no limit.
-pub fn check(flow: Flow) -> WaitCheck? {
-  claim if result is some(checked) { checked.is_full(flow) } else { flow.limit is none }
+// Returns none if the report has nothing to say about waits.
+pub fn check(flow: Flow, passes_otherwise: Bool) -> WaitCheck? {
+  claim if flow.limit is not none { result is some(checked) and checked.is_full(flow) }
 
-  limit = try flow.limit
+  if flow.limit is some(limit) { return time_waits(flow, limit, origins(flow)) }
+  if not passes_otherwise or not has_every_length(flow.steps) { return none }
+
+  // Dead ends are looked for only in a call's first hour, so a silent call has to be over by then.
+  checked = time_waits(flow, lengths.longest, [start_of(flow)])
+  if checked.too_long().is_empty() { none } else { checked }
+}
+
+fn time_waits(flow: Flow, limit: Length, all: [Origin]) -> WaitCheck {
+  proved require every origin in all { origin.is_real(flow) }
+  claim result.limit == limit and result.origins.map(each => each.origin) == all
+  claim result.is_true(flow)
+
   periods = flow.periods()
-  all = origins(flow)
   var checks = all.map(origin => OriginCheck { origin })
   var history = History(flow, periods, true), timer = timer_for(flow, periods, periods[0])
   for done, period in periods {
@@ -83,10 +95,14 @@ fn timer_for(flow: Flow, periods: [Period], period: Period) -> Timer {
   Timer(flow, periods, Period { first: period.first, last })
 }
 
+fn start_of(flow: Flow) -> Origin {
+  Origin { spot: flow.start_spot, key: none, first: flow.start }
+}
+
 fn origins(flow: Flow) -> List<Origin> {
   claim are_all_origins(flow, result)
 
-  var origins: List<Origin> = [Origin { spot: flow.start_spot, key: none, first: flow.start }]
+  var origins: List<Origin> = [start_of(flow)]
   for from, step in flow.steps {
     invariant every menu in 0..from { has_keys_of(flow, menu, origins) }
 

@@ -1,11 +1,20 @@
 import ./samples { at, flow_of }
 
-fn check_of(text: Str) -> WaitCheck { check(flow_of(text)) else panic("the file has a limit") }
+fn check_of(text: Str) -> WaitCheck {
+  check(flow_of(text), true) else panic("the file has a limit")
+}
 
 // The waits from the file's only `press`.
 fn key_in(text: Str) -> OriginCheck { check_of(text).origins[1] }
 
-expect check(flow_of(`start { ring "a" 60m }`)) is none and passes(none)
+expect check(flow_of(`start { ring "a" 60m }`), true) is none and passes(none)
+
+test "with no limit, a routing is timed only if it passes otherwise and has every length" {
+  text = `start { say "a" 1s ring "b" 60m }`
+  expect not passes(check(flow_of(text), true))
+  expect check(flow_of(text), false) is none
+  expect check(flow_of(text + ` piece spare { say "c" }`), true) is none
+}
 
 test "exactly the limit is fine, and a second more isn't" {
   expect passes(check_of(`max-wait 1m start { say "a" 59s ring "b" 1s }`))

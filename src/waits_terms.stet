@@ -7,7 +7,14 @@ const seconds_per_week = minutes_per_week * 60
 pub spec fn WaitCheck.is_full(self, flow: Flow) -> Bool {
   flow.limit == @limit
     and are_all_origins(flow, @origins.map(each => each.origin))
-    and every each in @origins { each.is_right(flow, @limit, seconds_per_week) }
+    and @is_true(flow)
+}
+
+// Whether it says all that's so of the waits from its own origins.
+pub spec fn WaitCheck.is_true(self, flow: Flow) -> Bool {
+  every each in @origins {
+    each.origin.is_real(flow) and each.is_right(flow, @limit, seconds_per_week)
+  }
 }
 
 // Whether these are the start and each branch that a key takes, and nothing else.

@@ -1,5 +1,5 @@
 #!/bin/sh
-# Runs the built program, $PROGRAM, on large files that have a limit. It starts in an empty folder.
+# Runs the built program, $PROGRAM, on large files that have lengths. It starts in an empty folder.
 set -eu
 
 # Checks a file, and expects this exit code and a line with this text. Each takes a few seconds, so
@@ -51,3 +51,12 @@ awk 'BEGIN {
   }
 }' > chain.flow
 expect chain.flow 1 'The longest wait is over 60m'
+
+# With no limit, only the wait from the start is held to an hour.
+timed_rota 3599s 'fallback "v"' rota
+sed 's/max-wait 10m//' timed.flow > unlimited.flow
+expect unlimited.flow 0 'PASS'
+timed_rota 3600s 'fallback "v"' rota
+sed 's/max-wait 10m//' timed.flow > unlimited.flow
+expect unlimited.flow 1 'FAIL: 1 problem.'
+grep -qF 'The longest wait is over 60m, and the limit is 60m.' out
