@@ -21,6 +21,7 @@ const unchosen = "DEAD END: this goodbye ends the call for a caller who has pres
 const no_exit = "LOOP WITH NO EXIT: whatever the caller presses, the call never gets to a fallback"
 const silent_loop = "SILENT LOOP: a caller who presses nothing never gets to a fallback"
 const warning = "WARNING: a caller who stops pressing keys here never gets to a fallback"
+const cut_off = "WARNING: this goodbye can end the call after an unanswered ring or a silence"
 const never_used = "WARNING: these hours are never used, since the branches above cover them"
 
 fn reachable(routing: Routing, waits: Waits, from: [Int], may_press: Bool) -> Set<Int> {
@@ -59,6 +60,29 @@ pub fn reachable_through(
   found
 }
 
+// The same, for callers who have met an unanswered ring or a silence since their last key.
+fn reachable_unasked(routing: Routing, calendar: Calendar, ways: [Int]) -> Set<Int> {
+  var found = Set<(Int, Bool)>()
+  for way in ways {
+    var pending =
+      found.keys().filter(((n, _)) => routing.nodes[n].kind is :say(_) | :menu(_, _) | :ring(_))
+    pending.push((routing.start, false))
+    found = Set()
+    while pending.pop() is some((n, has_waited)) {
+      if not found.add((n, has_waited)) { continue }
+      if calendar.ways[way][n] is some(next) {
+        pending.push((next, has_waited or routing.nodes[n].kind is :menu(_, _) | :ring(_)))
+      }
+
+      pending.append(
+        all_keys.filter_map(key => routing.pressing(n, key).map(next => (next, false)))
+      )
+    }
+  }
+
+  Set.of(found.keys().filter(each => each.1).map(each => each.0))
+}
+
 // The nodes that waiting takes a call through before it's back at `first`, or none if it never is.
 fn loop_from(waits: Waits, first: Int) -> List<Int>? {
   var nodes: List<Int> = [first]
@@ -83,6 +107,12 @@ fn faults_at(routing: Routing, calendar: Calendar, late: [Int], long: [Int]) -> 
     reachable_through(routing, calendar, long, true),
   ]
 
+  unasked = [
+    (Caller.pressing, reachable_unasked(routing, calendar, late.last_items(1))),
+    (Caller.late_pressing, reachable_unasked(routing, calendar, late)),
+    (Caller.long_pressing, reachable_unasked(routing, calendar, long)),
+  ]
+
   var faults = Set<Fault>()
   for n, node in routing.nodes {
     callers = Caller.all.filter(caller => caller is :nobody or reach[Int(caller)].has(n))
@@ -94,6 +124,10 @@ fn faults_at(routing: Routing, calendar: Calendar, late: [Int], long: [Int]) -> 
     silent = callers.first_where(caller => caller is :silent | :late_silent | :long_silent)
     if node.kind is :goodbye and silent is some(caller) {
       faults.add(Fault { headline: unchosen, nodes: [n], caller })
+    }
+
+    if node.kind is :goodbye and unasked.first_where(each => each.1.has(n)) is some((caller, _)) {
+      faults.add(Fault { headline: cut_off, nodes: [n], caller })
     }
 
     nodes = (loop_from(now, n) else continue).sorted()
@@ -135,8 +169,10 @@ fn faults_of(routing: Routing, calendar: Calendar) -> Map<Fault, List<Int>> {
   faults
 }
 
-// A fault isn't listed again for callers who meet it less directly.
+// A fault isn't listed again for callers who meet it less directly. A goodbye that's a dead end
+// gets no warning.
 fn Fault.hides(self, other: Fault) -> Bool {
+  if @headline == unchosen and other.headline == cut_off { return @nodes == other.nodes }
   @headline == other.headline and @nodes == other.nodes and Int(@caller) / 2 < Int(other.caller) / 2
 }
 
@@ -192,9 +228,9 @@ pub fn make_call(routing: Routing, calendar: Calendar, example: Str, path: Str?,
 // it says.
 fn read_problem(routing: Routing, calendar: Calendar, problem: Str) -> (Fault, List<Int>) {
   (place, some(headline)) = problem.lines()[0].cut_text(": ") else panic("no headline")
-  is_dead_end = headline.starts_with("DEAD END")
+  is_ending = headline.starts_with("DEAD END") or headline == cut_off
   first = routing.nodes.find_where(
-    node => node.place == place and (node.kind is :stranded(_) | :goodbye) == is_dead_end
+    node => node.place == place and (node.kind is :stranded(_) | :goodbye) == is_ending
   ) else panic("the files have no such step")
 
   when = field(problem, "When:") else panic("no hours")
@@ -212,13 +248,26 @@ fn read_problem(routing: Routing, calendar: Calendar, problem: Str) -> (Fault, L
     // No call that begins later gets there.
     if is_late {
       later = ways_since(calendar, minutes[0], age - 1)
-      expect not reachable_through(routing, calendar, later, not is_silent).has(first)
+      reached = if headline == cut_off {
+        reachable_unasked(routing, calendar, later)
+      } else {
+        reachable_through(routing, calendar, later, not is_silent)
+      }
+
+      expect not reached.has(first)
+    }
+
+    // The caller has met a ring or a silence since their last key.
+    if headline == cut_off {
+      events = (field(problem, "Path:") else panic("no path")).split_text(" > ").list()
+      last = events.last_where(event => not event.contains(" comes during "))
+      expect last is some(event) and (event == "silence" or event.starts_with("no answer"))
     }
   } else {
     expect field(problem, "Example:") == "none, since no call gets into this loop" and not is_late
   }
 
-  if is_dead_end { return (Fault { headline, nodes: [first], caller }, minutes) }
+  if is_ending { return (Fault { headline, nodes: [first], caller }, minutes) }
   nodes = loop_from(calendar.at(minutes[0]), first) else panic("the step isn't in a loop")
   expect field(problem, "Loop:")
     == "{nodes.map(n => copy routing.nodes[n].title).join(" > ")} > and round again"
@@ -403,9 +452,9 @@ test "the drawn changes of shift have every kind of outcome that takes a long ca
   expect seen.size == 6 and most_waits >= 3
 }
 
-test "the drawn goodbyes strand each kind of silent caller, and no one who presses a key" {
+test "the drawn goodbyes strand each kind of silent caller, and only warn of those who press a key" {
   set_time_limit(120s)
-  var stranded = Set<Caller>(), chosen = 0
+  var stranded = Set<Caller>(), warned = Set<Caller>(), chosen = 0
   for seed in 0..300 {
     for routing in [
       draw_routing(u64(seed), has_goodbyes: true),
@@ -419,9 +468,11 @@ test "the drawn goodbyes strand each kind of silent caller, and no one who press
 
       for fault, _ in faults_of(routing, calendar) {
         if fault.headline == unchosen { stranded.add(fault.caller) }
+        if fault.headline == cut_off { warned.add(fault.caller) }
       }
     }
   }
 
   expect stranded == Set<Caller>.of([:silent, :late_silent, :long_silent]) and chosen > 0
+  expect warned == Set<Caller>.of([:pressing, :late_pressing, :long_pressing])
 }
