@@ -19,6 +19,8 @@ None.
 10. A caller who chooses `goodbye` by a key is never reported as stranded there.
 11. If every message, menu and ring has a length and the file passes, a caller who presses nothing
     gets to a person or an approved fallback within 60 minutes.
+12. Every `goodbye` that can follow an unanswered ring or a silence, with no key since, is reported.
+13. A warning never fails a file.
 
 ## Other rules
 - Times are those on the helpline's own clock. There are no dates, holidays or time zones.
@@ -41,7 +43,9 @@ None.
 - A dead end that no call can get to isn't reported, and nor is a piece that's never included.
 - Hours are unused only if their own step's branches cover them. Hours that an outer step rules out
   get no warning.
-- A key that a menu ignores doesn't choose a `goodbye`.
+- A key that a menu ignores doesn't choose a `goodbye`, or make up for an earlier ring or silence.
+- A `goodbye`'s warning follows the dead ends and loops on its line, and comes before any LONG WAIT.
+  Its path may name a message twice, if that's heard both before a ring or a silence and after it.
 - A `goodbye` that strands silent callers is listed only for their hours and with their example, even
   if a key leads there too. The outline still shows it as `goodbye`, since it shows a piece once for
   all callers.

@@ -20,11 +20,12 @@ pub table Caller | may_press: Bool | age: Age {
   long_pressing  | true            | longest_call
 }
 
-pub table Fault | fails_file: Bool {
-  dead_end      | true
-  no_exit       | true   // a loop from which no keys lead to an ending
-  silent_loop   | true   // a loop that takes a key to leave, and holds the silent caller
-  needs_key     | false  // the same, but it takes a key to get in as well
+pub table Fault | fails_file: Bool | is_loop: Bool {
+  dead_end      | true             | false
+  no_exit       | true             | true  // a loop from which no keys lead to an ending
+  silent_loop   | true             | true  // one that takes a key to leave, and holds the silent caller
+  needs_key     | false            | true  // the same, but it takes a key to get in as well
+  cut_off       | false            | false  // a goodbye after an unanswered ring or a silence
 }
 
 // `caller` is the simplest one who meets the fault, or none for a loop that no caller gets into.

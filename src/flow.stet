@@ -152,6 +152,12 @@ pub fn Flow.is_approved_fallback(self, step: StepId) -> Bool {
   @steps[step].action is :fallback(name) and @approved.has(name)
 }
 
+pub fn Flow.is_menu_or_ring(self, step: StepId) -> Bool {
+  require step < @steps.size
+
+  @steps[step].action is :menu(_, _, _) | :ring(_, _)
+}
+
 pub fn Flow.is_goodbye(self, step: StepId) -> Bool {
   require step < @steps.size
 

@@ -60,8 +60,12 @@ pub fn reachable_through(
   found
 }
 
-// The same, for callers who have met an unanswered ring or a silence since their last key.
-fn reachable_unasked(routing: Routing, calendar: Calendar, ways: [Int]) -> Set<Int> {
+// The goodbyes that such a call can get to, with an unanswered ring or a silence since its last
+// key.
+fn unasked_goodbyes(routing: Routing, calendar: Calendar, ways: [Int]) -> Set<Int> {
+  goodbyes =
+    List.filled_by(routing.nodes.size, n => n).filter(n => routing.nodes[n].kind is :goodbye)
+  if goodbyes.is_empty() { return Set() }
   var found = Set<(Int, Bool)>()
   for way in ways {
     var pending =
@@ -80,7 +84,7 @@ fn reachable_unasked(routing: Routing, calendar: Calendar, ways: [Int]) -> Set<I
     }
   }
 
-  Set.of(found.keys().filter(each => each.1).map(each => each.0))
+  Set.of(goodbyes.filter(n => found.has((n, true))))
 }
 
 // The nodes that waiting takes a call through before it's back at `first`, or none if it never is.
@@ -108,9 +112,9 @@ fn faults_at(routing: Routing, calendar: Calendar, late: [Int], long: [Int]) -> 
   ]
 
   unasked = [
-    (Caller.pressing, reachable_unasked(routing, calendar, late.last_items(1))),
-    (Caller.late_pressing, reachable_unasked(routing, calendar, late)),
-    (Caller.long_pressing, reachable_unasked(routing, calendar, long)),
+    (Caller.pressing, unasked_goodbyes(routing, calendar, late.last_items(1))),
+    (Caller.late_pressing, unasked_goodbyes(routing, calendar, late)),
+    (Caller.long_pressing, unasked_goodbyes(routing, calendar, long)),
   ]
 
   var faults = Set<Fault>()
@@ -126,7 +130,7 @@ fn faults_at(routing: Routing, calendar: Calendar, late: [Int], long: [Int]) -> 
       faults.add(Fault { headline: unchosen, nodes: [n], caller })
     }
 
-    if node.kind is :goodbye and unasked.first_where(each => each.1.has(n)) is some((caller, _)) {
+    if unasked.first_where(each => each.1.has(n)) is some((caller, _)) {
       faults.add(Fault { headline: cut_off, nodes: [n], caller })
     }
 
@@ -196,25 +200,36 @@ pub fn make_call(routing: Routing, calendar: Calendar, example: Str, path: Str?,
   var events = if path is some(text) { text.split_text(" > ").list() } else { [] }
   keys = example[9..].strip_prefix(" and press ") else panic("no keys")
   var answers = if keys == "nothing" { [] } else { keys.split_text(", ").list() }
-  var minute = read_moment(example[..9]), n = routing.start, named = Set<Int>()
+  var minute = read_moment(example[..9]), n = routing.start, named = Set<(Int, Bool)>()
+
+  // On the way to a goodbye's warning, a message may be heard before a ring and again after it.
+  is_warned = routing.nodes[goal].kind is :goodbye and keys != "nothing"
+  var has_waited = false
   for _ in 0..=(events.size + 1) * routing.nodes.size {
     node = routing.nodes[n]
     if events.first()?.strip_suffix(" comes during {node.title}") is some(time) {
-      expect node.kind is :say(_) | :menu(_, _) | :ring(_) and named.add(n)
+      expect node.kind is :say(_) | :menu(_, _) | :ring(_)
+      expect named.add((n, is_warned and has_waited and node.kind is :say(_)))
       wait = (read_time(time) - minute).floor_mod(1440)
       minute += wait
       expect wait > 0 and period_starts(routing).has(minute % 10_080)
       _ = events.remove(0)
     }
 
-    if events.is_empty() and answers.is_empty() and n == goal { return minute }
+    if events.is_empty() and answers.is_empty() and n == goal {
+      expect has_waited or not is_warned
+      return minute
+    }
+
     var next = calendar.at(minute)[n]
     if node.kind is :ring(_) {
       expect events.remove(0)
         == "no answer from {node.title.cut_last('"').0.trim_prefix("ring ")}\""
+      has_waited = true
     } else if node.kind is :menu(_, _) {
       key = if answers.is_empty() { "nothing" } else { answers.remove(0).trim_prefix("then ") }
       expect events.remove(0) == if key == "nothing" { "silence" } else { "press {key}" }
+      has_waited = key == "nothing"
       if key != "nothing" { next = routing.pressing(n, key) }
     }
 
@@ -249,19 +264,12 @@ fn read_problem(routing: Routing, calendar: Calendar, problem: Str) -> (Fault, L
     if is_late {
       later = ways_since(calendar, minutes[0], age - 1)
       reached = if headline == cut_off {
-        reachable_unasked(routing, calendar, later)
+        unasked_goodbyes(routing, calendar, later)
       } else {
         reachable_through(routing, calendar, later, not is_silent)
       }
 
       expect not reached.has(first)
-    }
-
-    // The caller has met a ring or a silence since their last key.
-    if headline == cut_off {
-      events = (field(problem, "Path:") else panic("no path")).split_text(" > ").list()
-      last = events.last_where(event => not event.contains(" comes during "))
-      expect last is some(event) and (event == "silence" or event.starts_with("no answer"))
     }
   } else {
     expect field(problem, "Example:") == "none, since no call gets into this loop" and not is_late

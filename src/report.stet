@@ -2,6 +2,7 @@
 import ./calls { leads_to }
 import ./check { Caller, Callers, Fault, Finding, PeriodCheck }
 import ./flow { Action, Flow, Step, StepId }
+import ./goodbyes
 import ./history { Example, Leg }
 import ./lengths { Length }
 import ./loops
@@ -59,36 +60,42 @@ pub fn lines(flow: Flow, checks: [PeriodCheck], timing: WaitCheck?) -> List<Text
     }
   }
 
-  claim every line in verdict(checks, gather(flow, checks), timing, unused.find(flow).size) {
+  claim every line in verdict(
+    checks,
+    gather(flow, checks),
+    timing,
+    cut_offs(flow, checks).size + unused_hours(flow).size,
+  ) {
     result.has(line)
   }
 
   problems = gather(flow, checks)
-  never_used = unused.find(flow)
-  listing(flow, problems, timing, never_used) + verdict(checks, problems, timing, never_used.size)
+  cut_off = cut_offs(flow, checks)
+  never_used = unused_hours(flow)
+
+  // The sort is stable, so this is the order on each line.
+  by_place(entries_of(flow, problems) + cut_off + long_waits(flow, timing) + never_used)
+    + verdict(checks, problems, timing, cut_off.size + never_used.size)
 }
 
-// Lists all that was found, in the order of the files' lines.
-fn listing(flow: Flow, problems: [Problem], timing: WaitCheck?, never_used: [Place]) -> List<Text> {
+fn entries_of(flow: Flow, problems: [Problem]) -> List<Entry> {
   claim every problem in problems {
-    every line in problem.lines(flow) { result.has(line) }
+    any entry in result { entry.lines == problem.lines(flow) }
   }
 
-  claim if timing is some(checked) {
-    every each in checked.too_long() {
-      result.has(wait_heading(each.origin.spot.place, each.survey.longest, checked.limit))
-    }
-  }
-
-  var entries = problems.map(problem => Entry {
+  problems.map(problem => Entry {
     place: flow.steps[problem.steps[0]].place,
     lines: problem.lines(flow),
   })
+}
 
-  // The sort is stable, so long waits follow the problems on their line, and unused hours are last.
-  if timing is some(checked) { entries.append(long_waits(flow, checked)) }
-  entries.append(never_used.map(place => Entry { place, lines: [unused_heading(place)] }))
-  by_place(entries)
+fn cut_offs(flow: Flow, checks: [PeriodCheck]) -> List<Entry> {
+  found = goodbyes.cut_offs(flow, checks) else return []
+  entries_of(found.doubled, gather(found.doubled, found.checks))
+}
+
+fn unused_hours(flow: Flow) -> List<Entry> {
+  unused.find(flow).map(place => Entry { place, lines: [unused_heading(place)] })
 }
 
 fn by_place(entries: [Entry]) -> List<Text> {
@@ -215,7 +222,7 @@ fn steps_of(flow: Flow, minute: Minute, finding: Finding) -> List<StepId> {
   claim result.size > 0 and result[0] == finding.step
   claim is_about((finding.fault, result), flow, minute, finding)
 
-  if finding.fault is :dead_end { return [finding.step] }
+  if not finding.fault.is_loop { return [finding.step] }
   loops.steps_from(flow, minute, finding.step)
 }
 
@@ -287,7 +294,7 @@ fn Problem.lines(self, flow: Flow) -> List<Text> {
     lines.push("  Example: none, since no call gets into this loop")
   }
 
-  if @fault is not :dead_end {
+  if @fault.is_loop {
     titles = @steps.map(step => flow.steps[step].title())
     lines.push("  Loop:    {titles.join(" > ")} > and round again")
   }
@@ -330,6 +337,7 @@ fn headline(fault: Fault, action: Action) -> Text {
     :no_exit => "LOOP WITH NO EXIT: whatever the caller presses, the call never gets to a fallback"
     :silent_loop => "SILENT LOOP: a caller who presses nothing never gets to a fallback"
     :needs_key => "WARNING: a caller who stops pressing keys here never gets to a fallback"
+    :cut_off => "WARNING: this goodbye can end the call after an unanswered ring or a silence"
   }
 }
 
@@ -370,13 +378,16 @@ fn events(flow: Flow, hops: [Hop]) -> List<Text> {
 }
 
 // Those on one line are in written order.
-fn long_waits(flow: Flow, checked: WaitCheck) -> List<Entry> {
-  claim every each in checked.too_long() {
-    any entry in result {
-      entry.lines.has(wait_heading(each.origin.spot.place, each.survey.longest, checked.limit))
+fn long_waits(flow: Flow, timing: WaitCheck?) -> List<Entry> {
+  claim if timing is some(checked) {
+    every each in checked.too_long() {
+      any entry in result {
+        entry.lines.has(wait_heading(each.origin.spot.place, each.survey.longest, checked.limit))
+      }
     }
   }
 
+  checked = timing else return []
   checked.too_long().sorted_by(each => each.origin.spot.token).map(each => Entry {
     place: each.origin.spot.place,
     lines: long_wait_lines(flow, each, checked.limit),

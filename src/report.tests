@@ -320,3 +320,56 @@ test "with no limit, hours that hand a silent caller back and forth for ever fai
   expect report_on(routing).contains("a.flow:2: LONG WAIT: a caller can wait over 60m")
   expect report_on(routing) == report_on(routing + " max-wait 60m")
 }
+
+// The team closes at 23:30 on Sunday, and its callers get to a goodbye from the given time on.
+fn team_then_goodbye(from: Str) -> Text {
+  text = `
+    approve "v"
+    start { hours { sun 09:00-23:30 { menu "Main" { press 1 { include team } press 9 { include bye } silence { fallback "v" } } } otherwise { fallback "v" } } }
+    piece team { hours { sun 09:00-23:30 { ring "Team" { unanswered { say "Sorry." include after } } } otherwise { fallback "v" } } }
+    piece after { hours { sun 09:00-FROM { fallback "v" } otherwise { include bye } } }
+    piece bye { goodbye }
+    `
+  text.replace("FROM", from)
+}
+
+test "an unanswered ring is remembered for a call's 60 minutes, into Monday" {
+  expect report_on(team_then_goodbye("00:29")) == `
+    a.flow:5: WARNING: this goodbye can end the call after an unanswered ring or a silence
+      When:    calls still going on at Mon 00:29
+      Example: call on Sun 23:29 and press 1
+      Path:    press 1 > no answer from "Team" > 00:29 comes during say "Sorry."
+
+    PASS: no dead ends or loops without an exit, with 1 warning. Every minute of the week was checked, in 4 periods.
+    `
+  expect not report_on(team_then_goodbye("00:30")).contains("WARNING")
+}
+
+test "a goodbye's example has the ring or the silence, though a key leads there sooner" {
+  text = `
+    approve "v"
+    start { menu "a" { press 1 { include b } silence { fallback "v" } } }
+    piece b { menu "b" { press 1 { include bye } silence { say "c" include bye } } }
+    piece bye { goodbye }
+    `
+  expect report_on(text).contains("and press 1\n  Path:    press 1 > silence\n")
+}
+
+test "on one line, a goodbye's warning comes after the dead ends and before the long waits" {
+  text = `max-wait 1m start { menu "a" 1s { press 1 { ring "b" 2m { unanswered { goodbye } } } } }`
+  headings = report_on(text).lines().filter(line => line.starts_with("a.flow:1: "))
+  expect headings.map(heading => copy heading.words().list()[1]) == ["DEAD", "WARNING:", "LONG"]
+}
+
+test "a path names a message twice if it has to be heard again after the ring" {
+  text = `
+    approve "v"
+    start { hours { mon 09:00-17:00 { menu "a" { press 1 { include b } silence { fallback "v" } } } otherwise { fallback "v" } } }
+    piece b { hours { mon 09:00-17:00 { include hold } otherwise { fallback "v" } } }
+    piece hold { say "Hold" hours { mon 17:00-17:05 { ring "c" { unanswered { include again } } } mon 17:05-18:00 { goodbye } otherwise { fallback "v" } } }
+    piece again { hours { mon 17:00-17:05 { include hold } otherwise { fallback "v" } } }
+    `
+  expect report_on(text).contains(
+    `press 1 > 17:00 comes during say "Hold" > no answer from "c" > 17:05 comes during say "Hold"`
+  )
+}

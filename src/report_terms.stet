@@ -8,7 +8,7 @@ spec fn is_about(identity: Identity, flow: Flow, minute: Minute, finding: Findin
 }
 
 spec fn is_part_of(flow: Flow, minute: Minute, finding: Finding, step: StepId) -> Bool {
-  if finding.fault is :dead_end { return step == finding.step }
+  if not finding.fault.is_loop { return step == finding.step }
   leads_to(flow, minute, false, finding.step, step)
 }
 
