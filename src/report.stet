@@ -53,6 +53,19 @@ pub fn lines(flow: Flow, checks: [PeriodCheck], timing: WaitCheck?) -> List<Text
     every line in problem.lines(flow) { result.has(line) }
   }
 
+  // So does each goodbye that cuts a caller off.
+  claim if goodbyes.cut_offs(flow, checks) is some(found) {
+    every each in found.checks {
+      every finding in each.findings { result.has(heading(found.doubled, :cut_off, finding.step)) }
+    }
+  }
+
+  claim if goodbyes.cut_offs(flow, checks) is some(found) {
+    every problem in gather(found.doubled, found.checks) {
+      every line in problem.lines(found.doubled) { result.has(line) }
+    }
+  }
+
   // So does each long wait.
   claim if timing is some(checked) {
     every each in checked.too_long() {
@@ -90,6 +103,13 @@ fn entries_of(flow: Flow, problems: [Problem]) -> List<Entry> {
 }
 
 fn cut_offs(flow: Flow, checks: [PeriodCheck]) -> List<Entry> {
+  proved require check.is_ready_to_report(flow, checks)
+  claim if goodbyes.cut_offs(flow, checks) is some(found) {
+    every problem in gather(found.doubled, found.checks) {
+      any entry in result { entry.lines == problem.lines(found.doubled) }
+    }
+  }
+
   found = goodbyes.cut_offs(flow, checks) else return []
   entries_of(found.doubled, gather(found.doubled, found.checks))
 }

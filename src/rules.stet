@@ -2,6 +2,7 @@
 import ./calls { Event, after_events, can_be_at, leads_to }
 import ./check { Caller, Fault, Finding, PeriodCheck, is_full_check, passes }
 import ./flow { Button, Flow, StepId }
+import ./goodbyes { CutOffs }
 import ./loops
 import ./report
 import ./timer { ends_within }
@@ -132,6 +133,53 @@ pub proof fn chosen_goodbyes_strand_nobody(
       found.step,
     )
   }
+}
+
+// A goodbye that a call gets to after an unanswered ring or a silence, with no key since, is found:
+// as a dead end at some hours, or else for a warning in that period.
+pub proof fn cut_offs_are_found(
+  flow: Flow,
+  checks: [PeriodCheck],
+  cut_offs: CutOffs?,
+  began: Minute,
+  events: List<Event>,
+) {
+  require goodbyes.are_all_cut_offs(flow, checks, cut_offs)
+  require if cut_offs is some(found) { found.are_real(flow, checks) }
+
+  spec call = after_events(flow, began, events)
+  claim if call.age <= 60
+      and flow.steps[call.step].action is :goodbye
+      and calls.has_waited(flow, began, events) {
+    goodbyes.is_dead_end_in(checks, call.step)
+      or (cut_offs is some(found)
+        and is_found(found.checks, call.minute, :cut_off, 2 * call.step + 1)
+        and found.doubled.steps[2 * call.step + 1].place == flow.steps[call.step].place)
+  }
+}
+
+// No such warning is made up. Its goodbye isn't a dead end, and its step is one that some call can
+// be at, but only at that goodbye and after an unanswered ring or a silence.
+pub proof fn cut_offs_are_real(
+  flow: Flow,
+  checks: [PeriodCheck],
+  cut_offs: CutOffs,
+  each: PeriodCheck,
+  found: Finding,
+  began: Minute,
+  events: [Event],
+) {
+  require cut_offs.are_real(flow, checks), cut_offs.checks.has(each), each.findings.has(found)
+
+  spec goodbye = found.step / 2
+  claim flow.steps[goodbye].action is :goodbye and not goodbyes.is_dead_end_in(checks, goodbye)
+  claim not found.fault.fails_file
+  claim found.caller is some(caller)
+    and caller.gets_to(cut_offs.doubled, each.period.first, found.step)
+  claim (after_events(cut_offs.doubled, began, events).step == found.step)
+    == (after_events(flow, began, events).step == goodbye and calls.has_waited(flow, began, events))
+
+  goodbyes.calls_go_alike(flow, cut_offs.doubled, began, events)
 }
 
 // Any steps that have no exit at some minute are found, whether or not a call can get to them.

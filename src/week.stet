@@ -68,6 +68,15 @@ pub spec fn fill_the_week(periods: [Period]) -> Bool {
     and every i in 1..periods.size { periods[i - 1].last + 1 == periods[i].first }
 }
 
+pub proof fn leave_out_no_minute(periods: [Period], minute: Minute) {
+  require fill_the_week(periods)
+  claim any period in periods { period.has(minute) }
+
+  if periods.find_last_where(period => period.first <= minute) is some(i) {
+    prove periods[i].has(minute)
+  }
+}
+
 // Whether each period is over before the next begins.
 pub spec fn are_in_order(periods: [Period]) -> Bool {
   every i in 1..periods.size { periods[i - 1].last < periods[i].first }
