@@ -209,7 +209,7 @@ pub fn Flow.spans(self) -> List<Span> {
   spans
 }
 
-pub spec fn has_spans_of(spans: [Span], action: Action) -> Bool {
+spec fn has_spans_of(spans: [Span], action: Action) -> Bool {
   :hours(branches, _) = action else return true
   every branch in branches {
     every span in branch.spans { spans.has(span) }

@@ -66,6 +66,9 @@ pub fn lines(flow: Flow, checks: [PeriodCheck], timing: WaitCheck?) -> List<Text
     }
   }
 
+  // So do all unused hours.
+  claim every place in unused.find(flow) { result.has(unused_heading(place)) }
+
   // So does each long wait.
   claim if timing is some(checked) {
     every each in checked.too_long() {
