@@ -286,6 +286,27 @@ pub proof fn goes_on(
   }
 }
 
+// A call can stay in a message, a menu or a ring for any number of minutes.
+pub proof fn stays(
+  flow: Flow,
+  minute: Minute,
+  may_press: Bool,
+  age: Int,
+  step: StepId,
+  minutes: Int,
+) {
+  decreases minutes
+  require step < flow.steps.size, flow.takes_time(step), age >= 0, minutes >= 0
+  require can_be_at(flow, minute, may_press, age, step)
+  claim can_be_at(flow, (minute + minutes) % 10_080, may_press, age + minutes, step)
+
+  if minutes > 0 {
+    stays(flow, minute, may_press, age, step, minutes - 1)
+    leads_to_itself(flow, (minute + minutes) % 10_080, may_press, step)
+    prove week.minutes_before((minute + minutes) % 10_080, 1) == (minute + minutes - 1) % 10_080
+  }
+}
+
 // Where a call can be, so can one that's allowed to be older.
 pub proof fn older_calls_get_there(
   flow: Flow,

@@ -1,11 +1,11 @@
 // The rules in NOTES.md, proved of whatever the two checks return. None of this runs.
 import ./calls { Event, after_events, can_be_at, leads_to }
 import ./check { Caller, Fault, Finding, PeriodCheck, is_full_check, passes }
-import ./flow { Button, Flow, StepId }
+import ./flow { Button, Flow, StepId, has_every_length }
 import ./goodbyes { CutOffs }
 import ./loops
 import ./report
-import ./timer { ends_within }
+import ./timer { ends_within, is_helped_within }
 import ./waits { OriginCheck, WaitCheck }
 import ./week { Minute }
 
@@ -316,10 +316,64 @@ proof fn wait_is_short(
   prove each.origin.is_open(flow, minute * 60 + second)
 }
 
+// If a file with every length passes, with a limit or without, a caller who presses nothing and
+// whom nobody answers gets to an approved fallback within 60 minutes, at whatever second they call.
+pub proof fn silent_caller_is_helped_in_an_hour(
+  flow: Flow,
+  checks: [PeriodCheck],
+  timing: WaitCheck?,
+  minute: Minute,
+  second: Int,
+) {
+  require is_full_check(flow, checks), waits.is_right_timing(flow, passes(checks), timing)
+  require has_every_length(flow.steps), report.passes(checks, timing), 0 <= second < 60
+
+  spec begins = minute * 60 + second
+  claim any seconds in 0..=3600 { is_helped_within(flow, flow.start, begins, seconds) }
+
+  prove timer.ends_only_well(flow) by { silent_calls_end_well(flow, checks) }
+  if timing is some(checked) { first_wait_is_short(flow, checked, minute, second) }
+  spec wait = timer.wait_at(flow, flow.start, begins)
+  timer.first_wait_ends_well(flow, begins, wait)
+}
+
+proof fn silent_calls_end_well(flow: Flow, checks: [PeriodCheck]) {
+  require is_full_check(flow, checks), passes(checks)
+  claim timer.ends_only_well(flow)
+
+  prove every minute: Minute, step: StepId {
+    if step < flow.steps.size and can_be_at(flow, minute, false, 60, step) {
+      not flow.strands(step, false)
+    }
+  } by {
+    if checks.first_where(each => each.period.has(minute)) is some(each) {
+      calls.was_there_as_period_began(flow, each.period, minute, false, 60, step)
+      prove check.is_listed(flow, false, step, each.findings)
+    }
+  }
+}
+
+// With no limit, waits add something only to a file that would otherwise pass and has every length.
+// It's then the one long wait from the start.
+pub proof fn only_the_first_wait_needs_no_limit(
+  flow: Flow,
+  passes_otherwise: Bool,
+  checked: WaitCheck,
+) {
+  require flow.limit is none, waits.is_right_timing(flow, passes_otherwise, checked)
+  claim passes_otherwise and has_every_length(flow.steps) and not waits.passes(checked)
+  claim checked.too_long().size == 1 and checked.too_long()[0].origin.key is none
+}
+
 // A long wait's example gets to its menu, in time to press its key at the second that's given, or
 // else is a call at that second. The wait then lasts just as long as is said.
-pub proof fn long_waits_are_real(flow: Flow, checked: WaitCheck, each: OriginCheck) {
-  require checked.is_full(flow), checked.too_long().has(each)
+pub proof fn long_waits_are_real(
+  flow: Flow,
+  passes_otherwise: Bool,
+  checked: WaitCheck,
+  each: OriginCheck,
+) {
+  require waits.is_right_timing(flow, passes_otherwise, checked), checked.too_long().has(each)
 
   spec second = each.survey.second
   spec wait = each.survey.longest
@@ -332,7 +386,7 @@ pub proof fn long_waits_are_real(flow: Flow, checked: WaitCheck, each: OriginChe
       and flow.after_pressing(key.from, button) == first
   }
 
-  claim flow.limit is some(limit) and wait > limit
+  claim checked.limit == (flow.limit else 3600) and wait > checked.limit
   claim not ends_in_time(flow, first, second, wait - 1)
   claim wait > 3600 or ends_in_time(flow, first, second, wait)
 }

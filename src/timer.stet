@@ -2,7 +2,8 @@
 //
 // A step's wait is its own length, plus the next step's wait from the second when it's over. So the
 // timer goes backward in time. Seconds in a row that have the same wait are handled as one run.
-import ./flow { Flow, StepId }
+import ./calls { can_be_at }
+import ./flow { Flow, StepId, has_every_length }
 import ./lengths
 import ./loops
 import ./week { Minute, Period, Second, minutes_per_week }

@@ -24,6 +24,20 @@ pub spec fn ends_within(flow: Flow, step: StepId, second: Int, seconds: Int) -> 
   any moves: Moves { ends_by(flow, step, second, seconds, moves.count) }
 }
 
+// The same, if the call has to end at an approved fallback.
+spec fn is_helped_by(flow: Flow, step: StepId, second: Int, seconds: Int, moves: Int) -> Bool {
+  decreases moves
+
+  if step >= flow.steps.size or seconds < 0 { return false }
+  next = flow.after_waiting(step, minute_of(second)) else return flow.is_approved_fallback(step)
+  length = flow.steps[step].length else 0
+  moves > 0 and is_helped_by(flow, next, second + length, seconds - length, moves - 1)
+}
+
+pub spec fn is_helped_within(flow: Flow, step: StepId, second: Int, seconds: Int) -> Bool {
+  any moves: Moves { is_helped_by(flow, step, second, seconds, moves.count) }
+}
+
 // How many seconds the wait lasts, or 3,601 if it doesn't end within an hour.
 pub spec fn wait_at(flow: Flow, step: StepId, second: Int) -> Int {
   opaque
@@ -189,5 +203,57 @@ proof fn spinning_is_true(
     every seconds: Int, moves: Moves { not ends_by(flow, step, second, seconds, moves.count) }
   } by {
     spinning_never_ends(flow, steps, step, second, seconds, moves.count)
+  }
+}
+
+// Whether a silent call of up to 60 minutes can end only at an approved fallback.
+pub spec fn ends_only_well(flow: Flow) -> Bool {
+  every minute: Minute, step: StepId {
+    if step < flow.steps.size
+        and flow.is_ending(step)
+        and can_be_at(flow, minute, false, 60, step) {
+      flow.is_approved_fallback(step)
+    }
+  }
+}
+
+// A wait of up to an hour from the start is such a call, even if it begins in a minute's last
+// second.
+pub proof fn first_wait_ends_well(flow: Flow, second: Int, seconds: Int) {
+  require has_every_length(flow.steps), ends_only_well(flow)
+  require second >= 0, seconds <= 3600, ends_within(flow, flow.start, second, seconds)
+  claim is_helped_within(flow, flow.start, second, seconds)
+
+  calls.leads_to_itself(flow, minute_of(second), false, flow.start)
+  prove every moves: Moves {
+    if ends_by(flow, flow.start, second, seconds, moves.count) {
+      is_helped_by(flow, flow.start, second, seconds, moves.count)
+    }
+  } by {
+    wait_ends_well(flow, flow.start, second, seconds, moves.count, 0)
+  }
+}
+
+proof fn wait_ends_well(flow: Flow, step: StepId, second: Int, seconds: Int, moves: Int, age: Int) {
+  decreases moves
+  require has_every_length(flow.steps), ends_only_well(flow)
+  require second >= 0, ends_by(flow, step, second, seconds, moves)
+  require age >= 0, age * 60 + second % 60 + seconds < 61 * 60
+  require can_be_at(flow, minute_of(second), false, age, step)
+  claim is_helped_by(flow, step, second, seconds, moves)
+
+  calls.older_calls_get_there(flow, minute_of(second), false, age, 60, step)
+  if flow.after_waiting(step, minute_of(second)) is some(next) {
+    spec length = flow.seconds_at(step)
+    spec minutes = (second % 60 + length) / 60
+    spec later = minute_of(second + length)
+    prove later == (minute_of(second) + minutes) % 10_080
+    if minutes > 0 {
+      calls.stays(flow, minute_of(second), false, age, step, minutes)
+    }
+
+    calls.one_move(flow, later, false, step, none)
+    calls.goes_on(flow, later, false, age + minutes, step, next)
+    wait_ends_well(flow, next, second + length, seconds - length, moves - 1, age + minutes)
   }
 }

@@ -31,13 +31,17 @@ const minutes_per_timer = 120
 
 // Returns none if the report has nothing to say about waits.
 pub fn check(flow: Flow, passes_otherwise: Bool) -> WaitCheck? {
-  claim if flow.limit is not none { result is some(checked) and checked.is_full(flow) }
+  claim is_right_timing(flow, passes_otherwise, result)
 
   if flow.limit is some(limit) { return time_waits(flow, limit, origins(flow)) }
   if not passes_otherwise or not has_every_length(flow.steps) { return none }
 
   // Dead ends are looked for only in a call's first hour, so a silent call has to be over by then.
   checked = time_waits(flow, lengths.longest, [start_of(flow)])
+  prove every second in 0..seconds_per_week { checked.origins[0].origin.is_open(flow, second) } by {
+    calls.leads_to_itself(flow, second / 60, true, flow.start)
+  }
+
   if checked.too_long().is_empty() { none } else { checked }
 }
 

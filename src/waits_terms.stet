@@ -4,6 +4,19 @@ part of waits
 const seconds_per_week = minutes_per_week * 60
 
 // What `check` guarantees. The rules module spells out what that means for callers.
+pub spec fn is_right_timing(flow: Flow, passes_otherwise: Bool, timing: WaitCheck?) -> Bool {
+  if flow.limit is not none { return timing is some(checked) and checked.is_full(flow) }
+  if not passes_otherwise or not has_every_length(flow.steps) { return timing is none }
+  checked = timing
+    else return every second in 0..seconds_per_week { wait_at(flow, flow.start, second) <= 3600 }
+  checked.limit == 3600
+    and checked.is_true(flow)
+    and checked.origins.size == 1
+    and checked.origins[0].origin.key is none
+    and checked.origins[0].survey.longest > 3600
+}
+
+// Whether it holds every wait to the flow's own limit.
 pub spec fn WaitCheck.is_full(self, flow: Flow) -> Bool {
   flow.limit == @limit
     and are_all_origins(flow, @origins.map(each => each.origin))
