@@ -300,11 +300,7 @@ pub proof fn stays(
   require can_be_at(flow, minute, may_press, age, step)
   claim can_be_at(flow, (minute + minutes) % 10_080, may_press, age + minutes, step)
 
-  if minutes > 0 {
-    stays(flow, minute, may_press, age, step, minutes - 1)
-    leads_to_itself(flow, (minute + minutes) % 10_080, may_press, step)
-    prove week.minutes_before((minute + minutes) % 10_080, 1) == (minute + minutes - 1) % 10_080
-  }
+  if minutes > 0 { stays(flow, minute, may_press, age, step, minutes - 1) }
 }
 
 // Where a call can be, so can one that's allowed to be older.

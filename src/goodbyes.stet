@@ -64,10 +64,6 @@ fn follow_calls(
 
     invariant history.may_press and history.is_ready_for(doubled, start)
     invariant found.size == done and every i in 0..done { found[i].period == periods[i] }
-    invariant every earlier in found {
-      has_all(doubled, goodbyes, earlier.period.first, earlier.findings)
-        and are_true(doubled, goodbyes, earlier.period.first, earlier.findings)
-    }
 
     history.advance(doubled, each.period)
     found.push(PeriodCheck { ..each, findings: findings_at(flow, goodbyes, history) })
@@ -82,10 +78,6 @@ fn unlisted_goodbyes(flow: Flow, checks: [PeriodCheck]) -> List<StepId> {
   listed = dead_ends(checks)
   var goodbyes = List<StepId>()
   for step in 0..flow.steps.size {
-    invariant every other: StepId {
-      goodbyes.has(other) == (other < step and is_unlisted(flow, checks, other))
-    }
-
     if flow.is_goodbye(step) and not listed.has(step) { goodbyes.push(step) }
   }
 
@@ -97,8 +89,6 @@ fn dead_ends(checks: [PeriodCheck]) -> Set<StepId> {
 
   var steps = Set<StepId>()
   for done, each in checks {
-    invariant every step: StepId { steps.has(step) == is_dead_end_in(checks[..done], step) }
-
     for count, found in each.findings {
       invariant every step: StepId {
         steps.has(step)

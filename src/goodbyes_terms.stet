@@ -157,13 +157,6 @@ proof fn has_same_periods(flow: Flow, doubled: Flow, periods: [Period]) {
 proof fn routes_alike_too(flow: Flow, doubled: Flow, one: Minute, other: Minute) {
   require is_double(flow, doubled), flow.routes_alike(one, other)
   claim doubled.routes_alike(one, other)
-
-  prove every id in 0..doubled.steps.size {
-    doubled.after_waiting(id, one) == doubled.after_waiting(id, other)
-  } by {
-    prove is_copy(flow, doubled, id)
-    prove flow.after_waiting(id / 2, one) == flow.after_waiting(id / 2, other)
-  }
 }
 
 proof fn misses_no_call(

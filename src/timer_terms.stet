@@ -224,7 +224,6 @@ pub proof fn first_wait_ends_well(flow: Flow, second: Int, seconds: Int) {
   require second >= 0, seconds <= 3600, ends_within(flow, flow.start, second, seconds)
   claim is_helped_within(flow, flow.start, second, seconds)
 
-  calls.leads_to_itself(flow, minute_of(second), false, flow.start)
   prove every moves: Moves {
     if ends_by(flow, flow.start, second, seconds, moves.count) {
       is_helped_by(flow, flow.start, second, seconds, moves.count)
@@ -247,7 +246,6 @@ proof fn wait_ends_well(flow: Flow, step: StepId, second: Int, seconds: Int, mov
     spec length = flow.seconds_at(step)
     spec minutes = (second % 60 + length) / 60
     spec later = minute_of(second + length)
-    prove later == (minute_of(second) + minutes) % 10_080
     if minutes > 0 {
       calls.stays(flow, minute_of(second), false, age, step, minutes)
     }

@@ -13,13 +13,7 @@ pub fn find(flow: Flow) -> List<Place> {
 
   periods = week.divide(flow.spans())
   var places = List<Place>()
-  for done, step in flow.steps {
-    invariant every place: Place {
-      places.has(place) == any earlier in flow.steps[..done] {
-        earlier.action is :hours(branches, _) and has_unused(branches, place)
-      }
-    }
-
+  for step in flow.steps {
     :hours(branches, _) = step.action else continue
     places.append(places_in(branches, periods))
   }

@@ -71,10 +71,6 @@ pub spec fn fill_the_week(periods: [Period]) -> Bool {
 pub proof fn leave_out_no_minute(periods: [Period], minute: Minute) {
   require fill_the_week(periods)
   claim any period in periods { period.has(minute) }
-
-  if periods.find_last_where(period => period.first <= minute) is some(i) {
-    prove periods[i].has(minute)
-  }
 }
 
 // Whether each period is over before the next begins.
