@@ -80,7 +80,12 @@ Any ring may go unanswered, so every call needs a way to an approved fallback, o
 | LOOP WITH NO EXIT | No keys lead from a loop to the end of the call. It's reported even if no call gets into it. | yes |
 | SILENT LOOP | A key leads out of a loop, but a caller who presses nothing is held there. | yes |
 | WARNING | A key leads out of a loop, and only a caller who has pressed a key gets in. | no |
-| LONG WAIT | A wait from a `start` or a `press` can last longer than the limit. | yes |
+| WARNING | A call can get to a `goodbye` with an unanswered ring or a menu's silence since its last key. A `goodbye` that's a DEAD END at any hours gets no warning. | no |
+| WARNING | A branch's hours are never used, since the branches above it in its `hours` step cover all its minutes. It's a heading alone, and is reported even if no call gets to that step. | no |
+| LONG WAIT | A wait from a `start` or a `press` can last longer than the limit. With no limit, the wait from `start` may be held to 60m, as "Waits" says. | yes |
+
+A `goodbye`'s warning gives hours and an example as a dead end does, but only of the callers who can
+be cut off in that way.
 
 A call can last 60 minutes, so one that begins at 16:59 may be on the line at 17:59, but not at
 18:00. Time passes during a message, a menu or a ring, and the call is followed through every change
@@ -141,20 +146,24 @@ just as they are without lengths, so a call may still spend up to an hour in a `
 ## What's proved, and what's tested
 
 These are proved for any routing, once it has been read. They cover a call made at any minute,
-however often the hours change during it, but only for its first 60 minutes. A dead end or a silent
-loop that takes longer to get to isn't found, even if the lengths add up to more.
+however often the hours change during it, but only for its first 60 minutes. A dead end, a silent
+loop or a `goodbye` that takes longer to get to isn't found, though the wait for it may be too long.
 
-**Hours and steps** (src/week.stet and src/step_rules.stet)
+**Hours and steps** (src/week.stet, src/step_rules.stet and src/unused.stet)
 - Hours are open exactly when a calendar and a clock say so, across midnight and the end of Sunday.
   Every minute is in just one period, and calls are routed the same way throughout each period.
 - Each step sends a call where the table of steps says, however many branches and hours it has.
+- A branch's hours are found to be unused just when the branches above it cover all its minutes.
 
 **Nothing is missed** (src/rules.stet)
 - If the routing passes, a caller who presses nothing and whom nobody answers is always on the way
-  to an approved fallback, and gets there once the hours stop changing. How long that takes is
-  proved only with a limit.
+  to an approved fallback, and gets there once the hours stop changing. If every message, menu and
+  ring has a length, and lasts just that long, they get there within 60 minutes, with a limit or
+  without.
 - Every dead end that a call can get to, by any keys, is found and fails the routing. That includes
   a `goodbye` that a call can get to with no key.
+- Every `goodbye` that a call can get to after an unanswered ring or a silence, with no key since,
+  is found, as a dead end or else for a warning.
 - A loop that has no exit at some minute is found, and fails the routing.
 - A caller who stops pressing keys, at any point, is on the way to an approved fallback, to a dead
   end or a loop that has been found, or after a key to a `goodbye`.
@@ -163,13 +172,15 @@ loop that takes longer to get to isn't found, even if the lengths add up to more
 - Each dead end, loop and warning that's found is really there, and the kind of caller who is said
   to meet it can get to it. If a loop is found with no call that gets into it, none does in that
   period.
-- A caller who chooses `goodbye` by a key is never found to be stranded there. Whatever is found at
-  a `goodbye` is put down to a caller who presses nothing, and who really gets there.
-- In each period, a fault is put down to the simplest call that meets it: one made in that period,
-  or else in the minute before it, or else earlier. For each of those, a call with no keys comes
-  before one with keys.
+- A caller who chooses `goodbye` by a key is never found to be stranded there. A dead end at a
+  `goodbye` is put down to a caller who presses nothing, and who really gets there.
+- A `goodbye` gets a warning only if it isn't a dead end, and a call really gets there with an
+  unanswered ring or a silence since its last key.
+- In each period, a dead end or a loop is put down to the simplest call that meets it: one made in
+  that period, or else in the minute before it, or else earlier. For each of those, a call with no
+  keys comes before one with keys.
 - A routing fails only if it has a dead end that a call can get to, a loop with no exit, a loop that
-  holds a caller who presses nothing, or a wait that's too long.
+  holds a caller who presses nothing, or a wait that's too long. So a warning never fails it.
 
 **Waits** (src/rules.stet and src/waits.stet)
 - If a routing with a limit passes, every wait ends within the limit, at whatever second the call
@@ -179,6 +190,8 @@ loop that takes longer to get to isn't found, even if the lengths add up to more
   lasts exactly as long as was found, or over 60m. No wait from there is longer, and none earlier in
   the week is as long.
 - Its "When" is made from just those minutes in which a wait that's too long can begin.
+- With no limit, a long wait is found only from the start, and only in a routing that has every
+  length and would otherwise pass.
 - All that's proved about dead ends and loops holds whatever the lengths and the limit are.
 
 **The report and the exit code** (src/report.stet and src/main.stet)
@@ -193,14 +206,16 @@ loop that takes longer to get to isn't found, even if the lengths add up to more
   accepted them all and the report was written. It's then 0 just when the routing passes.
 
 The proofs stop at the parser on one side, and at the wording on the other. So these are only tested:
-- That the parser makes the steps that a file describes, and refuses a file at its first mistake.
+- That the parser makes the steps that a file describes, and refuses a file at its first mistake,
+  with a message that shows any control character, byte order mark or zero-width space as an escape.
 - The words for each problem's place, hours, example and loop, the order of the problems, the
   verdict's counts, and the hours at which it says that a silent caller can be stranded.
 - The words for each long wait, including the steps on its "Wait" line, and the line that gives the
   longest wait.
 - That the report lists nothing besides what was found, and doesn't list a fault again for longer
   calls.
-- That an example begins as late as it can.
+- That an example begins as late as it can, and that a `goodbye`'s warning is put down to the
+  simplest call.
 - The outline, including that it never marks a `goodbye` as a dead end.
 - That the command finishes and doesn't crash. The scripts in test/ run it on very large files, with
   a limit on its time.
@@ -211,4 +226,5 @@ every message, menu and ring has a length, and that no second was left untimed.
 The tests draw routings with nested blocks, several files, every key, steps with many branches and
 hours, and hours that change close together. They compare the outline and the report with a separate
 model that tries all 10,080 minutes. They read each printed day and time back into minutes, and dial
-each printed example. A second model sits through the wait from each second of the week.
+each printed example. A second model sits through the wait from each second of the week, with a
+limit and without.
