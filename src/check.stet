@@ -23,7 +23,7 @@ pub table Caller | may_press: Bool | age: Age {
 pub table Fault | fails_file: Bool | is_loop: Bool {
   dead_end      | true             | false
   no_exit       | true             | true  // a loop from which no keys lead to an ending
-  silent_loop   | true             | true  // one that takes a key to leave, and holds the silent caller
+  silent_loop   | true             | true  // one that only a key leaves, with a silent caller in it
   needs_key     | false            | true  // the same, but it takes a key to get in as well
   cut_off       | false            | false  // a goodbye after an unanswered ring or a silence
 }
