@@ -6,47 +6,50 @@ import ./routings { draw_routing }
 const helpline: [u8] = embed "../examples/helpline.flow"
 const shared_pieces: [u8] = embed "../examples/shared.flow"
 
-fn with_tool(scene: fn()) {
-  files = [
-    ("main.flow", `start { ring "Team" { unanswered { include night } } }`),
-    ("shared.flow", `piece night { fallback "Voicemail" }`),
-    ("approved.flow", `approve "Voicemail"`),
-  ]
-  scenarios.run(
-    main,
-    autostart: false,
-    files: files.map(((name, text)) => (name, text.bytes)),
-    scene,
-  )
+// The machine starts with no files.
+fn with_tool(scene: fn()) { scenarios.run(main, autostart: false, scene) }
+
+// Writes these files, and runs the command on them in this order.
+fn run_on(files: [(Str, Str)]) -> CommandResult {
+  for (name, text) in files { write_file(name, text) }
+  run_command(files.map(file => "'{file.0}'").join(" "))
+}
+
+fn expect_run(files: [(Str, Str)], expected: CommandResult) {
+  with_tool(() => { expect run_on(files) == expected })
 }
 
 fn refusal(message: Str) -> CommandResult {
   CommandResult { exit_code: 2, stderr: "callflow: {message}\n" }
 }
 
-const passing_output = `
-  all week
-    ring "Team"
-      answered: a person
-      unanswered:
-        include night
-        fallback "Voicemail" (approved)
-
-  PASS: no dead ends or loops without an exit. Every minute of the week was checked, in 1 period.
-
-  `
-
 test "the exit code gives the verdict" with scenarios {
+  start = ("main.flow", `start { ring "Team" { unanswered { include night } } }`)
+  night = ("shared.flow", `piece night { fallback "Voicemail" }`)
+  approval = ("approved.flow", `approve "Voicemail"`)
+  stdout = `
+    all week
+      ring "Team"
+        answered: a person
+        unanswered:
+          include night
+          fallback "Voicemail" (approved)
+
+    PASS: no dead ends or loops without an exit. Every minute of the week was checked, in 1 period.
+
+    `
   with_tool(() => {
-    passed = run_command("shared.flow main.flow approved.flow")
-    expect passed == CommandResult { stdout: passing_output }
-    failed = run_command("main.flow shared.flow")
+    expect run_on([night, start, approval]) == CommandResult { stdout }
+    failed = run_on([start, night])
     expect failed.exit_code == 1 and failed.stdout.contains("shared.flow:1: DEAD END")
   })
 }
 
 test "files that can't be read or understood never pass" with scenarios {
   with_tool(() => {
+    write_file("main.flow", `start { ring "Team" { unanswered { include night } } }`)
+    write_file("shared.flow", `piece night { fallback "Voicemail" }`)
+    write_file("approved.flow", `approve "Voicemail"`)
     write_file("binary.flow", [0xff])
     expect run_command("main.flow")
       == refusal("main.flow:1: none of the files has a piece named `night`")
@@ -60,8 +63,7 @@ test "files that can't be read or understood never pass" with scenarios {
 
 test "a file can't send escape codes to the terminal" with scenarios {
   with_tool(() => {
-    write_file("a.flow", "start \{ fallback \"\u{1b}[2J\" }")
-    output = run_command("a.flow").stdout
+    output = run_on([("a.flow", "start \{ fallback \"\u{1b}[2J\" }")]).stdout
     expect output.contains("\u{fffd}[2J") and not output.contains("\u{1b}")
   })
 }
@@ -83,13 +85,9 @@ test "the example fails for its two faults, and passes once they're mended" with
   })
 }
 
-test "a mistake's message can't send escape codes either" with scenarios {
-  with_tool(() => {
-    write_file("a.flow", "\u{1b}[2J\u{202e}")
-    expect run_command("a.flow") == refusal(
-      "a.flow:1: expected `start`, `piece`, `approve` or `max-wait`, but found `\\x1b[2J\\xe2\\x80\\xae`"
-    )
-  })
+test "a mistake's message can't send escape codes" with scenarios {
+  message = "a.flow:1: expected `start`, `piece`, `approve` or `max-wait`, but found `\\x1b[2J\\xe2\\x80\\xae`"
+  expect_run([("a.flow", "\u{1b}[2J\u{202e}")], refusal(message))
 }
 
 test "the command prints the outline and the model's report, and exits by its verdict" (
@@ -112,11 +110,10 @@ test "the command prints the outline and the model's report, and exits by its ve
 }
 
 test "the mistake that's given is the first, and has its line" with scenarios {
-  with_tool(() => {
-    write_file("a.flow", "aprove \"v\"\nstart \{\nsay \"Hello\nfallback \"v\" }")
-    expect run_command("a.flow")
-      == refusal("a.flow:1: expected `start`, `piece`, `approve` or `max-wait`, but found `aprove`")
-  })
+  expect_run(
+    [("a.flow", "aprove \"v\"\nstart \{\nsay \"Hello\nfallback \"v\" }")],
+    refusal("a.flow:1: expected `start`, `piece`, `approve` or `max-wait`, but found `aprove`"),
+  )
 }
 
 test "a byte that isn't UTF-8 is given with its line" with scenarios {
@@ -172,7 +169,7 @@ test "whatever mistakes the files have, the first is given with its line" (
 }
 
 test "a caller who waits through two changes of hours can fail the file" with scenarios {
-  text = `
+  line = `
     approve "Voicemail"
     start { hours { daily 09:00-17:00 { include team } otherwise { fallback "Voicemail" } } }
     piece team { ring "Team" { unanswered { include backup } } }
@@ -198,18 +195,7 @@ test "a caller who waits through two changes of hours can fail the file" with sc
     FAIL: 1 problem. Every minute of the week was checked, in 22 periods.
 
     `
-  with_tool(() => {
-    write_file("line.flow", text)
-    expect run_command("line.flow") == CommandResult { exit_code: 1, stdout }
-  })
-}
-
-// Runs the command on these files, in this order.
-fn expect_run(files: [(Str, Str)], expected: CommandResult) {
-  with_tool(() => {
-    for (name, text) in files { write_file(name, text) }
-    expect run_command(files.map(file => copy file.0).join(" ")) == expected
-  })
+  expect_run([("line.flow", line)], CommandResult { exit_code: 1, stdout })
 }
 
 test "lengths are printed, and don't hide a dead end that takes a longer call" with scenarios {
@@ -256,10 +242,7 @@ test "a limit in another file needs a length on a step that no call gets to" wit
     max-wait 1m
     `
   message = "line.flow:4: this step needs a length, such as 30s, since policy.flow:1 sets a limit"
-  expect_run([("line.flow", line), ("policy.flow", policy)], CommandResult {
-    exit_code: 2,
-    stderr: "callflow: {message}\n",
-  })
+  expect_run([("line.flow", line), ("policy.flow", policy)], refusal(message))
 }
 
 test "a call that queues for the day team and then the evening team waits too long" with scenarios {
@@ -879,12 +862,9 @@ test "every message escapes each byte of a character that can't be seen" with sc
   // Outside quotes, a tab only separates two words.
   if hidden == "\t" and not text.contains("\"a~") and not name.contains("~") { return }
   with_tool(() => {
-    write_file(name, "\n{text}")
-    plain = run_command(name).stderr
+    plain = run_on([(name, "\n{text}")]).stderr
     expect plain.contains("~")
-
-    write_file(name.replace("~", hidden), "\n{text.replace("~", hidden)}")
-    expect run_command("'{name.replace("~", hidden)}'")
+    expect run_on([(name.replace("~", hidden), "\n{text.replace("~", hidden)}")])
       == CommandResult { exit_code: 2, stderr: plain.replace("~", escapes) }
   })
 }
