@@ -45,6 +45,54 @@ test "the exit code gives the verdict" with scenarios {
   })
 }
 
+test "what the four checks find on one line is listed in a fixed order, and counted"
+    with scenarios {
+  line = `
+    approve "Voicemail" max-wait 1m
+    start { menu "Main" 5s { press 1 { include team } silence { fallback "Voicemail" } } }
+    piece team { hours { daily 00:00-24:00 { menu "Team" 5s { press 1 { ring "Listeners" 2m { unanswered { goodbye } } } } } sun 00:00-24:00 { hangup } } }
+    `
+  stdout = `
+    all week
+      menu "Main" 5s
+        press 1:
+          include team
+          menu "Team" 5s
+            press 1:
+              ring "Listeners" 2m
+                answered: a person
+                unanswered:
+                  goodbye
+            silence:
+              DEAD END at line.flow:3: this menu has no silence branch
+        silence:
+          fallback "Voicemail" (approved)
+
+    line.flow:3: DEAD END: this menu has no silence branch
+      When:    all week
+      Example: call on Mon 00:00 and press 1
+      Path:    press 1 > silence
+
+    line.flow:3: WARNING: this goodbye can end the call after an unanswered ring or a silence
+      When:    all week
+      Example: call on Mon 00:00 and press 1, 1
+      Path:    press 1 > press 1 > no answer from "Listeners"
+
+    line.flow:3: LONG WAIT: a caller can wait 2m from here, and the limit is 1m
+      When:    all week
+      Example: call on Mon 00:00 and press 1, 1
+      Path:    press 1 > press 1
+      Wait:    Mon 00:00:00 > ring "Listeners" 2m
+
+    line.flow:3: WARNING: these hours are never used, since the branches above cover them
+
+    FAIL: 2 problems, with 2 warnings. Every minute of the week was checked, in 7 periods.
+    The longest wait is 2m, and the limit is 1m.
+
+    `
+  expect_run([("line.flow", line)], CommandResult { exit_code: 1, stdout })
+}
+
 test "a file can't send escape codes to the terminal" with scenarios {
   with_tool(() => {
     output = run_on([("a.flow", "start \{ fallback \"\u{1b}[2J\" }")]).stdout

@@ -2,6 +2,45 @@
 import server/scenarios { CommandResult }
 import ./main { expect_run }
 
+test "night hours run from Friday into Tuesday, in a file with comments and CR LF" with scenarios {
+  line = `
+    // The night line
+    approve "Voicemail"
+    start { hours {
+      fri-mon 22:00-02:00 { include night } // four nights
+      otherwise { fallback "Voicemail" }
+    } }
+    piece night { menu "Night line" {
+      press 1, # { ring "Listeners" { unanswered { fallback "Voicemail" } } }
+      press other { say "Sorry." include night }
+      silence { fallback "Voicemail" }
+    } }
+
+    `
+  stdout = `
+    Mon, Fri-Sun 22:00-02:00
+      include night
+      menu "Night line"
+        press 1, #:
+          ring "Listeners"
+            answered: a person
+            unanswered:
+              fallback "Voicemail" (approved)
+        press 2, 3, 4, 5, 6, 7, 8, 9, 0, *:
+          say "Sorry."
+          include night (shown above)
+        silence:
+          fallback "Voicemail" (approved)
+
+    Mon, Sat-Sun 02:00-22:00; Tue 02:00 to Fri 22:00
+      fallback "Voicemail" (approved)
+
+    PASS: no dead ends or loops without an exit. Every minute of the week was checked, in 9 periods.
+
+    `
+  expect_run([("line.flow", line.replace("\n", "\r\n"))], CommandResult { stdout })
+}
+
 test "a caller who waits through two changes of hours can fail the file" with scenarios {
   line = `
     approve "Voicemail"

@@ -87,6 +87,20 @@ test "the message for a word that isn't a step names `goodbye`" with scenarios {
   expect_run([("line.flow", line)], refusal(message))
 }
 
+test "a piece that a second file defines again is given with both places" with scenarios {
+  line = `
+    approve "Voicemail"
+    start { include night }
+    piece night { fallback "Voicemail" }
+    `
+  pieces = `
+    // Shared pieces
+    piece night { fallback "Voicemail" }
+    `
+  message = "shared.flow:2: there's already a piece named `night`, at line.flow:3"
+  expect_run([("line.flow", line), ("shared.flow", pieces)], refusal(message))
+}
+
 test "nothing may follow a goodbye" with scenarios {
   line = `
     approve "Crisis line"

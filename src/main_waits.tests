@@ -292,6 +292,40 @@ test "a wait that never ends is over 60m, and is shown until it passes the limit
   expect_run([("line.flow", line)], CommandResult { exit_code: 1, stdout })
 }
 
+test "a wait never ends in a loop of includes, and files are listed by name" with scenarios {
+  pieces = `
+    piece closed { include night }
+    piece night { include closed }
+    `
+  line = `
+    max-wait 1m
+    start { say "Welcome." 5s include closed }
+    `
+  stdout = `
+    all week
+      say "Welcome." 5s
+      include closed
+      include night
+      include closed (shown above)
+
+    line.flow:2: LONG WAIT: a caller can wait over 60m from here, and the limit is 1m
+      When:    all week
+      Example: call on Mon 00:00 and press nothing
+      Wait:    Mon 00:00:00 > say "Welcome." 5s
+
+    shared.flow:1: LOOP WITH NO EXIT: whatever the caller presses, the call never gets to a fallback
+      When:    all week
+      Example: call on Mon 00:00 and press nothing
+      Loop:    include night > include closed > and round again
+
+    FAIL: 2 problems. Every minute of the week was checked, in 1 period.
+    A caller who presses nothing can be stranded: all week
+    The longest wait is over 60m, and the limit is 1m.
+
+    `
+  expect_run([("shared.flow", pieces), ("line.flow", line)], CommandResult { exit_code: 1, stdout })
+}
+
 test "a wait goes on past the end of Sunday" with scenarios {
   line = `
     approve "Voicemail"
@@ -442,4 +476,76 @@ test "with no limit, a wait of exactly 60m adds nothing, and nor does one from a
 
     `
   expect_run([("line.flow", line)], CommandResult { stdout })
+}
+
+test "with no limit, a warning doesn't excuse a wait of over 60m" with scenarios {
+  line = `
+    approve "Voicemail"
+    start { menu "Main" 1s {
+      press 9 { ring "Office" 30s { unanswered { goodbye } } }
+      silence { ring "Team" 60m { unanswered { fallback "Voicemail" } } }
+    } }
+    `
+  stdout = `
+    all week
+      menu "Main" 1s
+        press 9:
+          ring "Office" 30s
+            answered: a person
+            unanswered:
+              goodbye
+        silence:
+          ring "Team" 60m
+            answered: a person
+            unanswered:
+              fallback "Voicemail" (approved)
+
+    line.flow:2: LONG WAIT: a caller can wait over 60m from here, and the limit is 60m
+      When:    all week
+      Example: call on Mon 00:00 and press nothing
+      Wait:    Mon 00:00:00 > menu "Main" 1s > ring "Team" 60m
+
+    line.flow:3: WARNING: this goodbye can end the call after an unanswered ring or a silence
+      When:    all week
+      Example: call on Mon 00:00 and press 9
+      Path:    press 9 > no answer from "Office"
+
+    FAIL: 1 problem, with 1 warning. Every minute of the week was checked, in 1 period.
+    The longest wait is over 60m, and the limit is 60m.
+
+    `
+  expect_run([("line.flow", line)], CommandResult { exit_code: 1, stdout })
+}
+
+test "with no limit, a routing that has a dead end isn't timed" with scenarios {
+  line = `
+    approve "Voicemail"
+    start { menu "Main" 1s {
+      press 9 { ring "Office" 30s { unanswered { hangup } } }
+      silence { ring "Team" 60m { unanswered { fallback "Voicemail" } } }
+    } }
+    `
+  stdout = `
+    all week
+      menu "Main" 1s
+        press 9:
+          ring "Office" 30s
+            answered: a person
+            unanswered:
+              DEAD END at line.flow:3: the line hangs up on the caller
+        silence:
+          ring "Team" 60m
+            answered: a person
+            unanswered:
+              fallback "Voicemail" (approved)
+
+    line.flow:3: DEAD END: the line hangs up on the caller
+      When:    all week
+      Example: call on Mon 00:00 and press 9
+      Path:    press 9 > no answer from "Office"
+
+    FAIL: 1 problem. Every minute of the week was checked, in 1 period.
+
+    `
+  expect_run([("line.flow", line)], CommandResult { exit_code: 1, stdout })
 }
