@@ -1,5 +1,6 @@
 // Runs the command on files that it has to refuse, and checks its messages.
 import server/scenarios { CommandResult, run_command, write_file }
+import ./damage { Damage }
 import ./main { expect_run, refusal, run_on, with_tool }
 import ./routings { draw_routing }
 
@@ -35,21 +36,11 @@ test "a byte that isn't UTF-8 is given with its line" with scenarios {
   })
 }
 
-// Each of these is a mistake at the end of any line.
-type Slip = stray_word | open_quote | unclear_break | not_utf8
-
-fn Slip.bytes(self) -> List<u8> {
-  match self {
-    :stray_word => concat([" please"])
-    :open_quote => concat([" \"please"])
-    :unclear_break => concat([" // a\u{2028}b"])
-    :not_utf8 => concat([" // ", [0x92]])
-  }
-}
+type LocalDamage = Damage where it.is_seen_on_its_line
 
 test "whatever mistakes the files have, the first is given with its line" (
   seed: u64,
-  slips: [(Slip, u16); 3],
+  damages: [(LocalDamage, u16); 3],
   ending: u8,
 ) with scenarios {
   files = draw_routing(seed).files
@@ -60,8 +51,8 @@ test "whatever mistakes the files have, the first is given with its line" (
       var bytes = List<u8>()
       for n, line in file.bytes.split('\n').list() {
         bytes.extend(line)
-        if slips.first_where(slip => slip.1 % line_count == lines_so_far) is some((slip, _)) {
-          bytes.append(slip.bytes())
+        if damages.first_where(each => each.1 % line_count == lines_so_far) is some((damage, _)) {
+          bytes.extend(damage.suffix)
           places.push("{file.name}:{n + 1}")
         }
 

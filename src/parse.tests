@@ -1,3 +1,4 @@
+import ./damage { Damage }
 import ./routings { draw_routing }
 import ./samples { at, flow_of }
 import ./week { Minute }
@@ -118,22 +119,11 @@ test "blocks may nest 1000 deep" {
   expect mistake_in(nested(1001)) == "1: blocks are nested over 1000 deep"
 }
 
-// Each of these leaves a file that can't be understood, whichever line it's done to.
-type Damage = stray_word | stray_text | stray_comma | extra_open | extra_close | open_quote
-
 test "a routing with one damaged line is refused" (seed: u64, damage: Damage, choice: u16) {
   var files = draw_routing(seed).files
   edit file = files[choice % files.size]
   var lines = file.bytes.split('\n').map(line => copy line)
-  lines[choice / 3 % lines.size].extend(match damage {
-    :stray_word => " please"
-    :stray_text => ` "please"`
-    :stray_comma => " ,"
-    :extra_open => " \{"
-    :extra_close => " }"
-    :open_quote => ` "`
-  })
-
+  lines[choice / 3 % lines.size].extend(damage.suffix)
   file.bytes = lines.join("\n")
   expect parse(files) fails Mistake { .. }
 }
