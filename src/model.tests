@@ -20,7 +20,7 @@ const longest_call = 60
 const unchosen = "DEAD END: this goodbye ends the call for a caller who has pressed nothing"
 const no_exit = "LOOP WITH NO EXIT: whatever the caller presses, the call never gets to a fallback"
 const silent_loop = "SILENT LOOP: a caller who presses nothing never gets to a fallback"
-const warning = "WARNING: a caller who stops pressing keys here never gets to a fallback"
+const needs_key = "WARNING: a caller who stops pressing keys here never gets to a fallback"
 const cut_off = "WARNING: this goodbye can end the call after an unanswered ring or a silence"
 const never_used = "WARNING: these hours are never used, since the branches above cover them"
 
@@ -143,7 +143,7 @@ fn faults_at(routing: Routing, calendar: Calendar, late: [Int], long: [Int]) -> 
     if silent is some(caller) { faults.add(Fault { headline: silent_loop, nodes, caller }) }
 
     if simplest is :pressing | :late_pressing | :long_pressing {
-      faults.add(Fault { headline: warning, nodes, caller: simplest })
+      faults.add(Fault { headline: needs_key, nodes, caller: simplest })
     }
   }
 
@@ -191,6 +191,12 @@ pub fn field(problem: Str, label: Str) -> Str? {
   (try problem.lines().first_where(line => line.trim().starts_with(label))).trim()
     .trim_prefix(label)
     .trim()
+}
+
+// The file and the line in a problem's heading.
+pub fn place_of(problem: Str) -> (Text, Int) {
+  [file, line, ..] = problem.split(':').list() else panic("no heading")
+  (copy file, line.to_int() else panic("no line"))
 }
 
 // Makes an example call, and expects it to get to `goal`. Returns the minute at which it does,
@@ -370,12 +376,7 @@ pub fn expect_report(routing: Routing, output: Str, long_waits: Int = 0) -> Bool
   expect reported.size == expected.size and Map.of_pairs(reported) == expected
 
   // The problems are in the order of the files' lines.
-  places = parts.map(problem => {
-    [file, line, ..] = problem.split(':').list() else panic("no headline")
-    (copy file, line.to_int() else panic("no line"))
-  })
-
-  expect places.is_sorted()
+  expect parts.map(problem => place_of(problem)).is_sorted()
 
   expect_verdict(routing, calendar, expected.keys(), long_waits, verdict)
   long_waits == 0 and expected.all((fault, _) => not fault.is_failure())
@@ -422,7 +423,7 @@ test "the drawn routings have every kind of outcome" {
     "DEAD END",
     "NO EXIT",
     "SILENT LOOP",
-    warning,
+    needs_key,
     never_used,
     "comes during",
     "no call gets",

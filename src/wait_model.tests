@@ -2,8 +2,8 @@
 // second. The model shares no code with the checker.
 import ./check
 import ./model {
-  expect_report, field, has_failure, make_call, period_starts, reachable_through, report_on,
-  ways_since,
+  expect_report, field, has_failure, make_call, period_starts, place_of, reachable_through,
+  report_on, ways_since,
 }
 import ./parse
 import ./reading { read_minutes }
@@ -12,9 +12,9 @@ import ./routings { Calendar, Routing, clock, day_names, draw_routing, draw_shif
 import ./waits
 
 // A `start` or a `press`. Only a press has a menu.
-data Source { place: Text, menu: Int?, keys: List<Text>, first: Int }
+data Origin { place: Text, menu: Int?, keys: List<Text>, first: Int }
 
-// The earliest of the longest waits from a source, and the minutes in which one is too long.
+// The earliest of the longest waits from an origin, and the minutes in which one is too long.
 data Worst { seconds: Int = 0, begins: Int = 0, minutes: List<Int> = [] }
 
 const over_60m = 3601
@@ -23,19 +23,19 @@ fn describe(seconds: Int) -> Text {
   if seconds == over_60m { "over 60m" } else { spell(seconds) }
 }
 
-fn sources_of(routing: Routing) -> List<Source> {
-  var sources: List<Source> = [
-    Source { place: routing.start_place, menu: none, keys: [], first: routing.start },
+fn origins_of(routing: Routing) -> List<Origin> {
+  var origins: List<Origin> = [
+    Origin { place: routing.start_place, menu: none, keys: [], first: routing.start },
   ]
-  if routing.limit is none { return sources }
+  if routing.limit is none { return origins }
   for n, node in routing.nodes {
     :menu(presses, _) = node.kind else continue
     for press in presses {
-      sources.push(Source { place: press.place, menu: n, keys: press.keys, first: press.next })
+      origins.push(Origin { place: press.place, menu: n, keys: press.keys, first: press.next })
     }
   }
 
-  sources
+  origins
 }
 
 // Returns how long the wait lasts, and passes `hear` each node that takes time.
@@ -79,15 +79,15 @@ fn first_alike(calendar: Calendar) -> List<Int> {
   })
 }
 
-fn worst_waits(routing: Routing, calendar: Calendar, limit: Int) -> List<(Source, Worst)> {
+fn worst_waits(routing: Routing, calendar: Calendar, limit: Int) -> List<(Origin, Worst)> {
   reach = reach_by_minute(routing, calendar)
   alike = first_alike(calendar)
-  sources_of(routing).map(source => {
+  origins_of(routing).map(origin => {
     var worst = Worst {}, known = List<(Int, Int)?>.filled(10_080, none)
     for minute in 0..10_080 {
-      if source.menu is some(menu) and not reach[minute].has(menu) { continue }
+      if origin.menu is some(menu) and not reach[minute].has(menu) { continue }
       (seconds, offset) =
-        known[alike[minute]] else worst_in(routing, calendar, source.first, minute)
+        known[alike[minute]] else worst_in(routing, calendar, origin.first, minute)
       known[alike[minute]] = (seconds, offset)
       if seconds > limit { worst.minutes.push(minute) }
       if seconds > worst.seconds {
@@ -96,7 +96,7 @@ fn worst_waits(routing: Routing, calendar: Calendar, limit: Int) -> List<(Source
       }
     }
 
-    (copy source, worst)
+    (copy origin, worst)
   })
 }
 
@@ -119,17 +119,17 @@ fn wait_line(routing: Routing, calendar: Calendar, limit: Int, first: Int, worst
   line
 }
 
-// Expects the example to lead to the source in this minute, and to begin as late as it can.
-fn expect_example(routing: Routing, calendar: Calendar, source: Source, minute: Int, problem: Str) {
+// Expects the example to lead to the origin in this minute, and to begin as late as it can.
+fn expect_example(routing: Routing, calendar: Calendar, origin: Origin, minute: Int, problem: Str) {
   example = field(problem, "Example: call on") else panic("no example")
-  menu = source.menu else {
+  menu = origin.menu else {
     expect example == "{day_names[minute / 1440]} {clock(minute % 1440)} and press nothing"
     expect field(problem, "Path:") is none
     return
   }
 
   // The call is made as far as the menu, where all that's left is to press the key.
-  key = routings.all_keys.first_where(key => source.keys.has(key)) else panic("no keys")
+  key = routings.all_keys.first_where(key => origin.keys.has(key)) else panic("no keys")
   path =
     (field(problem, "Path:")?.strip_suffix("press {key}") else panic("no key")).trim_suffix(" > ")
   earlier = example.strip_suffix(" {key}") else panic("no key")
@@ -153,11 +153,6 @@ fn expect_example(routing: Routing, calendar: Calendar, source: Source, minute: 
   }
 }
 
-fn place_of(problem: Str) -> (Text, Int) {
-  [file, line, ..] = problem.split(':').list() else panic("no heading")
-  (copy file, line.to_int() else panic("no line"))
-}
-
 // Expects the report to be the models'. Returns it.
 fn expect_waits(routing: Routing) -> Text {
   limit = routing.limit else 3600
@@ -174,13 +169,13 @@ fn expect_waits(routing: Routing) -> Text {
   verdict = parts.pop() else panic("no verdict")
   expect parts.map(problem => (place_of(problem), problem.contains("LONG WAIT"))).is_sorted()
   expect parts.count(problem => problem.contains("LONG WAIT")) == too_long.size
-  for (source, worst) in too_long {
-    heading = "{source.place}: LONG WAIT: a caller can wait {describe(worst.seconds)} from here, "
+  for (origin, worst) in too_long {
+    heading = "{origin.place}: LONG WAIT: a caller can wait {describe(worst.seconds)} from here, "
       + "and the limit is {spell(limit)}\n"
     problem = parts.first_where(problem => problem.starts_with(heading)) else panic("it's missing")
     expect field(problem, "When:").map(when => read_minutes(when)) == worst.minutes
-    expect field(problem, "Wait:") == wait_line(routing, calendar, limit, source.first, worst)
-    expect_example(routing, calendar, source, worst.begins / 60, problem)
+    expect field(problem, "Wait:") == wait_line(routing, calendar, limit, origin.first, worst)
+    expect_example(routing, calendar, origin, worst.begins / 60, problem)
   }
 
   longest = all.map(each => each.1.seconds).max() else panic("there's a start")
