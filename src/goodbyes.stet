@@ -4,7 +4,7 @@
 // twice: once for callers who have waited out a ring or a menu since their last key, and once for
 // the rest. A goodbye's copy for those who have is then found just as a dead end is.
 import ./calls { Event, after_events, can_be_at }
-import ./check { Caller, Fault, Finding, PeriodCheck }
+import ./faults { Caller, Fault, Finding, PeriodCheck }
 import ./flow { Action, Button, Choice, Flow, HoursBranch, Step, StepId }
 import ./history { History }
 import ./week { Minute, Period }

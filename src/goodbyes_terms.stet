@@ -31,7 +31,7 @@ spec fn has_finding(findings: [Finding], fault: Fault, step: StepId) -> Bool {
 // those who have waited.
 pub spec fn CutOffs.are_real(self, flow: Flow, checks: [PeriodCheck]) -> Bool {
   is_double(flow, @doubled)
-    and check.is_ready_to_report(@doubled, @checks)
+    and faults.is_ready_to_report(@doubled, @checks)
     and every each in @checks {
       every found in each.findings {
         found.fault is :cut_off

@@ -3,7 +3,7 @@ import cli
 import io
 import printf
 import system
-import ./check
+import ./faults
 import ./flow { Flow }
 import ./outline
 import ./parse { NoStart, Source }
@@ -72,8 +72,9 @@ fn main() -> u8 {
   claim after cli.read<Options>(_, _, _, _, _) returned _ {
     result == 2
       or (print returned _ and any read_flow(_) returned flow {
-        checks = check.check(flow)
-        result == if report.passes(checks, waits.check(flow, check.passes(checks))) { 0 } else { 1 }
+        checks = faults.check(flow)
+        result
+          == if report.passes(checks, waits.check(flow, faults.passes(checks))) { 0 } else { 1 }
       })
   }
 
@@ -83,8 +84,8 @@ fn main() -> u8 {
 
   claim before print(printed) {
     any read_flow(_) returned flow {
-      checks = check.check(flow)
-      every line in report.lines(flow, checks, waits.check(flow, check.passes(checks))) {
+      checks = faults.check(flow)
+      every line in report.lines(flow, checks, waits.check(flow, faults.passes(checks))) {
         printed.has(line)
       }
     }
@@ -99,8 +100,8 @@ fn main() -> u8 {
     })
   }
 
-  checks = check.check(flow)
-  timing = waits.check(flow, check.passes(checks))
+  checks = faults.check(flow)
+  timing = waits.check(flow, faults.passes(checks))
   lines = outline.lines(flow, checks.map(each => each.period)) + report.lines(flow, checks, timing)
   print(lines) catch e { return give_up("the report is incomplete: {e}") }
   if report.passes(checks, timing) { 0 } else { 1 }

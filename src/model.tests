@@ -1,6 +1,6 @@
 // Compares the report with a slow model that tries every minute, and makes each example call.
 // The model shares no code with the checker.
-import ./check
+import ./faults as check
 import ./parse
 import ./reading { read_minutes, read_moment, read_time }
 import ./report

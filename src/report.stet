@@ -1,6 +1,6 @@
 // Lists what the check found, with an example call for each problem, and gives the verdict.
 import ./calls { leads_to }
-import ./check { Caller, Callers, Fault, Finding, PeriodCheck }
+import ./faults { Caller, Callers, Fault, Finding, PeriodCheck }
 import ./flow { Action, Flow, Step, StepId }
 import ./goodbyes
 import ./history { Example, Leg }
@@ -33,11 +33,11 @@ type Identity = (Fault, List<StepId>)
 type Entry { place: Place, lines: List<Text> }
 
 pub fn passes(checks: [PeriodCheck], timing: WaitCheck?) -> Bool {
-  check.passes(checks) and waits.passes(timing)
+  faults.passes(checks) and waits.passes(timing)
 }
 
 pub fn lines(flow: Flow, checks: [PeriodCheck], timing: WaitCheck?) -> List<Text> {
-  proved require check.is_ready_to_report(flow, checks)
+  proved require faults.is_ready_to_report(flow, checks)
 
   // Each finding has a heading in the report, at its own step or at another of its loop.
   claim every each in checks {
@@ -106,7 +106,7 @@ fn entries_of(flow: Flow, problems: [Problem]) -> List<Entry> {
 }
 
 fn cut_offs(flow: Flow, checks: [PeriodCheck]) -> List<Entry> {
-  proved require check.is_ready_to_report(flow, checks)
+  proved require faults.is_ready_to_report(flow, checks)
   claim if goodbyes.cut_offs(flow, checks) is some(found) {
     every problem in gather(found.doubled, found.checks) {
       any entry in result { entry.lines == problem.lines(found.doubled) }
@@ -132,7 +132,7 @@ fn by_place(entries: [Entry]) -> List<Text> {
 
 // Returns the problems in the order that they were found.
 fn gather(flow: Flow, checks: [PeriodCheck]) -> List<Problem> {
-  proved require check.is_ready_to_report(flow, checks)
+  proved require faults.is_ready_to_report(flow, checks)
   claim every each in checks {
     every finding in each.findings { is_covered(result, flow, each.period, finding) }
   }

@@ -1,6 +1,6 @@
 // The rules in NOTES.md, proved of whatever the two checks return. None of this runs.
 import ./calls { Event, after_events, can_be_at, leads_to }
-import ./check { Caller, Fault, Finding, PeriodCheck, is_full_check, passes }
+import ./faults { Caller, Fault, Finding, PeriodCheck, is_full_check, passes }
 import ./flow { Button, Flow, StepId, has_every_length }
 import ./goodbyes { CutOffs }
 import ./loops
@@ -56,12 +56,12 @@ pub proof fn waits_are_accounted_for(
 ) {
   require is_full_check(flow, checks), checks.has(each), each.period.has(minute)
   require step < flow.steps.size, can_be_at(flow, minute, may_press, 60, step)
-  claim check.accounts_for(flow, minute, may_press, step, each.findings)
+  claim faults.accounts_for(flow, minute, may_press, step, each.findings)
 
   spec first = each.period.first
   calls.lead_alike(flow, minute, first)
   calls.was_there_as_period_began(flow, each.period, minute, may_press, 60, step)
-  prove check.accounts_for(flow, first, may_press, step, each.findings)
+  prove faults.accounts_for(flow, first, may_press, step, each.findings)
 }
 
 // Whenever a call is made, whatever is pressed and however the hours change, a dead end that it
@@ -82,7 +82,7 @@ pub proof fn dead_ends_are_found(
   calls.events_are_followed(flow, began, true, events, 60)
   if call.age <= 60 and checks.first_where(each => each.period.has(call.minute)) is some(each) {
     calls.was_there_as_period_began(flow, each.period, call.minute, true, 60, call.step)
-    prove check.is_listed(flow, true, call.step, each.findings)
+    prove faults.is_listed(flow, true, call.step, each.findings)
   }
 }
 
@@ -104,7 +104,7 @@ pub proof fn unchosen_goodbyes_are_found(
   calls.events_are_followed(flow, began, false, events, 60)
   if call.age <= 60 and checks.first_where(each => each.period.has(call.minute)) is some(each) {
     calls.was_there_as_period_began(flow, each.period, call.minute, false, 60, call.step)
-    prove check.is_listed(flow, false, call.step, each.findings)
+    prove faults.is_listed(flow, false, call.step, each.findings)
   }
 }
 
@@ -348,7 +348,7 @@ proof fn silent_calls_end_well(flow: Flow, checks: [PeriodCheck]) {
   } by {
     if checks.first_where(each => each.period.has(minute)) is some(each) {
       calls.was_there_as_period_began(flow, each.period, minute, false, 60, step)
-      prove check.is_listed(flow, false, step, each.findings)
+      prove faults.is_listed(flow, false, step, each.findings)
     }
   }
 }

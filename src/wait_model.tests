@@ -1,6 +1,6 @@
 // Compares the long waits in the report with a slow model, which sits through a wait from every
 // second. The model shares no code with the checker.
-import ./check
+import ./faults
 import ./model {
   expect_report, field, has_failure, make_call, period_starts, place_of, reachable_through,
   report_on, ways_since,
@@ -186,8 +186,8 @@ fn expect_waits(routing: Routing) -> Text {
   // The other model knows nothing of lengths, so it finds whatever they might hide.
   should_pass = expect_report(routing, others.join("\n\n"), too_long.size)
   flow = parse.parse(routing.files)
-  checks = check.check(flow)
-  expect report.passes(checks, waits.check(flow, check.passes(checks))) == should_pass
+  checks = faults.check(flow)
+  expect report.passes(checks, waits.check(flow, faults.passes(checks))) == should_pass
   output
 }
 

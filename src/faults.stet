@@ -6,7 +6,7 @@ import ./loops
 import ./search { Age, longest_call }
 import ./week { Minute, Period }
 
-part check_terms
+part faults_terms
 
 // The kinds of caller who are tried, simplest first, with the most that their calls have lasted as
 // a period begins. A late one calls in the last minute of the period before, and is still on the

@@ -1,5 +1,5 @@
 // The terms in which the check's claims are stated.
-part of check
+part of faults
 
 // What `check` guarantees. The rules module spells out what that means for callers.
 pub spec fn is_full_check(flow: Flow, checks: [PeriodCheck]) -> Bool {
