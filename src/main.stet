@@ -3,13 +3,12 @@ import cli
 import io
 import printf
 import system
-import ./faults
+import ./checkup { Checkup }
 import ./flow { Flow }
 import ./outline
 import ./parse { NoStart, Source }
 import ./report
 import ./tokens { Mistake }
-import ./waits
 
 // Checks a helpline's phone routing for every minute of the week, and shows where a caller could
 // be stranded or wait too long. Name the file with the `start` block, and any files with shared
@@ -72,9 +71,7 @@ fn main() -> u8 {
   claim after cli.read<Options>(_, _, _, _, _) returned _ {
     result == 2
       or (print returned _ and any read_flow(_) returned flow {
-        checks = faults.check(flow)
-        result
-          == if report.passes(checks, waits.check(flow, faults.passes(checks))) { 0 } else { 1 }
+        result == if Checkup(flow).passes() { 0 } else { 1 }
       })
   }
 
@@ -84,10 +81,7 @@ fn main() -> u8 {
 
   claim before print(printed) {
     any read_flow(_) returned flow {
-      checks = faults.check(flow)
-      every line in report.lines(flow, checks, waits.check(flow, faults.passes(checks))) {
-        printed.has(line)
-      }
+      every line in report.lines(flow, Checkup(flow)) { printed.has(line) }
     }
   }
 
@@ -100,9 +94,9 @@ fn main() -> u8 {
     })
   }
 
-  checks = faults.check(flow)
-  timing = waits.check(flow, faults.passes(checks))
-  lines = outline.lines(flow, checks.map(each => each.period)) + report.lines(flow, checks, timing)
+  checkup = Checkup(flow)
+  periods = checkup.by_period.map(each => each.period)
+  lines = outline.lines(flow, periods) + report.lines(flow, checkup)
   print(lines) catch e { return give_up("the report is incomplete: {e}") }
-  if report.passes(checks, timing) { 0 } else { 1 }
+  if checkup.passes() { 0 } else { 1 }
 }

@@ -1,13 +1,12 @@
 // Compares the report with a slow model that tries every minute, and makes each example call.
 // The model shares no code with the checker.
-import ./faults as check
+import ./checkup { Checkup }
 import ./parse
 import ./reading { read_minutes, read_moment, read_time }
 import ./report
 import ./routings {
   Calendar, Routing, Waits, all_keys, draw_routing, draw_shift_change, open_minutes,
 }
-import ./waits
 
 // A fault as one kind of caller meets it. `nodes` is a dead end, or a loop's nodes in rising order.
 data Fault { headline: Text, nodes: List<Int>, caller: Caller }
@@ -384,8 +383,7 @@ pub fn expect_report(routing: Routing, output: Str, long_waits: Int = 0) -> Bool
 
 pub fn report_on(routing: Routing) -> Text {
   flow = parse.parse(routing.files)
-  checks = check.check(flow)
-  report.lines(flow, checks, waits.check(flow, check.passes(checks))).join("\n")
+  report.lines(flow, Checkup(flow)).join("\n")
 }
 
 test "the report agrees with the model, and its example calls work" (
@@ -394,7 +392,7 @@ test "the report agrees with the model, and its example calls work" (
 ) {
   routing = draw_routing(seed, has_goodbyes: has_goodbyes)
   should_pass = expect_report(routing, report_on(routing))
-  expect check.passes(check.check(parse.parse(routing.files))) == should_pass
+  expect Checkup(parse.parse(routing.files)).passes() == should_pass
 }
 
 // These seeds are tried however little time a run has, and they include the rare cases.
@@ -438,7 +436,7 @@ test "the report agrees with the model when many hours change close together" (
 ) {
   routing = draw_shift_change(seed, has_goodbyes: has_goodbyes)
   should_pass = expect_report(routing, report_on(routing))
-  expect check.passes(check.check(parse.parse(routing.files))) == should_pass
+  expect Checkup(parse.parse(routing.files)).passes() == should_pass
 }
 
 test "the drawn changes of shift have every kind of outcome that takes a long call" {

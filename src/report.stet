@@ -1,8 +1,9 @@
 // Lists what the check found, with an example call for each problem, and gives the verdict.
 import ./calls { leads_to }
+import ./checkup { Checkup }
 import ./faults { Caller, Callers, Fault, Finding, PeriodCheck }
 import ./flow { Action, Flow, Step, StepId }
-import ./goodbyes
+import ./goodbyes { CutOffs }
 import ./history { Example, Leg }
 import ./lengths { Length }
 import ./loops
@@ -10,7 +11,6 @@ import ./search { Hop }
 import ./timer { Wait, over_an_hour }
 import ./times
 import ./tokens { Place }
-import ./unused
 import ./waits { OriginCheck, WaitCheck }
 import ./week { Minute, Period }
 
@@ -30,17 +30,13 @@ type Problem {
 type Identity = (Fault, List<StepId>)
 
 // What the report says of one problem, long wait or unused branch.
-type Entry { place: Place, lines: List<Text> }
+type Entry { place: Place, fails_file: Bool, lines: List<Text> }
 
-pub fn passes(checks: [PeriodCheck], timing: WaitCheck?) -> Bool {
-  faults.passes(checks) and waits.passes(timing)
-}
-
-pub fn lines(flow: Flow, checks: [PeriodCheck], timing: WaitCheck?) -> List<Text> {
-  proved require faults.is_ready_to_report(flow, checks)
+pub fn lines(flow: Flow, checkup: Checkup) -> List<Text> {
+  proved require checkup.is_right(flow) and faults.is_ready_to_report(flow, checkup.by_period)
 
   // Each finding has a heading in the report, at its own step or at another of its loop.
-  claim every each in checks {
+  claim every each in checkup.by_period {
     every finding in each.findings {
       any step: StepId {
         is_part_of(flow, each.period.first, finding, step)
@@ -49,49 +45,51 @@ pub fn lines(flow: Flow, checks: [PeriodCheck], timing: WaitCheck?) -> List<Text
     }
   }
 
-  claim every problem in gather(flow, checks) {
+  claim every problem in gather(flow, checkup.by_period) {
     every line in problem.lines(flow) { result.has(line) }
   }
 
   // So does each goodbye that cuts a caller off.
-  claim if goodbyes.cut_offs(flow, checks) is some(found) {
+  claim if checkup.cut_offs is some(found) {
     every each in found.checks {
       every finding in each.findings { result.has(heading(found.doubled, :cut_off, finding.step)) }
     }
   }
 
-  claim if goodbyes.cut_offs(flow, checks) is some(found) {
+  claim if checkup.cut_offs is some(found) {
     every problem in gather(found.doubled, found.checks) {
       every line in problem.lines(found.doubled) { result.has(line) }
     }
   }
 
   // So do all unused hours.
-  claim every place in unused.find(flow) { result.has(unused_heading(place)) }
+  claim every place in checkup.unused_hours { result.has(unused_heading(place)) }
 
   // So does each long wait.
-  claim if timing is some(checked) {
+  claim if checkup.timing is some(checked) {
     every each in checked.too_long() {
       result.has(wait_heading(each.origin.spot.place, each.survey.longest, checked.limit))
     }
   }
 
-  claim every line in verdict(
-    checks,
-    gather(flow, checks),
-    timing,
-    cut_offs(flow, checks).size + unused_hours(flow).size,
-  ) {
-    result.has(line)
-  }
+  claim every line in verdict(checkup, entries(flow, checkup)) { result.has(line) }
 
-  problems = gather(flow, checks)
-  cut_off = cut_offs(flow, checks)
-  never_used = unused_hours(flow)
+  listed = entries(flow, checkup)
+  by_place(listed) + verdict(checkup, listed)
+}
 
-  // The sort is stable, so this is the order on each line.
-  by_place(entries_of(flow, problems) + cut_off + long_waits(flow, timing) + never_used)
-    + verdict(checks, problems, timing, cut_off.size + never_used.size)
+// The sort by place is stable, so this is the order on each line.
+fn entries(flow: Flow, checkup: Checkup) -> List<Entry> {
+  proved require checkup.is_right(flow) and faults.is_ready_to_report(flow, checkup.by_period)
+
+  entries_of(flow, gather(flow, checkup.by_period))
+    + cut_off_entries(checkup.cut_offs)
+    + long_waits(flow, checkup.timing)
+    + checkup.unused_hours.map(place => Entry {
+      place,
+      fails_file: false,
+      lines: [unused_heading(place)],
+    })
 }
 
 fn entries_of(flow: Flow, problems: [Problem]) -> List<Entry> {
@@ -101,24 +99,24 @@ fn entries_of(flow: Flow, problems: [Problem]) -> List<Entry> {
 
   problems.map(problem => Entry {
     place: flow.steps[problem.steps[0]].place,
+    fails_file: problem.fault.fails_file,
     lines: problem.lines(flow),
   })
 }
 
-fn cut_offs(flow: Flow, checks: [PeriodCheck]) -> List<Entry> {
-  proved require faults.is_ready_to_report(flow, checks)
-  claim if goodbyes.cut_offs(flow, checks) is some(found) {
+fn cut_off_entries(cut_offs: CutOffs?) -> List<Entry> {
+  proved require if cut_offs is some(found) {
+    faults.is_ready_to_report(found.doubled, found.checks)
+  }
+
+  claim if cut_offs is some(found) {
     every problem in gather(found.doubled, found.checks) {
       any entry in result { entry.lines == problem.lines(found.doubled) }
     }
   }
 
-  found = goodbyes.cut_offs(flow, checks) else return []
+  found = cut_offs else return []
   entries_of(found.doubled, gather(found.doubled, found.checks))
-}
-
-fn unused_hours(flow: Flow) -> List<Entry> {
-  unused.find(flow).map(place => Entry { place, lines: [unused_heading(place)] })
 }
 
 fn by_place(entries: [Entry]) -> List<Text> {
@@ -413,6 +411,7 @@ fn long_waits(flow: Flow, timing: WaitCheck?) -> List<Entry> {
   checked = timing else return []
   checked.too_long().sorted_by(each => each.origin.spot.token).map(each => Entry {
     place: each.origin.spot.place,
+    fails_file: true,
     lines: long_wait_lines(flow, each, checked.limit),
   })
 }
@@ -461,30 +460,26 @@ fn timed_steps(flow: Flow, each: OriginCheck, limit: Length) -> List<StepId> {
   steps
 }
 
-fn verdict(
-  checks: [PeriodCheck],
-  problems: [Problem],
-  timing: WaitCheck?,
-  other_warnings: Size,
-) -> List<Text> {
-  claim result[0].starts_with(if passes(checks, timing) { "PASS" } else { "FAIL" })
+fn verdict(checkup: Checkup, listed: [Entry]) -> List<Text> {
+  claim result[0].starts_with(if checkup.passes() { "PASS" } else { "FAIL" })
 
-  checked = "Every minute of the week was checked, in {checks.size.with_noun("period", "periods")}."
-  warnings = problems.count(problem => not problem.fault.fails_file) + other_warnings
-  failures = problems.count(problem => problem.fault.fails_file) + (timing?.too_long().size else 0)
+  periods = checkup.by_period.size.with_noun("period", "periods")
+  checked = "Every minute of the week was checked, in {periods}."
+  failures = listed.count(entry => entry.fails_file)
+  warnings = listed.size - failures
   also = if warnings == 0 { "" } else { ", with {warnings.with_noun("warning", "warnings")}" }
-  var lines: List<Text> = if passes(checks, timing) {
+  var lines: List<Text> = if checkup.passes() {
     ["PASS: no dead ends or loops without an exit{also}. {checked}"]
   } else {
     ["FAIL: {failures.with_noun("problem", "problems")}{also}. {checked}"]
   }
 
-  stranded = checks.filter(each => not each.helps_silent_caller).map(each => each.period)
+  stranded = checkup.by_period.filter(each => not each.helps_silent_caller).map(each => each.period)
   if not stranded.is_empty() {
     lines.push("A caller who presses nothing can be stranded: {times.describe(stranded)}")
   }
 
-  if timing is some(timed) { lines.push(longest_wait_line(timed)) }
+  if checkup.timing is some(timed) { lines.push(longest_wait_line(timed)) }
   lines
 }
 

@@ -2,8 +2,7 @@ import ./samples { flow_of }
 
 fn report_on(text: Str) -> Text {
   flow = flow_of(text)
-  checks = faults.check(flow)
-  lines(flow, checks, waits.check(flow, faults.passes(checks))).join("\n")
+  lines(flow, Checkup(flow)).join("\n")
 }
 
 test "each dead end has its hours, and a day, a time and keys that lead to it" {

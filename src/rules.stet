@@ -1,10 +1,10 @@
-// The rules in NOTES.md, proved of whatever the two checks return. None of this runs.
+// The rules in NOTES.md, proved of whatever the checks return. None of this runs.
 import ./calls { Event, after_events, can_be_at, leads_to }
+import ./checkup { Checkup }
 import ./faults { Caller, Fault, Finding, PeriodCheck, is_full_check, passes }
 import ./flow { Button, Flow, StepId, has_every_length }
 import ./goodbyes { CutOffs }
 import ./loops
-import ./report
 import ./timer { ends_within, is_helped_within }
 import ./waits { OriginCheck, WaitCheck }
 import ./week { Minute }
@@ -320,19 +320,17 @@ proof fn wait_is_short(
 // whom nobody answers gets to an approved fallback within 60 minutes, at whatever second they call.
 pub proof fn silent_caller_is_helped_in_an_hour(
   flow: Flow,
-  checks: [PeriodCheck],
-  timing: WaitCheck?,
+  checkup: Checkup,
   minute: Minute,
   second: Int,
 ) {
-  require is_full_check(flow, checks), waits.is_right_timing(flow, passes(checks), timing)
-  require has_every_length(flow.steps), report.passes(checks, timing), 0 <= second < 60
+  require checkup.is_right(flow), checkup.passes(), has_every_length(flow.steps), 0 <= second < 60
 
   spec begins = minute * 60 + second
   claim any seconds in 0..=3600 { is_helped_within(flow, flow.start, begins, seconds) }
 
-  prove timer.ends_only_well(flow) by { silent_calls_end_well(flow, checks) }
-  if timing is some(checked) { first_wait_is_short(flow, checked, minute, second) }
+  prove timer.ends_only_well(flow) by { silent_calls_end_well(flow, checkup.by_period) }
+  if checkup.timing is some(checked) { first_wait_is_short(flow, checked, minute, second) }
   spec wait = timer.wait_at(flow, flow.start, begins)
   timer.first_wait_ends_well(flow, begins, wait)
 }
@@ -396,11 +394,12 @@ pub proof fn only_long_waits_fail(checked: WaitCheck) {
   claim waits.passes(checked) == checked.too_long().is_empty()
 }
 
-// A file has to pass both checks, and nothing more. The rules about dead ends and loops hold for
-// any flow, so lengths and limits hide none of those.
-pub proof fn both_checks_count(checks: [PeriodCheck], timing: WaitCheck?) {
-  claim report.passes(checks, timing)
-    == (passes(checks) and if timing is some(checked) { waits.passes(checked) } else { true })
+// A file has to pass the checks for faults and for waits, and nothing more. The rules about dead
+// ends and loops hold for any flow, so lengths and limits hide none of those.
+pub proof fn only_faults_and_waits_count(checkup: Checkup) {
+  claim checkup.passes()
+    == (passes(checkup.by_period)
+      and if checkup.timing is some(checked) { waits.passes(checked) } else { true })
 }
 
 spec fn strands_callers(flow: Flow, minute: Minute, step: StepId) -> Bool {

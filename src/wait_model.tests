@@ -1,15 +1,13 @@
 // Compares the long waits in the report with a slow model, which sits through a wait from every
 // second. The model shares no code with the checker.
-import ./faults
+import ./checkup { Checkup }
 import ./model {
   expect_report, field, has_failure, make_call, period_starts, place_of, reachable_through,
   report_on, ways_since,
 }
 import ./parse
 import ./reading { read_minutes }
-import ./report
 import ./routings { Calendar, Routing, clock, day_names, draw_routing, draw_shift_change, spell }
-import ./waits
 
 // A `start` or a `press`. Only a press has a menu.
 data Origin { place: Text, menu: Int?, keys: List<Text>, first: Int }
@@ -185,9 +183,7 @@ fn expect_waits(routing: Routing) -> Text {
 
   // The other model knows nothing of lengths, so it finds whatever they might hide.
   should_pass = expect_report(routing, others.join("\n\n"), too_long.size)
-  flow = parse.parse(routing.files)
-  checks = faults.check(flow)
-  expect report.passes(checks, waits.check(flow, faults.passes(checks))) == should_pass
+  expect Checkup(parse.parse(routing.files)).passes() == should_pass
   output
 }
 
