@@ -226,14 +226,14 @@ pub spec fn after_events(flow: Flow, began: Minute, events: [Event]) -> Progress
 
 // Whether the caller has met an unanswered ring or a menu's silence, and no key has taken a branch
 // since.
-pub spec fn has_waited(flow: Flow, began: Minute, events: [Event]) -> Bool {
+pub spec fn went_unanswered(flow: Flow, began: Minute, events: [Event]) -> Bool {
   event = events.last() else return false
   earlier = events[..events.size - 1]
   step = after_events(flow, began, earlier).step
   match event {
     :move(none) if flow.steps[step].action is :ring(_, _) | :menu(_, _, _) => true
     :move(some(button)) if flow.after_pressing(step, button) is not none => false
-    else => has_waited(flow, began, earlier)
+    else => went_unanswered(flow, began, earlier)
   }
 }
 

@@ -138,18 +138,18 @@ pub spec fn accounts_for(
     leads_to(flow, minute, false, step, end)
       and (flow.is_approved_fallback(end)
         or (may_press and flow.is_goodbye(end))
-        or has_finding(may_press, end, findings))
+        or is_flagged(may_press, end, findings))
   }
 }
 
-spec fn has_finding(may_press: Bool, step: StepId, findings: [Finding]) -> Bool {
+spec fn is_flagged(may_press: Bool, step: StepId, findings: [Finding]) -> Bool {
   any found in findings { found.step == step and (may_press or found.fault.fails_file) }
 }
 
 // Whether the step has a finding for each caller who gets there.
 spec fn is_noted(callers: Callers, step: StepId, findings: [Finding]) -> Bool {
   every caller: Caller {
-    if callers.has(caller, step) { has_finding(caller.may_press, step, findings) }
+    if callers.has(caller, step) { is_flagged(caller.may_press, step, findings) }
   }
 }
 

@@ -1,7 +1,7 @@
 // Finds the goodbyes that can cut a caller off, after an unanswered ring or a silence.
 //
 // That depends on how the caller got there. So calls are followed through a flow that has each step
-// twice: once for callers who have waited out a ring or a menu since their last key, and once for
+// twice: once for callers with an unanswered ring or a silence since their last key, and once for
 // the rest. A goodbye's copy for those who have is then found just as a dead end is.
 import ./calls { Event, after_events, can_be_at }
 import ./faults { Caller, Fault, Finding, PeriodCheck }
@@ -31,8 +31,8 @@ pub fn cut_offs(flow: Flow, checks: [PeriodCheck]) -> CutOffs? {
     if call.age <= 60
         and flow.is_goodbye(call.step)
         and goodbyes.has(call.step)
-        and calls.has_waited(flow, began, events) {
-      is_found(found, call.minute, twin(flow, call.step, true))
+        and calls.went_unanswered(flow, began, events) {
+      has_warning(found, call.minute, twin(flow, call.step, true))
     }
   } by {
     misses_no_call(flow, doubled, goodbyes, found, began, events)
@@ -126,10 +126,10 @@ fn findings_at(flow: Flow, goodbyes: [StepId], history: History) -> List<Finding
 
 // The step's copy for this kind of caller. Both kinds leave a menu or a ring in the same ways, so
 // they share one copy, and an example takes the shortest way to it.
-pub fn twin(flow: Flow, step: StepId, has_waited: Bool) -> StepId {
+pub fn twin(flow: Flow, step: StepId, is_unanswered: Bool) -> StepId {
   require step < flow.steps.size
 
-  if has_waited and not flow.is_menu_or_ring(step) { 2 * step + 1 } else { 2 * step }
+  if is_unanswered and not flow.is_menu_or_ring(step) { 2 * step + 1 } else { 2 * step }
 }
 
 fn double(flow: Flow) -> Flow {
@@ -148,17 +148,20 @@ fn double(flow: Flow) -> Flow {
   doubled
 }
 
-fn twin_action(flow: Flow, step: StepId, has_waited: Bool) -> Action {
-  claim is_twin_action(flow, step, has_waited, result)
+fn twin_action(flow: Flow, step: StepId, is_unanswered: Bool) -> Action {
+  claim is_twin_action(flow, step, is_unanswered, result)
 
   action = flow.steps[step].action
   match action {
-    :say(text, next) => :say(text, twin(flow, next, has_waited))
+    :say(text, next) => :say(text, twin(flow, next, is_unanswered))
     // A name can't stand for both copies of a piece. Hours with no branches go straight on too.
-    :include(piece) => :hours([], twin(flow, flow.pieces[piece], has_waited))
+    :include(piece) => :hours([], twin(flow, flow.pieces[piece], is_unanswered))
     :hours(branches, otherwise) => :hours(
-      branches.map(branch => HoursBranch { ..branch, next: twin(flow, branch.next, has_waited) }),
-      twin(flow, otherwise, has_waited),
+      branches.map(branch => HoursBranch {
+        ..branch,
+        next: twin(flow, branch.next, is_unanswered),
+      }),
+      twin(flow, otherwise, is_unanswered),
     )
     :menu(prompt, choices, silence) => :menu(
       prompt,

@@ -5,10 +5,12 @@ part of goodbyes
 pub spec fn are_all_cut_offs(flow: Flow, checks: [PeriodCheck], cut_offs: CutOffs?) -> Bool {
   every began: Minute, events: List<Event> {
     call = after_events(flow, began, events)
-    if call.age <= 60 and flow.is_goodbye(call.step) and calls.has_waited(flow, began, events) {
+    if call.age <= 60
+        and flow.is_goodbye(call.step)
+        and calls.went_unanswered(flow, began, events) {
       is_dead_end_in(checks, call.step)
         or (cut_offs is some(found)
-          and is_found(found.checks, call.minute, twin(flow, call.step, true)))
+          and has_warning(found.checks, call.minute, twin(flow, call.step, true)))
     }
   }
 }
@@ -17,7 +19,7 @@ pub spec fn is_dead_end_in(checks: [PeriodCheck], step: StepId) -> Bool {
   any each in checks { has_finding(each.findings, :dead_end, step) }
 }
 
-pub spec fn is_found(checks: [PeriodCheck], minute: Minute, step: StepId) -> Bool {
+pub spec fn has_warning(checks: [PeriodCheck], minute: Minute, step: StepId) -> Bool {
   any each in checks {
     each.period.has(minute) and has_finding(each.findings, :cut_off, step)
   }
@@ -28,7 +30,7 @@ spec fn has_finding(findings: [Finding], fault: Fault, step: StepId) -> Bool {
 }
 
 // Whether each finding is at a goodbye that isn't a dead end, and its caller gets to the copy for
-// those who have waited.
+// those who went unanswered.
 pub spec fn CutOffs.are_real(self, flow: Flow, checks: [PeriodCheck]) -> Bool {
   is_double(flow, @doubled)
     and faults.is_ready_to_report(@doubled, @checks)
@@ -46,7 +48,7 @@ spec fn is_unlisted(flow: Flow, checks: [PeriodCheck], step: Int) -> Bool {
   0 <= step < flow.steps.size and flow.is_goodbye(step) and not is_dead_end_in(checks, step)
 }
 
-// Whether the findings have each of the goodbyes that a caller who has waited can be at.
+// Whether the findings have each of the goodbyes that a caller who went unanswered can be at.
 spec fn has_all(doubled: Flow, goodbyes: [StepId], minute: Minute, findings: [Finding]) -> Bool {
   every goodbye in goodbyes {
     2 * goodbye + 1 < doubled.steps.size
@@ -80,34 +82,39 @@ spec fn is_copy(flow: Flow, doubled: Flow, id: StepId) -> Bool {
 
   step = id / 2
   if id >= doubled.steps.size or step >= flow.steps.size { return false }
-  has_waited = id % 2 == 1 or flow.is_menu_or_ring(step)
+  is_unanswered = id % 2 == 1 or flow.is_menu_or_ring(step)
   doubled.takes_time(id) == flow.takes_time(step)
     and (every minute: Minute {
-      is_twin(flow, flow.after_waiting(step, minute), has_waited, doubled.after_waiting(id, minute))
+      is_twin(
+        flow,
+        flow.after_waiting(step, minute),
+        is_unanswered,
+        doubled.after_waiting(id, minute),
+      )
     })
     and every button: Button {
       is_twin(flow, flow.after_pressing(step, button), false, doubled.after_pressing(id, button))
     }
 }
 
-spec fn is_twin(flow: Flow, step: StepId?, has_waited: Bool, id: StepId?) -> Bool {
+spec fn is_twin(flow: Flow, step: StepId?, is_unanswered: Bool, id: StepId?) -> Bool {
   next = step else return id is none
-  next < flow.steps.size and id == twin(flow, next, has_waited)
+  next < flow.steps.size and id == twin(flow, next, is_unanswered)
 }
 
 // Whether the action is the step's, with each branch leading to the right copy.
-spec fn is_twin_action(flow: Flow, step: StepId, has_waited: Bool, copied: Action) -> Bool {
+spec fn is_twin_action(flow: Flow, step: StepId, is_unanswered: Bool, copied: Action) -> Bool {
   step < flow.steps.size and match flow.steps[step].action {
-    :say(_, next) => copied is :say(_, id) and is_twin(flow, next, has_waited, id)
+    :say(_, next) => copied is :say(_, id) and is_twin(flow, next, is_unanswered, id)
     :include(piece) => copied is :hours(branches, id)
       and branches.is_empty()
-      and is_twin(flow, flow.pieces.get(piece), has_waited, id)
+      and is_twin(flow, flow.pieces.get(piece), is_unanswered, id)
     :hours(branches, otherwise) => copied is :hours(copies, id)
-      and is_twin(flow, otherwise, has_waited, id)
+      and is_twin(flow, otherwise, is_unanswered, id)
       and copies.size == branches.size
       and every i in 0..branches.size {
         copies[i].spans == branches[i].spans
-          and is_twin(flow, branches[i].next, has_waited, copies[i].next)
+          and is_twin(flow, branches[i].next, is_unanswered, copies[i].next)
       }
     :menu(_, choices, silence) => copied is :menu(_, copies, id)
       and is_twin(flow, silence, true, id)
@@ -128,13 +135,13 @@ proof fn twin_is_copy(flow: Flow, doubled: Flow, id: StepId) {
 }
 
 // Every call goes through the doubled flow as it does through the routing, and is at the copy that
-// says whether it has waited.
+// says whether it went unanswered.
 pub proof fn calls_go_alike(flow: Flow, doubled: Flow, began: Minute, events: [Event]) {
   require is_double(flow, doubled)
 
   spec call = after_events(flow, began, events)
   spec copied = after_events(doubled, began, events)
-  claim copied.step == twin(flow, call.step, calls.has_waited(flow, began, events))
+  claim copied.step == twin(flow, call.step, calls.went_unanswered(flow, began, events))
   claim copied.minute == call.minute and copied.age == call.age
 
   if events.size > 0 {
@@ -174,8 +181,8 @@ proof fn misses_no_call(
   claim if call.age <= 60
       and flow.is_goodbye(call.step)
       and goodbyes.has(call.step)
-      and calls.has_waited(flow, began, events) {
-    is_found(found, call.minute, twin(flow, call.step, true))
+      and calls.went_unanswered(flow, began, events) {
+    has_warning(found, call.minute, twin(flow, call.step, true))
   }
 
   spec id = after_events(doubled, began, events).step

@@ -71,10 +71,10 @@ fn unasked_goodbyes(routing: Routing, calendar: Calendar, ways: [Int]) -> Set<In
       found.keys().filter(((n, _)) => routing.nodes[n].kind is :say(_) | :menu(_, _) | :ring(_))
     pending.push((routing.start, false))
     found = Set()
-    while pending.pop() is some((n, has_waited)) {
-      if not found.add((n, has_waited)) { continue }
+    while pending.pop() is some((n, is_unanswered)) {
+      if not found.add((n, is_unanswered)) { continue }
       if calendar.ways[way][n] is some(next) {
-        pending.push((next, has_waited or routing.nodes[n].kind is :menu(_, _) | :ring(_)))
+        pending.push((next, is_unanswered or routing.nodes[n].kind is :menu(_, _) | :ring(_)))
       }
 
       pending.append(
@@ -209,12 +209,12 @@ pub fn make_call(routing: Routing, calendar: Calendar, example: Str, path: Str?,
 
   // On the way to a goodbye's warning, a message may be heard before a ring and again after it.
   is_warned = routing.nodes[goal].kind is :goodbye and keys != "nothing"
-  var has_waited = false
+  var is_unanswered = false
   for _ in 0..=(events.size + 1) * routing.nodes.size {
     node = routing.nodes[n]
     if events.first()?.strip_suffix(" comes during {node.title}") is some(time) {
       expect node.kind is :say(_) | :menu(_, _) | :ring(_)
-      expect named.add((n, is_warned and has_waited and node.kind is :say(_)))
+      expect named.add((n, is_warned and is_unanswered and node.kind is :say(_)))
       wait = (read_time(time) - minute).floor_mod(1440)
       minute += wait
       expect wait > 0 and period_starts(routing).has(minute % 10_080)
@@ -222,7 +222,7 @@ pub fn make_call(routing: Routing, calendar: Calendar, example: Str, path: Str?,
     }
 
     if events.is_empty() and answers.is_empty() and n == goal {
-      expect has_waited or not is_warned
+      expect is_unanswered or not is_warned
       return minute
     }
 
@@ -230,11 +230,11 @@ pub fn make_call(routing: Routing, calendar: Calendar, example: Str, path: Str?,
     if node.kind is :ring(_) {
       expect events.remove(0)
         == "no answer from {node.title.cut_last('"').0.trim_prefix("ring ")}\""
-      has_waited = true
+      is_unanswered = true
     } else if node.kind is :menu(_, _) {
       key = if answers.is_empty() { "nothing" } else { answers.remove(0).trim_prefix("then ") }
       expect events.remove(0) == if key == "nothing" { "silence" } else { "press {key}" }
-      has_waited = key == "nothing"
+      is_unanswered = key == "nothing"
       if key != "nothing" { next = routing.pressing(n, key) }
     }
 

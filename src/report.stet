@@ -132,7 +132,7 @@ fn by_place(entries: [Entry]) -> List<Text> {
 fn gather(flow: Flow, checks: [PeriodCheck]) -> List<Problem> {
   proved require faults.is_ready_to_report(flow, checks)
   claim every each in checks {
-    every finding in each.findings { is_covered(result, flow, each.period, finding) }
+    every finding in each.findings { is_represented(result, flow, each.period, finding) }
   }
 
   claim every problem in result { problem.is_true(flow, checks) }
@@ -141,21 +141,21 @@ fn gather(flow: Flow, checks: [PeriodCheck]) -> List<Problem> {
   var callers = Callers(flow, checks.map(each => each.period))
   for done, each in checks {
     // No problem is made up, and no finding so far has been lost.
-    invariant are_true(problems, flow, checks)
+    invariant are_true_groups(problems, flow, checks)
     invariant every earlier in checks[..done] {
-      has_all(problems, flow, earlier.period, earlier.findings)
+      are_kept(problems, flow, earlier.period, earlier.findings)
     }
 
     callers.advance(flow, each.period)
     for count, finding in each.findings {
       // The same is so partway through a period.
-      invariant are_true(problems, flow, checks)
+      invariant are_true_groups(problems, flow, checks)
       invariant every earlier in checks[..done] {
-        has_all(problems, flow, earlier.period, earlier.findings)
+        are_kept(problems, flow, earlier.period, earlier.findings)
       }
 
       // This period's findings are kept as they come.
-      invariant has_all(problems, flow, each.period, each.findings[..count])
+      invariant are_kept(problems, flow, each.period, each.findings[..count])
 
       spec before = problems
       steps = steps_of(flow, each.period.first, finding)
@@ -173,9 +173,9 @@ fn gather(flow: Flow, checks: [PeriodCheck]) -> List<Problem> {
 
   chosen = in_order(problems)
   prove every each in checks {
-    every finding in each.findings { is_covered(chosen, flow, each.period, finding) }
+    every finding in each.findings { is_represented(chosen, flow, each.period, finding) }
   } by {
-    kept_is_covered(problems, chosen, flow, checks, each.period, finding)
+    kept_is_represented(problems, chosen, flow, checks, each.period, finding)
   }
 
   chosen

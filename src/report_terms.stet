@@ -36,7 +36,7 @@ spec fn is_cut_from(cut: Example, whole: Example, step: StepId, end: StepId) -> 
 
 // Whether some problem is about the finding. Unless a shorter call meets that problem, it also has
 // to have the finding's caller and its period.
-spec fn is_covered(problems: [Problem], flow: Flow, period: Period, finding: Finding) -> Bool {
+spec fn is_represented(problems: [Problem], flow: Flow, period: Period, finding: Finding) -> Bool {
   any problem in problems {
     problem.steps.size > 0
       and is_about((problem.fault, problem.steps), flow, period.first, finding)
@@ -80,7 +80,7 @@ spec fn was_found(
 }
 
 // Whether each problem is true, and is filed under its own fault and steps.
-spec fn are_true(
+spec fn are_true_groups(
   problems: Map<Identity, List<Problem>>,
   flow: Flow,
   checks: [PeriodCheck],
@@ -103,7 +103,7 @@ spec fn is_true_group(
   }
 }
 
-spec fn has_all(
+spec fn are_kept(
   problems: Map<Identity, List<Problem>>,
   flow: Flow,
   period: Period,
@@ -206,7 +206,7 @@ spec fn has_most_direct(chosen: [Problem], alike: [Problem]) -> Bool {
   }
 }
 
-proof fn kept_is_covered(
+proof fn kept_is_represented(
   problems: Map<Identity, List<Problem>>,
   chosen: [Problem],
   flow: Flow,
@@ -214,15 +214,15 @@ proof fn kept_is_covered(
   period: Period,
   finding: Finding,
 ) {
-  require are_true(problems, flow, checks), is_kept(problems, flow, period, finding)
+  require are_true_groups(problems, flow, checks), is_kept(problems, flow, period, finding)
   require every _, alike in problems { has_most_direct(chosen, alike) }
-  claim is_covered(chosen, flow, period, finding)
+  claim is_represented(chosen, flow, period, finding)
 
   // Whichever problem is chosen from the finding's group, it has the same fault and steps.
   prove every identity, alike in problems {
     if is_about(identity, flow, period.first, finding)
         and group_lists(alike, period, finding.caller) {
-      is_covered(chosen, flow, period, finding)
+      is_represented(chosen, flow, period, finding)
     }
   } by {
     prove every problem in alike {

@@ -150,7 +150,7 @@ pub proof fn cut_offs_are_found(
   spec call = after_events(flow, began, events)
   claim if call.age <= 60
       and flow.steps[call.step].action is :goodbye
-      and calls.has_waited(flow, began, events) {
+      and calls.went_unanswered(flow, began, events) {
     goodbyes.is_dead_end_in(checks, call.step)
       or (cut_offs is some(found)
         and is_found(found.checks, call.minute, :cut_off, 2 * call.step + 1)
@@ -177,7 +177,8 @@ pub proof fn cut_offs_are_real(
   claim found.caller is some(caller)
     and caller.gets_to(cut_offs.doubled, each.period.first, found.step)
   claim (after_events(cut_offs.doubled, began, events).step == found.step)
-    == (after_events(flow, began, events).step == goodbye and calls.has_waited(flow, began, events))
+    == (after_events(flow, began, events).step == goodbye
+      and calls.went_unanswered(flow, began, events))
 
   goodbyes.calls_go_alike(flow, cut_offs.doubled, began, events)
 }

@@ -29,8 +29,9 @@ fn places_in(branches: [HoursBranch], periods: [Period]) -> List<Place> {
   var places = List<Place>()
   for index, branch in branches {
     invariant every place: Place {
-      places.has(place)
-        == any i in 0..index { branches[i].place == place and is_covered(branches, i) }
+      places.has(place) == any i in 0..index {
+        branches[i].place == place and is_covered_from_above(branches, i)
+      }
     }
 
     if not is_taken[index] { places.push(branch.place) }
@@ -43,7 +44,7 @@ fn places_in(branches: [HoursBranch], periods: [Period]) -> List<Place> {
 fn taken(branches: [HoursBranch], periods: [Period]) -> List<Bool> {
   proved require stand_for_the_week(periods, branches)
   claim result.size == branches.size
-    and every i in 0..branches.size { result[i] != is_covered(branches, i) }
+    and every i in 0..branches.size { result[i] != is_covered_from_above(branches, i) }
 
   var is_taken = List.filled(branches.size, false)
   for done, period in periods {
@@ -60,11 +61,13 @@ fn taken(branches: [HoursBranch], periods: [Period]) -> List<Bool> {
 }
 
 spec fn has_unused(branches: [HoursBranch], place: Place) -> Bool {
-  any i in 0..branches.size { branches[i].place == place and is_covered(branches, i) }
+  any i in 0..branches.size {
+    branches[i].place == place and is_covered_from_above(branches, i)
+  }
 }
 
 // Whether the branches above this one, taken together, are open whenever it is.
-spec fn is_covered(branches: [HoursBranch], index: Int) -> Bool {
+spec fn is_covered_from_above(branches: [HoursBranch], index: Int) -> Bool {
   every minute: Minute { not is_first_open(branches, index, minute) }
 }
 
