@@ -1,12 +1,11 @@
 // Finds the goodbyes that can cut a caller off, after an unanswered ring or a silence.
 //
-// That depends on how the caller got there. So calls are followed through a flow that has each step
-// twice: once for callers with an unanswered ring or a silence since their last key, and once for
-// the rest. A goodbye's copy for those who have is then found just as a dead end is.
+// That depends on how the caller got there, so calls are followed through the doubled flow.
 import ./calls { Event, after_events, can_be_at }
 import ./faults { Caller, Fault, Finding, PeriodCheck }
-import ./flow { Action, Button, Choice, Flow, HoursBranch, Step, StepId }
+import ./flow { Flow, StepId }
 import ./history { History }
+import ./twins { calls_go_alike, double, has_same_periods, is_double, twin }
 import ./week { Minute, Period }
 
 part goodbyes_terms
@@ -122,53 +121,4 @@ fn findings_at(flow: Flow, goodbyes: [StepId], history: History) -> List<Finding
   }
 
   findings
-}
-
-// The step's copy for this kind of caller. Both kinds leave a menu or a ring in the same ways, so
-// they share one copy, and an example takes the shortest way to it.
-pub fn twin(flow: Flow, step: StepId, is_unanswered: Bool) -> StepId {
-  require step < flow.steps.size
-
-  if is_unanswered and not flow.is_menu_or_ring(step) { 2 * step + 1 } else { 2 * step }
-}
-
-fn double(flow: Flow) -> Flow {
-  claim is_double(flow, result)
-
-  steps = List.filled_by(2 * flow.steps.size, id => Step {
-    ..flow.steps[id / 2],
-    action: twin_action(flow, id / 2, id % 2 == 1),
-  })
-
-  doubled = Flow { ..flow, steps, start: twin(flow, flow.start, false), pieces: Map(), limit: none }
-  prove every id in 0..doubled.steps.size { is_copy(flow, doubled, id) } by {
-    twin_is_copy(flow, doubled, id)
-  }
-
-  doubled
-}
-
-fn twin_action(flow: Flow, step: StepId, is_unanswered: Bool) -> Action {
-  claim is_twin_action(flow, step, is_unanswered, result)
-
-  action = flow.steps[step].action
-  match action {
-    :say(text, next) => :say(text, twin(flow, next, is_unanswered))
-    // A name can't stand for both copies of a piece. Hours with no branches go straight on too.
-    :include(piece) => :hours([], twin(flow, flow.pieces[piece], is_unanswered))
-    :hours(branches, otherwise) => :hours(
-      branches.map(branch => HoursBranch {
-        ..branch,
-        next: twin(flow, branch.next, is_unanswered),
-      }),
-      twin(flow, otherwise, is_unanswered),
-    )
-    :menu(prompt, choices, silence) => :menu(
-      prompt,
-      choices.map(choice => Choice { ..choice, next: twin(flow, choice.next, false) }),
-      twin(flow, silence, true),
-    )
-    :ring(group, unanswered) => :ring(group, twin(flow, unanswered, true))
-    :fallback(_) | :hang_up | :goodbye | :gap(_) => action
-  }
 }

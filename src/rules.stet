@@ -6,6 +6,7 @@ import ./flow { Button, Flow, StepId, has_every_length }
 import ./goodbyes { CutOffs }
 import ./loops
 import ./timer { ends_within, is_helped_within }
+import ./twins
 import ./waits { OriginCheck, WaitCheck }
 import ./week { Minute }
 
@@ -180,7 +181,7 @@ pub proof fn cut_offs_are_real(
     == (after_events(flow, began, events).step == goodbye
       and calls.went_unanswered(flow, began, events))
 
-  goodbyes.calls_go_alike(flow, cut_offs.doubled, began, events)
+  twins.calls_go_alike(flow, cut_offs.doubled, began, events)
 }
 
 // Any steps that have no exit at some minute are found, whether or not a call can get to them.
