@@ -237,6 +237,24 @@ pub spec fn went_unanswered(flow: Flow, began: Minute, events: [Event]) -> Bool 
   }
 }
 
+// All that happens in a call so far. Unlike a list in code, this can be of any length.
+pub spec data Story { began: Minute, events: List<Event> }
+
+// Whether a call that began at most `age` minutes ago can be at the step when the clock shows
+// `minute`, with an unanswered ring or a silence since its last key.
+pub spec fn can_be_unanswered_at(flow: Flow, minute: Minute, age: Int, step: StepId) -> Bool {
+  opaque
+
+  any story: Story {
+    story.gets_to(flow, minute, age, step) and went_unanswered(flow, story.began, story.events)
+  }
+}
+
+pub spec fn Story.gets_to(self, flow: Flow, minute: Minute, age: Int, step: StepId) -> Bool {
+  call = after_events(flow, @began, @events)
+  call.step == step and call.minute == minute and call.age <= age
+}
+
 // `can_be_at` leaves out no call.
 pub proof fn events_are_followed(
   flow: Flow,
@@ -263,6 +281,76 @@ pub proof fn events_are_followed(
       }
       :tick => leads_to_itself(flow, call.minute, may_press, call.step)
     }
+  }
+}
+
+// Nor does it make one up.
+pub proof fn has_a_story(flow: Flow, minute: Minute, age: Int, step: StepId) {
+  decreases age
+  require age >= 0, can_be_at(flow, minute, true, age, step)
+  claim any story: Story { story.gets_to(flow, minute, age, step) }
+
+  spec before = week.minutes_before(minute, 1)
+  if leads_to(flow, minute, true, flow.start, step) {
+    story_goes_on(flow, Story { began: minute, events: [] }, minute, age, flow.start, step)
+  } else {
+    prove every origin in 0..flow.steps.size {
+      if flow.takes_time(origin)
+          and can_be_at(flow, before, true, age - 1, origin)
+          and leads_to(flow, minute, true, origin, step) {
+        any story: Story { story.gets_to(flow, minute, age, step) }
+      }
+    } by {
+      has_a_story(flow, before, age - 1, origin)
+      prove every earlier: Story {
+        if earlier.gets_to(flow, before, age - 1, origin) {
+          any story: Story { story.gets_to(flow, minute, age, step) }
+        }
+      } by {
+        story_goes_on(flow, earlier.then(:tick), minute, age, origin, step)
+      }
+    }
+  }
+}
+
+spec fn Story.then(self, event: Event) -> Story { Story { ..self, events: @events + [event] } }
+
+proof fn story_goes_on(
+  flow: Flow,
+  earlier: Story,
+  minute: Minute,
+  age: Int,
+  via: StepId,
+  to: StepId,
+) {
+  require earlier.gets_to(flow, minute, age, via), leads_to(flow, minute, true, via, to)
+  claim any story: Story { story.gets_to(flow, minute, age, to) }
+
+  prove every call: Call {
+    earlier.after(call.moves).gets_to(flow, minute, age, flow.after_moves(via, minute, call.moves))
+  } by {
+    moves_are_events(flow, earlier, minute, age, via, call.moves)
+  }
+}
+
+spec fn Story.after(self, moves: [Button?]) -> Story {
+  if moves.size == 0 { return self }
+  @after(moves[..moves.size - 1]).then(:move(moves[moves.size - 1]))
+}
+
+proof fn moves_are_events(
+  flow: Flow,
+  earlier: Story,
+  minute: Minute,
+  age: Int,
+  via: StepId,
+  moves: [Button?],
+) {
+  require earlier.gets_to(flow, minute, age, via)
+  claim earlier.after(moves).gets_to(flow, minute, age, flow.after_moves(via, minute, moves))
+
+  if moves.size > 0 {
+    moves_are_events(flow, earlier, minute, age, via, moves[..moves.size - 1])
   }
 }
 

@@ -1,14 +1,14 @@
 // Puts a routing through the four checks, and decides whether it passes.
 import ./faults { PeriodCheck }
 import ./flow { Flow }
-import ./goodbyes { CutOffs }
+import ./goodbyes { CutOff }
 import ./tokens { Place }
 import ./unused
 import ./waits { WaitCheck }
 
 pub data Checkup {
   by_period: List<PeriodCheck>,  // dead ends and loops
-  cut_offs: CutOffs?,            // goodbyes that follow an unanswered ring or a silence
+  cut_offs: List<CutOff>,        // goodbyes that follow an unanswered ring or a silence
   timing: WaitCheck?,            // none if there's nothing to say about waits
   unused_hours: List<Place>,
 }
@@ -34,6 +34,5 @@ pub fn Checkup.passes(self) -> Bool { faults.passes(@by_period) and waits.passes
 pub spec fn Checkup.is_right(self, flow: Flow) -> Bool {
   faults.is_full_check(flow, @by_period)
     and goodbyes.are_all_cut_offs(flow, @by_period, @cut_offs)
-    and (if @cut_offs is some(found) { found.are_real(flow, @by_period) } else { true })
     and waits.is_right_timing(flow, faults.passes(@by_period), @timing)
 }

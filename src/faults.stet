@@ -25,7 +25,6 @@ pub table Fault | fails_file: Bool | is_loop: Bool {
   no_exit       | true             | true  // a loop from which no keys lead to an ending
   silent_loop   | true             | true  // one that only a key leaves, with a silent caller in it
   needs_key     | false            | true  // the same, but it takes a key to get in as well
-  cut_off       | false            | false  // a goodbye after an unanswered ring or a silence
 }
 
 // `caller` is the simplest one who meets the fault, or none for a loop that no caller gets into.

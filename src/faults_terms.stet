@@ -54,7 +54,6 @@ pub spec fn Finding.is_real(self, flow: Flow, minute: Minute) -> Bool {
       if Int(other) < Int(caller) { other.may_press or not other.gets_to(flow, minute, @step) }
     }
     :needs_key => is_loop and has_exit and caller.may_press and is_simplest
-    :cut_off => false  // These are left to the goodbyes module.
   }
 }
 

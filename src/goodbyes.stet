@@ -1,74 +1,93 @@
 // Finds the goodbyes that can cut a caller off, after an unanswered ring or a silence.
-//
-// That depends on how the caller got there, so calls are followed through the doubled flow.
-import ./calls { Event, after_events, can_be_at }
-import ./faults { Caller, Fault, Finding, PeriodCheck }
+import ./calls { can_be_unanswered_at }
+import ./faults { Caller, Finding, PeriodCheck }
 import ./flow { Flow, StepId }
-import ./history { History }
-import ./twins { calls_go_alike, double, has_same_periods, is_double, twin }
+import ./history { Example }
+import ./twins { UnansweredCalls }
 import ./week { Minute, Period }
 
 part goodbyes_terms
 
-// The findings in `checks` are at steps of `doubled`.
-pub data CutOffs { doubled: Flow, checks: List<PeriodCheck> }
-
-// Leaves out the goodbyes that are dead ends in `checks`. Returns none if it finds nothing.
-pub fn cut_offs(flow: Flow, checks: [PeriodCheck]) -> CutOffs? {
-  proved require flow.is_divided_into(checks.map(each => each.period))
-  claim are_all_cut_offs(flow, checks, result)
-  claim if result is some(found) { found.are_real(flow, checks) }
-
-  goodbyes = unlisted_goodbyes(flow, checks)
-  if goodbyes.is_empty() { return none }
-
-  doubled = double(flow)
-  proof has_same_periods(flow, doubled, checks.map(each => each.period))
-  found = follow_calls(flow, doubled, goodbyes, checks)
-  prove every began: Minute, events: List<Event> {
-    call = after_events(flow, began, events)
-    if call.age <= 60
-        and flow.is_goodbye(call.step)
-        and goodbyes.has(call.step)
-        and calls.went_unanswered(flow, began, events) {
-      has_warning(found, call.minute, twin(flow, call.step, true))
-    }
-  } by {
-    misses_no_call(flow, doubled, goodbyes, found, began, events)
-  }
-
-  if found.all(each => each.findings.is_empty()) { return none }
-  CutOffs { doubled, checks: found }
+pub data CutOff {
+  goodbye: StepId,
+  caller: Caller,         // the simplest who is cut off there at any hours
+  periods: List<Period>,  // all those in which that caller is
+  example: Example,       // such a call, as the first of those begins
+  found_at: Minute,       // orders the goodbyes on one line
 }
 
-fn follow_calls(
-  flow: Flow,
-  doubled: Flow,
-  goodbyes: [StepId],
-  checks: [PeriodCheck],
-) -> List<PeriodCheck> {
-  proved require doubled.is_divided_into(checks.map(each => each.period))
-  proved require doubled.steps.size == 2 * flow.steps.size
-    and every step in goodbyes { step < flow.steps.size and flow.is_goodbye(step) }
-  claim result.map(each => each.period) == checks.map(each => each.period)
-  claim every each in result {
-    has_all(doubled, goodbyes, each.period.first, each.findings)
-      and are_true(doubled, goodbyes, each.period.first, each.findings)
-  }
+// Returns them in the order that they were found. Leaves out those that are dead ends in `checks`.
+pub fn cut_offs(flow: Flow, checks: [PeriodCheck]) -> List<CutOff> {
+  proved require flow.is_divided_into(checks.map(each => each.period))
+  claim are_all_cut_offs(flow, checks, result)
 
-  periods = checks.map(each => each.period)
-  var history = History(doubled, periods, true), found = List<PeriodCheck>()
-  for done, each in checks {
+  goodbyes = unlisted_goodbyes(flow, checks)
+  if goodbyes.is_empty() { return [] }
+
+  found = follow_calls(flow, checks.map(each => each.period), goodbyes)
+  found.filter_map(each => each).sorted_by(each => each.found_at)
+}
+
+// Says for each goodbye whom it cuts off, if anyone.
+fn follow_calls(flow: Flow, periods: [Period], goodbyes: [StepId]) -> List<CutOff?> {
+  proved require flow.is_divided_into(periods)
+    and every step in goodbyes { step < flow.steps.size and flow.is_goodbye(step) }
+  claim result.size == goodbyes.size
+    and every i in 0..goodbyes.size { is_exact(flow, periods, goodbyes[i], result[i]) }
+
+  var unanswered = UnansweredCalls(flow, periods), found = List<CutOff?>.filled(goodbyes.size, none)
+  for done, period in periods {
     spec start = if done == 0 { 0 } else { periods[done - 1].last + 1 }
 
-    invariant history.may_press and history.is_ready_for(doubled, start)
-    invariant found.size == done and every i in 0..done { found[i].period == periods[i] }
+    invariant unanswered.are_ready_for(flow, start)
+    invariant found.size == goodbyes.size
+      and every i in 0..goodbyes.size { is_exact(flow, periods[..done], goodbyes[i], found[i]) }
 
-    history.advance(doubled, each.period)
-    found.push(PeriodCheck { ..each, findings: findings_at(flow, goodbyes, history) })
+    unanswered.advance(flow, period)
+    for count, goodbye in goodbyes {
+      invariant found.size == goodbyes.size and every i in 0..goodbyes.size {
+        is_exact(flow, periods[..if i < count { done + 1 } else { done }], goodbyes[i], found[i])
+      }
+
+      add_period(edit found[count], flow, periods[..done + 1], goodbye, unanswered)
+    }
   }
 
   found
+}
+
+// Adds the last of these periods. A simpler caller takes the place of the one so far, and a less
+// simple one adds nothing.
+fn add_period(
+  edit found: CutOff?,
+  flow: Flow,
+  periods: [Period],
+  goodbye: StepId,
+  unanswered: UnansweredCalls,
+) {
+  proved require periods.last() is some(latest) and unanswered.are_at(flow, latest)
+  proved require goodbye < flow.steps.size and flow.is_goodbye(goodbye)
+  proved require is_exact(flow, periods[..periods.size - 1], goodbye, found)
+  claim is_exact(flow, periods, goodbye, found)
+
+  period = periods[periods.size - 1]
+  age = unanswered.age_at(flow, period, goodbye) else return
+  caller = Caller.all.first_where(caller => caller.may_press and age <= caller.age)
+    else panic("no call outlasts a long one")
+  if edit found is some(so_far) and so_far.caller.age <= caller.age {
+    if so_far.caller == caller { so_far.periods.push(period) }
+    return
+  }
+
+  // As for a dead end, a long call that isn't listed doesn't move the goodbye up.
+  found_at = if found is some(so_far) and so_far.caller is not :long_pressing {
+    so_far.found_at
+  } else {
+    period.first
+  }
+
+  example = unanswered.call_to(flow, period, goodbye)
+  found = CutOff { goodbye, caller, periods: [period], example, found_at }
 }
 
 fn unlisted_goodbyes(flow: Flow, checks: [PeriodCheck]) -> List<StepId> {
@@ -91,8 +110,7 @@ fn dead_ends(checks: [PeriodCheck]) -> Set<StepId> {
     for count, found in each.findings {
       invariant every step: StepId {
         steps.has(step)
-          == (is_dead_end_in(checks[..done], step)
-            or has_finding(each.findings[..count], :dead_end, step))
+          == (is_dead_end_in(checks[..done], step) or has_dead_end(each.findings[..count], step))
       }
 
       if found.fault is :dead_end { steps.add(found.step) }
@@ -100,25 +118,4 @@ fn dead_ends(checks: [PeriodCheck]) -> Set<StepId> {
   }
 
   steps
-}
-
-fn findings_at(flow: Flow, goodbyes: [StepId], history: History) -> List<Finding> {
-  proved require every step in goodbyes { step < flow.steps.size and flow.is_goodbye(step) }
-  claim every doubled: Flow, period: Period {
-    if doubled.steps.size == 2 * flow.steps.size and history.is_at_pressing(doubled, period) {
-      has_all(doubled, goodbyes, period.first, result)
-        and are_true(doubled, goodbyes, period.first, result)
-    }
-  }
-
-  var findings = List<Finding>()
-  for goodbye in goodbyes {
-    step = twin(flow, goodbye, true)
-    caller = Caller.all.first_where(
-      caller => caller.may_press and history.reaches(step, caller.age)
-    ) else continue
-    findings.push(Finding { fault: :cut_off, step, caller })
-  }
-
-  findings
 }

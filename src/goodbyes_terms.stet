@@ -2,96 +2,76 @@
 part of goodbyes
 
 // What `cut_offs` guarantees. The rules module spells out what that means for callers.
-pub spec fn are_all_cut_offs(flow: Flow, checks: [PeriodCheck], cut_offs: CutOffs?) -> Bool {
-  every began: Minute, events: List<Event> {
-    call = after_events(flow, began, events)
-    if call.age <= 60
-        and flow.is_goodbye(call.step)
-        and calls.went_unanswered(flow, began, events) {
-      is_dead_end_in(checks, call.step)
-        or (cut_offs is some(found)
-          and has_warning(found.checks, call.minute, twin(flow, call.step, true)))
+pub spec fn are_all_cut_offs(flow: Flow, checks: [PeriodCheck], cut_offs: [CutOff]) -> Bool {
+  periods = checks.map(each => each.period)
+  (every each in cut_offs {
+    is_unlisted(flow, checks, each.goodbye) and each.is_real(flow, periods)
+  })
+    and every step: StepId {
+      if is_unlisted(flow, checks, step) {
+        misses_nobody(flow, periods, step, none) or any each in cut_offs {
+          each.goodbye == step and misses_nobody(flow, periods, step, each)
+        }
+      }
     }
-  }
 }
 
 pub spec fn is_dead_end_in(checks: [PeriodCheck], step: StepId) -> Bool {
-  any each in checks { has_finding(each.findings, :dead_end, step) }
+  any each in checks { has_dead_end(each.findings, step) }
 }
 
-pub spec fn has_warning(checks: [PeriodCheck], minute: Minute, step: StepId) -> Bool {
-  any each in checks {
-    each.period.has(minute) and has_finding(each.findings, :cut_off, step)
-  }
+spec fn has_dead_end(findings: [Finding], step: StepId) -> Bool {
+  any found in findings { found.fault is :dead_end and found.step == step }
 }
 
-spec fn has_finding(findings: [Finding], fault: Fault, step: StepId) -> Bool {
-  any found in findings { found.fault == fault and found.step == step }
+spec fn is_unlisted(flow: Flow, checks: [PeriodCheck], step: StepId) -> Bool {
+  step < flow.steps.size and flow.is_goodbye(step) and not is_dead_end_in(checks, step)
 }
 
-// Whether each finding is at a goodbye that isn't a dead end, and its caller gets to the copy for
-// those who went unanswered.
-pub spec fn CutOffs.are_real(self, flow: Flow, checks: [PeriodCheck]) -> Bool {
-  is_double(flow, @doubled)
-    and faults.is_ready_to_report(@doubled, @checks)
-    and every each in @checks {
-      every found in each.findings {
-        found.fault is :cut_off
-          and found.caller is not none
-          and found.step % 2 == 1
-          and is_unlisted(flow, checks, found.step / 2)
-      }
+// Whether it says all that's so of the goodbye in these periods.
+spec fn is_exact(flow: Flow, periods: [Period], goodbye: StepId, found: CutOff?) -> Bool {
+  opaque
+
+  misses_nobody(flow, periods, goodbye, found)
+    and if found is some(each) {
+      each.goodbye == goodbye and each.is_real(flow, periods)
+    } else {
+      true
     }
 }
 
-spec fn is_unlisted(flow: Flow, checks: [PeriodCheck], step: Int) -> Bool {
-  0 <= step < flow.steps.size and flow.is_goodbye(step) and not is_dead_end_in(checks, step)
+// Whether each caller who is cut off at the goodbye is listed for that period, unless a simpler one
+// is listed.
+pub spec fn misses_nobody(flow: Flow, periods: [Period], goodbye: StepId, found: CutOff?) -> Bool {
+  every period in periods { misses_nobody_in(flow, period, goodbye, found) }
 }
 
-// Whether the findings have each of the goodbyes that a caller who went unanswered can be at.
-spec fn has_all(doubled: Flow, goodbyes: [StepId], minute: Minute, findings: [Finding]) -> Bool {
-  every goodbye in goodbyes {
-    2 * goodbye + 1 < doubled.steps.size
-      and if can_be_at(doubled, minute, true, 60, 2 * goodbye + 1) {
-        has_finding(findings, :cut_off, 2 * goodbye + 1)
-      }
-  }
-}
-
-spec fn are_true(doubled: Flow, goodbyes: [StepId], minute: Minute, findings: [Finding]) -> Bool {
-  every found in findings {
-    found.fault is :cut_off
-      and found.caller is not none
-      and found.has_true_caller(doubled, minute)
-      and found.step % 2 == 1
-      and goodbyes.has(found.step / 2)
+pub spec fn misses_nobody_in(flow: Flow, period: Period, goodbye: StepId, found: CutOff?) -> Bool {
+  every caller: Caller, minute: Minute {
+    if period.has(minute) and can_be_unanswered_at(flow, minute, caller.age, goodbye) {
+      found is some(each)
+        and (each.caller.age < caller.age
+          or (each.caller.age == caller.age and each.periods.has(period)))
+    }
   }
 }
 
-proof fn misses_no_call(
-  flow: Flow,
-  doubled: Flow,
-  goodbyes: [StepId],
-  found: [PeriodCheck],
-  began: Minute,
-  events: [Event],
-) {
-  require is_double(flow, doubled), doubled.is_divided_into(found.map(each => each.period))
-  require every each in found { has_all(doubled, goodbyes, each.period.first, each.findings) }
-
-  spec call = after_events(flow, began, events)
-  claim if call.age <= 60
-      and flow.is_goodbye(call.step)
-      and goodbyes.has(call.step)
-      and calls.went_unanswered(flow, began, events) {
-    has_warning(found, call.minute, twin(flow, call.step, true))
+// Whether the example works, and the caller is cut off as each of the listed periods begins.
+pub spec fn CutOff.is_real(self, flow: Flow, periods: [Period]) -> Bool {
+  @caller.may_press and @has_true_example(flow) and every period in @periods {
+    periods.has(period) and can_be_unanswered_at(flow, period.first, @caller.age, @goodbye)
   }
+}
 
-  spec id = after_events(doubled, began, events).step
-  calls_go_alike(flow, doubled, began, events)
-  calls.events_are_followed(doubled, began, true, events, 60)
-  week.leave_out_no_minute(found.map(each => each.period), call.minute)
-  if call.age <= 60 and found.first_where(each => each.period.has(call.minute)) is some(each) {
-    calls.was_there_as_period_began(doubled, each.period, call.minute, true, 60, id)
-  }
+pub spec fn CutOff.has_true_example(self, flow: Flow) -> Bool {
+  @periods.size > 0
+    and is_example(flow, @example, @periods[0].first, @goodbye)
+    and @example.age() <= min(@caller.age, 60)
+    and (@example.age() == 0) == (@caller.age == 0)
+}
+
+spec fn is_example(flow: Flow, example: Example, minute: Minute, goodbye: StepId) -> Bool {
+  opaque
+
+  example.leads_to(flow, minute, true, goodbye) and twins.ends_unanswered(flow, example)
 }

@@ -155,6 +155,6 @@ pub fn History.call_to(self, flow: Flow, step: StepId) -> Example {
 pub fn Example.age(self) -> Age { @earlier.first()?.ago else 0 }
 
 // The step at which a leg begins. The route comes after the earlier legs.
-fn Example.origin_of(self, leg: Int) -> StepId {
+pub fn Example.origin_of(self, leg: Int) -> StepId {
   @earlier.get(leg)?.route.origin else @route.origin
 }

@@ -179,20 +179,26 @@ spec fn Example.goes_on_to(
   may_press: Bool,
   step: StepId,
 ) -> Bool {
-  is_walk(flow, minute, may_press, @route.origin, @route.hops, step) and every i, leg in @earlier {
-    end = @origin_of(i + 1)
-    is_walk(
-      flow,
-      week.minutes_before(minute, leg.ago),
-      may_press,
-      leg.route.origin,
-      leg.route.hops,
-      end,
-    )
-      and end < flow.steps.size
-      and flow.takes_time(end)
-      and leg.ago > (@earlier.get(i + 1)?.ago else 0)
-  }
+  is_walk(flow, minute, may_press, @route.origin, @route.hops, step)
+    and every i in 0..@earlier.size { @has_true_leg(flow, minute, may_press, i) }
+}
+
+// Whether this leg gets to a step that takes time, at which the next one begins later.
+pub spec fn Example.has_true_leg(
+  self,
+  flow: Flow,
+  minute: Minute,
+  may_press: Bool,
+  i: Int,
+) -> Bool {
+  if not 0 <= i < @earlier.size { return false }
+  leg = @earlier[i]
+  end = @origin_of(i + 1)
+  then = week.minutes_before(minute, leg.ago)
+  is_walk(flow, then, may_press, leg.route.origin, leg.route.hops, end)
+    and end < flow.steps.size
+    and flow.takes_time(end)
+    and leg.ago > (@earlier.get(i + 1)?.ago else 0)
 }
 
 // A new call goes the same way at any minute that's routed alike.

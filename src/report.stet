@@ -3,7 +3,7 @@ import ./calls { leads_to }
 import ./checkup { Checkup }
 import ./faults { Caller, Callers, Fault, Finding, PeriodCheck }
 import ./flow { Action, Flow, Step, StepId }
-import ./goodbyes { CutOffs }
+import ./goodbyes { CutOff }
 import ./history { Example, Leg }
 import ./lengths { Length }
 import ./loops
@@ -50,16 +50,9 @@ pub fn lines(flow: Flow, checkup: Checkup) -> List<Text> {
   }
 
   // So does each goodbye that cuts a caller off.
-  claim if checkup.cut_offs is some(found) {
-    every each in found.checks {
-      every finding in each.findings { result.has(heading(found.doubled, :cut_off, finding.step)) }
-    }
-  }
-
-  claim if checkup.cut_offs is some(found) {
-    every problem in gather(found.doubled, found.checks) {
-      every line in problem.lines(found.doubled) { result.has(line) }
-    }
+  claim every cut_off in checkup.cut_offs {
+    result.has(cut_off_heading(flow, cut_off.goodbye))
+      and every line in cut_off_lines(flow, cut_off) { result.has(line) }
   }
 
   // So do all unused hours.
@@ -83,7 +76,7 @@ fn entries(flow: Flow, checkup: Checkup) -> List<Entry> {
   proved require checkup.is_right(flow) and faults.is_ready_to_report(flow, checkup.by_period)
 
   entries_of(flow, gather(flow, checkup.by_period))
-    + cut_off_entries(checkup.cut_offs)
+    + cut_off_entries(flow, checkup.cut_offs)
     + long_waits(flow, checkup.timing)
     + checkup.unused_hours.map(place => Entry {
       place,
@@ -104,19 +97,12 @@ fn entries_of(flow: Flow, problems: [Problem]) -> List<Entry> {
   })
 }
 
-fn cut_off_entries(cut_offs: CutOffs?) -> List<Entry> {
-  proved require if cut_offs is some(found) {
-    faults.is_ready_to_report(found.doubled, found.checks)
-  }
-
-  claim if cut_offs is some(found) {
-    every problem in gather(found.doubled, found.checks) {
-      any entry in result { entry.lines == problem.lines(found.doubled) }
-    }
-  }
-
-  found = cut_offs else return []
-  entries_of(found.doubled, gather(found.doubled, found.checks))
+fn cut_off_entries(flow: Flow, cut_offs: [CutOff]) -> List<Entry> {
+  cut_offs.map(cut_off => Entry {
+    place: flow.steps[cut_off.goodbye].place,
+    fails_file: false,
+    lines: cut_off_lines(flow, cut_off),
+  })
 }
 
 fn by_place(entries: [Entry]) -> List<Text> {
@@ -301,14 +287,7 @@ fn Problem.set_example(edit self, take example: Example) {
 fn Problem.lines(self, flow: Flow) -> List<Text> {
   claim result.has(heading(flow, @fault, @steps[0]))
 
-  is_late = @caller is some(caller) and caller.age > 0
-  when = if is_late {
-    "calls still going on at {times.describe_starts(@periods)}"
-  } else {
-    times.describe(@periods)
-  }
-
-  var lines: List<Text> = [heading(flow, @fault, @steps[0]), "  When:    {when}"]
+  var lines: List<Text> = [heading(flow, @fault, @steps[0]), when_line(@caller, @periods)]
   if @example is some(example) {
     lines.append(example_lines(example, flow, @periods[0].first, none))
   } else {
@@ -321,6 +300,21 @@ fn Problem.lines(self, flow: Flow) -> List<Text> {
   }
 
   lines
+}
+
+fn cut_off_lines(flow: Flow, cut_off: CutOff) -> List<Text> {
+  claim result.has(cut_off_heading(flow, cut_off.goodbye))
+
+  [cut_off_heading(flow, cut_off.goodbye), when_line(cut_off.caller, cut_off.periods)]
+    + example_lines(cut_off.example, flow, cut_off.periods[0].first, none)
+}
+
+fn when_line(caller: Caller?, periods: [Period]) -> Text {
+  if caller is some(late) and late.age > 0 {
+    return "  When:    calls still going on at {times.describe_starts(periods)}"
+  }
+
+  "  When:    {times.describe(periods)}"
 }
 
 // The caller may go on to press a key where the example ends.
@@ -358,8 +352,12 @@ fn headline(fault: Fault, action: Action) -> Text {
     :no_exit => "LOOP WITH NO EXIT: whatever the caller presses, the call never gets to a fallback"
     :silent_loop => "SILENT LOOP: a caller who presses nothing never gets to a fallback"
     :needs_key => "WARNING: a caller who stops pressing keys here never gets to a fallback"
-    :cut_off => "WARNING: this goodbye can end the call after an unanswered ring or a silence"
   }
+}
+
+fn cut_off_heading(flow: Flow, goodbye: StepId) -> Text {
+  place = flow.steps[goodbye].place
+  "{place}: WARNING: this goodbye can end the call after an unanswered ring or a silence"
 }
 
 fn unused_heading(place: Place) -> Text {

@@ -1,14 +1,14 @@
 // The rules in NOTES.md, proved of whatever the checks return. None of this runs.
-import ./calls { Event, after_events, can_be_at, leads_to }
+import ./calls { Event, Story, after_events, can_be_at, leads_to, went_unanswered }
 import ./checkup { Checkup }
 import ./faults { Caller, Fault, Finding, PeriodCheck, is_full_check, passes }
 import ./flow { Button, Flow, StepId, has_every_length }
-import ./goodbyes { CutOffs }
+import ./goodbyes { CutOff }
 import ./loops
 import ./timer { ends_within, is_helped_within }
 import ./twins
 import ./waits { OriginCheck, WaitCheck }
-import ./week { Minute }
+import ./week { Minute, Period }
 
 // If a file passes, then at any minute, a caller who presses nothing and whom nobody answers gets
 // to an approved fallback.
@@ -137,51 +137,47 @@ pub proof fn chosen_goodbyes_strand_nobody(
 }
 
 // A goodbye that a call gets to after an unanswered ring or a silence, with no key since, is found:
-// as a dead end at some hours, or else for a warning in that period.
-pub proof fn cut_offs_are_found(
-  flow: Flow,
-  checks: [PeriodCheck],
-  cut_offs: CutOffs?,
-  began: Minute,
-  events: List<Event>,
-) {
-  require goodbyes.are_all_cut_offs(flow, checks, cut_offs)
-  require if cut_offs is some(found) { found.are_real(flow, checks) }
+// as a dead end at some hours, or else for a warning. The warning has that call's period, unless
+// it's about shorter calls.
+pub proof fn cut_offs_are_found(flow: Flow, checkup: Checkup, story: Story) {
+  require checkup.is_right(flow)
 
-  spec call = after_events(flow, began, events)
+  spec call = after_events(flow, story.began, story.events)
   claim if call.age <= 60
       and flow.steps[call.step].action is :goodbye
-      and calls.went_unanswered(flow, began, events) {
-    goodbyes.is_dead_end_in(checks, call.step)
-      or (cut_offs is some(found)
-        and is_found(found.checks, call.minute, :cut_off, 2 * call.step + 1)
-        and found.doubled.steps[2 * call.step + 1].place == flow.steps[call.step].place)
+      and went_unanswered(flow, story.began, story.events) {
+    goodbyes.is_dead_end_in(checkup.by_period, call.step) or any found in checkup.cut_offs {
+      found.goodbye == call.step
+        and (found.caller.age < call.age or any period in found.periods { period.has(call.minute) })
+    }
+  }
+
+  if call.age <= 60
+      and went_unanswered(flow, story.began, story.events)
+      and checkup.by_period.first_where(each => each.period.has(call.minute)) is some(each) {
+    prove every age in call.age..=60 {
+      calls.can_be_unanswered_at(flow, call.minute, age, call.step)
+    }
+
+    prove checkup.by_period.map(other => other.period).has(each.period)
+    prove calls.can_be_unanswered_at(flow, call.minute, Caller.long_pressing.age, call.step)
   }
 }
 
-// No such warning is made up. Its goodbye isn't a dead end, and its step is one that some call can
-// be at, but only at that goodbye and after an unanswered ring or a silence.
-pub proof fn cut_offs_are_real(
-  flow: Flow,
-  checks: [PeriodCheck],
-  cut_offs: CutOffs,
-  each: PeriodCheck,
-  found: Finding,
-  began: Minute,
-  events: [Event],
-) {
-  require cut_offs.are_real(flow, checks), cut_offs.checks.has(each), each.findings.has(found)
+// No such warning is made up. Its goodbye isn't a dead end, and as each of its periods begins, some
+// call is there with an unanswered ring or a silence since its last key. So is its example.
+pub proof fn cut_offs_are_real(flow: Flow, checkup: Checkup, found: CutOff, period: Period) {
+  require checkup.is_right(flow), checkup.cut_offs.has(found), found.periods.has(period)
+  claim flow.steps[found.goodbye].action is :goodbye
+    and not goodbyes.is_dead_end_in(checkup.by_period, found.goodbye)
+  claim any story: Story {
+    story.gets_to(flow, period.first, found.caller.age, found.goodbye)
+      and went_unanswered(flow, story.began, story.events)
+  }
 
-  spec goodbye = found.step / 2
-  claim flow.steps[goodbye].action is :goodbye and not goodbyes.is_dead_end_in(checks, goodbye)
-  claim not found.fault.fails_file
-  claim found.caller is some(caller)
-    and caller.gets_to(cut_offs.doubled, each.period.first, found.step)
-  claim (after_events(cut_offs.doubled, began, events).step == found.step)
-    == (after_events(flow, began, events).step == goodbye
-      and calls.went_unanswered(flow, began, events))
-
-  twins.calls_go_alike(flow, cut_offs.doubled, began, events)
+  claim found.example.leads_to(flow, found.periods[0].first, true, found.goodbye)
+    and twins.ends_unanswered(flow, found.example)
+    and found.example.age() <= min(found.caller.age, 60)
 }
 
 // Any steps that have no exit at some minute are found, whether or not a call can get to them.
