@@ -1,5 +1,5 @@
-// The terms in which the report's claims are stated.
-part of report
+// The terms in which the claims about problems are stated, and the lemmas that they need.
+part of problems
 
 // Whether the fault is the finding's, and each step is the finding's own or is in its loop.
 spec fn is_about(identity: Identity, flow: Flow, minute: Minute, finding: Finding) -> Bool {
@@ -7,7 +7,7 @@ spec fn is_about(identity: Identity, flow: Flow, minute: Minute, finding: Findin
     and every step in identity.1 { is_part_of(flow, minute, finding, step) }
 }
 
-spec fn is_part_of(flow: Flow, minute: Minute, finding: Finding, step: StepId) -> Bool {
+pub spec fn is_part_of(flow: Flow, minute: Minute, finding: Finding, step: StepId) -> Bool {
   if not finding.fault.is_loop { return step == finding.step }
   leads_to(flow, minute, false, finding.step, step)
 }
