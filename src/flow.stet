@@ -55,6 +55,17 @@ fn Action.title(self) -> Text {
   }
 }
 
+// Says what's wrong with a step that's a dead end.
+pub fn Action.why_stranded(self) -> Text {
+  match self {
+    :fallback(name) => "the fallback \"{name}\" isn't approved"
+    :hang_up => "the line hangs up on the caller"
+    :goodbye => "this goodbye ends the call for a caller who has pressed nothing"
+    :gap(gap) => gap.description
+    else => panic("a call goes on from this step")
+  }
+}
+
 pub data HoursBranch { place: Place, spans: List<Span>, next: StepId }
 pub data Choice { spot: Spot, buttons: List<Button>, next: StepId }
 

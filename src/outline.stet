@@ -1,6 +1,5 @@
 // Shows the flow as a caller meets it, once for each different way that the week routes calls.
 import ./flow { Flow, Step, StepId }
-import ./report
 import ./times
 import ./week { Minute, Period }
 
@@ -62,7 +61,7 @@ fn outline_at(flow: Flow, minute: Minute) -> List<Text> {
 fn step_line(flow: Flow, step: StepId) -> Text? {
   Step { place, action, .. } = flow.steps[step]
   if action is :hours(_, _) { return none }
-  if flow.is_dead_end(step) { return "DEAD END at {place}: {report.why_stranded(action)}" }
+  if flow.is_dead_end(step) { return "DEAD END at {place}: {action.why_stranded()}" }
   title = flow.steps[step].title()
   if flow.is_approved_fallback(step) { "{title} (approved)" } else { title }
 }

@@ -165,7 +165,7 @@ fn heading(flow: Flow, fault: Fault, step: StepId) -> Text {
 
 fn headline(fault: Fault, action: Action) -> Text {
   match fault {
-    :dead_end => "DEAD END: {why_stranded(action)}"
+    :dead_end => "DEAD END: {action.why_stranded()}"
     :no_exit => "LOOP WITH NO EXIT: whatever the caller presses, the call never gets to a fallback"
     :silent_loop => "SILENT LOOP: a caller who presses nothing never gets to a fallback"
     :needs_key => "WARNING: a caller who stops pressing keys here never gets to a fallback"
@@ -179,17 +179,6 @@ fn cut_off_heading(flow: Flow, goodbye: StepId) -> Text {
 
 fn unused_heading(place: Place) -> Text {
   "{place}: WARNING: these hours are never used, since the branches above cover them"
-}
-
-// Says what's wrong with a step that's a dead end.
-pub fn why_stranded(action: Action) -> Text {
-  match action {
-    :fallback(name) => "the fallback \"{name}\" isn't approved"
-    :hang_up => "the line hangs up on the caller"
-    :goodbye => "this goodbye ends the call for a caller who has pressed nothing"
-    :gap(gap) => gap.description
-    else => panic("a call goes on from this step")
-  }
 }
 
 // What to press at each menu, as far as the last key. A menu that's waited through has to be
@@ -235,7 +224,7 @@ fn long_wait_lines(flow: Flow, each: OriginCheck, limit: Length) -> List<Text> {
   claim result.has(wait_heading(each.origin.spot.place, each.survey.longest, limit))
 
   approach = each.approach else panic("a wait that's too long has an example")
-  titles = timed_steps(flow, each, limit).map(step => flow.steps[step].title())
+  titles = each.steps_heard(flow, limit).map(step => flow.steps[step].title())
   var lines: List<Text> = [
     wait_heading(each.origin.spot.place, each.survey.longest, limit),
     "  When:    {times.describe(each.survey.too_long)}",
@@ -253,26 +242,6 @@ fn wait_heading(place: Place, wait: Wait, limit: Length) -> Text {
 
 fn describe_wait(wait: Wait) -> Text {
   if wait == over_an_hour { "over 60m" } else { lengths.describe(wait) }
-}
-
-// The messages, menus and rings of the longest wait. If that's over an hour, they stop once it's
-// past the limit, or in a loop that takes no time.
-fn timed_steps(flow: Flow, each: OriginCheck, limit: Length) -> List<StepId> {
-  var steps = List<StepId>(), step = each.origin.first, waited = 0, passed_at_once = Set<StepId>()
-  while each.survey.longest < over_an_hour or waited <= limit {
-    next = flow.after_waiting(step, week.minute_at(each.survey.second + waited)) else break
-    if flow.takes_time(step) {
-      steps.push(step)
-      waited += flow.seconds_at(step)
-      passed_at_once.clear()
-    } else if not passed_at_once.add(step) {
-      break
-    }
-
-    step = next
-  }
-
-  steps
 }
 
 fn verdict(checkup: Checkup, listed: [Entry]) -> List<Text> {

@@ -5,7 +5,7 @@ import ./flow { Button, Flow, StepId, has_every_length }
 import ./history { Example, History, goes_alike }
 import ./lengths { Length }
 import ./search { Age, Hop, longest_call }
-import ./timer { Run, Timer, Wait, wait_at }
+import ./timer { Run, Timer, Wait, over_an_hour, wait_at }
 import ./tokens { Spot }
 import ./week { Minute, Period, Second, minutes_per_week }
 
@@ -89,6 +89,26 @@ pub fn WaitCheck.too_long(self) -> List<OriginCheck> {
 pub fn passes(waits: WaitCheck?) -> Bool {
   checked = waits else return true
   checked.longest() <= checked.limit
+}
+
+// The messages, menus and rings of the longest wait. If that's over an hour, they stop once it's
+// past the limit, or in a loop that takes no time.
+pub fn OriginCheck.steps_heard(self, flow: Flow, limit: Length) -> List<StepId> {
+  var steps = List<StepId>(), step = @origin.first, waited = 0, passed_at_once = Set<StepId>()
+  while @survey.longest < over_an_hour or waited <= limit {
+    next = flow.after_waiting(step, week.minute_at(@survey.second + waited)) else break
+    if flow.takes_time(step) {
+      steps.push(step)
+      waited += flow.seconds_at(step)
+      passed_at_once.clear()
+    } else if not passed_at_once.add(step) {
+      break
+    }
+
+    step = next
+  }
+
+  steps
 }
 
 fn timer_for(flow: Flow, periods: [Period], period: Period) -> Timer {
