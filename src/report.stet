@@ -1,10 +1,11 @@
-// Lists what the check found, with an example call for each problem, and gives the verdict.
+// Puts each entry of the listing into words, and then the verdict.
 import ./checkup { Checkup }
 import ./faults { Caller, Fault }
 import ./flow { Action, Flow, Step, StepId }
 import ./goodbyes { CutOff }
 import ./history { Example, Leg }
 import ./lengths { Length }
+import ./listing { Entry }
 import ./problems { Problem, gather, is_part_of }
 import ./search { Hop }
 import ./timer { Wait, over_an_hour }
@@ -13,11 +14,8 @@ import ./tokens { Place }
 import ./waits { OriginCheck, WaitCheck }
 import ./week { Minute, Period }
 
-// What the report says of one problem, long wait or unused branch.
-type Entry { place: Place, fails_file: Bool, lines: List<Text> }
-
 pub fn lines(flow: Flow, checkup: Checkup) -> List<Text> {
-  proved require checkup.is_right(flow) and faults.is_ready_to_report(flow, checkup.by_period)
+  proved require faults.is_ready_to_report(flow, checkup.by_period)
 
   // Each finding has a heading in the report, at its own step or at another of its loop.
   claim every each in checkup.by_period {
@@ -49,53 +47,27 @@ pub fn lines(flow: Flow, checkup: Checkup) -> List<Text> {
     }
   }
 
-  claim every line in verdict(checkup, entries(flow, checkup)) { result.has(line) }
+  claim every line in verdict(checkup, listing.entries(flow, checkup)) { result.has(line) }
 
-  listed = entries(flow, checkup)
-  by_place(listed) + verdict(checkup, listed)
+  entries = listing.entries(flow, checkup)
+  paragraphs(flow, entries) + verdict(checkup, entries)
 }
 
-// The sort by place is stable, so this is the order on each line.
-fn entries(flow: Flow, checkup: Checkup) -> List<Entry> {
-  proved require checkup.is_right(flow) and faults.is_ready_to_report(flow, checkup.by_period)
-
-  entries_of(flow, gather(flow, checkup.by_period))
-    + cut_off_entries(flow, checkup.cut_offs)
-    + long_waits(flow, checkup.timing)
-    + checkup.unused_hours.map(place => Entry {
-      place,
-      fails_file: false,
-      lines: [unused_heading(place)],
-    })
-}
-
-fn entries_of(flow: Flow, problems: [Problem]) -> List<Entry> {
-  claim every problem in problems {
-    any entry in result { entry.lines == problem_lines(flow, problem) }
-  }
-
-  problems.map(problem => Entry {
-    place: flow.steps[problem.steps[0]].place,
-    fails_file: problem.fault.fails_file,
-    lines: problem_lines(flow, problem),
-  })
-}
-
-fn cut_off_entries(flow: Flow, cut_offs: [CutOff]) -> List<Entry> {
-  cut_offs.map(cut_off => Entry {
-    place: flow.steps[cut_off.goodbye].place,
-    fails_file: false,
-    lines: cut_off_lines(flow, cut_off),
-  })
-}
-
-fn by_place(entries: [Entry]) -> List<Text> {
+fn paragraphs(flow: Flow, entries: [Entry]) -> List<Text> {
   claim every entry in entries {
-    every line in entry.lines { result.has(line) }
+    every line in entry_lines(flow, entry) { result.has(line) }
   }
 
-  sorted = entries.sorted_by(entry => (copy entry.place.file, entry.place.line))
-  sorted.flat_map(entry => entry.lines + [""])
+  entries.flat_map(entry => entry_lines(flow, entry) + [""])
+}
+
+fn entry_lines(flow: Flow, entry: Entry) -> List<Text> {
+  match entry {
+    :problem(problem) => problem_lines(flow, problem)
+    :cut_off(cut_off) => cut_off_lines(flow, cut_off)
+    :long_wait(each, limit) => long_wait_lines(flow, each, limit)
+    :unused_hours(place) => [unused_heading(place)]
+  }
 }
 
 fn problem_lines(flow: Flow, problem: Problem) -> List<Text> {
@@ -119,11 +91,58 @@ fn problem_lines(flow: Flow, problem: Problem) -> List<Text> {
   lines
 }
 
+fn heading(flow: Flow, fault: Fault, step: StepId) -> Text {
+  Step { place, action, .. } = flow.steps[step]
+  "{place}: {headline(fault, action)}"
+}
+
+fn headline(fault: Fault, action: Action) -> Text {
+  match fault {
+    :dead_end => "DEAD END: {action.why_stranded()}"
+    :no_exit => "LOOP WITH NO EXIT: whatever the caller presses, the call never gets to a fallback"
+    :silent_loop => "SILENT LOOP: a caller who presses nothing never gets to a fallback"
+    :needs_key => "WARNING: a caller who stops pressing keys here never gets to a fallback"
+  }
+}
+
 fn cut_off_lines(flow: Flow, cut_off: CutOff) -> List<Text> {
   claim result.has(cut_off_heading(flow, cut_off.goodbye))
 
   [cut_off_heading(flow, cut_off.goodbye), when_line(cut_off.caller, cut_off.periods)]
     + example_lines(cut_off.example, flow, cut_off.periods[0].first, none)
+}
+
+fn cut_off_heading(flow: Flow, goodbye: StepId) -> Text {
+  place = flow.steps[goodbye].place
+  "{place}: WARNING: this goodbye can end the call after an unanswered ring or a silence"
+}
+
+fn long_wait_lines(flow: Flow, each: OriginCheck, limit: Length) -> List<Text> {
+  claim result.has(wait_heading(each.origin.spot.place, each.survey.longest, limit))
+
+  approach = each.approach else panic("a wait that's too long has an example")
+  titles = each.steps_heard(flow, limit).map(step => flow.steps[step].title())
+  var lines: List<Text> = [
+    wait_heading(each.origin.spot.place, each.survey.longest, limit),
+    "  When:    {times.describe(each.survey.too_long)}",
+  ]
+
+  lines.append(example_lines(approach.example, flow, approach.minute, each.origin.key))
+  lines.push("  Wait:    {([times.instant(each.survey.second)] + titles).join(" > ")}")
+  lines
+}
+
+fn wait_heading(place: Place, wait: Wait, limit: Length) -> Text {
+  what = "a caller can wait {describe_wait(wait)} from here"
+  "{place}: LONG WAIT: {what}, and the limit is {lengths.describe(limit)}"
+}
+
+fn describe_wait(wait: Wait) -> Text {
+  if wait == over_an_hour { "over 60m" } else { lengths.describe(wait) }
+}
+
+fn unused_heading(place: Place) -> Text {
+  "{place}: WARNING: these hours are never used, since the branches above cover them"
 }
 
 fn when_line(caller: Caller?, periods: [Period]) -> Text {
@@ -158,29 +177,6 @@ fn example_lines(example: Example, flow: Flow, minute: Minute, key: Hop?) -> Lis
   lines
 }
 
-fn heading(flow: Flow, fault: Fault, step: StepId) -> Text {
-  Step { place, action, .. } = flow.steps[step]
-  "{place}: {headline(fault, action)}"
-}
-
-fn headline(fault: Fault, action: Action) -> Text {
-  match fault {
-    :dead_end => "DEAD END: {action.why_stranded()}"
-    :no_exit => "LOOP WITH NO EXIT: whatever the caller presses, the call never gets to a fallback"
-    :silent_loop => "SILENT LOOP: a caller who presses nothing never gets to a fallback"
-    :needs_key => "WARNING: a caller who stops pressing keys here never gets to a fallback"
-  }
-}
-
-fn cut_off_heading(flow: Flow, goodbye: StepId) -> Text {
-  place = flow.steps[goodbye].place
-  "{place}: WARNING: this goodbye can end the call after an unanswered ring or a silence"
-}
-
-fn unused_heading(place: Place) -> Text {
-  "{place}: WARNING: these hours are never used, since the branches above cover them"
-}
-
 // What to press at each menu, as far as the last key. A menu that's waited through has to be
 // named too, or it would get the key that's meant for a later one.
 fn keys(flow: Flow, hops: [Hop]) -> Text {
@@ -202,55 +198,13 @@ fn events(flow: Flow, hops: [Hop]) -> List<Text> {
   })
 }
 
-// Those on one line are in written order.
-fn long_waits(flow: Flow, timing: WaitCheck?) -> List<Entry> {
-  claim if timing is some(checked) {
-    every each in checked.too_long() {
-      any entry in result {
-        entry.lines.has(wait_heading(each.origin.spot.place, each.survey.longest, checked.limit))
-      }
-    }
-  }
-
-  checked = timing else return []
-  checked.too_long().sorted_by(each => each.origin.spot.token).map(each => Entry {
-    place: each.origin.spot.place,
-    fails_file: true,
-    lines: long_wait_lines(flow, each, checked.limit),
-  })
-}
-
-fn long_wait_lines(flow: Flow, each: OriginCheck, limit: Length) -> List<Text> {
-  claim result.has(wait_heading(each.origin.spot.place, each.survey.longest, limit))
-
-  approach = each.approach else panic("a wait that's too long has an example")
-  titles = each.steps_heard(flow, limit).map(step => flow.steps[step].title())
-  var lines: List<Text> = [
-    wait_heading(each.origin.spot.place, each.survey.longest, limit),
-    "  When:    {times.describe(each.survey.too_long)}",
-  ]
-
-  lines.append(example_lines(approach.example, flow, approach.minute, each.origin.key))
-  lines.push("  Wait:    {([times.instant(each.survey.second)] + titles).join(" > ")}")
-  lines
-}
-
-fn wait_heading(place: Place, wait: Wait, limit: Length) -> Text {
-  what = "a caller can wait {describe_wait(wait)} from here"
-  "{place}: LONG WAIT: {what}, and the limit is {lengths.describe(limit)}"
-}
-
-fn describe_wait(wait: Wait) -> Text {
-  if wait == over_an_hour { "over 60m" } else { lengths.describe(wait) }
-}
-
-fn verdict(checkup: Checkup, listed: [Entry]) -> List<Text> {
+fn verdict(checkup: Checkup, entries: [Entry]) -> List<Text> {
   claim result[0].starts_with(if checkup.passes() { "PASS" } else { "FAIL" })
 
   periods = checkup.by_period.size.with_noun("period", "periods")
   checked = "Every minute of the week was checked, in {periods}."
-  failures = listed.count(entry => entry.fails_file)
-  warnings = listed.size - failures
+  failures = entries.count(entry => entry.fails_file())
+  warnings = entries.size - failures
   also = if warnings == 0 { "" } else { ", with {warnings.with_noun("warning", "warnings")}" }
   var lines: List<Text> = if checkup.passes() {
     ["PASS: no dead ends or loops without an exit{also}. {checked}"]
@@ -258,7 +212,7 @@ fn verdict(checkup: Checkup, listed: [Entry]) -> List<Text> {
     ["FAIL: {failures.with_noun("problem", "problems")}{also}. {checked}"]
   }
 
-  stranded = checkup.by_period.filter(each => not each.helps_silent_caller).map(each => each.period)
+  stranded = listing.stranded_periods(checkup)
   if not stranded.is_empty() {
     lines.push("A caller who presses nothing can be stranded: {times.describe(stranded)}")
   }

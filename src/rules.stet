@@ -1,4 +1,5 @@
-// The rules in NOTES.md, proved of whatever the checks return. None of this runs.
+// The rules in NOTES.md, proved of any checkup. Each rests on `Checkup.is_right`, or on just the
+// part of it that one check guarantees. None of this runs.
 import ./calls { Event, Story, after_events, can_be_at, leads_to, went_unanswered }
 import ./checkup { Checkup }
 import ./faults { Caller, Fault, Finding, PeriodCheck, is_full_check, passes }
