@@ -22,20 +22,13 @@ pub fn lines(flow: Flow, checkup: Checkup) -> List<Text> {
     every finding in each.findings {
       any step: StepId {
         is_part_of(flow, each.period.first, finding, step)
-          and result.has(heading(flow, finding.fault, step))
+          and result.has(fault_heading(flow, finding.fault, step))
       }
     }
   }
 
-  claim every problem in gather(flow, checkup.by_period) {
-    every line in problem_lines(flow, problem) { result.has(line) }
-  }
-
   // So does each goodbye that cuts a caller off.
-  claim every cut_off in checkup.cut_offs {
-    result.has(cut_off_heading(flow, cut_off.goodbye))
-      and every line in cut_off_lines(flow, cut_off) { result.has(line) }
-  }
+  claim every cut_off in checkup.cut_offs { result.has(cut_off_heading(flow, cut_off.goodbye)) }
 
   // So do all unused hours.
   claim every place in checkup.unused_hours { result.has(unused_heading(place)) }
@@ -47,36 +40,83 @@ pub fn lines(flow: Flow, checkup: Checkup) -> List<Text> {
     }
   }
 
+  // Each entry is there in full, and so is the verdict.
+  claim every entry in listing.entries(flow, checkup) {
+    result.has(heading(flow, entry)) and every line in details(flow, entry) { result.has(line) }
+  }
+
   claim every line in verdict(checkup, listing.entries(flow, checkup)) { result.has(line) }
 
   entries = listing.entries(flow, checkup)
-  paragraphs(flow, entries) + verdict(checkup, entries)
+  listed = paragraphs(flow, entries)
+  prove every problem in gather(flow, checkup.by_period) {
+    listed.has(fault_heading(flow, problem.fault, problem.steps[0]))
+  }
+
+  listed + verdict(checkup, entries)
 }
 
 fn paragraphs(flow: Flow, entries: [Entry]) -> List<Text> {
   claim every entry in entries {
-    every line in entry_lines(flow, entry) { result.has(line) }
+    result.has(heading(flow, entry)) and every line in details(flow, entry) { result.has(line) }
   }
 
-  entries.flat_map(entry => entry_lines(flow, entry) + [""])
+  entries.flat_map(entry => [heading(flow, entry)] + details(flow, entry) + [""])
 }
 
-fn entry_lines(flow: Flow, entry: Entry) -> List<Text> {
+fn heading(flow: Flow, entry: Entry) -> Text {
   match entry {
-    :problem(problem) => problem_lines(flow, problem)
-    :cut_off(cut_off) => cut_off_lines(flow, cut_off)
-    :long_wait(each, limit) => long_wait_lines(flow, each, limit)
-    :unused_hours(place) => [unused_heading(place)]
+    :problem(problem) => fault_heading(flow, problem.fault, problem.steps[0])
+    :cut_off(cut_off) => cut_off_heading(flow, cut_off.goodbye)
+    :long_wait(each, limit) => wait_heading(each.origin.spot.place, each.survey.longest, limit)
+    :unused_hours(place) => unused_heading(place)
   }
 }
 
-fn problem_lines(flow: Flow, problem: Problem) -> List<Text> {
-  claim result.has(heading(flow, problem.fault, problem.steps[0]))
+fn fault_heading(flow: Flow, fault: Fault, step: StepId) -> Text {
+  Step { place, action, .. } = flow.steps[step]
+  "{place}: {headline(fault, action)}"
+}
 
-  var lines: List<Text> = [
-    heading(flow, problem.fault, problem.steps[0]),
-    when_line(problem.caller, problem.periods),
-  ]
+fn headline(fault: Fault, action: Action) -> Text {
+  match fault {
+    :dead_end => "DEAD END: {action.why_stranded()}"
+    :no_exit => "LOOP WITH NO EXIT: whatever the caller presses, the call never gets to a fallback"
+    :silent_loop => "SILENT LOOP: a caller who presses nothing never gets to a fallback"
+    :needs_key => "WARNING: a caller who stops pressing keys here never gets to a fallback"
+  }
+}
+
+fn cut_off_heading(flow: Flow, goodbye: StepId) -> Text {
+  place = flow.steps[goodbye].place
+  "{place}: WARNING: this goodbye can end the call after an unanswered ring or a silence"
+}
+
+fn wait_heading(place: Place, wait: Wait, limit: Length) -> Text {
+  what = "a caller can wait {describe_wait(wait)} from here"
+  "{place}: LONG WAIT: {what}, and the limit is {lengths.describe(limit)}"
+}
+
+fn describe_wait(wait: Wait) -> Text {
+  if wait == over_an_hour { "over 60m" } else { lengths.describe(wait) }
+}
+
+fn unused_heading(place: Place) -> Text {
+  "{place}: WARNING: these hours are never used, since the branches above cover them"
+}
+
+// The lines below the heading.
+fn details(flow: Flow, entry: Entry) -> List<Text> {
+  match entry {
+    :problem(problem) => problem_details(flow, problem)
+    :cut_off(cut_off) => cut_off_details(flow, cut_off)
+    :long_wait(each, limit) => wait_details(flow, each, limit)
+    :unused_hours(_) => []
+  }
+}
+
+fn problem_details(flow: Flow, problem: Problem) -> List<Text> {
+  var lines: List<Text> = [when_line(problem.caller, problem.periods)]
   if problem.example is some(example) {
     lines.append(example_lines(example, flow, problem.periods[0].first, none))
   } else {
@@ -91,58 +131,18 @@ fn problem_lines(flow: Flow, problem: Problem) -> List<Text> {
   lines
 }
 
-fn heading(flow: Flow, fault: Fault, step: StepId) -> Text {
-  Step { place, action, .. } = flow.steps[step]
-  "{place}: {headline(fault, action)}"
-}
-
-fn headline(fault: Fault, action: Action) -> Text {
-  match fault {
-    :dead_end => "DEAD END: {action.why_stranded()}"
-    :no_exit => "LOOP WITH NO EXIT: whatever the caller presses, the call never gets to a fallback"
-    :silent_loop => "SILENT LOOP: a caller who presses nothing never gets to a fallback"
-    :needs_key => "WARNING: a caller who stops pressing keys here never gets to a fallback"
-  }
-}
-
-fn cut_off_lines(flow: Flow, cut_off: CutOff) -> List<Text> {
-  claim result.has(cut_off_heading(flow, cut_off.goodbye))
-
-  [cut_off_heading(flow, cut_off.goodbye), when_line(cut_off.caller, cut_off.periods)]
+fn cut_off_details(flow: Flow, cut_off: CutOff) -> List<Text> {
+  [when_line(cut_off.caller, cut_off.periods)]
     + example_lines(cut_off.example, flow, cut_off.periods[0].first, none)
 }
 
-fn cut_off_heading(flow: Flow, goodbye: StepId) -> Text {
-  place = flow.steps[goodbye].place
-  "{place}: WARNING: this goodbye can end the call after an unanswered ring or a silence"
-}
-
-fn long_wait_lines(flow: Flow, each: OriginCheck, limit: Length) -> List<Text> {
-  claim result.has(wait_heading(each.origin.spot.place, each.survey.longest, limit))
-
+fn wait_details(flow: Flow, each: OriginCheck, limit: Length) -> List<Text> {
   approach = each.approach else panic("a wait that's too long has an example")
   titles = each.steps_heard(flow, limit).map(step => flow.steps[step].title())
-  var lines: List<Text> = [
-    wait_heading(each.origin.spot.place, each.survey.longest, limit),
-    "  When:    {times.describe(each.survey.too_long)}",
-  ]
-
+  var lines: List<Text> = ["  When:    {times.describe(each.survey.too_long)}"]
   lines.append(example_lines(approach.example, flow, approach.minute, each.origin.key))
   lines.push("  Wait:    {([times.instant(each.survey.second)] + titles).join(" > ")}")
   lines
-}
-
-fn wait_heading(place: Place, wait: Wait, limit: Length) -> Text {
-  what = "a caller can wait {describe_wait(wait)} from here"
-  "{place}: LONG WAIT: {what}, and the limit is {lengths.describe(limit)}"
-}
-
-fn describe_wait(wait: Wait) -> Text {
-  if wait == over_an_hour { "over 60m" } else { lengths.describe(wait) }
-}
-
-fn unused_heading(place: Place) -> Text {
-  "{place}: WARNING: these hours are never used, since the branches above cover them"
 }
 
 fn when_line(caller: Caller?, periods: [Period]) -> Text {
