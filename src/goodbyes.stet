@@ -13,7 +13,7 @@ pub data CutOff {
   caller: Caller,         // the simplest who is cut off there at any hours
   periods: List<Period>,  // all those in which that caller is
   example: Example,       // such a call, as the first of those begins
-  found_at: Minute,       // orders the goodbyes on one line
+  found_at: Minute,       // when a new or late caller first is, or else a long one
 }
 
 // Returns them in the order that they were found. Leaves out those that are dead ends in `checks`.
@@ -79,7 +79,7 @@ fn add_period(
     return
   }
 
-  // As for a dead end, a long call that isn't listed doesn't move the goodbye up.
+  // Goodbyes on one line are listed in this order. A long call that's left out doesn't move one up.
   found_at = if found is some(so_far) and so_far.caller is not :long_pressing {
     so_far.found_at
   } else {

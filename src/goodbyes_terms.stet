@@ -1,4 +1,4 @@
-// The terms in which the claims about goodbyes are stated, and the lemmas that they need.
+// The terms in which the claims about goodbyes are stated.
 part of goodbyes
 
 // What `cut_offs` guarantees. The rules module spells out what that means for callers.
@@ -42,11 +42,11 @@ spec fn is_exact(flow: Flow, periods: [Period], goodbye: StepId, found: CutOff?)
 
 // Whether each caller who is cut off at the goodbye is listed for that period, unless a simpler one
 // is listed.
-pub spec fn misses_nobody(flow: Flow, periods: [Period], goodbye: StepId, found: CutOff?) -> Bool {
+spec fn misses_nobody(flow: Flow, periods: [Period], goodbye: StepId, found: CutOff?) -> Bool {
   every period in periods { misses_nobody_in(flow, period, goodbye, found) }
 }
 
-pub spec fn misses_nobody_in(flow: Flow, period: Period, goodbye: StepId, found: CutOff?) -> Bool {
+spec fn misses_nobody_in(flow: Flow, period: Period, goodbye: StepId, found: CutOff?) -> Bool {
   every caller: Caller, minute: Minute {
     if period.has(minute) and can_be_unanswered_at(flow, minute, caller.age, goodbye) {
       found is some(each)
@@ -57,13 +57,13 @@ pub spec fn misses_nobody_in(flow: Flow, period: Period, goodbye: StepId, found:
 }
 
 // Whether the example works, and the caller is cut off as each of the listed periods begins.
-pub spec fn CutOff.is_real(self, flow: Flow, periods: [Period]) -> Bool {
+spec fn CutOff.is_real(self, flow: Flow, periods: [Period]) -> Bool {
   @caller.may_press and @has_true_example(flow) and every period in @periods {
     periods.has(period) and can_be_unanswered_at(flow, period.first, @caller.age, @goodbye)
   }
 }
 
-pub spec fn CutOff.has_true_example(self, flow: Flow) -> Bool {
+spec fn CutOff.has_true_example(self, flow: Flow) -> Bool {
   @periods.size > 0
     and is_example(flow, @example, @periods[0].first, @goodbye)
     and @example.age() <= min(@caller.age, 60)

@@ -360,6 +360,26 @@ test "on one line, a goodbye's warning comes after the dead ends and before the 
   expect headings.map(heading => copy heading.words().list()[1]) == ["DEAD", "WARNING:", "LONG"]
 }
 
+// New calls are cut off at one goodbye on Tuesday at 09:00, and at another an hour later. Monday's
+// calls get to that other one too, if they last until the given time.
+fn goodbye_examples(from: Str) -> List<Text> {
+  text = `
+    approve "v"
+    start { hours { mon-tue 09:00-17:00 { menu "a" { press 1 { include b } silence { fallback "v" } } } otherwise { fallback "v" } } }
+    piece b { hours { mon-tue 09:00-17:00 { ring "c" { unanswered { include d } } } otherwise { fallback "v" } } }
+    piece d { hours { mon 09:00-FROM { fallback "v" } otherwise { include ends } } }
+    piece ends { hours { tue 09:00-10:00 { goodbye } otherwise { goodbye } } }
+    `
+  report_on(text.replace("FROM", from))
+    .lines()
+    .filter_map(line => line.strip_prefix("  Example: call on ").map(example => copy example))
+}
+
+test "goodbyes on one line are in the order that they're found, but a long call moves none up" {
+  expect goodbye_examples("17:00") == ["Tue 10:00 and press 1", "Tue 09:00 and press 1"]
+  expect goodbye_examples("17:05") == ["Tue 09:00 and press 1", "Tue 10:00 and press 1"]
+}
+
 test "a path names a message twice if it has to be heard again after the ring" {
   text = `
     approve "v"
