@@ -15,15 +15,14 @@ None.
    a key. Every one that can follow an unanswered ring or a silence, with no key since, is reported.
 6. If a file with a limit passes, no wait is longer, whenever it begins and however the hours change
    during it.
-7. Each example call really leads to its problem, within 60 minutes. A LONG WAIT's example then waits
-   as long as its heading says.
+7. Each example call really leads to its problem, within 60 minutes. A LONG WAIT's example then
+   waits as long as its heading says.
 8. A warning never fails a file.
 9. A file that can't be read or understood never passes.
 
 ## Other rules
 
 ### Reading the files
-- Times are those on the helpline's own clock. There are no dates, holidays or time zones.
 - The files have exactly one `start` between them, no two pieces share a name, and every piece
   that's included exists, even if no call gets there.
 - Any of the files may approve a fallback. Names of fallbacks and pieces have to match exactly,
@@ -42,15 +41,13 @@ None.
   that's written after the step.
 
 ### What's listed
-- A dead end that no call can get to isn't reported, and nor is a piece that's never included, or
-  hours that only an outer step rules out.
 - A fault is listed for new calls if any meets it, or else for calls made in the minute before a
   period begins, or else for longer ones. It isn't listed again for the others, even if only those
   meet it with no keys, or for hours when no call gets to it. It's listed twice if silent callers
   meet it at some hours, and only those who press keys at others.
-- A `goodbye` that strands silent callers is listed only for their hours and with their example, even
-  if a key leads there too. A key that a menu ignores doesn't choose a `goodbye`, or make up for an
-  earlier ring or silence.
+- A `goodbye` that strands silent callers is listed only for their hours and with their example,
+  even if a key leads there too. A key that a menu ignores doesn't choose a `goodbye`, or make up
+  for an earlier ring or silence.
 - A `press` that no call can get to begins no wait, and one with several keys gets one LONG WAIT.
 - A wait that gets into a loop of nothing but `include` and `hours` never ends, since the clock
   doesn't move there. If it isn't yet past the limit, "Wait" stops at the last step before the loop.
@@ -62,8 +59,8 @@ None.
   takes a change of hours, "When" lists the start of each period in which such a call meets it. The
   example meets it as the first of those starts, and begins as late as it can.
 - An example gives one key for each menu, and for a LONG WAIT's `press` the first in the order 1 to
-  9, 0, *, #. A menu to wait through before the last key is given as "nothing", as in "press nothing,
-  then 1".
+  9, 0, *, #. A menu to wait through before the last key is given as "nothing", as in "press
+  nothing, then 1".
 - A path names each step during which the clock moves on, with the start of the period that it moves
   on to. A LONG WAIT's key may be pressed later in that period, at the time on its "Wait" line. Each
   step is named once, except a message that's heard both before and after the ring or the silence
@@ -71,9 +68,9 @@ None.
 
 ### Printing
 - Monday 00:00 is the start of the first period, even if no hours change then.
-- The outline is printed in full, however long it is. It shows each piece once for all callers, so it
-  doesn't mark a `goodbye` that strands only the silent ones. Periods that route calls alike share
-  one outline.
+- The outline is printed in full, however long it is. It shows each piece once for all callers, so
+  it doesn't mark a `goodbye` that strands only the silent ones. Periods that route calls alike
+  share one outline.
 - Control characters and direction marks from a file are printed as U+FFFD in the report, and as
   escapes such as `\x1b` in a message about a mistake. Such a message also escapes a byte order mark
   and a zero-width space, but not the joiners that Persian text and emoji need.

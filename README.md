@@ -1,14 +1,98 @@
 # callflow
 
-Checks a helpline's phone routing for every minute of the week. It follows key presses, silence and
-unanswered calls, prints the flow as an outline, and gives a day, a time and keys for each place
-where a caller could be stranded. It can also hold every caller's wait to a limit.
+callflow checks a helpline's phone routing, so that no caller is left stranded. You describe the
+menus, opening hours, ringing groups and fallbacks in text files. It follows key presses, silence
+and unanswered calls for every minute of the week, and prints the flow as an outline. For each
+problem, it gives a day, a time and the keys that lead there. It can also hold every caller's wait
+to a limit.
+
+## Checking a routing
+
+Here is a small routing in two files. The first, examples/helpline.flow, says where calls begin:
+
+    // This routing has two faults for the checker to find.
+    start {
+      say "You've reached the helpline."
+      hours {
+        mon-fri 09:00-17:00 { include main-menu }
+        fri, sat 22:00-02:00 { ring "Night shift" }
+        otherwise { include closed }
+      }
+    }
+
+    piece main-menu {
+      menu "To talk, press 1 or stay on the line. For advice, press 2." {
+        press 1 { include listeners }
+        press 2 {
+          menu "For housing, press 1. To go back, press star." {
+            press 1 { ring "Housing team" { unanswered { hangup } } }
+            press * { include main-menu }
+            silence { include listeners }
+          }
+        }
+        silence { include listeners }
+      }
+    }
+
+The second, examples/shared.flow, has the pieces that it includes, and approves a fallback as a safe
+place for a call to end:
+
+    approve "National crisis line"
+
+    piece listeners {
+      ring "Listeners" {
+        unanswered { fallback "National crisis line" }
+      }
+    }
+
+    piece closed {
+      say "We're closed now, so we're putting you through to the national line."
+      fallback "National crisis line"
+    }
+
+Build the program once, in the project's folder. Then name all of the routing's files, in any order:
 
     stet build -o tmp/callflow
     tmp/callflow examples/helpline.flow examples/shared.flow
 
-Name all the files that make up the routing, in any order. The example has two faults, so its
-outline is followed by this:
+It prints an outline for each set of hours, then the problems, and then its verdict:
+
+    Mon-Thu 17:00-09:00; Fri 17:00-22:00; Sat 02:00-22:00; Sun 02:00 to Mon 09:00
+      say "You've reached the helpline."
+      include closed
+      say "We're closed now, so we're putting you through to the national line."
+      fallback "National crisis line" (approved)
+
+    Mon-Fri 09:00-17:00
+      say "You've reached the helpline."
+      include main-menu
+      menu "To talk, press 1 or stay on the line. For advice, press 2."
+        press 1:
+          include listeners
+          ring "Listeners"
+            answered: a person
+            unanswered:
+              fallback "National crisis line" (approved)
+        press 2:
+          menu "For housing, press 1. To go back, press star."
+            press 1:
+              ring "Housing team"
+                answered: a person
+                unanswered:
+                  DEAD END at examples/helpline.flow:16: the line hangs up on the caller
+            press *:
+              include main-menu (shown above)
+            silence:
+              include listeners (shown above)
+        silence:
+          include listeners (shown above)
+
+    Fri-Sat 22:00-02:00
+      say "You've reached the helpline."
+      ring "Night shift"
+        answered: a person
+        unanswered:
+          DEAD END at examples/helpline.flow:6: this ring has no unanswered branch
 
     examples/helpline.flow:6: DEAD END: this ring has no unanswered branch
       When:    Fri-Sat 22:00-02:00
@@ -23,33 +107,20 @@ outline is followed by this:
     FAIL: 2 problems. Every minute of the week was checked, in 15 periods.
     A caller who presses nothing can be stranded: Fri-Sat 22:00-02:00
 
-The exit code is 0 if the routing passes, 1 if it fails, and 2 if it couldn't be checked.
+Each problem begins with the file and line to mend. "When" gives the hours in which it happens,
+"Example" is a call that you could make to hear it, and "Path" says what happens in that call. The
+periods are the parts of the week between one change of hours and the next.
 
-## Routing files
+To make this routing pass, replace `hangup` with `include listeners`, and write the night shift as
+`ring "Night shift" { unanswered { include closed } }`.
 
-    approve "National crisis line"   // a fallback at which a call may end
+The exit code is 0 if the routing passes, 1 if it fails, and 2 if it couldn't be checked, as when a
+file is missing or has a mistake in it.
 
-    start {                          // where every call begins
-      say "You've reached the helpline."
-      hours {
-        mon-fri 09:00-17:00, sat, sun 22:00-02:00 { include main-menu }
-        otherwise { fallback "National crisis line" }
-      }
-    }
+## Writing a routing
 
-    piece main-menu {                // any of the files can include this by name
-      menu "To talk, press 1 or stay on the line." {
-        press 1 { include listeners }
-        press other { say "Sorry, that isn't a choice." include main-menu }
-        silence { include listeners }
-      }
-    }
-
-    piece listeners {
-      ring "Listeners" {
-        unanswered { fallback "National crisis line" }
-      }
-    }
+Every call begins in the `start` block. A `piece` is a block that any of the files can include by
+name, and `approve` names a fallback at which a call may end. A comment begins with `//`.
 
 A block in braces has any number of `say` messages, and then one of these steps. The call doesn't
 come back from that step, so nothing may follow it.
@@ -66,8 +137,13 @@ come back from that step, so nothing may follow it.
 
 `otherwise`, `silence` and `unanswered` come last in their steps. Days are written as `mon`,
 `fri-mon` or `daily`, and times with four digits, as in `09:00-17:00`, which is open at 16:59 and
-closed at 17:00. Hours that cross midnight belong to the day they open, so `fri 22:00-02:00` runs
-into Saturday. A whole day is `00:00-24:00`.
+closed at 17:00. Commas join several, as in `mon-fri 09:00-17:00, sat, sun 22:00-02:00`. Hours that
+cross midnight belong to the day they open, so `fri 22:00-02:00` runs into Saturday. A whole day is
+`00:00-24:00`.
+
+To limit how long a caller waits, write a line such as `max-wait 3m` in any one file. Every `say`,
+`menu` and `ring` then needs a length after its text, even if no call gets there, as in
+`ring "Evening" 1m30s`. You may also give lengths with no limit. Both are from 1s to 60m.
 
 ## What it reports
 
@@ -79,37 +155,46 @@ Any ring may go unanswered, so every call needs a way to an approved fallback, o
 | DEAD END | A call can get to a `hangup`, a fallback that isn't approved, a missing `otherwise`, `silence` or `unanswered`, or a block that just stops. Or it can get to a `goodbye` with no key. | yes |
 | LOOP WITH NO EXIT | No keys lead from a loop to the end of the call. It's reported even if no call gets into it. | yes |
 | SILENT LOOP | A key leads out of a loop, but a caller who presses nothing is held there. | yes |
-| WARNING | A key leads out of a loop, and only a caller who has pressed a key gets in. | no |
-| WARNING | A call can get to a `goodbye` with an unanswered ring or a menu's silence since its last key. A `goodbye` that's a DEAD END at any hours gets no warning. | no |
-| WARNING | A branch's hours are never used, since the branches above it in its `hours` step cover all its minutes. It's a heading alone, and is reported even if no call gets to that step. | no |
 | LONG WAIT | A wait from a `start` or a `press` can last longer than the limit. With no limit, the wait from `start` may be held to 60m, as "Waits" says. | yes |
+| WARNING | A key leads out of a loop, and only a caller who has pressed a key gets in. | no |
+| WARNING | A call can get to a `goodbye` with an unanswered ring or a menu's silence since its last key. The hours and the example are those of such calls. A `goodbye` that's a DEAD END at any hours gets no warning. | no |
+| WARNING | A branch's hours are never used, since the branches above it in its `hours` step cover all its minutes. It has no example, and is reported even if no call gets to that step. | no |
 
-A `goodbye`'s warning gives hours and an example as a dead end does, but only of the callers who can
-be cut off in that way.
+## What isn't checked
+
+- Dates and holidays aren't checked. Every week is taken to be the same, on the helpline's own
+  clock, and there are no time zones.
+- The nights when the clocks change aren't checked. A call that's on the line as an hour is skipped
+  or repeated may go a way that no call does in an ordinary week.
+- Nothing after a call's 60th minute is checked, except that a wait is timed to its end. So a file
+  can pass though a dead end or a loop lies beyond that, for a caller who has pressed a key, or for
+  a silent caller if any step has no length or the phone system overruns.
+- With no limit, the wait after a key isn't timed, and nor is any wait if a step has no length.
+- A dead end that no call can get to isn't reported. Nor is a piece that's never included, or a
+  branch whose hours only an outer step rules out.
+- Only the files are checked. The program can't tell whether the phone system is set up as they say,
+  or whether an approved fallback works.
+
+## The finer rules
+
+### Hours that change during a call
 
 A call can last 60 minutes, so one that begins at 16:59 may be on the line at 17:59, but not at
 18:00. Time passes during a message, a menu or a ring, and the call is followed through every change
-of hours within that limit. What it meets counts like any other problem:
+of hours within that limit. What it meets counts like any other problem. The report from
+`tmp/callflow examples/closing.flow` ends like this:
 
-    line.flow:4: DEAD END: these hours don't cover this time, and have no otherwise branch
+    examples/closing.flow:5: DEAD END: these hours don't cover this time, and have no otherwise branch
       When:    calls still going on at daily 17:05
       Example: call on Mon 16:59 and press nothing
       Path:    17:05 comes during ring "Team" > no answer from "Team"
 
-The verdict's line "A caller who presses nothing can be stranded" speaks only of calls that meet no
-change of hours. A problem such as this one fails the file, but adds no hours to that line.
+    FAIL: 1 problem. Every minute of the week was checked, in 22 periods.
 
-## Waits
+Such a problem adds no hours to the line "A caller who presses nothing can be stranded", which
+speaks only of calls that meet no change of hours.
 
-A `say`, `menu` or `ring` may have a length after its text, and any one file may set a limit. Both
-are from 1s to 60m. With a limit, each of those steps needs a length, even if no call gets there.
-
-    max-wait 3m
-
-    piece evening {
-      say "Please hold." 5s
-      ring "Evening" 1m30s { unanswered { fallback "Voicemail" } }
-    }
+### Waits
 
 A wait begins as a call begins, and afresh at each key that has a branch. Nobody answers, nothing is
 pressed and each step lasts exactly its length, until a fallback, a `goodbye` or a dead end. An
@@ -118,9 +203,10 @@ be pressed at any second of a minute in which a call can be at its menu: until 1
 closes at 17:00.
 
 A wait that's longer than the limit fails the file. One that outlasts 60 minutes, or never ends, is
-`over 60m`. So with a limit, a loop that would only get a WARNING can fail the file.
+`over 60m`. So with a limit, a loop that would only get a WARNING can fail the file. The report from
+`tmp/callflow examples/evening.flow` ends like this:
 
-    line.flow:3: LONG WAIT: a caller can wait 3m30s from here, and the limit is 3m
+    examples/evening.flow:4: LONG WAIT: a caller can wait 3m30s from here, and the limit is 3m
       When:    daily 16:58-17:00
       Example: call on Mon 16:58 and press nothing
       Wait:    Mon 16:58:00 > ring "Day" 2m > ring "Evening" 1m30s
@@ -136,95 +222,67 @@ With no limit, a routing that would otherwise pass, and that gives every `say`, 
 length, has its wait from `start` held to 60m. If that wait can be longer, the file fails with the
 LONG WAIT and the last line that `max-wait 60m` would give it. If it can't, nothing is added.
 
-Apart from that wait, and those under a limit, nothing after a call's 60th minute is checked. So a
-file can pass though a dead end or a loop lies beyond it, for a caller who has pressed a key, or for
-a silent caller if any step has no length or the phone system overruns.
-
 Lengths count only within waits, since phone systems overrun. Dead ends, loops and periods are found
 just as they are without lengths, so a call may still spend up to an hour in a `ring` of 30s.
 
-## What's proved, and what's tested
+## What's proved, and what's only tested
 
-These are proved for any routing, once it has been read. They cover a call made at any minute,
-however often the hours change during it, but only for its first 60 minutes. A dead end, a silent
-loop or a `goodbye` that takes longer to get to isn't found, though the wait for it may be too long.
+The following is proved for any routing once it has been read, and for a call made at any minute,
+however often the hours change in its first 60 minutes. Most of it is stated in src/rules.stet.
 
-**Hours and steps** (src/week.stet, src/step_rules.stet and src/unused.stet)
-- Hours are open exactly when a calendar and a clock say so, across midnight and the end of Sunday.
-  Every minute is in just one period, and calls are routed the same way throughout each period.
-- Each step sends a call where the table of steps says, however many branches and hours it has.
-- A branch's hours are found to be unused just when the branches above it cover all its minutes.
+- **Calls go as described above.** Hours are open just when a weekly calendar and a clock say so,
+  every minute is in one period, and each step sends a call where the table of steps says.
+- **Silent callers are helped.** If a routing passes, a caller who presses nothing and whom nobody
+  answers gets to an approved fallback once the hours stop changing. If every message, menu and ring
+  has a length, and lasts just that long, they get there within 60 minutes.
+- **Nothing is missed.** Every dead end that a call can get to, and every loop with no exit, is
+  found and fails the routing. A caller who stops pressing keys is on the way to an approved
+  fallback, a `goodbye` that they chose, or something that was found. Every `goodbye` that can
+  follow an unanswered ring or a silence is found, and so are all hours that the branches above
+  cover.
+- **Nothing is made up.** Whatever is found is really there. In each period, a dead end, a loop or a
+  `goodbye` is put down to the simplest call that meets it: a new one before an older one, and then
+  one with no keys. A caller who chooses a `goodbye` is never said to be stranded there. Only a dead
+  end, a loop with no exit, a silent loop or a long wait fails a routing.
+- **Waits are timed exactly.** If a routing with a limit passes, every wait ends within it, at
+  whatever second it begins. A long wait's length, its hours and its example are as "Waits" says.
+- **The report has all that was found.** Each finding has a heading. A problem's "When" is made from
+  just the periods in which it was found, less any where a shorter call is listed instead, or where
+  no call gets into a loop that one does at other hours. Each example call leads to its problem
+  within 60 minutes.
+- **The exit code is the verdict.** Given a valid command line, it's 0 or 1 only if every file was
+  read and accepted, and the report was written. It's then 0, and the report says PASS, just when
+  the routing passes.
 
-**Nothing is missed** (src/rules.stet)
-- If the routing passes, a caller who presses nothing and whom nobody answers is always on the way
-  to an approved fallback, and gets there once the hours stop changing. If every message, menu and
-  ring has a length, and lasts just that long, they get there within 60 minutes, with a limit or
-  without.
-- Every dead end that a call can get to, by any keys, is found and fails the routing. That includes
-  a `goodbye` that a call can get to with no key.
-- Every `goodbye` that a call can get to after an unanswered ring or a silence, with no key since,
-  is found, as a dead end or else for a warning.
-- A loop that has no exit at some minute is found, and fails the routing.
-- A caller who stops pressing keys, at any point, is on the way to an approved fallback, to a dead
-  end or a loop that has been found, or after a key to a `goodbye`.
+The proofs stop at the parser on one side, and at the wording on the other. So it's only tested
+that:
 
-**Nothing is made up** (src/rules.stet)
-- Each dead end, loop and warning that's found is really there, and the kind of caller who is said
-  to meet it can get to it. If a loop is found with no call that gets into it, none does in that
-  period.
-- A caller who chooses `goodbye` by a key is never found to be stranded there. A dead end at a
-  `goodbye` is put down to a caller who presses nothing, and who really gets there.
-- A `goodbye` gets a warning only if it isn't a dead end, and a call really gets there with an
-  unanswered ring or a silence since its last key.
-- In each period, a dead end or a loop is put down to the simplest call that meets it: one made in
-  that period, or else in the minute before it, or else earlier. For each of those, a call with no
-  keys comes before one with keys.
-- A routing fails only if it has a dead end that a call can get to, a loop with no exit, a loop that
-  holds a caller who presses nothing, or a wait that's too long. So a warning never fails it.
+- The parser makes the steps that a file describes, and refuses a file at its first mistake, with a
+  message that shows hidden characters as escapes.
+- The outline is right, and so are the words for each place, time, example, loop and wait, the order
+  of the problems, the verdict's counts and the lines below the verdict.
+- The report lists nothing besides what was found, doesn't list a fault again for longer calls, and
+  begins each example as late as it can.
+- The command finishes and doesn't crash, even on very large files.
 
-**Waits** (src/rules.stet and src/waits.stet)
-- If a routing with a limit passes, every wait ends within the limit, at whatever second the call
-  is made or the key is pressed. A wait is timed to its end, even if that's past the call's 60
-  minutes.
-- Each long wait that's found has an example call that gets to its beginning, and the wait then
-  lasts exactly as long as was found, or over 60m. No wait from there is longer, and none earlier in
-  the week is as long.
-- Its "When" is made from just those minutes in which a wait that's too long can begin.
-- With no limit, a long wait is found only from the start, and only in a routing that has every
-  length and would otherwise pass.
-- All that's proved about dead ends and loops holds whatever the lengths and the limit are.
+Three things are checked on each run: that every step leads to a step which exists, that with a
+limit every message, menu and ring has a length, and that no second was left untimed.
 
-**The report and the exit code** (src/report.stet and src/main.stet)
-- Everything that's found has a heading in the report that's printed. The verdict is printed too,
-  and says PASS just when the routing passes.
-- A problem's "When" is made from the periods in which it was found, and no others. One of those is
-  left out only if a shorter call meets the same fault, or if it's a loop that calls get into only
-  at other hours.
-- Each problem that a caller meets has an example call, whose minute, keys and waits lead from the
-  start to the step that heads the problem, in no more than 60 minutes.
-- Given a valid command line, the exit code is 0 or 1 only if every file was read, the parser
-  accepted them all and the report was written. It's then 0 just when the routing passes.
+The tests draw routings of every shape, and compare the output with two separate models. One tries
+all 10,080 minutes and dials each printed example, and the other sits through the wait from each
+second of the week. Another test runs the examples on this page.
 
-The proofs stop at the parser on one side, and at the wording on the other. So these are only tested:
-- That the parser makes the steps that a file describes, and refuses a file at its first mistake,
-  with a message that shows any control character, byte order mark or zero-width space as an escape.
-- The words for each problem's place, hours, example and loop, the order of the problems, the
-  verdict's counts, and the hours at which it says that a silent caller can be stranded.
-- The words for each long wait, including the steps on its "Wait" line, and the line that gives the
-  longest wait.
-- That the report lists nothing besides what was found, and doesn't list a fault again for longer
-  calls.
-- That an example begins as late as it can, and that a `goodbye`'s warning is put down to the
-  simplest call.
-- The outline, including that it never marks a `goodbye` as a dead end.
-- That the command finishes and doesn't crash. The scripts in test/ run it on very large files, with
-  a limit on its time.
+## Changing the program
 
-Three things are checked on each run: that every step leads to a step which exists, that with a limit
-every message, menu and ring has a length, and that no second was left untimed.
+Start at src/main.stet, which goes through these stages:
 
-The tests draw routings with nested blocks, several files, every key, steps with many branches and
-hours, and hours that change close together. They compare the outline and the report with a separate
-model that tries all 10,080 minutes. They read each printed day and time back into minutes, and dial
-each printed example. A second model sits through the wait from each second of the week, with a
-limit and without.
+1. src/parse.stet reads the files into a flow.
+2. src/checkup.stet runs the four checks, which are in src/faults.stet, src/goodbyes.stet,
+   src/waits.stet and src/unused.stet, and decides whether the routing passes.
+3. src/listing.stet decides what's listed, with the dead ends and loops that src/problems.stet has
+   grouped.
+4. src/outline.stet and src/report.stet put it all into words.
+
+A file whose name ends in `_terms.stet` has only the terms and lemmas for its module's claims.
+NOTES.md has the rules that must always hold, and the details that this page leaves out. Before you
+commit, run `stet prove --thorough` and `stet test --thorough --scripts`.
