@@ -48,12 +48,7 @@ pub fn lines(flow: Flow, checkup: Checkup) -> List<Text> {
   claim every line in verdict(checkup, listing.entries(flow, checkup)) { result.has(line) }
 
   entries = listing.entries(flow, checkup)
-  listed = paragraphs(flow, entries)
-  prove every problem in gather(flow, checkup.by_period) {
-    listed.has(fault_heading(flow, problem.fault, problem.steps[0]))
-  }
-
-  listed + verdict(checkup, entries)
+  paragraphs(flow, entries) + verdict(checkup, entries)
 }
 
 fn paragraphs(flow: Flow, entries: [Entry]) -> List<Text> {

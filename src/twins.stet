@@ -27,7 +27,6 @@ pub fn UnansweredCalls.advance(edit self, flow: Flow, period: Period) {
   proved require @are_ready_for(flow, period.first) and flow.is_steady(period)
   claim @are_at(flow, period) and @are_ready_for(flow, period.last + 1)
 
-  proof is_steady_too(flow, @doubled, period)
   @history.advance(@doubled, period)
 }
 

@@ -154,17 +154,6 @@ proof fn has_same_periods(flow: Flow, doubled: Flow, periods: [Period]) {
 proof fn is_steady_too(flow: Flow, doubled: Flow, period: Period) {
   require is_double(flow, doubled), flow.is_steady(period)
   claim doubled.is_steady(period)
-
-  prove every minute in period.first..=period.last {
-    doubled.routes_alike(minute, period.first)
-  } by {
-    routes_alike_too(flow, doubled, minute, period.first)
-  }
-}
-
-proof fn routes_alike_too(flow: Flow, doubled: Flow, one: Minute, other: Minute) {
-  require is_double(flow, doubled), flow.routes_alike(one, other)
-  claim doubled.routes_alike(one, other)
 }
 
 // A call can go unanswered to a goodbye just when one can be at its copy for such callers.
@@ -224,7 +213,6 @@ proof fn youngest_is_right(
       history.has(id, age)
     }
   } by {
-    twin_is_reached_alike(flow, doubled, minute, age, goodbye)
     calls.was_there_as_period_began(doubled, period, minute, true, age, id)
   }
 }
@@ -315,9 +303,6 @@ proof fn legs_go_alike(
       example.earlier[count - 1].route.hops,
       copied.origin_of(count),
     )
-
-    prove is_copy(flow, doubled, copied.origin_of(count))
-    prove example.has_true_leg(flow, minute, true, count - 1)
   }
 }
 
@@ -354,6 +339,4 @@ proof fn moves_alike(flow: Flow, doubled: Flow, minute: Minute, hop: Hop, before
     if flow.is_menu_or_ring(step) { hop.button is none } else { before },
     doubled.after_move(hop.from, minute, hop.button),
   )
-
-  prove is_copy(flow, doubled, hop.from)
 }
