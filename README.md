@@ -241,9 +241,10 @@ however often the hours change in its first 60 minutes. Most of it is stated in 
   follow an unanswered ring or a silence is found, and so are all hours that the branches above
   cover.
 - **Nothing is made up.** Whatever is found is really there. In each period, a dead end, a loop or a
-  `goodbye` is put down to the simplest call that meets it: a new one before an older one, and then
-  one with no keys. A caller who chooses a `goodbye` is never said to be stranded there. Only a dead
-  end, a loop with no exit, a silent loop or a long wait fails a routing.
+  `goodbye` is put down to a new call if one meets it, or else to one made in the minute before, or
+  else to an older one, and to one with no keys first. A caller who chooses a `goodbye` is never
+  said to be stranded there. Only a dead end, a loop with no exit, a silent loop or a long wait
+  fails a routing.
 - **Waits are timed exactly.** If a routing with a limit passes, every wait ends within it, at
   whatever second it begins. A long wait's length, its hours and its example are as "Waits" says.
 - **The report has all that was found.** Each finding has a heading. A problem's "When" is made from
